@@ -1,0 +1,32 @@
+// What the technician chooses about the road, and knows about the soil and the truck.
+import json { Json }
+import ./survey { Tenths }
+
+pub type Width = Tenths where 1 <= it <= 20, "The width is from 1 to 20 m."
+pub type Grade = Tenths where -25 <= it <= 25, "The grade is from −25 to 25%."
+pub type BankAngle = Tenths where 10 <= it <= 85, "A bank's angle is from 10° to 85°."
+pub type Shrink = Int where 0 <= it <= 50, "Shrinkage is from 0 to 50%."
+pub type Swell = Int where 0 <= it <= 100, "Swell is from 0 to 100%."
+pub type Capacity = Tenths where 0.5 <= it <= 50, "A truck holds from 0.5 to 50 m³."
+
+// Angles are in degrees from the horizontal. `shrink` and `swell` are percentages of the soil's
+// volume in the ground: what it loses when it's compacted, and what it gains when it's dug loose.
+pub data Design {
+  width: Width = 4.5,
+  grade: Grade = 0,
+  cut_angle: BankAngle = 53,
+  fill_angle: BankAngle = 34,
+  shrink: Shrink = 15,
+  swell: Swell = 25,
+  truck: Capacity = 8,
+}
+
+pub Design is Json
+
+// A bank's rise in a thousand of run.
+pub type BankSlope = Int where 176 <= it <= 11_430
+
+// Rounding makes 45° exactly 100%, so that a bank that's parallel to the ground is seen to be.
+pub fn bank_slope(angle: BankAngle) -> BankSlope {
+  (F64(angle).to_radians().tan() * 1000.0).round().to_int_clamped(176, 11_430)
+}

@@ -1,0 +1,77 @@
+// What the technician measured on the hillside.
+import json { Json }
+
+pub const max_stations = 200
+
+pub type Tenths = Decimal(1)
+pub type Hundredths = Decimal(2)
+
+// In metres along the road.
+pub type Distance = Tenths where 0 <= it <= 2000, "A distance is from 0 to 2,000 m."
+
+// In metres above any datum.
+pub type Ground = Hundredths where -500 <= it <= 5000, "A ground height is from −500 to 5,000 m."
+
+// In percent. It's positive where the ground climbs away from the centre line.
+pub type SideSlope = Int where -200 <= it <= 200, "A side slope is from −200 to 200%."
+
+// In metres below the surface, where 0 is bare rock.
+pub type RockDepth = Hundredths where 0 <= it <= 30, "Rock is from 0 to 30 m down."
+
+// Left and right are as seen by someone who walks toward the greater distances.
+pub data Station {
+  key id: Int,
+  distance: Distance,
+  ground: Ground,
+  left: SideSlope,
+  right: SideSlope,
+  rock: RockDepth? = none,
+}
+
+pub type Refusal = too_few | too_many | same_distance(Distance) | no_room
+
+pub type Survey { pub readonly stations: List<Station> }
+  claim 2 <= @stations.size <= max_stations
+  // The stations are in order, so no length of road is negative or counted twice.
+  claim every later in 1..@stations.size {
+    @stations[later - 1].distance < @stations[later].distance
+  }
+
+pub Survey is Json
+
+// Takes the stations in any order.
+pub fn Survey.of(take stations: List<Station>) -> Survey {
+  claim if succeeds { is_permutation(result.stations, old stations) }
+
+  if stations.size < 2 { fail Refusal.too_few }
+  if stations.size > max_stations { fail Refusal.too_many }
+  stations.sort_by(station => station.distance.units)
+  for later in 1..stations.size {
+    distance = stations[later].distance
+    if stations[later - 1].distance == distance { fail Refusal.same_distance(distance) }
+  }
+
+  Survey { stations }
+}
+
+pub fn Survey.first(self) -> Station { @stations[0] }
+
+pub fn Survey.last(self) -> Station { @stations[@stations.size - 1] }
+
+// Returns the survey with this station in place of the one that has its id.
+pub fn Survey.changing(self, changed: Station) -> Survey {
+  Survey.of(@stations.map(station => if station.id == changed.id { changed } else { station }))
+}
+
+pub fn Survey.removing(self, id: Int) -> Survey {
+  Survey.of(@stations.filter(station => station.id != id))
+}
+
+// Returns the survey with a copy of its last station, as far on as the last gap where that fits.
+pub fn Survey.extended(self) -> Survey {
+  last = @last()
+  if last.distance == 2000 { fail Refusal.no_room }
+  gap = last.distance - @stations[@stations.size - 2].distance
+  id = (@stations.map(station => station.id).max() else 0) + 1
+  Survey.of(@stations + [Station { ..last, id, distance: min(last.distance + gap, 2000) }])
+}
