@@ -16,7 +16,7 @@ pub type Thickness = Int where 0 <= it <= whole_ground
 pub const whole_ground = 2 * max_depth
 
 // In thousandths of a square metre.
-pub type Area = Int
+pub type Area = Int where 0 <= it <= 33_000_000_000_000
 
 // `rise` is the height that the ground gains between the centre line and the road's edge.
 // `closing` is how much steeper the bank is than the ground that it has to catch up with.
@@ -28,23 +28,39 @@ pub data Shape {
 
 // The part of the top `thickness` of the ground that stands above the road's bed.
 pub fn Shape.bed_area(self, centre: Depth, thickness: Thickness) -> Area {
-  claim 0 <= result <= rounded(@width * thickness, 1000)
-
   if @rise == 0 { return rounded(@width * centre.clamp(0, thickness), 1000) }
-  low = centre + min(@rise, 0)
-  high = centre + max(@rise, 0)
-  proof wedge_grows(low, high, thickness)
-  rounded(@width * (wedge(high, thickness) - wedge(low, thickness)), 2000 * @rise.abs())
+  rounded(@width * @slice(centre, thickness), 2000 * @rise.abs())
 }
 
 // The part of the top `thickness` of the ground that stands above the bank. A bank that's no
 // steeper than the ground would enclose an endless area, so it's given none.
 pub fn Shape.bank_area(self, centre: Depth, thickness: Thickness) -> Area {
-  claim 0 <= result <= 33_000_000_000_000
-  claim if @closing <= 0 { result == 0 }
-
   if @closing <= 0 { return 0 }
   rounded(wedge(centre + @rise, thickness), 2 * @closing)
+}
+
+// Over a sloping bed, the ground is a wedge with its thin end cut off.
+fn Shape.slice(self, centre: Depth, thickness: Thickness) -> Int {
+  claim 0 <= result <= 2 * thickness * @rise.abs()
+
+  (low, high) = (centre + min(@rise, 0), centre + max(@rise, 0))
+  proof wedge_grows(low, high, thickness)
+  wedge(high, thickness) - wedge(low, thickness)
+}
+
+type WedgeDepth = Int where -max_depth - 20_000 <= it <= max_depth + 20_000
+
+// Twice the area of the top `thickness` of a 45° wedge of ground that's `depth` deep at its thick
+// end. Any other wedge is this one stretched sideways.
+fn wedge(depth: WedgeDepth, thickness: Thickness) -> Size {
+  within = depth.clamp(0, thickness)
+  within * (2 * depth - within)
+}
+
+fn rounded(amount: Size, divisor: Size) -> Int {
+  require divisor > 0
+
+  (amount + divisor / 2) / divisor
 }
 
 // A deeper cut never yields less. The search for the balance depends on this.
@@ -53,18 +69,47 @@ pub proof fn deeper_is_larger(shape: Shape, shallow: Depth, deep: Depth, thickne
   claim shape.bed_area(shallow, thickness) <= shape.bed_area(deep, thickness)
   claim shape.bank_area(shallow, thickness) <= shape.bank_area(deep, thickness)
 
-  (below, above) = (min(shape.rise, 0), max(shape.rise, 0))
-  wedge_grows_faster(shallow + below, deep + below, above - below, thickness)
+  wedge_grows_faster(
+    shallow + min(shape.rise, 0),
+    deep + min(shape.rise, 0),
+    shape.rise.abs(),
+    thickness,
+  )
+  wedge_grows(shallow + shape.rise, deep + shape.rise, thickness)
+  if shape.closing > 0 {
+    rounding_keeps_order(
+      wedge(shallow + shape.rise, thickness),
+      wedge(deep + shape.rise, thickness),
+      2 * shape.closing,
+    )
+  }
 }
 
-// Twice the area of the top `thickness` of a 45° wedge of ground that's `depth` deep at its thick
-// end. Any other wedge is this one stretched sideways.
-fn wedge(depth: WedgeDepth, thickness: Thickness) -> Int {
-  within = depth.clamp(0, thickness)
-  within * (2 * depth - within)
-}
+// The top of the ground and what's below it make up the whole, to within their rounding.
+pub proof fn layers_add_up(shape: Shape, centre: Depth, top: Thickness, below: Depth) {
+  require below == centre - top
 
-type WedgeDepth = Int where -max_depth - 20_000 <= it <= max_depth + 20_000
+  spec bed = shape.bed_area(centre, top) + shape.bed_area(below, whole_ground)
+  spec bank = shape.bank_area(centre, top) + shape.bank_area(below, whole_ground)
+  claim -1 <= bed - shape.bed_area(centre, whole_ground) <= 1
+  claim -1 <= bank - shape.bank_area(centre, whole_ground) <= 1
+
+  wedges_add_up(centre, top)
+  wedges_add_up(centre + shape.rise, top)
+  if shape.rise != 0 {
+    (upper, lower) = (shape.slice(centre, top), shape.slice(below, whole_ground))
+    prove upper + lower == shape.slice(centre, whole_ground)
+    rounding_adds_up(shape.width * upper, shape.width * lower, 2000 * shape.rise.abs())
+  }
+
+  if shape.closing > 0 {
+    rounding_adds_up(
+      wedge(centre + shape.rise, top),
+      wedge(below + shape.rise, whole_ground),
+      2 * shape.closing,
+    )
+  }
+}
 
 proof fn wedge_grows(low: WedgeDepth, high: WedgeDepth, thickness: Thickness) {
   require low <= high
@@ -80,8 +125,17 @@ proof fn wedge_grows_faster(low: WedgeDepth, high: WedgeDepth, step: Size, thick
   if step > 0 { wedge_grows_faster(low, high, step - 1, thickness) }
 }
 
-fn rounded(amount: Size, divisor: Size) -> Int {
-  require divisor > 0
+proof fn wedges_add_up(depth: WedgeDepth, top: Thickness) {
+  require depth - top >= -max_depth - 20_000
+  claim wedge(depth, top) + wedge(depth - top, whole_ground) == wedge(depth, whole_ground)
+}
 
-  (amount + divisor / 2) / divisor
+proof fn rounding_keeps_order(less: Size, more: Size, divisor: Size) {
+  require less <= more and divisor > 0
+  claim rounded(less, divisor) <= rounded(more, divisor)
+}
+
+proof fn rounding_adds_up(a: Size, b: Size, divisor: Size) {
+  require divisor > 0 and a + b <= Size.largest()
+  claim -1 <= rounded(a, divisor) + rounded(b, divisor) - rounded(a + b, divisor) <= 1
 }

@@ -1,0 +1,133 @@
+// The road's cross-section at one station. Lengths are in millimetres.
+must only panic explicitly
+
+import ./design { Design, bank_slope }
+import ./layer { Area, Depth, Shape, deeper_is_larger, layers_add_up, whole_ground }
+import ./survey { SideSlope, Station }
+
+// How far the ground at the centre line is above the road.
+pub type CentreDepth = Int where -7_000_000 <= it <= 7_000_000
+
+// What's dug is split into `soil`, which can be built with, and `rock`, which can't.
+pub data Areas { soil: Area = 0, rock: Area = 0, fill: Area = 0 }
+
+// What joins the road's edge to the hillside. A slope meets the ground `reach` beyond the edge.
+pub type Bank = flush | slope(reach: Int) | wall
+
+// One side of the centre line. `edge_depth` is how far the ground is above the road's edge.
+pub data Side { edge_depth: Depth, bank: Bank, bed_areas: Areas, bank_areas: Areas }
+
+pub data Section { depth: CentreDepth, left: Side, right: Side }
+
+pub fn section_at(station: Station, design: Design, depth: CentreDepth) -> Section {
+  Section {
+    depth,
+    left: side_at(station.left, soil_thickness(station), design, depth),
+    right: side_at(station.right, soil_thickness(station), design, depth),
+  }
+}
+
+pub fn Section.soil(self) -> Int { @total(areas => areas.soil) }
+
+pub fn Section.rock(self) -> Int { @total(areas => areas.rock) }
+
+pub fn Section.fill(self) -> Int { @total(areas => areas.fill) }
+
+fn Section.total(self, part: fn(Areas) -> Area) -> Int {
+  part(@left.bed_areas) + part(@left.bank_areas) + part(@right.bed_areas) + part(@right.bank_areas)
+}
+
+pub fn half_width(design: Design) -> Int { design.width.units * 50 }
+
+fn soil_thickness(station: Station) -> SoilThickness? {
+  station.rock.map(depth => depth.units * 10)
+}
+
+type SoilThickness = Int where 0 <= it <= 30_000
+
+fn side_at(slope: SideSlope, soil: SoilThickness?, design: Design, depth: CentreDepth) -> Side {
+  // A wall is flagged just when the bank wouldn't reach the ground, however far it ran.
+  claim (result.bank == :wall) == not meets_ground(result.edge_depth, slope, design)
+
+  // Nothing is counted beyond a wall, and what's behind it fits over the road's own bed.
+  claim if result.bank == :wall { result.bank_areas == Areas {} }
+
+  // Bare rock yields no soil, and ground without rock yields no rock.
+  claim if soil == 0 { result.bed_areas.soil == 0 and result.bank_areas.soil == 0 }
+  claim if soil is none { result.bed_areas.rock == 0 and result.bank_areas.rock == 0 }
+
+  (cut, fill) = shapes(slope, design)
+  edge_depth = depth + cut.rise
+  Side {
+    edge_depth,
+    bank: bank_from(edge_depth, if edge_depth > 0 { cut.closing } else { fill.closing }),
+    bed_areas: Areas {
+      soil: cut.bed_area(depth, soil else whole_ground),
+      rock: soil.map(thickness => cut.bed_area(depth - thickness, whole_ground)) else 0,
+      fill: fill.bed_area(-depth, whole_ground),
+    },
+    bank_areas: Areas {
+      soil: cut.bank_area(depth, soil else whole_ground),
+      rock: soil.map(thickness => cut.bank_area(depth - thickness, whole_ground)) else 0,
+      fill: fill.bank_area(-depth, whole_ground),
+    },
+  }
+}
+
+// Returns the shape of a cut on this side, and the upside-down shape of a fill.
+fn shapes(slope: SideSlope, design: Design) -> (Shape, Shape) {
+  width = half_width(design)
+  rise = width * slope / 100
+  cut = Shape { width, rise, closing: bank_slope(design.cut_angle) - slope * 10 }
+  fill = Shape { width, rise: -rise, closing: bank_slope(design.fill_angle) + slope * 10 }
+  (cut, fill)
+}
+
+fn bank_from(edge_depth: Depth, closing: Int) -> Bank {
+  if edge_depth == 0 { return :flush }
+  if closing <= 0 { return :wall }
+  :slope(edge_depth.abs() * 1000 / closing)
+}
+
+// Whether the bank has reached the ground at any distance out from the road's edge. A cut's bank
+// climbs from the edge, and a fill's falls. Heights here are in thousandths of a millimetre.
+spec fn meets_ground(edge_depth: Depth, slope: SideSlope, design: Design) -> Bool {
+  any out: Size {
+    if edge_depth > 0 {
+      out * bank_slope(design.cut_angle) >= edge_depth * 1000 + out * slope * 10
+    } else {
+      -out * bank_slope(design.fill_angle) <= edge_depth * 1000 + out * slope * 10
+    }
+  }
+}
+
+// Lowering the road never yields less soil, and never needs more fill.
+pub proof fn lower_digs_more(
+  station: Station,
+  design: Design,
+  shallow: CentreDepth,
+  deep: CentreDepth,
+) {
+  require shallow <= deep
+  claim section_at(station, design, shallow).soil() <= section_at(station, design, deep).soil()
+  claim section_at(station, design, shallow).fill() >= section_at(station, design, deep).fill()
+
+  soil = soil_thickness(station) else whole_ground
+  deeper_is_larger(shapes(station.left, design).0, shallow, deep, soil)
+  deeper_is_larger(shapes(station.right, design).0, shallow, deep, soil)
+  deeper_is_larger(shapes(station.left, design).1, -deep, -shallow, whole_ground)
+  deeper_is_larger(shapes(station.right, design).1, -deep, -shallow, whole_ground)
+}
+
+// Marking rock takes its area out of the soil, to within the rounding of four parts.
+pub proof fn rock_comes_out_of_soil(station: Station, design: Design, depth: CentreDepth) {
+  spec marked = section_at(station, design, depth)
+  spec unmarked = section_at(Station { ..station, rock: none }, design, depth)
+  claim (marked.soil() + marked.rock() - unmarked.soil()).abs() <= 4
+  claim marked.fill() == unmarked.fill()
+
+  if soil_thickness(station) is some(soil) {
+    layers_add_up(shapes(station.left, design).0, depth, soil, depth - soil)
+    layers_add_up(shapes(station.right, design).0, depth, soil, depth - soil)
+  }
+}

@@ -1,0 +1,83 @@
+import ./survey { RockDepth }
+
+const plain = Design { width: 4, cut_angle: 45, fill_angle: 45 }
+
+fn hillside(left: SideSlope, right: SideSlope, rock: RockDepth? = none) -> Station {
+  Station { id: 1, distance: 0, ground: 100, left, right, rock }
+}
+
+test "a road at ground level on a 50% slope is cut on one side and filled on the other" {
+  section = section_at(hillside(50, -50), plain, 0)
+  expect section.left.edge_depth == 1000 and section.left.bank == :slope(2000)
+  expect section.right.edge_depth == -1000 and section.right.bank == :slope(2000)
+  expect (section.soil(), section.rock(), section.fill()) == (2000, 0, 2000)
+}
+
+test "rock is split from the soil above it" {
+  // The whole cut is 12 m², and the rock is a cut of 1 m, which is 5 m².
+  section = section_at(hillside(0, 0, rock: 1), plain, 2000)
+  expect (section.soil(), section.rock(), section.fill()) == (7000, 5000, 0)
+}
+
+test "a bank that's parallel to the ground needs a wall, and only the bed is counted" {
+  section = section_at(hillside(100, -100), plain, 0)
+  expect section.left.bank == :wall and section.right.bank == :wall
+  expect (section.soil(), section.fill()) == (2000, 2000)
+}
+
+test "a bank that's barely steeper than the ground meets it far away" {
+  expect section_at(hillside(0, -99), plain, 0).right.bank == :slope(198_000)
+}
+
+test "steep ground needs no wall if the road is benched into it" {
+  expect section_at(hillside(0, -120), plain, 2400).right.bank == :flush
+  expect section_at(hillside(0, -120), plain, 2620).right.bank == :slope(100)
+  expect section_at(hillside(0, -120), plain, 2399).right.bank == :wall
+}
+
+// Adds up thin upright strips between the ground and the finished road, in square metres.
+fn strips(slope: SideSlope, rock: RockDepth?, design: Design, depth: F64) -> (F64, F64, F64) {
+  edge = F64(design.width) / 2.0
+  ground_slope = F64(slope) / 100.0
+  is_cut = depth + ground_slope * edge > 0.0
+  bank = if is_cut {
+    F64(bank_slope(design.cut_angle))
+  } else {
+    -F64(bank_slope(design.fill_angle))
+  }
+
+  closing = (bank / 1000.0 - ground_slope) * bank.sign()
+  reach = if closing > 0.0001 { (depth + ground_slope * edge).abs() / closing } else { 0.0 }
+  var soil = 0.0, stone = 0.0, fill = 0.0
+  for (from, width) in [(0.0, edge / 1000.0), (edge, reach / 1000.0)] {
+    for strip in 0..1000 {
+      out = from + (F64(strip) + 0.5) * width
+      gap = depth + ground_slope * out - max(out - edge, 0.0) * bank / 1000.0
+      below_soil = rock.map(top => max(gap - F64(top), 0.0)) else 0.0
+      soil += (max(gap, 0.0) - below_soil) * width
+      stone += below_soil * width
+      fill += max(-gap, 0.0) * width
+    }
+  }
+
+  (soil, stone, fill)
+}
+
+type UsualDepth = Int where -6000 <= it <= 6000
+
+test "areas agree with a sum of thin strips" (
+  station: Station,
+  any_design: Design,
+  depth: UsualDepth,
+) {
+  // An even number of decimetres keeps the edge's height a whole number of millimetres.
+  width = any_design.width.units / 2 * 2
+  even = Design { ..any_design, width: survey.Tenths.units(width) }
+  section = section_at(station, even, depth)
+  left = strips(station.left, station.rock, even, F64(depth) / 1000.0)
+  right = strips(station.right, station.rock, even, F64(depth) / 1000.0)
+  tolerance = 0.003 + F64(section.soil() + section.rock() + section.fill()) / 1e8
+  expect (F64(section.soil()) / 1000.0 - left.0 - right.0).abs() <= tolerance
+  expect (F64(section.rock()) / 1000.0 - left.1 - right.1).abs() <= tolerance
+  expect (F64(section.fill()) / 1000.0 - left.2 - right.2).abs() <= tolerance
+}
