@@ -1,0 +1,115 @@
+// Turns cross-sections into volumes. Each station stands for the road halfway to its neighbours,
+// which gives the same totals as the usual method of average end areas.
+must only panic explicitly
+
+import ./design { Design, Shrink }
+import ./section { CentreDepth, Section, lower_digs_more, section_at }
+import ./survey { Hundredths, Station, Survey }
+
+// The road's height at the first station, in metres. The range has room to put any surveyed road
+// wholly under its ground, or wholly above it.
+pub type RoadHeight = Hundredths
+  where -1100 <= it <= 5600, "The road's height is from −1,100 to 5,600 m."
+
+// In tenths of a cubic metre. No entries that the survey and the design allow can exceed this.
+pub type Volume = Int where 0 <= it <= max_volume
+pub const max_volume = 6_000_000_000_000_000
+
+// `fill` is the embankment as it's built. The others are measured in the ground, before digging,
+// and `needed` is the soil that makes that embankment once it has shrunk.
+pub data Volumes { soil: Volume, rock: Volume, fill: Volume, needed: Volume }
+
+// Rock is left out, since it can't be built with.
+pub fn Volumes.surplus(self) -> Int { @soil - @needed }
+
+type Centimetres = Int where 0 <= it <= 200_000
+
+// The part of the road that one station stands for. `climb` is the millimetres that the road has
+// gained since the first station.
+pub data Portion {
+  station: Station,
+  from: Centimetres,
+  to: Centimetres,
+  climb: Int where -500_000 <= it <= 500_000,
+} where from <= to
+
+pub fn portions_of(survey: Survey, design: Design) -> List<Portion> {
+  // The portions cover the road from end to end, with no gap and no overlap.
+  claim result.size == survey.stations.size
+  claim every index, portion in result { portion.station == survey.stations[index] }
+  claim result[0].from == survey.first().distance.units * 10
+  claim result[result.size - 1].to == survey.last().distance.units * 10
+  claim every later in 1..result.size { result[later - 1].to == result[later].from }
+
+  List.filled_by(survey.stations.size, index => portion_at(survey, design, index))
+}
+
+fn portion_at(survey: Survey, design: Design, index: Size) -> Portion {
+  require index < survey.stations.size
+
+  station = survey.stations[index]
+  before = survey.stations[max(index - 1, 0)]
+  after = survey.stations[min(index + 1, survey.stations.size - 1)]
+  Portion {
+    station,
+    from: (before.distance + station.distance).units * 5,
+    to: (station.distance + after.distance).units * 5,
+    climb: (station.distance - survey.first().distance).units * design.grade.units / 10,
+  }
+}
+
+pub fn Portion.depth(self, height: RoadHeight) -> CentreDepth {
+  (@station.ground - height).units * 10 - @climb
+}
+
+pub fn Portion.section(self, design: Design, height: RoadHeight) -> Section {
+  section_at(@station, design, @depth(height))
+}
+
+pub fn Portion.volumes(self, design: Design, height: RoadHeight) -> Volumes {
+  section = @section(design, height)
+  fill = volume_of(section.fill(), @to - @from)
+  Volumes {
+    soil: volume_of(section.soil(), @to - @from),
+    rock: volume_of(section.rock(), @to - @from),
+    fill,
+    needed: soil_for(fill, design.shrink),
+  }
+}
+
+type SectionArea = Int where 0 <= it <= 132_000_000_000_000
+type SectionVolume = Int where 0 <= it <= 2_640_000_000_000_000
+
+fn volume_of(area: SectionArea, length: Centimetres) -> SectionVolume {
+  Int((i128(area) * length + 5000) / 10_000)
+}
+
+fn soil_for(fill: SectionVolume, shrink: Shrink) -> Volume {
+  // Once it's compacted the soil is enough, and a tenth less wouldn't be.
+  claim result * (100 - shrink) >= fill * 100 > (result - 1) * (100 - shrink)
+
+  (fill * 100).ceil_div(100 - shrink)
+}
+
+// Raising the road never adds to a portion's surplus.
+pub proof fn higher_has_less(portion: Portion, design: Design, low: RoadHeight, high: RoadHeight) {
+  require low <= high
+  claim portion.volumes(design, high).surplus() <= portion.volumes(design, low).surplus()
+
+  lower_digs_more(portion.station, design, portion.depth(high), portion.depth(low))
+  (lower, higher) = (portion.section(design, low), portion.section(design, high))
+  length = portion.to - portion.from
+  more_area_needs_more(higher.soil(), lower.soil(), length, design.shrink)
+  more_area_needs_more(lower.fill(), higher.fill(), length, design.shrink)
+}
+
+proof fn more_area_needs_more(
+  less: SectionArea,
+  more: SectionArea,
+  length: Centimetres,
+  shrink: Shrink,
+) {
+  require less <= more
+  claim volume_of(less, length) <= volume_of(more, length)
+  claim soil_for(volume_of(less, length), shrink) <= soil_for(volume_of(more, length), shrink)
+}

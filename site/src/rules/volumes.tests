@@ -1,0 +1,26 @@
+import ./survey { Distance, Ground }
+
+const square_banks = Design { width: 4, cut_angle: 45, fill_angle: 45, shrink: 20 }
+
+fn level(distance: Distance, ground: Ground) -> Station {
+  Station { id: distance.units, distance, ground, left: 0, right: 0 }
+}
+
+test "volumes add up to those of average end areas" {
+  // The cuts are 5, 12 and 0 m², so the stretches are 85 and 180 m³.
+  survey = Survey.of([level(0, 101), level(10, 102), level(40, 100)])
+  soil = portions_of(survey, square_banks).map(it => it.volumes(square_banks, 100).soil)
+  expect soil == [250, 2400, 0] and soil.sum() == 850 + 1800
+}
+
+test "an embankment needs more soil than its own volume" {
+  survey = Survey.of([level(0, 99), level(20, 99)])
+  volumes = portions_of(survey, square_banks)[0].volumes(square_banks, 100)
+  expect volumes == Volumes { soil: 0, rock: 0, fill: 500, needed: 625 }
+}
+
+test "the grade runs from the first station, wherever that is" {
+  survey = Survey.of([level(100, 50), level(130, 50)])
+  depths = portions_of(survey, Design { grade: -7.5 }).map(portion => portion.depth(49))
+  expect depths == [1000, 3250]
+}
