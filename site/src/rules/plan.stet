@@ -1,0 +1,100 @@
+// Puts the rules together: everything that the page shows about a road at one height.
+import ./balance { balanced_height, surplus_at }
+import ./design { Design }
+import ./hauls { Haul, hauls_for, loads_for, pushed_across, rock_out, soil_in, soil_out }
+import ./mass_curve { balance_line, moves_between, running_totals }
+import ./section { Section }
+import ./survey { Distance, Survey }
+import ./volumes { Portion, RoadHeight, Volumes, portions_of }
+
+// The work at one station.
+pub data Site { portion: Portion, section: Section, volumes: Volumes }
+
+// A haul as it's listed, with the number that the drawings know it by.
+pub data Job { key number: Int, haul: Haul, loads: Int }
+
+// `totals` is the running total of surplus soil at the ends of the sites, and `line` has the
+// balance line's height beside each of those.
+pub data Plan {
+  design: Design,
+  height: RoadHeight,
+  sites: List<Site>,
+  totals: List<Int>,
+  line: List<Int>,
+  jobs: List<Job>,
+}
+
+pub fn best_height(survey: Survey, design: Design) -> RoadHeight {
+  spec portions = portions_of(survey, design)
+  claim every other: RoadHeight {
+    surplus_at(portions, design, result).abs() <= surplus_at(portions, design, other).abs()
+  }
+
+  balanced_height(portions_of(survey, design), design)
+}
+
+pub fn plan_at(survey: Survey, design: Design, height: RoadHeight) -> Plan {
+  spec listed = result.jobs.map(job => job.haul)
+  claim result.surplus() == surplus_at(portions_of(survey, design), design, height)
+
+  // The list of hauls builds every embankment from soil alone, and leaves nothing lying.
+  claim every at, site in result.sites {
+    pushed_across(site.volumes) + soil_out(listed, at) == site.volumes.soil
+      and pushed_across(site.volumes) + soil_in(listed, at) == site.volumes.needed
+      and rock_out(listed, at) == site.volumes.rock
+  }
+
+  // No haul is given too few trucks.
+  claim every job in result.jobs {
+    job.loads * design.truck.units * 100 >= job.haul.volume * (100 + design.swell)
+  }
+
+  sites = portions_of(survey, design).map(portion => Site {
+    portion,
+    section: portion.section(design, height),
+    volumes: portion.volumes(design, height),
+  })
+
+  totals = running_totals(sites.map(site => site.volumes.surplus()))
+  line = balance_line(totals, gaps_of(survey))
+  moves = moves_between(totals, line).sorted_by(move => (move.from, move.to))
+  jobs = numbered(hauls_for(sites.map(site => site.volumes), moves), design)
+  Plan { design, height, sites, totals, line, jobs }
+}
+
+fn gaps_of(survey: Survey) -> List<Int> {
+  distances = survey.stations.map(station => station.distance.units)
+  List.filled_by(distances.size - 1, index => distances[index + 1] - distances[index])
+}
+
+fn numbered(listed: [Haul], design: Design) -> List<Job> {
+  claim result.map(job => job.haul) == listed
+  claim every job in result { job.loads == loads_for(job.haul.volume, design) }
+
+  List.filled_by(listed.size, index => Job {
+    number: index + 1,
+    haul: listed[index],
+    loads: loads_for(listed[index].volume, design),
+  })
+}
+
+pub fn Plan.surplus(self) -> Int { @sites.sum(site => site.volumes.surplus()) }
+
+pub fn Plan.soil(self) -> Int { @sites.sum(site => site.volumes.soil) }
+
+pub fn Plan.rock(self) -> Int { @sites.sum(site => site.volumes.rock) }
+
+pub fn Plan.fill(self) -> Int { @sites.sum(site => site.volumes.fill) }
+
+pub fn Plan.needed(self) -> Int { @sites.sum(site => site.volumes.needed) }
+
+pub fn Plan.pushed(self) -> Int { @sites.sum(site => pushed_across(site.volumes)) }
+
+pub fn Plan.loads(self) -> Int { @jobs.sum(job => job.loads) }
+
+pub fn Plan.walls(self) -> Int {
+  @sites.count(site => site.section.left.bank == :wall)
+    + @sites.count(site => site.section.right.bank == :wall)
+}
+
+pub fn Plan.distance_at(self, index: Size) -> Distance { @sites[index].portion.station.distance }
