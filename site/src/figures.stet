@@ -1,0 +1,35 @@
+// How the page writes its numbers.
+import ./rules/survey { Distance, Hundredths }
+
+// Writes a count of tenths, hundredths or the like, as in −1,234.5.
+fn decimal(units: Int, places: Int) -> Text {
+  one = 10.pow(places)
+  sign = if units < 0 { "−" } else { "" }
+  "{sign}{(units.abs() / one).with_commas()}.{(units.abs() % one).zero_pad(places)}"
+}
+
+// A half rounds away from zero, so that a cut and a fill of one size are written alike.
+fn nearest_ten(units: Int) -> Int {
+  (units + if units < 0 { -5 } else { 5 }) / 10
+}
+
+pub fn volume(tenths: Int) -> Text { decimal(tenths, 1) }
+
+pub fn signed_volume(tenths: Int) -> Text {
+  if tenths > 0 { "+{volume(tenths)}" } else { volume(tenths) }
+}
+
+pub fn area(thousandths: Int) -> Text { decimal(nearest_ten(thousandths), 2) }
+
+pub fn length(millimetres: Int) -> Text { decimal(nearest_ten(millimetres), 2) }
+
+pub fn height(metres: Hundredths) -> Text { decimal(metres.units, 2) }
+
+// Stations are usually at whole metres, so a tenth is written only if there is one.
+pub fn distance(metres: Distance) -> Text {
+  if metres.units % 10 == 0 { (metres.units / 10).with_commas() } else { decimal(metres.units, 1) }
+}
+
+expect volume(-12_345) == "−1,234.5" and volume(-5) == "−0.5" and signed_volume(5) == "+0.5"
+expect area(1005) == "1.01" and length(-1005) == "−1.01" and length(-4) == "0.00"
+expect distance(1200) == "1,200" and distance(12.5) == "12.5"

@@ -1,0 +1,33 @@
+// The road that's being worked on, which is saved in the browser, and the plan that follows from
+// it.
+import storage
+import ./examples { Example }
+import ./rules/plan { best_height, plan_at }
+import ./rules/road { Road }
+import ./rules/volumes { RoadHeight }
+
+live saved = storage.slot("road", Example.spur_and_gully.road())
+
+// The height under the pointer during a drag, which isn't saved until the drag ends.
+var trial_height: RoadHeight? = none
+
+pub live current = @saved.value
+pub live best = best_height(@current.survey, @current.design)
+pub live settled_height = @current.held_height else @best
+pub live shown = plan_at(@current.survey, @current.design, @trial_height else @settled_height)
+pub live is_following_balance = @current.held_height is none and @trial_height is none
+
+fn change(make_change: fn(edit Road)) {
+  var changed = copy @current
+  make_change(edit changed)
+  @trial_height = none
+  @saved.set(changed)
+}
+
+pub fn try_height(height: RoadHeight) { @trial_height = height }
+
+pub fn end_trial() { @trial_height = none }
+
+pub fn hold_height(height: RoadHeight) { change(it => it.held_height = height) }
+
+pub fn follow_balance() { change(it => it.held_height = none) }

@@ -1,0 +1,127 @@
+// The answer: the road's height, the controls that change it, and what it comes to.
+import icons { Icon }
+import ../figures
+import ../project
+import ../rules/plan { Plan }
+import ../rules/survey { Hundredths }
+import ../rules/volumes { RoadHeight }
+
+const slider_reach: Hundredths = 3
+
+pub view Verdict() {
+  <header class="verdict">
+    <div>
+      <p class="eyebrow" class.held={not project.is_following_balance}>
+        {standing(project.shown.height, project.best, project.is_following_balance)}
+      </p>
+      <h2>
+        <strong>"{figures.height(project.shown.height)} m"</strong>
+        " at station {figures.distance(project.shown.distance_at(0))} m"
+      </h2>
+      <p class="outcome" role="status">{outcome(project.shown)}</p>
+    </div>
+    <HeightControls/>
+  </header>
+}
+
+fn standing(height: RoadHeight, best: RoadHeight, is_following: Bool) -> Text {
+  if is_following { return "Best balance" }
+  if height == best { return "Held at the balance" }
+  direction = if height > best { "above" } else { "below" }
+  "Held {figures.height((height - best).abs())} m {direction} the balance"
+}
+
+fn outcome(plan: Plan) -> Text {
+  amount = "{figures.volume(plan.surplus().abs())} m³"
+  if plan.surplus() < 0 { return "The embankments are {amount} of soil short." }
+  if plan.surplus() > 0 { return "The digging leaves {amount} of soil to spare." }
+  if plan.needed() > 0 { return "The digging supplies the embankments exactly." }
+  if plan.rock() > 0 {
+    "Only rock is dug, and there's nothing to fill."
+  } else {
+    "There's nothing to dig or to fill."
+  }
+}
+
+view HeightControls() {
+  // The slider's ends ignore a drag that's under way, or they would slide from under the thumb.
+  live lowest = max(min(project.best - slider_reach, project.settled_height), -1100)
+  live highest = min(max(project.best + slider_reach, project.settled_height), 5600)
+
+  <div class="height-controls">
+    <label>
+      "Road height (m)"
+      <input
+        type="number"
+        step="0.01"
+        value={project.shown.height}
+        on.change={project.hold_height(value)}
+      />
+    </label>
+    <button
+      class="primary"
+      disabled={project.is_following_balance}
+      on.click={project.follow_balance()}
+    >
+      <Icon name={icons.scale}/>"Balance"
+    </button>
+    <div class="slider">
+      <small>"More cut"</small>
+      <input
+        type="range"
+        aria-label="Raise or lower the road"
+        min={@lowest}
+        max={@highest}
+        step="0.01"
+        value={project.shown.height}
+        on.input={project.try_height(value)}
+        on.change={project.hold_height(value)}
+        on.blur={project.end_trial()}
+      />
+      <small>"More fill"</small>
+    </div>
+  </div>
+}
+
+pub view Totals(plan: Plan) {
+  <dl class="totals">
+    <Total
+      kind="soil"
+      label="Soil dug"
+      amount="{figures.volume(plan.soil())} m³"
+      note="usable as fill"
+    />
+    <Total
+      kind="fill"
+      label="Soil needed"
+      amount="{figures.volume(plan.needed())} m³"
+      note="compacts to {figures.volume(plan.fill())} m³"
+    />
+    <Total
+      kind="rock"
+      label="Rock dug"
+      amount="{figures.volume(plan.rock())} m³"
+      note="never used as fill"
+    />
+    <Total
+      kind="truck"
+      label="Truckloads"
+      amount={plan.loads().with_commas()}
+      note="in {plan.jobs.size.with_noun("haul", "hauls")}"
+    />
+    <Total
+      kind="wall"
+      label="Walls"
+      amount="{plan.walls()}"
+      note={if plan.walls() == 0 { "every bank lands" } else { "see the sections" }}
+    />
+  </dl>
+}
+
+view Total(kind: Literal, label: Str, amount: Str, note: Str) {
+  <div>
+    <dt><span class="swatch {kind}"></span>{label}</dt>
+    <dd class="amount">{amount}</dd>
+    <dd class="note">{note}</dd>
+  </div>
+}
