@@ -43,3 +43,26 @@ body { background: var(--paper) }
 .swatch.rock { background: var(--rock) }
 .swatch.wall { background: var(--wall) }
 .swatch.truck { background: var(--road) }
+
+main { display: grid; grid-template-columns: minmax(0, 1fr); gap: 1rem; align-items: start }
+.entries, .results { display: grid; grid-template-columns: minmax(0, 1fr); gap: 1rem; align-content: start }
+
+/* On a wide screen the entries stay beside whichever result is being read. */
+@media screen and (min-width: 70rem) {
+  main { grid-template-columns: 28.5rem minmax(0, 1fr) }
+  .answer, .results { grid-column: 2 }
+  .entries { position: sticky; top: 1rem; grid-area: 1 / 1 / span 2; max-height: calc(100dvh - 2rem); overflow-y: auto; scrollbar-width: thin }
+}
+
+.sheet > header:not(.verdict) { display: flex; flex-wrap: wrap; gap: 0.4rem; align-items: center }
+.sheet > header:not(.verdict) h2 { margin: 0 auto 0 0; font-size: 1.15rem }
+.hint { margin: 0; color: var(--muted-foreground); font-size: 0.85rem }
+
+.stations table { table-layout: fixed; min-width: 0 }
+.stations :is(th, td) { padding: 0.1rem 0.12rem; height: auto; min-width: 0 }
+.stations th { padding-block: 0.3rem; font-size: 0.78rem; white-space: normal }
+.stations th:nth-child(2) { width: 22% }
+.stations th:is(:nth-child(3), :nth-child(4)) { width: 15% }
+.stations th:last-child { width: 2.1rem }
+.stations td input { width: 100%; height: 1.9rem; min-height: 0; padding-inline: 0.4rem; text-align: end; font-variant-numeric: tabular-nums; appearance: textfield }
+.stations input::-webkit-inner-spin-button { display: none }

@@ -1,7 +1,10 @@
 // An earthwork calculator for a short forest road. The arithmetic is in rules/, the state is in
 // project.stet, and each part of the page is in views/.
 import icons { Icon }
+import widgets/toasts
 import ./project
+import ./views/design_form { DesignForm }
+import ./views/stations { Stations }
 import ./views/verdict { Totals, Verdict }
 
 view Page() {
@@ -16,6 +19,11 @@ view Page() {
         <Verdict/>
         <Totals plan={project.shown}/>
       </section>
+      <div class="entries">
+        <Stations/>
+        <DesignForm design={project.current.design}/>
+      </div>
     </main>
+    <toasts.ToastList/>
   </div>
 }

@@ -2,8 +2,10 @@
 // it.
 import storage
 import ./examples { Example }
+import ./rules/design { Design }
 import ./rules/plan { best_height, plan_at }
 import ./rules/road { Road }
+import ./rules/survey { Station }
 import ./rules/volumes { RoadHeight }
 
 live saved = storage.slot("road", Example.spur_and_gully.road())
@@ -17,7 +19,7 @@ pub live settled_height = @current.held_height else @best
 pub live shown = plan_at(@current.survey, @current.design, @trial_height else @settled_height)
 pub live is_following_balance = @current.held_height is none and @trial_height is none
 
-fn change(make_change: fn(edit Road)) {
+fn change<E>(make_change: fn(edit Road) fails E) {
   var changed = copy @current
   make_change(edit changed)
   @trial_height = none
@@ -31,3 +33,16 @@ pub fn end_trial() { @trial_height = none }
 pub fn hold_height(height: RoadHeight) { change(it => it.held_height = height) }
 
 pub fn follow_balance() { change(it => it.held_height = none) }
+
+pub fn change_design(make_change: fn(edit Design)) { change(it => make_change(edit it.design)) }
+
+// This and the next two fail with a survey.Refusal, and then change nothing.
+pub fn change_station(id: Int, make_change: fn(edit Station)) {
+  var station = copy @current.survey.stations.first_where(it => it.id == id) else return
+  make_change(edit station)
+  change(it => it.survey = it.survey.changing(station))
+}
+
+pub fn add_station() { change(it => it.survey = it.survey.extended()) }
+
+pub fn remove_station(id: Int) { change(it => it.survey = it.survey.removing(id)) }

@@ -2,12 +2,12 @@
 import json { Json }
 import ./survey { Tenths }
 
-pub type Width = Tenths where 1 <= it <= 20, "The width is from 1 to 20 m."
-pub type Grade = Tenths where -25 <= it <= 25, "The grade is from −25 to 25%."
-pub type BankAngle = Tenths where 10 <= it <= 85, "A bank's angle is from 10° to 85°."
-pub type Shrink = Int where 0 <= it <= 50, "Shrinkage is from 0 to 50%."
-pub type Swell = Int where 0 <= it <= 100, "Swell is from 0 to 100%."
-pub type Capacity = Tenths where 0.5 <= it <= 50, "A truck holds from 0.5 to 50 m³."
+pub type Width = Tenths where 1 <= it <= 20
+pub type Grade = Tenths where -25 <= it <= 25
+pub type BankAngle = Tenths where 10 <= it <= 85
+pub type Shrink = Int where 0 <= it <= 50
+pub type Swell = Int where 0 <= it <= 100
+pub type Capacity = Tenths where 0.5 <= it <= 50
 
 // Angles are in degrees from the horizontal. `shrink` and `swell` are percentages of the soil's
 // volume in the ground: what it loses when it's compacted, and what it gains when it's dug loose.

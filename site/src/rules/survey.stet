@@ -1,4 +1,5 @@
 // What the technician measured on the hillside.
+import fields
 import json { Json }
 
 pub const max_stations = 200
@@ -28,7 +29,18 @@ pub data Station {
   rock: RockDepth? = none,
 }
 
+pub Station is fields.Fields
+
 pub type Refusal = too_few | too_many | same_distance(Distance) | no_room
+
+pub fn Refusal.message(self) -> Text {
+  match self {
+    :too_few => "A road needs at least two stations."
+    :too_many => "A road can have up to {max_stations} stations."
+    :same_distance(distance) => "There can't be two stations at {distance} m."
+    :no_room => "The last station is at 2,000 m, which is as far as a road can go."
+  }
+}
 
 pub type Survey { pub readonly stations: List<Station> }
   claim 2 <= @stations.size <= max_stations
@@ -73,5 +85,5 @@ pub fn Survey.extended(self) -> Survey {
   if last.distance == 2000 { fail Refusal.no_room }
   gap = last.distance - @stations[@stations.size - 2].distance
   id = (@stations.map(station => station.id).max() else 0) + 1
-  Survey.of(@stations + [Station { ..last, id, distance: min(last.distance + gap, 2000) }])
+  Survey.of(copy @stations + [Station { ..last, id, distance: min(last.distance + gap, 2000) }])
 }

@@ -8,8 +8,7 @@ import ./survey { Hundredths, Station, Survey }
 
 // The road's height at the first station, in metres. The range has room to put any surveyed road
 // wholly under its ground, or wholly above it.
-pub type RoadHeight = Hundredths
-  where -1100 <= it <= 5600, "The road's height is from −1,100 to 5,600 m."
+pub type RoadHeight = Hundredths where -1100 <= it <= 5600
 
 // In tenths of a cubic metre. No entries that the survey and the design allow can exceed this.
 pub type Volume = Int where 0 <= it <= max_volume

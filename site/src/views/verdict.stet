@@ -54,6 +54,8 @@ view HeightControls() {
       <input
         type="number"
         step="0.01"
+        min="-1100"
+        max="5600"
         value={project.shown.height}
         on.change={project.hold_height(value)}
       />

@@ -1,0 +1,28 @@
+import test_tabs
+import ../helpers { enter, headline, open_road, totals, worked_road }
+
+with test_tabs
+
+test "each of the design's fields changes its own part of the totals" {
+  (field, text, expected) = each(
+    ("Width", "6", ["180.0 m³", "375.0 m³", "70.0 m³", "46", "1"]),
+    ("Grade", "-5", ["615.0 m³", "0.0 m³", "50.0 m³", "85", "0"]),
+    ("Cut bank", "26.5", ["120.1 m³", "237.5 m³", "60.0 m³", "36", "2"]),
+    ("Fill bank", "63.4", ["110.0 m³", "269.0 m³", "50.0 m³", "37", "0"]),
+    ("Shrinkage", "0", ["110.0 m³", "190.0 m³", "50.0 m³", "26", "1"]),
+    ("Swell", "0", ["110.0 m³", "237.5 m³", "50.0 m³", "25", "1"]),
+    ("Truck", "20", ["110.0 m³", "237.5 m³", "50.0 m³", "18", "1"]),
+  )
+  tab = open_road(worked_road())
+  enter(tab, field, text)
+  expect totals(tab) == expected.map(it => Text(it))
+}
+
+test "the road follows the balance as the entries change, unless its height is held" {
+  tab = open_road(worked_road())
+  enter(tab, "Shrinkage", "50")
+  expect headline(tab)[1] == "100.00 m"
+  tab.click("Balance")
+  enter(tab, "Shrinkage", "20")
+  expect headline(tab)[..2] == ["Best balance", "99.65 m"]
+}

@@ -1,0 +1,109 @@
+// The table in which the survey is entered.
+import icons { Icon }
+import extra/data_table
+import widgets/toasts
+import ../figures
+import ../project
+import ../rules/survey { Station }
+
+const columns = [
+  data_table.column("distance", "Station (m)", sortable: false, numeric: true),
+  data_table.column("ground", "Ground (m)", sortable: false, numeric: true),
+  data_table.column("left", "Left (%)", sortable: false, numeric: true),
+  data_table.column("right", "Right (%)", sortable: false, numeric: true),
+  data_table.column("rock", "Rock at (m)", sortable: false, numeric: true),
+  data_table.column("remove", "", sortable: false, has_data: false),
+]
+
+pub view Stations() {
+  live table =
+    data_table.table(project.current.survey.stations, it => "{it.id}", columns, is_paged: false)
+
+  <section class="sheet stations" aria-labelledby="stations-title">
+    <header>
+      <h2 id="stations-title">"Stations"</h2>
+      <button class="small" on.click={add()}><Icon name={icons.plus}/>"Add station"</button>
+    </header>
+    <data_table.Table table={@table} label="Stations" cards={false} cell={StationCell}/>
+    <p class="hint">
+      "A side slope is positive where the ground climbs away from the centre line. "
+      <b>"Rock at"</b>
+      " marks all below that depth as unusable: 0 is bare rock, and blank is none."
+    </p>
+  </section>
+}
+
+view StationCell(station: Station, field: Text) {
+  place = "at {figures.distance(station.distance)} m"
+
+  match field {
+    "distance" => <input
+      type="number"
+      step="0.1"
+      id="distance-{station.id}"
+      min="0"
+      max="2000"
+      aria-label="Distance of the station {place}"
+      value={station.distance}
+      on.change={change(station.id, it => it.distance = value)}
+    />
+    "ground" => <input
+      type="number"
+      step="0.01"
+      min="-500"
+      max="5000"
+      aria-label="Ground {place}"
+      value={station.ground}
+      on.change={change(station.id, it => it.ground = value)}
+    />
+    "left" => <input
+      type="number"
+      min="-200"
+      max="200"
+      aria-label="Left slope {place}"
+      value={station.left}
+      on.change={change(station.id, it => it.left = value)}
+    />
+    "right" => <input
+      type="number"
+      min="-200"
+      max="200"
+      aria-label="Right slope {place}"
+      value={station.right}
+      on.change={change(station.id, it => it.right = value)}
+    />
+    "rock" => <input
+      type="number"
+      step="0.01"
+      placeholder="none"
+      min="0"
+      max="30"
+      aria-label="Depth to unusable rock {place}"
+      value={station.rock}
+      on.change={change(station.id, it => it.rock = value)}
+    />
+    else => <button
+      class="ghost icon small"
+      aria-label="Remove the station {place}"
+      disabled={project.current.survey.stations.size <= 2}
+      on.click={remove(station.id)}
+    >
+      <Icon name={icons.x}/>
+    </button>
+  }
+}
+
+fn change(id: Int, make_change: fn(edit Station)) {
+  project.change_station(id, make_change) catch refusal {
+    toasts.show(refusal.message(), kind: :error)
+  }
+}
+
+fn add() {
+  project.add_station() catch refusal { return toasts.show(refusal.message(), kind: :error) }
+  Window.focus("distance-{project.current.survey.last().id}")
+}
+
+fn remove(id: Int) {
+  project.remove_station(id) catch refusal { toasts.show(refusal.message(), kind: :error) }
+}

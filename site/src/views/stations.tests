@@ -1,0 +1,68 @@
+import test_tabs { BrowserTab, css, role }
+import ../helpers { enter, headline, open_road, totals, worked_road }
+
+with test_tabs
+
+fn distances(tab: BrowserTab) -> List<Text> {
+  List.filled_by(tab.count(css("[id^=distance-]")), row => {
+    tab.value(css(".stations tr:nth-child({row + 1} of :has(input)) [id^=distance-]"))
+  })
+}
+
+test "each of a station's entries changes the totals" {
+  tab = open_road(worked_road())
+  enter(tab, "Ground at 20 m", "101")
+  expect totals(tab)[..2] == ["260.0 m³", "50.0 m³"]
+  enter(tab, "Left slope at 60 m", "0")
+  expect totals(tab)[..2] == ["220.0 m³", "50.0 m³"]
+  enter(tab, "Right slope at 60 m", "-50")
+  expect totals(tab)[1] == "50.0 m³" and totals(tab)[4] == "0"
+}
+
+test "marking rock takes it out of the soil, and clearing the mark puts it back" {
+  tab = open_road(worked_road())
+  enter(tab, "Depth to unusable rock at 0 m", "0")
+  expect totals(tab)[..3] == ["40.0 m³", "237.5 m³", "120.0 m³"]
+  enter(tab, "Depth to unusable rock at 0 m", "")
+  expect totals(tab)[..3] == ["160.0 m³", "237.5 m³", "0.0 m³"]
+}
+
+test "a station that's moved past another takes its place in the order" {
+  tab = open_road(worked_road())
+  enter(tab, "Distance of the station at 20 m", "75.5")
+  expect distances(tab) == ["0.0", "60.0", "75.5"] and tab.value("Ground at 75.5 m") == "99.00"
+}
+
+test "a station can't be moved onto another" {
+  tab = open_road(worked_road())
+  enter(tab, "Distance of the station at 20 m", "60")
+  expect tab.is_visible("There can't be two stations at 60.0 m.")
+  expect distances(tab) == ["0.0", "20.0", "60.0"]
+}
+
+test "an entry that's out of range, or left blank, changes nothing" {
+  tab = open_road(worked_road())
+  before = totals(tab)
+  for (field, text) in [
+    ("Ground at 0 m", ""),
+    ("Left slope at 0 m", "300"),
+    ("Depth to unusable rock at 0 m", "-1"),
+    ("Truck", "0"),
+    ("Shrinkage", "100"),
+  ] {
+    enter(tab, field, text)
+    tab.focus("Road height (m)")
+    expect totals(tab) == before
+  }
+
+  expect tab.value("Truck") == "10.0" and tab.has_text(css("body"), "less than or equal to 50")
+}
+
+test "stations are added at the end, and removed until two are left" {
+  tab = open_road(worked_road())
+  tab.click("Add station")
+  expect tab.is_focused("Distance of the station at 100 m")
+  tab.click("Remove the station at 0 m")
+  tab.click("Remove the station at 60 m")
+  expect distances(tab) == ["20.0", "100.0"] and tab.is_disabled("Remove the station at 20 m")
+}
