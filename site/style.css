@@ -13,6 +13,8 @@
   --rock: light-dark(#77747f, #9b98a5);
   --wall: light-dark(#bf2350, #ff6f96);
   --ground: light-dark(#5d8a4a, #84b36f);
+  --sky: light-dark(#f6f9f9, #1b2022);
+  --bedrock: light-dark(#d3d1d3, #3b3a40);
   --earth: light-dark(#ebe7d6, #2a2d25);
   --road: light-dark(#2b2a27, #f0ede4);
 }
@@ -66,3 +68,15 @@ main { display: grid; grid-template-columns: minmax(0, 1fr); gap: 1rem; align-it
 .stations th:last-child { width: 2.1rem }
 .stations td input { width: 100%; height: 1.9rem; min-height: 0; padding-inline: 0.4rem; text-align: end; font-variant-numeric: tabular-nums; appearance: textfield }
 .stations input::-webkit-inner-spin-button { display: none }
+
+/* The parts that the drawings share. */
+polyline { fill: none; stroke-linejoin: round }
+polygon.earth { fill: var(--earth) }
+polygon.bedrock { fill: var(--bedrock) }
+polygon.soil { fill: var(--soil) }
+polygon.rock { fill: var(--rock) }
+polygon.fill { fill: var(--fill) }
+polyline.ground { stroke: var(--ground); stroke-width: 2; stroke-linecap: round }
+polyline.bank { stroke: var(--road); stroke-width: 1 }
+polyline.road { stroke: var(--road); stroke-width: 3.5 }
+polyline.wall { stroke: var(--wall); stroke-width: 5 }

@@ -4,6 +4,7 @@ import icons { Icon }
 import widgets/toasts
 import ./project
 import ./views/design_form { DesignForm }
+import ./views/sections { Sections }
 import ./views/stations { Stations }
 import ./views/verdict { Totals, Verdict }
 
@@ -22,6 +23,9 @@ view Page() {
       <div class="entries">
         <Stations/>
         <DesignForm design={project.current.design}/>
+      </div>
+      <div class="results">
+        <Sections plan={project.shown}/>
       </div>
     </main>
     <toasts.ToastList/>

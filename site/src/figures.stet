@@ -23,11 +23,13 @@ pub fn area(thousandths: Int) -> Text { decimal(nearest_ten(thousandths), 2) }
 
 pub fn length(millimetres: Int) -> Text { decimal(nearest_ten(millimetres), 2) }
 
-pub fn height(metres: Hundredths) -> Text { decimal(metres.units, 2) }
+pub fn metres(value: F64) -> Text { length((value * 1000.0).round().to_int_clamped()) }
+
+pub fn height(value: Hundredths) -> Text { decimal(value.units, 2) }
 
 // Stations are usually at whole metres, so a tenth is written only if there is one.
-pub fn distance(metres: Distance) -> Text {
-  if metres.units % 10 == 0 { (metres.units / 10).with_commas() } else { decimal(metres.units, 1) }
+pub fn distance(value: Distance) -> Text {
+  if value.units % 10 == 0 { (value.units / 10).with_commas() } else { decimal(value.units, 1) }
 }
 
 expect volume(-12_345) == "−1,234.5" and volume(-5) == "−0.5" and signed_volume(5) == "+0.5"

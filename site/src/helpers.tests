@@ -1,5 +1,6 @@
 import json
 import test_tabs { BrowserTab, css, open_blank_tab }
+import ./drawing/geometry { Point, point }
 import ./rules/design { Design }
 import ./rules/road { Road }
 import ./rules/survey { Station, Survey }
@@ -38,4 +39,24 @@ pub fn totals(tab: BrowserTab) -> List<Text> { tab.texts(css(".totals .amount"))
 
 pub fn headline(tab: BrowserTab) -> List<Text> {
   tab.texts(css(".eyebrow, .verdict strong, .outcome"))
+}
+
+// Reads back the corners of the one polygon or polyline that matches.
+pub fn corners(tab: BrowserTab, selector: Str) -> List<Point> {
+  text = tab.attribute(css(selector), "points") else panic("{selector} has no points")
+  text.words().list().map(pair => {
+    (x, y) = pair.utf8_lossy().cut(',')
+    point(x.to_float() else panic("x is a number"), y?.to_float() else panic("y is a number"))
+  })
+}
+
+// Returns a polygon's area, in square pixels.
+pub fn area_within(polygon: [Point]) -> F64 {
+  var twice = 0.0
+  for index, from in polygon {
+    to = polygon[(index + 1) % polygon.size]
+    twice += from.x * to.y - to.x * from.y
+  }
+
+  twice.abs() / 2.0
 }

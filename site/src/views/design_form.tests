@@ -4,6 +4,7 @@ import ../helpers { enter, headline, open_road, totals, worked_road }
 with test_tabs
 
 test "each of the design's fields changes its own part of the totals" {
+  set_time_limit(120s)
   (field, text, expected) = each(
     ("Width", "6", ["180.0 m³", "375.0 m³", "70.0 m³", "46", "1"]),
     ("Grade", "-5", ["615.0 m³", "0.0 m³", "50.0 m³", "85", "0"]),

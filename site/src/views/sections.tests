@@ -1,0 +1,52 @@
+import test_tabs { BrowserTab, css }
+import ../helpers { area_within, corners, enter, open_road, worked_road }
+
+with test_tabs
+
+test "each section gives its depth, its areas and its stakes" {
+  tab = open_road(worked_road())
+  expect tab.texts(css(".section h3 small"))
+    == ["2.00 m cut at the centre", "1.00 m fill at the centre", "at ground level"]
+  expect tab.texts(css(".area"))
+    == ["Soil 7.00 m²", "Rock 5.00 m²", "Fill 5.00 m²", "Soil 2.00 m²", "Fill 2.00 m²"]
+  expect tab.texts(css(".stake")) == [
+    "Left: top of cut 4.00 m out, 2.00 m up",
+    "Right: top of cut 4.00 m out, 2.00 m up",
+    "Left: toe of fill 3.00 m out, 1.00 m down",
+    "Right: toe of fill 3.00 m out, 1.00 m down",
+    "Left: top of cut 4.00 m out, 2.00 m up",
+    "Right: needs a wall, 2.00 m high",
+  ]
+}
+
+// Returns the square metres of one material that a card draws on its left and on its right.
+fn drawn(tab: BrowserTab, card: Int, kind: Str) -> List<Text> {
+  bed = corners(tab, ".section:first-child g:first-child .road")
+  scale = (bed[0].x - bed[1].x) / 2.0
+  [1, 2].map(side => {
+    polygon = corners(tab, ".section:nth-child({card}) g:nth-child({side}) .{kind}")
+    (area_within(polygon) / scale / scale).to_fixed(1)
+  })
+}
+
+test "the shapes that are drawn have those areas, all at one scale" {
+  tab = open_road(worked_road())
+  expect drawn(tab, 1, "soil") == ["3.5", "3.5"] and drawn(tab, 1, "rock") == ["2.5", "2.5"]
+  expect drawn(tab, 2, "fill") == ["2.5", "2.5"] and drawn(tab, 2, "soil") == ["0.0", "0.0"]
+  expect drawn(tab, 3, "soil") == ["2.0", "0.0"] and drawn(tab, 3, "fill") == ["0.0", "2.0"]
+}
+
+test "a wall is drawn upright, down from the right-hand edge" {
+  tab = open_road(worked_road())
+  [top, foot] = corners(tab, ".section .wall") else panic("a wall has two ends")
+  expect top == corners(tab, ".section:nth-child(3) g:nth-child(2) .road")[1]
+  expect foot.x == top.x and foot.y > top.y and top.x > 150.0
+}
+
+test "a bank that only just meets the ground is pointed out" {
+  tab = open_road(worked_road())
+  enter(tab, "Right slope at 60 m", "-95")
+  expect tab.count(css(".section .wall")) == 0
+  expect tab.texts(css(".long"))
+    == ["Right: toe of fill 40.00 m out, 38.00 m down. That's a long bank, so consider a wall."]
+}
