@@ -80,3 +80,7 @@ polyline.ground { stroke: var(--ground); stroke-width: 2; stroke-linecap: round 
 polyline.bank { stroke: var(--road); stroke-width: 1 }
 polyline.road { stroke: var(--road); stroke-width: 3.5 }
 polyline.wall { stroke: var(--wall); stroke-width: 5 }
+
+.chart { display: block; width: 100%; font-size: 12px; font-variant-numeric: tabular-nums }
+.axes line { stroke: var(--foreground); stroke-opacity: 0.09 }
+.axes text { fill: var(--muted-foreground) }

@@ -3,6 +3,7 @@
 import icons { Icon }
 import widgets/toasts
 import ./project
+import ./views/along { AlongTheRoad }
 import ./views/design_form { DesignForm }
 import ./views/sections { Sections }
 import ./views/stations { Stations }
@@ -25,6 +26,7 @@ view Page() {
         <DesignForm design={project.current.design}/>
       </div>
       <div class="results">
+        <AlongTheRoad plan={project.shown}/>
         <Sections plan={project.shown}/>
       </div>
     </main>

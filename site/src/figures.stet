@@ -27,10 +27,15 @@ pub fn metres(value: F64) -> Text { length((value * 1000.0).round().to_int_clamp
 
 pub fn height(value: Hundredths) -> Text { decimal(value.units, 2) }
 
-// Stations are usually at whole metres, so a tenth is written only if there is one.
-pub fn distance(value: Distance) -> Text {
-  if value.units % 10 == 0 { (value.units / 10).with_commas() } else { decimal(value.units, 1) }
+// An axis's round value is written with no more places than it needs.
+pub fn tick(value: F64) -> Text {
+  tenths = (value * 10.0).round().to_int_clamped()
+  if tenths % 10 != 0 { return decimal(tenths, 1) }
+  "{if tenths < 0 { "−" } else { "" }}{(tenths.abs() / 10).with_commas()}"
 }
+
+// Stations are usually at whole metres, so a tenth is written only if there is one.
+pub fn distance(value: Distance) -> Text { tick(F64(value)) }
 
 expect volume(-12_345) == "−1,234.5" and volume(-5) == "−0.5" and signed_volume(5) == "+0.5"
 expect area(1005) == "1.01" and length(-1005) == "−1.01" and length(-4) == "0.00"
