@@ -84,3 +84,8 @@ polyline.wall { stroke: var(--wall); stroke-width: 5 }
 .chart { display: block; width: 100%; font-size: 12px; font-variant-numeric: tabular-nums }
 .axes line { stroke: var(--foreground); stroke-opacity: 0.09 }
 .axes text { fill: var(--muted-foreground) }
+
+.results table { font-variant-numeric: tabular-nums }
+.results :is(th, td) { height: auto; padding-block: 0.3rem; white-space: nowrap }
+.hauls tr.lit { --row-background: var(--selected) }
+.haul-number { display: inline-block; min-width: 1.5rem; border-radius: 1rem; background: var(--secondary); font-size: 0.85rem; font-weight: 600; text-align: center }

@@ -5,6 +5,7 @@ import widgets/toasts
 import ./project
 import ./views/along { AlongTheRoad }
 import ./views/design_form { DesignForm }
+import ./views/haul_list { HaulList }
 import ./views/sections { Sections }
 import ./views/stations { Stations }
 import ./views/verdict { Totals, Verdict }
@@ -27,6 +28,7 @@ view Page() {
       </div>
       <div class="results">
         <AlongTheRoad plan={project.shown}/>
+        <HaulList plan={project.shown}/>
         <Sections plan={project.shown}/>
       </div>
     </main>

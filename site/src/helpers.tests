@@ -60,3 +60,11 @@ pub fn area_within(polygon: [Point]) -> F64 {
 
   twice.abs() / 2.0
 }
+
+// Returns a table's rows, each as its cells with a bar between them.
+pub fn table_rows(tab: BrowserTab, selector: Str) -> List<Text> {
+  columns = tab.count(css("{selector} thead th"))
+  tab.texts(css("{selector} tbody tr:not([aria-hidden]) > *"))
+    .chunks(columns)
+    .map(row => row.join(" | "))
+}

@@ -1,0 +1,55 @@
+// The hauls in words, as they're listed on the page.
+import fields
+import ./figures
+import ./rules/plan { Job, Plan }
+import ./rules/survey { Tenths }
+
+pub table Material | label: Str {
+  soil             | "Soil"
+  rock             | "Rock"
+}
+
+// `distance` is none for a trip to the tip or from the pit, since the page doesn't know where they
+// are.
+pub data HaulRow {
+  number: Int,
+  material: Material,
+  from: Text,
+  to: Text,
+  distance: Tenths?,
+  volume: Tenths,
+  loads: Int,
+}
+
+pub HaulRow is fields.Fields
+
+pub fn haul_row(plan: Plan, job: Job) -> HaulRow {
+  route = job.haul.route
+  (from, to) = match route {
+    :along(cut, fill) => (station_name(plan, cut), station_name(plan, fill))
+    :from_pit(fill) => ("Borrow pit", station_name(plan, fill))
+    :soil_to_tip(cut) | :rock_to_tip(cut) => (station_name(plan, cut), "Spoil tip")
+  }
+
+  HaulRow {
+    number: job.number,
+    material: if route is :rock_to_tip(_) { :rock } else { :soil },
+    from,
+    to,
+    distance: if route is :along(cut, fill) {
+      (plan.distance_at(cut) - plan.distance_at(fill)).abs()
+    } else {
+      none
+    },
+    volume: Tenths.units(job.haul.volume),
+    loads: job.loads,
+  }
+}
+
+pub fn HaulRow.summary(self) -> Text {
+  "Haul {@number}: {@from} → {@to}, {figures.volume(@volume.units)} m³ in {@loads.with_noun("load", "loads")}"
+}
+
+fn station_name(plan: Plan, index: Size) -> Text {
+  "Station {figures.distance(plan.distance_at(index))} m"
+}

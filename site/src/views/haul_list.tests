@@ -1,0 +1,34 @@
+import test_tabs { css }
+import ../examples { Example }
+import ../helpers { enter, open_road, table_rows, worked_road }
+
+with test_tabs
+
+test "the hauls are those worked out by hand" {
+  tab = open_road(worked_road())
+  expect table_rows(tab, ".hauls") == [
+    "1 | Soil | Station 0 m | Station 20 m | 20 | 70.0 | 9",
+    "2 | Rock | Station 0 m | Spoil tip | off site | 50.0 | 7",
+    "3 | Soil | Borrow pit | Station 20 m | off site | 117.5 | 15",
+    "4 | Soil | Borrow pit | Station 60 m | off site | 10.0 | 2",
+  ]
+  expect tab.texts(css(".pushed"))[0].starts_with("40.0 m³ needs no truck")
+}
+
+test "with soil to spare, the nearest goes to the fill and the rest to the tip" {
+  // At 99.5 m the cuts are 80.0 and 87.5 m³, and the fills need 84.4 and 28.2 m³.
+  tab = open_road(worked_road())
+  enter(tab, "Road height (m)", "99.5")
+  expect table_rows(tab, ".hauls") == [
+    "1 | Soil | Station 0 m | Station 20 m | 20 | 80.0 | 10",
+    "2 | Soil | Station 60 m | Station 20 m | 40 | 4.4 | 1",
+    "3 | Rock | Station 0 m | Spoil tip | off site | 82.5 | 11",
+    "4 | Soil | Station 60 m | Spoil tip | off site | 54.9 | 7",
+  ]
+}
+
+test "a road on level ground has no hauls, and says so" {
+  tab = open_road(Example.blank.road())
+  expect tab.is_visible("Nothing has to go by truck.") and tab.count(css(".pushed")) == 0
+  expect tab.is_visible("There's nothing to dig or to fill.")
+}
