@@ -12,6 +12,8 @@
   --fill: light-dark(#3b8bb8, #62aed8);
   --rock: light-dark(#77747f, #9b98a5);
   --wall: light-dark(#bf2350, #ff6f96);
+  --haul: light-dark(#e6b422, #b98f14);
+  --off-site: light-dark(#7b52ab, #b796e0);
   --ground: light-dark(#5d8a4a, #84b36f);
   --sky: light-dark(#f6f9f9, #1b2022);
   --bedrock: light-dark(#d3d1d3, #3b3a40);
@@ -44,7 +46,9 @@ body { background: var(--paper) }
 .swatch.fill { background: var(--fill) }
 .swatch.rock { background: var(--rock) }
 .swatch.wall { background: var(--wall) }
-.swatch.truck { background: var(--road) }
+.swatch.haul { background: var(--haul) }
+.swatch.off-site { background: var(--off-site) }
+.legend { display: flex; flex-wrap: wrap; gap: 0.1rem 1.2rem }
 
 main { display: grid; grid-template-columns: minmax(0, 1fr); gap: 1rem; align-items: start }
 .entries, .results { display: grid; grid-template-columns: minmax(0, 1fr); gap: 1rem; align-content: start }

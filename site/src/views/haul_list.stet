@@ -6,8 +6,8 @@ import ../rules/plan { Plan }
 import ../spotlight
 
 const columns = [
-  data_table.column("number", "Haul"),
-  data_table.column("material", "Material"),
+  data_table.column("number", "Haul", width: 72),
+  data_table.column("material", "Material", width: 110),
   data_table.column("from", "From", sortable: false),
   data_table.column("to", "To", sortable: false),
   data_table.column("distance", "Distance (m)", numeric: true),

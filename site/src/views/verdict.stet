@@ -106,7 +106,7 @@ pub view Totals(plan: Plan) {
       note="never used as fill"
     />
     <Total
-      kind="truck"
+      kind="haul"
       label="Truckloads"
       amount={plan.loads().with_commas()}
       note="in {plan.jobs.size.with_noun("haul", "hauls")}"
