@@ -93,3 +93,6 @@ polyline.wall { stroke: var(--wall); stroke-width: 5 }
 .results :is(th, td) { height: auto; padding-block: 0.3rem; white-space: nowrap }
 .hauls tr.lit { --row-background: var(--selected) }
 .haul-number { display: inline-block; min-width: 1.5rem; border-radius: 1rem; background: var(--secondary); font-size: 0.85rem; font-weight: 600; text-align: center }
+
+#sketch { margin: 0 }
+#sketch figcaption { margin-top: 0.35rem; text-align: center }

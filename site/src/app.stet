@@ -1,16 +1,26 @@
 // An earthwork calculator for a short forest road. The arithmetic is in rules/, the state is in
 // project.stet, and each part of the page is in views/.
 import icons { Icon }
+import page
 import widgets/toasts
 import ./project
 import ./views/along { AlongTheRoad }
 import ./views/design_form { DesignForm }
 import ./views/haul_list { HaulList }
+import ./views/overview { Overview }
 import ./views/sections { Sections }
 import ./views/stations { Stations }
-import ./views/verdict { Totals, Verdict }
 
 view Page() {
+  // The wide drawings have a unit to a pixel, so that their labels are one size on any screen.
+  var drawing_width = 800.0
+
+  task measure {
+    await page.watch_rect("#sketch", box => if box is some(found) {
+      @drawing_width = max(found.width, 240.0)
+    })
+  }
+
   <div class="app">
     <header class="masthead">
       <Icon name={icons.mountain}/>
@@ -18,16 +28,13 @@ view Page() {
       <p>"Find the height at which a road's digging builds its own embankments."</p>
     </header>
     <main>
-      <section class="sheet answer" aria-label="The balance">
-        <Verdict/>
-        <Totals plan={project.shown}/>
-      </section>
+      <Overview plan={project.shown} width={@drawing_width}/>
       <div class="entries">
         <Stations/>
         <DesignForm design={project.current.design}/>
       </div>
       <div class="results">
-        <AlongTheRoad plan={project.shown}/>
+        <AlongTheRoad plan={project.shown} width={@drawing_width}/>
         <HaulList plan={project.shown}/>
         <Sections plan={project.shown}/>
       </div>

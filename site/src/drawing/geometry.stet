@@ -31,6 +31,16 @@ pub fn range_of(values: [F64]) -> (F64, F64) {
   (low, high)
 }
 
+// Returns the indexes of the labels to show, leaving out each that would run into the one before.
+pub fn spaced_out(positions: [F64]) -> List<Int> {
+  var shown: List<Int> = [0]
+  for index, position in positions {
+    if (position - positions[shown[shown.size - 1]]).abs() >= 40.0 { shown.push(index) }
+  }
+
+  shown
+}
+
 // Returns the part of a polygon where `margin`, which has to be linear, is above zero.
 pub fn clipped(polygon: [Point], margin: fn(Point) -> F64) -> List<Point> {
   var kept = List<Point>()

@@ -1,5 +1,5 @@
 // What the charts along the road have in common. They share one scale of distance, so they line up.
-import ../drawing/geometry { Point, Scale, point, points_text }
+import ../drawing/geometry { Point, Scale, point, points_text, spaced_out }
 import ../figures
 import ../rules/plan { Plan, Site }
 
@@ -36,7 +36,7 @@ pub fn ends_of(site: Site) -> (F64, F64) {
 }
 
 pub view Axes(chart: Chart, plan: Plan) {
-  labelled = labelled_stations(chart, plan)
+  labelled = spaced_out(plan.sites.map(site => chart.along.at(F64(site.portion.station.distance))))
 
   <g class="axes">
     for index, value in chart.up.ticks(32.0) key index {
@@ -56,17 +56,4 @@ pub view Axes(chart: Chart, plan: Plan) {
       }
     }
   </g>
-}
-
-// Leaves out each station whose label would run into the one before.
-fn labelled_stations(chart: Chart, plan: Plan) -> List<Int> {
-  var labelled = List<Int>(), free_from = 0.0
-  for index in 0..plan.sites.size {
-    x = chart.along.at(F64(plan.distance_at(index)))
-    if x < free_from { continue }
-    labelled.push(index)
-    free_from = x + 40.0
-  }
-
-  labelled
 }

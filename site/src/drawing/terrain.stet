@@ -1,0 +1,99 @@
+// A model of the hillside with the road built, for the sketch. The survey says nothing about the
+// ground between stations, so that's blended from the stations on either side.
+//
+// The model is in metres, and is seen from the downhill side. Its heights have the road's grade
+// taken out, so that a long climb doesn't shrink the picture.
+import ../rules/plan { Plan }
+import ./geometry { Point, blend, point }
+import ./outline { Half, left_half, right_half }
+
+// How much ground is shown beyond each edge of the road.
+pub const verge = 12.0
+
+const slice_count = 80.0
+
+// A cut across the road, `share` of the way along it. `road` is the road's height above the ground
+// at the first station.
+pub data Slice { share: F64, road: F64, far: Half, near: Half }
+
+pub fn is_uphill_on_left(plan: Plan) -> Bool {
+  plan.sites.sum(site => site.portion.station.left - site.portion.station.right) >= 0
+}
+
+// Returns the slice at each station.
+pub fn surveyed_slices(plan: Plan) -> List<Slice> {
+  (first, last) = (plan.distance_at(0), plan.distance_at(plan.sites.size - 1))
+  is_left_far = is_uphill_on_left(plan)
+  plan.sites.map(site => {
+    (left, right) = (left_half(site, plan.design), right_half(site, plan.design))
+    (far, near) = if is_left_far { (left, right) } else { (right, left) }
+    share = F64(site.portion.station.distance - first) / F64(last - first)
+    Slice { share, road: F64(plan.height - plan.sites[0].portion.station.ground), far, near }
+  })
+}
+
+// Adds enough slices between the surveyed ones for the banks to look smooth.
+pub fn filled_in(surveyed: [Slice], banks: Banks) -> List<Slice> {
+  var slices: List<Slice> = [surveyed[0]]
+  for later in 1..surveyed.size {
+    (from, to) = (surveyed[later - 1], surveyed[later])
+    steps = ((to.share - from.share) * slice_count).ceil().to_int_clamped(1, 100)
+    for step in 1..=steps {
+      part = F64(step) / F64(steps)
+      slices.push(Slice {
+        share: blend(from.share, to.share, part),
+        road: from.road,
+        far: half_between(from.far, to.far, part, banks),
+        near: half_between(from.near, to.near, part, banks),
+      })
+    }
+  }
+
+  slices
+}
+
+// The banks' slopes, as a rise over a run of 1.
+pub data Banks { cut: F64, fill: F64 }
+
+// A wall or a bed of rock runs halfway to the next station, as it does in the volumes.
+fn half_between(from: Half, to: Half, part: F64, banks: Banks) -> Half {
+  nearest = if part < 0.5 { from } else { to }
+  ground = Half {
+    ..nearest,
+    depth: blend(from.depth, to.depth, part),
+    slope: blend(from.slope, to.slope, part),
+  }
+
+  spread = spread_of(nearest, ground.is_cut(), banks)
+  if spread == 0.0 { return Half { ..ground, reach: 0.0, has_wall: true } }
+  blended =
+    blend(spread_of(from, ground.is_cut(), banks), spread_of(to, ground.is_cut(), banks), part)
+  Half { ..ground, reach: ground.ground(ground.edge).y.abs() * blended, has_wall: false }
+}
+
+// How far a bank runs for each metre between the road's edge and the ground. It's 0 at a wall.
+fn spread_of(half: Half, is_cut: Bool, banks: Banks) -> F64 {
+  closing = if is_cut { banks.cut - half.slope } else { banks.fill + half.slope }
+  if closing > 0.0001 { 1.0 / closing } else { 0.0 }
+}
+
+// Returns the road's edge, the top of any rock in the bank, the end of the bank, and the rim of the
+// picture, which may crop the bank.
+pub fn surface_of(half: Half) -> List<Point> {
+  is_cropped = half.reach > verge
+  end = if is_cropped {
+    point(half.edge + verge, half.stake().y * verge / half.reach)
+  } else {
+    half.stake()
+  }
+
+  rim = if is_cropped { end } else { half.ground(half.edge + verge) }
+  rock = rocky_share(half)
+  [point(half.edge, 0.0), point(blend(half.edge, end.x, rock), end.y * rock), end, rim]
+}
+
+fn rocky_share(half: Half) -> F64 {
+  depth = half.ground(half.edge).y
+  rock_depth = half.rock_depth else return 0.0
+  if rock_depth < depth and not half.has_wall { 1.0 - rock_depth / depth } else { 0.0 }
+}

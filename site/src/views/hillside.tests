@@ -1,0 +1,41 @@
+import test_tabs { BrowserTab, css }
+import ../examples { Example }
+import ../helpers { corners, enter, open_road, worked_road }
+
+with test_tabs
+
+fn shows(tab: BrowserTab, surface: Str) -> Bool {
+  tab.count(css(".face[data-surface={surface}]")) > 0
+}
+
+// Returns the station at which the first arrow's head lands on the road.
+fn first_arrow_ends_at(tab: BrowserTab) -> Int? {
+  head = corners(tab, "g:first-of-type.arrow polygon")[0]
+  [1, 2, 3].first_where(station => {
+    line = corners(tab, ".station-line:nth-of-type({station})")
+    head.x.is_near((line[3].x + line[4].x) / 2.0, 0.1)
+  })
+}
+
+test "the sketch has an arrow for each haul, which points to where the soil goes" {
+  tab = open_road(worked_road())
+  expect tab.count(css(".arrow")) == 4 and tab.count(css(".arrow.rock")) == 1
+  expect first_arrow_ends_at(tab) == 2
+  tab.hover(css(".haul-number", text: "2"))
+  expect tab.texts(css("figcaption")) == ["Haul 2: Station 0 m → Spoil tip, 50.0 m³ in 7 loads"]
+  expect tab.count(css(".arrow.rock.lit")) == 1
+}
+
+test "a wall and rock are sketched only where there are some" {
+  tab = open_road(worked_road())
+  expect ["soil", "fill", "rock", "wall"].all(surface => shows(tab, surface))
+  enter(tab, "Right slope at 60 m", "-50")
+  enter(tab, "Depth to unusable rock at 0 m", "")
+  expect not shows(tab, "wall") and not shows(tab, "rock")
+}
+
+test "a road is seen from its downhill side" {
+  tab = open_road(Example.rolling_bench.road())
+  expect corners(tab, ".station-line:first-of-type")[0].x
+    > corners(tab, ".station-line:last-of-type")[0].x
+}
