@@ -8,6 +8,7 @@ import ./views/along { AlongTheRoad }
 import ./views/design_form { DesignForm }
 import ./views/haul_list { HaulList }
 import ./views/overview { Overview }
+import ./views/quantities { Quantities }
 import ./views/sections { Sections }
 import ./views/stations { Stations }
 
@@ -37,6 +38,7 @@ view Page() {
         <AlongTheRoad plan={project.shown} width={@drawing_width}/>
         <HaulList plan={project.shown}/>
         <Sections plan={project.shown}/>
+        <Quantities plan={project.shown}/>
       </div>
     </main>
     <toasts.ToastList/>
