@@ -96,3 +96,5 @@ polyline.wall { stroke: var(--wall); stroke-width: 5 }
 
 #sketch { margin: 0 }
 #sketch figcaption { margin-top: 0.35rem; text-align: center }
+
+.toolbar { display: flex; gap: 0.15rem; margin-left: auto }

@@ -2,7 +2,9 @@
 // project.stet, and each part of the page is in views/.
 import icons { Icon }
 import page
+import widgets/shortcuts
 import widgets/toasts
+import widgets/tooltips
 import ./project
 import ./views/along { AlongTheRoad }
 import ./views/design_form { DesignForm }
@@ -11,8 +13,18 @@ import ./views/overview { Overview }
 import ./views/quantities { Quantities }
 import ./views/sections { Sections }
 import ./views/stations { Stations }
+import ./views/toolbar { Toolbar }
+
+type Step = back | forward
+
+const commands = [
+  shortcuts.Command { id: Step.back, label: "Undo", keys: "mod+z" },
+  shortcuts.Command { id: Step.forward, label: "Redo", keys: "mod+shift+z" },
+]
 
 view Page() {
+  var listener = shortcuts.Listener()
+
   // The wide drawings have a unit to a pixel, so that their labels are one size on any screen.
   var drawing_width = 800.0
 
@@ -22,11 +34,20 @@ view Page() {
     })
   }
 
-  <div class="app">
+  fn press(event: KeyEvent) {
+    step = @listener.press(event, commands) else return
+    match step {
+      :back => project.step_back()
+      :forward => project.step_forward()
+    }
+  }
+
+  <div class="app" on.keydown={press(event)}>
     <header class="masthead">
       <Icon name={icons.mountain}/>
       <h1>"Cut and Fill Balance"</h1>
       <p>"Find the height at which a road's digging builds its own embankments."</p>
+      <Toolbar/>
     </header>
     <main>
       <Overview plan={project.shown} width={@drawing_width}/>
@@ -42,5 +63,6 @@ view Page() {
       </div>
     </main>
     <toasts.ToastList/>
+    <tooltips.Tooltips/>
   </div>
 }

@@ -1,6 +1,7 @@
 // The road that's being worked on, which is saved in the browser, and the plan that follows from
 // it.
 import storage
+import extra/undo
 import ./examples { Example }
 import ./rules/design { Design }
 import ./rules/plan { best_height, plan_at }
@@ -8,7 +9,11 @@ import ./rules/road { Road }
 import ./rules/survey { Station }
 import ./rules/volumes { RoadHeight }
 
-live saved = storage.slot("road", Example.spur_and_gully.road())
+var history = undo.History<Road>.new(max_steps: 200)
+
+// Undo would erase another tab's work, so a change from there clears the history.
+live saved =
+  storage.slot("road", Example.spur_and_gully.road(), on.outside_change: @history.clear())
 
 // The height under the pointer during a drag, which isn't saved until the drag ends.
 var trial_height: RoadHeight? = none
@@ -18,13 +23,31 @@ pub live best = best_height(@current.survey, @current.design)
 pub live settled_height = @current.held_height else @best
 pub live shown = plan_at(@current.survey, @current.design, @trial_height else @settled_height)
 pub live is_following_balance = @current.held_height is none and @trial_height is none
+pub live can_undo = @history.can_undo()
+pub live can_redo = @history.can_redo()
 
 fn change<E>(make_change: fn(edit Road) fails E) {
   var changed = copy @current
-  make_change(edit changed)
-  @trial_height = none
-  @saved.set(changed)
+  @history.change(edit changed, make_change)
+  show(changed)
 }
+
+fn show(road: Road) {
+  @trial_height = none
+  @saved.set(road)
+}
+
+pub fn step_back() {
+  var earlier = copy @current
+  if @history.undo(edit earlier) { show(earlier) }
+}
+
+pub fn step_forward() {
+  var later = copy @current
+  if @history.redo(edit later) { show(later) }
+}
+
+pub fn open(road: Road) { change(it => it = copy road) }
 
 pub fn try_height(height: RoadHeight) { @trial_height = height }
 

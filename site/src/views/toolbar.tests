@@ -1,0 +1,49 @@
+import test_tabs { open_tab }
+import ../helpers { enter, headline, open_road, totals, worked_road }
+
+with test_tabs
+
+test "starting from another road can be undone and redone" {
+  tab = open_road(worked_road())
+  expect tab.is_disabled("Undo") and tab.is_disabled("Redo")
+  tab.click("Start from")
+  tab.click("A blank road")
+  expect totals(tab)[0] == "0.0 m³"
+  tab.click("Undo")
+  expect totals(tab)[0] == "110.0 m³" and tab.is_disabled("Undo")
+  tab.click("Redo")
+  expect totals(tab)[0] == "0.0 m³"
+}
+
+test "the keys bring back a station that was removed, and remove it again" {
+  tab = open_road(worked_road())
+  tab.click("Remove the station at 20 m")
+  tab.press("control+z")
+  expect tab.value("Ground at 20 m") == "99.00"
+  tab.press("control+shift+z")
+  expect tab.count("Ground at 20 m") == 0
+}
+
+test "an entry that's refused, or that changes nothing, leaves nothing to undo" {
+  tab = open_road(worked_road())
+  enter(tab, "Distance of the station at 20 m", "60")
+  enter(tab, "Width", "4")
+  expect tab.is_disabled("Undo")
+}
+
+test "two tabs share the road, and neither can undo the other's work" {
+  first = open_road(worked_road())
+  second = open_tab("/")
+  enter(first, "Road height (m)", "99")
+  enter(second, "Width", "6")
+  expect first.value("Width") == "6.0" and headline(second)[1] == "99.00 m"
+  expect first.is_disabled("Undo") and second.is_enabled("Undo")
+}
+
+test "the page still works when the browser can't save" {
+  tab = open_road(worked_road())
+  tab.set_storage_full(true)
+  enter(tab, "Shrinkage", "0")
+  enter(tab, "Swell", "0")
+  expect totals(tab) == ["110.0 m³", "190.0 m³", "50.0 m³", "20", "1"]
+}
