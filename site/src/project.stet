@@ -6,7 +6,7 @@ import ./examples { Example }
 import ./rules/design { Design }
 import ./rules/plan { best_height, plan_at }
 import ./rules/road { Road }
-import ./rules/survey { Station }
+import ./rules/survey { Station, Survey }
 import ./rules/volumes { RoadHeight }
 
 var history = undo.History<Road>.new(max_steps: 200)
@@ -58,6 +58,9 @@ pub fn hold_height(height: RoadHeight) { change(it => it.held_height = height) }
 pub fn follow_balance() { change(it => it.held_height = none) }
 
 pub fn change_design(make_change: fn(edit Design)) { change(it => make_change(edit it.design)) }
+
+// A height that was held on the old ground would mean nothing on the new.
+pub fn replace_survey(survey: Survey) { open(Road { survey, design: @current.design }) }
 
 // This and the next two fail with a survey.Refusal, and then change nothing.
 pub fn change_station(id: Int, make_change: fn(edit Station)) {

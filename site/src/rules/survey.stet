@@ -8,16 +8,16 @@ pub type Tenths = Decimal(1)
 pub type Hundredths = Decimal(2)
 
 // In metres along the road.
-pub type Distance = Tenths where 0 <= it <= 2000, "A distance is from 0 to 2,000 m."
+pub type Distance = Tenths where 0 <= it <= 2000
 
 // In metres above any datum.
-pub type Ground = Hundredths where -500 <= it <= 5000, "A ground height is from −500 to 5,000 m."
+pub type Ground = Hundredths where -500 <= it <= 5000
 
 // In percent. It's positive where the ground climbs away from the centre line.
-pub type SideSlope = Int where -200 <= it <= 200, "A side slope is from −200 to 200%."
+pub type SideSlope = Int where -200 <= it <= 200
 
 // In metres below the surface, where 0 is bare rock.
-pub type RockDepth = Hundredths where 0 <= it <= 30, "Rock is from 0 to 30 m down."
+pub type RockDepth = Hundredths where 0 <= it <= 30
 
 // Left and right are as seen by someone who walks toward the greater distances.
 pub data Station {

@@ -5,6 +5,7 @@ import widgets/toasts
 import ../figures
 import ../project
 import ../rules/survey { Station }
+import ./paste_dialog { PasteDialog }
 
 const columns = [
   data_table.column("distance", "Station (m)", sortable: false, numeric: true),
@@ -16,12 +17,16 @@ const columns = [
 ]
 
 pub view Stations() {
+  var is_pasting = false
   live table =
     data_table.table(project.current.survey.stations, it => "{it.id}", columns, is_paged: false)
 
   <section class="sheet stations" aria-labelledby="stations-title">
     <header>
       <h2 id="stations-title">"Stations"</h2>
+      <button class="ghost small" on.click={@is_pasting = true}>
+        <Icon name={icons.clipboard_paste}/>"Paste"
+      </button>
       <button class="small" on.click={add()}><Icon name={icons.plus}/>"Add station"</button>
     </header>
     <data_table.Table table={@table} label="Stations" cards={false} cell={StationCell}/>
@@ -30,6 +35,7 @@ pub view Stations() {
       <b>"Rock at"</b>
       " marks all below that depth as unusable: 0 is bare rock, and blank is none."
     </p>
+    if @is_pasting { <PasteDialog on.close={@is_pasting = false}/> }
   </section>
 }
 

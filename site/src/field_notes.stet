@@ -1,0 +1,78 @@
+// Reads stations that were pasted from a spreadsheet or typed as lines of text.
+import ./rules/survey {
+  Distance, Ground, Hundredths, RockDepth, SideSlope, Station, Survey, Tenths,
+}
+
+// A sentence for the person who pasted the text.
+pub data Problem { message: Text }
+
+// Each line has a distance, a ground height, two side slopes and perhaps a depth to rock. Blank
+// lines are skipped, and so is a first row of headings.
+pub fn read_stations(text: Str) -> Survey {
+  var stations = List<Station>(), is_first = true
+  for index, line in text.replace("−", "-").lines() {
+    cells = cells_of(line)
+    if cells.is_empty() { continue }
+    is_heading =
+      replace(edit is_first, false) and not cells.any(cell => Hundredths.read(cell) is not none)
+    if is_heading { continue }
+    station = station_from(cells, index) catch problem {
+      fail Problem { message: "Line {index + 1}: {problem.message}" }
+    }
+
+    stations.push(station)
+  }
+
+  Survey.of(stations) catch refusal { fail Problem { message: refusal.message() } }
+}
+
+// Between tabs or semicolons a comma is a decimal mark, and elsewhere it separates the cells.
+fn cells_of(line: Str) -> List<Text> {
+  var cells = if line.has('\t') or line.has(';') {
+    line.replace(";", "\t").split('\t').list().map(cell => with_decimal_point(cell.trim()))
+  } else if line.has(',') {
+    line.split(',').list().map(cell => Text(cell.trim()))
+  } else {
+    line.split(' ').list().filter(cell => not cell.is_empty()).map(cell => Text(cell))
+  }
+
+  while cells.last() == "" { _ = cells.pop() }
+
+  cells
+}
+
+// A comma with three digits after it may mark thousands, so it's left to be refused.
+fn with_decimal_point(cell: Str) -> Text {
+  (whole, some(fraction)) = cell.cut(',') else return cell
+  if fraction.size <= 2 { "{whole}.{fraction}" } else { cell }
+}
+
+fn station_from(cells: [Text], id: Int) -> Station {
+  if not (4 <= cells.size <= 5) {
+    fail Problem {
+      message: "it needs 4 numbers, or 5 with a depth to rock, and it has {cells.size}.",
+    }
+  }
+
+  distance =
+    distance_from(cells[0]) else fail unlike(cells[0], "a distance from 0 to 2000 m, to a tenth")
+  ground =
+    ground_from(cells[1]) else fail unlike(cells[1], "a height from -500 to 5000 m, to a hundredth")
+  left = slope_from(cells[2]) else fail unlike(cells[2], "a whole percentage from -200 to 200")
+  right = slope_from(cells[3]) else fail unlike(cells[3], "a whole percentage from -200 to 200")
+  if cells.size == 4 { return Station { id, distance, ground, left, right } }
+  rock = rock_from(cells[4]) else fail unlike(cells[4], "a depth from 0 to 30 m, to a hundredth")
+  Station { id, distance, ground, left, right, rock }
+}
+
+fn distance_from(cell: Str) -> Distance? { Distance.of(try Tenths.read(cell)) }
+
+fn ground_from(cell: Str) -> Ground? { Ground.of(try Hundredths.read(cell)) }
+
+fn slope_from(cell: Str) -> SideSlope? {
+  SideSlope.of(try (cell.strip_suffix("%") else cell).to_int())
+}
+
+fn rock_from(cell: Str) -> RockDepth? { RockDepth.of(try Hundredths.read(cell)) }
+
+fn unlike(cell: Str, wanted: Str) -> Problem { Problem { message: "“{cell}” isn't {wanted}." } }

@@ -1,0 +1,37 @@
+test "tabs, semicolons, commas and spaces all separate the cells" {
+  text = each(
+    "Station\tGround\tLeft\tRight\tRock\r\n0\t412.1\t24%\t-20%\t\r\n20.5\t414\t30\t-26\t1.5\r\n",
+    "0;412,1;24;-20;\n20,5;414;30;−26;1,5",
+    "0, 412.10, 24, -20,\n20.5, 414, +30, -26, 1.5",
+    "  0  412.1  24  -20\n20.5 414 30 -26 1.5\n\n",
+  )
+  expect read_stations(text).stations.map(it => Station { ..it, id: 0 }) == [
+    Station { id: 0, distance: 0, ground: 412.1, left: 24, right: -20 },
+    Station { id: 0, distance: 20.5, ground: 414, left: 30, right: -26, rock: 1.5 },
+  ]
+}
+
+fn problem_with(text: Str) -> Text {
+  _ = read_stations(text) catch problem { return problem.message }
+  "none"
+}
+
+test "a mistake is pointed to by its line" {
+  expect problem_with("0 100 0 0\n\n20 100 0")
+    == "Line 3: it needs 4 numbers, or 5 with a depth to rock, and it has 3."
+  expect problem_with("0 100 0 0\n20 100 0 250")
+    == "Line 2: “250” isn't a whole percentage from -200 to 200."
+  expect problem_with("0 100 0 0\n0 101 0 0") == "There can't be two stations at 0.0 m."
+  expect problem_with("") == "A road needs at least two stations."
+}
+
+test "a slip in the first row doesn't pass for a heading" {
+  expect problem_with("O 100 0 0\n20 100 0 0\n40 100 0 0")
+    .starts_with("Line 1: “O” isn't a distance")
+}
+
+test "thousands aren't taken for decimals, and an empty cell doesn't shift the rest" {
+  expect problem_with("0\t1,200\t0\t0\n20\t1,201\t0\t0")
+    .starts_with("Line 1: “1,200” isn't a height")
+  expect problem_with("0\t100\t\t5\t1\n20\t100\t0\t0").starts_with("Line 1: “” isn't a whole")
+}

@@ -1,0 +1,1 @@
+textarea { min-height: 11rem; max-height: 50vh; font-family: var(--font-mono, monospace) }
