@@ -98,3 +98,19 @@ polyline.wall { stroke: var(--wall); stroke-width: 5 }
 #sketch figcaption { margin-top: 0.35rem; text-align: center }
 
 .toolbar { display: flex; gap: 0.15rem; margin-left: auto }
+
+@media screen and (max-width: 40rem) {
+  .app { padding-inline: 0.5rem }
+  .sheet { padding-inline: 0.75rem }
+  .masthead > p { margin-left: 0 }
+  .toolbar { flex: 1 0 100%; justify-content: space-between }
+  .toolbar button > span { position: absolute; width: 1px; overflow: hidden; clip-path: inset(50%) }
+}
+
+@media print {
+  body { background: none }
+  .app { padding: 0 }
+  .app button:not(th *), #sketch figcaption { display: none }
+  main, .entries, .results { display: block }
+  .sheet { padding: 0 0 1.5rem; border: 0; break-inside: avoid }
+}

@@ -1,4 +1,5 @@
 // The hauls in words, as they're listed on the page.
+import csv
 import fields
 import ./figures
 import ./rules/plan { Job, Plan }
@@ -48,6 +49,33 @@ pub fn haul_row(plan: Plan, job: Job) -> HaulRow {
 
 pub fn HaulRow.summary(self) -> Text {
   "Haul {@number}: {@from} → {@to}, {figures.volume(@volume.units)} m³ in {@loads.with_noun("load", "loads")}"
+}
+
+pub fn hauls_as_csv(rows: [HaulRow]) -> Text {
+  var writer = csv.Writer.for_people(',')
+  writer.write_row([
+    "Haul",
+    "Material",
+    "From",
+    "To",
+    "Distance (m)",
+    "Volume in the ground (m3)",
+    "Truckloads",
+  ])
+  for row in rows {
+    distance = row.distance.map(metres => "{metres}") else ""
+    writer.write_row([
+      "{row.number}",
+      row.material.label,
+      row.from,
+      row.to,
+      distance,
+      "{row.volume}",
+      "{row.loads}",
+    ])
+  }
+
+  writer.take_text()
 }
 
 fn station_name(plan: Plan, index: Size) -> Text {

@@ -1,7 +1,9 @@
 // The list of hauls, in truckloads.
+import browser
+import icons { Icon }
 import extra/data_table
 import ../figures
-import ../haul_rows { HaulRow, haul_row }
+import ../haul_rows { HaulRow, haul_row, hauls_as_csv }
 import ../rules/plan { Plan }
 import ../spotlight
 
@@ -22,9 +24,13 @@ pub view HaulList(plan: Plan) {
   <section class="sheet hauls" aria-labelledby="hauls-title">
     <header>
       <h2 id="hauls-title">"Hauls"</h2>
-      <p class="hint">
-        "Volumes are measured in the ground. Each haul swells by {plan.design.swell}%, and is rounded up to whole loads of {plan.design.truck} m³."
-      </p>
+      <button
+        class="ghost small"
+        disabled={@rows.is_empty()}
+        on.click={Files.download(File([hauls_as_csv(@rows)], "hauls.csv"))}
+      >
+        <Icon name={icons.download}/>"Download CSV"
+      </button>
     </header>
     <data_table.Table
       table={@table}
@@ -44,11 +50,14 @@ pub view HaulList(plan: Plan) {
         />
       }
     </data_table.Table>
-    if plan.pushed() > 0 {
-      <p class="hint pushed">
-        "{figures.volume(plan.pushed())} m³ needs no truck: it's pushed across the road, from a station's cut to its own fill."
-      </p>
-    }
+    <p class="hint">
+      "Volumes are measured in the ground. Each haul swells by {plan.design.swell}%, and is rounded up to whole loads of {plan.design.truck} m³. "
+      if plan.pushed() > 0 {
+        <span class="pushed">
+          "{figures.volume(plan.pushed())} m³ needs no truck: it's pushed across the road, from a station's cut to its own fill."
+        </span>
+      }
+    </p>
   </section>
 }
 

@@ -1,3 +1,4 @@
+import csv
 import test_tabs { css }
 import ../examples { Example }
 import ../helpers { enter, open_road, table_rows, worked_road }
@@ -31,4 +32,15 @@ test "a road on level ground has no hauls, and says so" {
   tab = open_road(Example.blank.road())
   expect tab.is_visible("Nothing has to go by truck.") and tab.count(css(".pushed")) == 0
   expect tab.is_visible("There's nothing to dig or to fill.")
+}
+
+test "the download has the same hauls" {
+  tab = open_road(worked_road())
+  tab.click("Download CSV")
+  expect csv.rows(tab.downloads()[0].text(), ',')[1..].map(row => row.join(" | ")) == [
+    "1 | Soil | Station 0 m | Station 20 m | 20.0 | 70.0 | 9",
+    "2 | Rock | Station 0 m | Spoil tip |  | 50.0 | 7",
+    "3 | Soil | Borrow pit | Station 20 m |  | 117.5 | 15",
+    "4 | Soil | Borrow pit | Station 60 m |  | 10.0 | 2",
+  ]
 }

@@ -1,4 +1,5 @@
-import test_tabs { open_tab }
+import json
+import test_tabs { BrowserTab, css, open_tab }
 import ../helpers { enter, headline, open_road, totals, worked_road }
 
 with test_tabs
@@ -46,4 +47,39 @@ test "the page still works when the browser can't save" {
   enter(tab, "Shrinkage", "0")
   enter(tab, "Swell", "0")
   expect totals(tab) == ["110.0 m³", "190.0 m³", "50.0 m³", "20", "1"]
+}
+
+fn choose_file(tab: BrowserTab, text: Str) {
+  tab.add_file("road.json", "application/json", text.bytes)
+  tab.type(css("input[type=file]"), "road.json")
+}
+
+test "a road that's saved opens in another browser" {
+  tab = open_road(worked_road())
+  tab.click("Save")
+  other = open_tab("/", browser: "office")
+  choose_file(other, tab.downloads()[0].text())
+  expect totals(other) == totals(tab) and headline(other) == headline(tab)
+}
+
+test "a file that isn't a sound road is turned down" {
+  tab = open_road(worked_road())
+  saved = json.encode(worked_road())
+  choose_file(
+    tab,
+    each(
+      "",
+      "\{}",
+      saved.replace(`"distance":20.0`, `"distance":70.0`),
+      saved.replace(`"shrink":20`, `"shrink":100`),
+    ),
+  )
+  expect tab.is_visible("That file isn't a road that this page saved.") and tab.is_disabled("Undo")
+}
+
+test "stations that share an id in a file are still edited one at a time" {
+  tab = open_tab("/")
+  choose_file(tab, json.encode(worked_road()).replace(`"id":2`, `"id":1`))
+  enter(tab, "Ground at 20 m", "98.25")
+  expect tab.value("Ground at 0 m") == "102.00" and tab.value("Ground at 20 m") == "98.25"
 }
