@@ -1,4 +1,4 @@
-import test_tabs { css, open_tab }
+import test_tabs { css, open_tab, wait }
 import ./helpers { enter, headline, open_road, totals, worked_road }
 
 with test_tabs
@@ -39,5 +39,17 @@ test "a height that can't be used is turned down" {
   for text in ["9000", "", "99.999"] {
     enter(tab, "Road height (m)", text)
     expect headline(tab)[1] == "100.00 m"
+  }
+}
+
+test "no figure is pushed off a phone or a small laptop" {
+  tab = open_tab("/")
+  tab.resize(each(390, 1140), 800)
+  wait(1s)
+  expect not tab.overflows_horizontally(css("html"))
+  for sheet in [".stations", ".hauls", ".quantities"] {
+    (frame, last) =
+      (tab.bounding_box(css(sheet)), tab.bounding_box(css("{sheet} thead th:last-child")))
+    expect last.x + last.width <= frame.x + frame.width
   }
 }

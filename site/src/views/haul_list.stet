@@ -8,13 +8,13 @@ import ../rules/plan { Plan }
 import ../spotlight
 
 const columns = [
-  data_table.column("number", "Haul", width: 72),
-  data_table.column("material", "Material", width: 110),
+  data_table.column("number", "#"),
+  data_table.column("material", "Material"),
   data_table.column("from", "From", sortable: false),
   data_table.column("to", "To", sortable: false),
   data_table.column("distance", "Distance (m)", numeric: true),
   data_table.column("volume", "Volume (m³)", numeric: true),
-  data_table.column("loads", "Truckloads", numeric: true),
+  data_table.column("loads", "Loads", numeric: true),
 ]
 
 pub view HaulList(plan: Plan) {

@@ -32,7 +32,7 @@ pub view Hillside(plan: Plan, width: F64) {
         plan={plan}
         job={job}
         course={course_of(job, picture.markers)}
-        weight={1.2 + 4.3 * (F64(job.haul.volume) / largest).sqrt()}
+        weight={1.2 + min(width / 180.0, 4.3) * (F64(job.haul.volume) / largest).sqrt()}
       />
     }
   </svg>

@@ -7,3 +7,6 @@
 .band:nth-of-type(odd) polygon { fill-opacity: 0.3 }
 .band.lit polygon { fill-opacity: 0.9 }
 .band text { fill: var(--foreground); font-weight: 600; pointer-events: none }
+
+/* The labels of a very large total may need more than the margin. */
+.mass { overflow: visible }

@@ -66,7 +66,7 @@ view Band(plan: Plan, job: Job, corners: [Point]) {
   >
     <title>{haul_row(plan, job).summary()}</title>
     <polygon points={points_text(corners)}/>
-    if thickness >= 13.0 and length >= 44.0 {
+    if thickness >= 22.0 and length >= 44.0 {
       <text x={(start + end) / 2.0} y={y + 4.0} text-anchor="middle">
         if end > start { "{name} →" } else { "← {name}" }
       </text>

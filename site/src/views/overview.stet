@@ -10,11 +10,14 @@ pub view Overview(plan: Plan, width: F64) {
     <Verdict/>
     <figure id="sketch">
       <Hillside plan={plan} width={width}/>
-      <figcaption class="hint">
+      <figcaption class="hint legend">
         if plan.jobs.first_where(job => job.number == spotlight.number) is some(job) {
           <b>{haul_row(plan, job).summary()}</b>
         } else {
-          "A sketch from the downhill side, not to scale. Point at an arrow to see its haul."
+          <span>"A sketch from the downhill side, not to scale"</span>
+          <span><span class="swatch haul"></span>"Soil along the road"</span>
+          <span><span class="swatch off-site"></span>"Soil off or onto the site"</span>
+          <span><span class="swatch rock"></span>"Rock to the tip"</span>
         }
       </figcaption>
     </figure>

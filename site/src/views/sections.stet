@@ -73,7 +73,8 @@ fn centre_text(depth: Int) -> Text {
 }
 
 view Area(kind: Literal, label: Str, area: Int) {
-  if area > 0 {
+  // A sliver that would be written as 0.00 is left out.
+  if area >= 5 {
     <span class="area"><span class="swatch {kind}"></span>"{label} {figures.area(area)} m²"</span>
   }
 }

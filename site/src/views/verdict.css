@@ -9,10 +9,14 @@ h2 strong { margin-right: 0.3rem; color: var(--foreground); font: 600 2.6rem/1.2
 .slider { display: flex; grid-column: 1 / -1; gap: 0.5rem; align-items: center; white-space: nowrap }
 .slider input { flex: 1; min-width: 0 }
 
-.totals { display: grid; grid-template-columns: repeat(auto-fit, minmax(8.5rem, 1fr)); gap: 1rem; margin: 0 }
+.totals { display: grid; grid-template-columns: repeat(5, auto); gap: 0.75rem 1rem; margin: 0 }
 .totals dt, .totals .note { color: var(--muted-foreground); font-size: 0.85rem }
 .totals dd { margin: 0 }
 .totals .amount { font-size: 1.35rem; font-weight: 600; font-variant-numeric: tabular-nums; overflow-wrap: anywhere }
 
-@media (max-width: 40rem) { .height-controls { flex-grow: 1 } }
+@media (max-width: 40rem) {
+  .height-controls { flex-grow: 1 }
+  .totals { grid-template-columns: 1fr 1fr }
+}
+
 @media print { .height-controls { display: none } }
