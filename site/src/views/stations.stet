@@ -4,7 +4,7 @@ import extra/data_table
 import widgets/toasts
 import ../figures
 import ../project
-import ../rules/survey { Station }
+import ../rules/survey { Station, max_stations }
 import ./paste_dialog { PasteDialog }
 
 const columns = [
@@ -16,10 +16,13 @@ const columns = [
   data_table.column("remove", "", sortable: false, has_data: false),
 ]
 
+// One page holds every station. An unpaged table would draw only the rows in view, and a new
+// station's field has to be there to take the focus.
+const all_rows = data_table.Query { page_size: max_stations }
+
 pub view Stations() {
   var is_pasting = false
-  live table =
-    data_table.table(project.current.survey.stations, it => "{it.id}", columns, is_paged: false)
+  live table = data_table.table(project.current.survey.stations, it => "{it.id}", columns, all_rows)
 
   <section class="sheet stations" aria-labelledby="stations-title">
     <header>
