@@ -1,5 +1,6 @@
 import test_tabs { css, open_tab, wait }
 import ./helpers { enter, headline, open_road, totals, worked_road }
+import ./rules/design { Design }
 import ./rules/road { Road }
 import ./rules/survey { Distance, Ground, Station, Survey }
 
@@ -76,4 +77,44 @@ test "the longest survey can be finished, and then takes no more" {
   expect tab.is_focused("Distance of the station at 1,990 m") and tab.count(css(".section")) == 200
   tab.click("Add station")
   expect tab.is_visible("A road can have up to 200 stations.")
+}
+
+test "a slider that's brought back to where it began leaves the road following the balance" {
+  tab = open_tab("/")
+  slider = "Raise or lower the road"
+  middle = tab.bounding_box(slider).width / 2.0
+  tab.point_at(slider, middle, 8.0)
+  tab.pointer_down()
+  tab.point_at(slider, middle + 40.0, 8.0)
+  expect headline(tab)[0].ends_with("above the balance")
+  tab.point_at(slider, middle, 8.0)
+  tab.pointer_up()
+  expect headline(tab)[0] == "Best balance"
+}
+
+test "the wildest entries are still drawn" {
+  set_time_limit(120s)
+  survey = Survey.of([
+    Station { id: 1, distance: 0, ground: -500, left: 17, right: -17, rock: 30 },
+    Station { id: 2, distance: 0.1, ground: 5000, left: 200, right: -200, rock: 0 },
+    Station { id: 3, distance: 2000, ground: 5000, left: 17, right: 17 },
+  ])
+  design = Design {
+    width: 20,
+    grade: -25,
+    cut_angle: 10,
+    fill_angle: 10,
+    shrink: 50,
+    swell: 100,
+    truck: 0.5,
+  }
+
+  tab = open_road(Road { survey, design, held_height: each(none, -1100, 5600) })
+  expect tab.count(css("svg.chart")) == 3 and tab.count(css(".section > svg")) == 3
+  expect tab.count(css("[points*=NaN], [d*=NaN], [points*=nf], [d*=nf]")) == 0
+}
+
+test "clicking and typing at random breaks nothing" {
+  set_time_limit(120s)
+  open_tab("/").run_random_steps(60)
 }

@@ -49,7 +49,10 @@ pub fn step_forward() {
 
 pub fn open(road: Road) { change(it => it = copy road) }
 
-pub fn try_height(height: RoadHeight) { @trial_height = height }
+// A slider that's let go where it began reports no change, so that height doesn't count as a trial.
+pub fn try_height(height: RoadHeight) {
+  @trial_height = if height == @settled_height { none } else { height }
+}
 
 pub fn end_trial() { @trial_height = none }
 
@@ -66,9 +69,9 @@ pub fn replace_survey(survey: Survey) { open(Road { survey, design: @current.des
 pub fn change_station(id: Int, make_change: fn(edit Station)) {
   var station = copy @current.survey.stations.first_where(it => it.id == id) else return
   make_change(edit station)
-  change(it => it.survey = it.survey.changing(station))
+  change(it => it.set_survey(it.survey.changing(station)))
 }
 
-pub fn add_station() { change(it => it.survey = it.survey.extended()) }
+pub fn add_station() { change(it => it.set_survey(it.survey.extended())) }
 
-pub fn remove_station(id: Int) { change(it => it.survey = it.survey.removing(id)) }
+pub fn remove_station(id: Int) { change(it => it.set_survey(it.survey.removing(id))) }

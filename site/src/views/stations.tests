@@ -66,3 +66,11 @@ test "stations are added at the end, and removed until two are left" {
   tab.click("Remove the station at 60 m")
   expect distances(tab) == ["20.0", "100.0"] and tab.is_disabled("Remove the station at 20 m")
 }
+
+test "a held road stays where it was when its first station goes" {
+  tab = open_road(worked_road())
+  enter(tab, "Grade", "-5")
+  tab.click("Remove the station at 0 m")
+  expect headline(tab)[1] == "99.00 m"
+  expect tab.texts(css(".section h3 small")) == ["at ground level", "3.00 m cut at the centre"]
+}
