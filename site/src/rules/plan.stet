@@ -37,6 +37,9 @@ pub fn plan_at(survey: Survey, design: Design, height: RoadHeight) -> Plan {
   spec listed = result.jobs.map(job => job.haul)
   claim result.surplus() == surplus_at(portions_of(survey, design), design, height)
 
+  claim result.sites.map(site => site.portion) == portions_of(survey, design)
+  claim every site in result.sites { site.volumes == site.portion.volumes(design, height) }
+
   // The list of hauls builds every embankment from soil alone, and leaves nothing lying.
   claim every at, site in result.sites {
     pushed_across(site.volumes) + soil_out(listed, at) == site.volumes.soil

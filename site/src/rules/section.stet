@@ -49,7 +49,7 @@ fn side_at(slope: SideSlope, soil: SoilThickness?, design: Design, depth: Centre
   // A wall is flagged just when the bank wouldn't reach the ground, however far it ran.
   claim (result.bank == :wall) == not meets_ground(result.edge_depth, slope, design)
 
-  // Nothing is counted beyond a wall, and what's behind it fits over the road's own bed.
+  // Nothing is counted beyond a wall.
   claim if result.bank == :wall { result.bank_areas == Areas {} }
 
   // Bare rock yields no soil, and ground without rock yields no rock.
@@ -99,6 +99,25 @@ spec fn meets_ground(edge_depth: Depth, slope: SideSlope, design: Design) -> Boo
       -out * bank_slope(design.fill_angle) <= edge_depth * 1000 + out * slope * 10
     }
   }
+}
+
+// Between two walls, the section is the bed alone, and the banks' angles make no difference to it.
+pub proof fn walls_add_nothing(
+  station: Station,
+  design: Design,
+  other: Design,
+  depth: CentreDepth,
+) {
+  require other.width == design.width
+
+  spec walled = section_at(station, design, depth)
+  spec banked = section_at(station, other, depth)
+
+  require walled.left.bank == :wall and walled.right.bank == :wall
+
+  claim walled.soil() == banked.left.bed_areas.soil + banked.right.bed_areas.soil
+  claim walled.rock() == banked.left.bed_areas.rock + banked.right.bed_areas.rock
+  claim walled.fill() == banked.left.bed_areas.fill + banked.right.bed_areas.fill
 }
 
 // Lowering the road never yields less soil, and never needs more fill.

@@ -66,6 +66,12 @@ pub fn Portion.section(self, design: Design, height: RoadHeight) -> Section {
 }
 
 pub fn Portion.volumes(self, design: Design, height: RoadHeight) -> Volumes {
+  // However deep the cut in bare rock, it supplies nothing to build with.
+  claim if @station.rock == 0 { result.soil == 0 }
+
+  // The soil that's asked for still fills the embankment once it has shrunk.
+  claim result.needed * (100 - design.shrink) >= result.fill * 100
+
   section = @section(design, height)
   fill = volume_of(section.fill(), @to - @from)
   Volumes {
