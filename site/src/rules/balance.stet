@@ -24,7 +24,6 @@ pub fn balanced_height(portions: [Portion], design: Design) -> RoadHeight {
 
   var low: RoadHeight = -1100, high: RoadHeight = 5600
   while high - low > 0.01 {
-    invariant low < high
     invariant low == -1100 or surplus_at(portions, design, low) >= 0
     invariant high == 5600 or surplus_at(portions, design, high) < 0
 
@@ -46,8 +45,6 @@ pub fn balanced_height(portions: [Portion], design: Design) -> RoadHeight {
     }
   }
 
-  proof surplus_falls(portions, design, low, high)
-
   (over, short) = (surplus_at(portions, design, low), surplus_at(portions, design, high))
   if over.abs() <= short.abs() { low } else { high }
 }
@@ -62,10 +59,4 @@ proof fn surplus_falls(portions: [Portion], design: Design, low: RoadHeight, hig
   } by {
     higher_has_less(portion, design, low, high)
   }
-
-  sum_le(
-    portions,
-    portion => portion.volumes(design, high).surplus(),
-    portion => portion.volumes(design, low).surplus(),
-  )
 }

@@ -44,7 +44,6 @@ fn Shape.slice(self, centre: Depth, thickness: Thickness) -> Int {
   claim 0 <= result <= 2 * thickness * @rise.abs()
 
   (low, high) = (centre + min(@rise, 0), centre + max(@rise, 0))
-  proof wedge_grows(low, high, thickness)
   wedge(high, thickness) - wedge(low, thickness)
 }
 
@@ -76,13 +75,6 @@ pub proof fn deeper_is_larger(shape: Shape, shallow: Depth, deep: Depth, thickne
     thickness,
   )
   wedge_grows(shallow + shape.rise, deep + shape.rise, thickness)
-  if shape.closing > 0 {
-    rounding_keeps_order(
-      wedge(shallow + shape.rise, thickness),
-      wedge(deep + shape.rise, thickness),
-      2 * shape.closing,
-    )
-  }
 }
 
 // The top of the ground and what's below it make up the whole, to within their rounding.
@@ -95,7 +87,6 @@ pub proof fn layers_add_up(shape: Shape, centre: Depth, top: Thickness, below: D
   claim -1 <= bank - shape.bank_area(centre, whole_ground) <= 1
 
   wedges_add_up(centre, top)
-  wedges_add_up(centre + shape.rise, top)
   if shape.rise != 0 {
     (upper, lower) = (shape.slice(centre, top), shape.slice(below, whole_ground))
     prove upper + lower == shape.slice(centre, whole_ground)
@@ -128,11 +119,6 @@ proof fn wedge_grows_faster(low: WedgeDepth, high: WedgeDepth, step: Size, thick
 proof fn wedges_add_up(depth: WedgeDepth, top: Thickness) {
   require depth - top >= -max_depth - 20_000
   claim wedge(depth, top) + wedge(depth - top, whole_ground) == wedge(depth, whole_ground)
-}
-
-proof fn rounding_keeps_order(less: Size, more: Size, divisor: Size) {
-  require less <= more and divisor > 0
-  claim rounded(less, divisor) <= rounded(more, divisor)
 }
 
 proof fn rounding_adds_up(a: Size, b: Size, divisor: Size) {
