@@ -38,3 +38,9 @@ test "soil is never both tipped and brought in" (
   brought = plan.jobs.filter(job => job.haul.route is :from_pit(_)).sum(job => job.haul.volume)
   expect (tipped, brought) == (max(plan.surplus(), 0), max(-plan.surplus(), 0))
 }
+
+test "of two cuts, the nearer one supplies the fill" {
+  (middle, nearer) = each((Distance(20), 0), (Distance(80), 2))
+  survey = Survey.of([level(0, 103), level(middle, 99.5), level(100, 103)])
+  expect plan_at(survey, square_banks, 100).jobs[0].haul.route == :along(nearer, 1)
+}

@@ -1,4 +1,4 @@
-import test_tabs
+import test_tabs { css }
 import ../helpers { enter, headline, open_road, totals, worked_road }
 
 with test_tabs
@@ -26,4 +26,10 @@ test "the road follows the balance as the entries change, unless its height is h
   tab.click("Balance")
   enter(tab, "Shrinkage", "20")
   expect headline(tab)[..2] == ["Best balance", "99.65 m"]
+}
+
+test "each bank's angle is also given as a ratio and a percentage" {
+  tab = open_road(worked_road())
+  enter(tab, "Fill bank", "33.7")
+  expect tab.texts(css(".fields small"))[2..4] == ["1.00 : 1, or 100.0%", "1.50 : 1, or 66.7%"]
 }

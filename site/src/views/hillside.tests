@@ -8,9 +8,9 @@ fn shows(tab: BrowserTab, surface: Str) -> Bool {
   tab.count(css(".face[data-surface={surface}]")) > 0
 }
 
-// Returns the station at which the first arrow's head lands on the road.
-fn first_arrow_ends_at(tab: BrowserTab) -> Int? {
-  head = corners(tab, "g:first-of-type.arrow polygon")[0]
+// Returns the station at which a haul's arrow ends, if that's on the road.
+fn arrow_ends_at(tab: BrowserTab, haul: Int) -> Int? {
+  head = corners(tab, ".arrow:nth-of-type({haul}) polygon")[0]
   [1, 2, 3].first_where(station => {
     line = corners(tab, ".station-line:nth-of-type({station})")
     head.x.is_near((line[3].x + line[4].x) / 2.0, 0.1)
@@ -20,7 +20,7 @@ fn first_arrow_ends_at(tab: BrowserTab) -> Int? {
 test "the sketch has an arrow for each haul, which points to where the soil goes" {
   tab = open_road(worked_road())
   expect tab.count(css(".arrow")) == 4 and tab.count(css(".arrow.rock")) == 1
-  expect first_arrow_ends_at(tab) == 2
+  expect [1, 2, 3, 4].map(haul => arrow_ends_at(tab, haul)) == [2, none, 2, 3]
   tab.hover(css(".haul-number", text: "2"))
   expect tab.texts(css("figcaption")) == ["Haul 2: Station 0 m → Spoil tip, 50.0 m³ in 7 loads"]
   expect tab.count(css(".arrow.rock.lit")) == 1

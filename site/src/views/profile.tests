@@ -75,3 +75,11 @@ test "a touch that the browser takes over leaves the road where it was" {
   tab.cancel_touch()
   expect headline(tab)[1] == "100.00 m"
 }
+
+test "the grade is drawn from the first station, wherever that is" {
+  tab = open_road(worked_road())
+  enter(tab, "Distance of the station at 0 m", "10")
+  enter(tab, "Grade", "-4")
+  expect drawn_road(tab) == ["100.0", "98.0"]
+  expect tab.texts(css(".profile .axes text:not(.value)")) == ["10", "20", "60"]
+}

@@ -50,3 +50,11 @@ test "a bank that only just meets the ground is pointed out" {
   expect tab.texts(css(".long"))
     == ["Right: toe of fill 40.00 m out, 38.00 m down. That's a long bank, so consider a wall."]
 }
+
+test "the left half is drawn on the left" {
+  tab = open_road(worked_road())
+  [centre, edge] =
+    corners(tab, ".section:nth-child(3) g:first-child .road") else panic("it has two ends")
+  expect edge.x < centre.x
+  expect corners(tab, ".section:nth-child(3) g:first-child .soil").all(it => it.x <= centre.x)
+}
