@@ -1,8 +1,8 @@
 import test_tabs { css, open_tab, wait }
-import ./helpers { enter, headline, open_road, totals, worked_road }
+import ./helpers { enter, headline, long_road, open_road, totals, worked_road }
 import ./rules/design { Design }
 import ./rules/road { Road }
-import ./rules/survey { Distance, Ground, Station, Survey }
+import ./rules/survey { Station, Survey }
 
 with test_tabs
 
@@ -55,19 +55,6 @@ test "no figure is pushed off a phone or a small laptop" {
       (tab.bounding_box(css(sheet)), tab.bounding_box(css("{sheet} thead th:last-child")))
     expect last.x + last.width <= frame.x + frame.width
   }
-}
-
-fn long_road(count: Size) -> Road {
-  stations = List.filled_by(count, id => Station {
-    id,
-    distance: Distance(id * 10),
-    ground: Ground(400 + id * id % 5),
-    left: 30,
-    right: -30 - id % 45,
-    rock: if id % 17 == 0 { 1 } else { none },
-  })
-
-  Road { ..worked_road(), survey: Survey.of(stations), held_height: none }
 }
 
 test "the longest survey can be finished, and then takes no more" {

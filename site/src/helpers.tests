@@ -1,9 +1,9 @@
 import json
-import test_tabs { BrowserTab, css, open_blank_tab }
+import test_tabs { BrowserTab, css, open_blank_tab, wait }
 import ./drawing/geometry { Point, point }
 import ./rules/design { Design }
 import ./rules/road { Road }
-import ./rules/survey { Station, Survey }
+import ./rules/survey { Distance, Ground, Station, Survey }
 
 // A road whose figures are easy to work out by hand. It's level and 4 m wide, and its banks are at
 // 45°. With the road at 100 m:
@@ -20,6 +20,20 @@ pub fn worked_road() -> Road {
   ])
   design = Design { width: 4, cut_angle: 45, fill_angle: 45, shrink: 20, swell: 25, truck: 10 }
   Road { survey, design, held_height: 100 }
+}
+
+// A road at its balance, with a station every 10 m.
+pub fn long_road(count: Size) -> Road {
+  stations = List.filled_by(count, id => Station {
+    id,
+    distance: Distance(id * 10),
+    ground: Ground(400 + id * id % 5),
+    left: 30,
+    right: -30 - id % 45,
+    rock: if id % 17 == 0 { 1 } else { none },
+  })
+
+  Road { ..worked_road(), survey: Survey.of(stations), held_height: none }
 }
 
 pub fn open_road(road: Road) -> BrowserTab {
@@ -61,10 +75,42 @@ pub fn area_within(polygon: [Point]) -> F64 {
   twice.abs() / 2.0
 }
 
+fn row_selector(sheet: Str) -> Text { "{sheet} tbody tr:not([aria-hidden])" }
+
 // Returns a table's rows, each as its cells with a bar between them.
-pub fn table_rows(tab: BrowserTab, selector: Str) -> List<Text> {
-  columns = tab.count(css("{selector} thead th"))
-  tab.texts(css("{selector} tbody tr:not([aria-hidden]) > *"))
-    .chunks(columns)
-    .map(row => row.join(" | "))
+pub fn table_rows(tab: BrowserTab, sheet: Str) -> List<Text> {
+  // A phone leaves out a column, so only the headings that show are counted.
+  columns = tab.texts(css("{sheet} thead th")).size
+  tab.texts(css("{row_selector(sheet)} > *")).chunks(columns).map(row => row.join(" | "))
+}
+
+// Scrolls down a table to its end, and returns the rows that came wholly into the window.
+pub fn rows_scrolled_past(tab: BrowserTab, sheet: Str, window_height: F64) -> List<Text> {
+  var seen = List<Text>()
+  tab.hover(css("{sheet} h2"))
+  loop {
+    wait(100ms)
+    boxes = tab.bounding_boxes(css(row_selector(sheet)))
+    seen_before = seen.size
+    for index, row in table_rows(tab, sheet) {
+      is_in_window = 0.0 <= boxes[index].y <= window_height - boxes[index].height
+      if is_in_window and not seen.has(row) { seen.push(row) }
+    }
+
+    if seen.size == seen_before and seen.size > 0 { return seen }
+    tab.scroll_by(css("{sheet} table"), 0.0, window_height * 0.75)
+  }
+}
+
+// Returns a table's rows as they're printed, leaving out any that its sheet would cut off.
+pub fn rows_printed(tab: BrowserTab, sheet: Str) -> List<Text> {
+  // This is about the width of A4 within its margins.
+  tab.resize(700, 1000)
+  tab.set_printing(true)
+  frame = tab.bounding_box(css(sheet))
+  within = tab.bounding_boxes(css(row_selector(sheet))).count(row => {
+    row.y + row.height <= frame.y + frame.height and row.x + row.width <= frame.x + frame.width
+  })
+
+  table_rows(tab, sheet)[..within]
 }

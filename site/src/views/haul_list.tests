@@ -1,7 +1,11 @@
 import csv
 import test_tabs { css }
 import ../examples { Example }
-import ../helpers { enter, open_road, table_rows, worked_road }
+import ../helpers {
+  enter, long_road, open_road, rows_printed, rows_scrolled_past, table_rows, worked_road,
+}
+import ../rules/plan { best_height, plan_at }
+import ../rules/road { Road }
 
 with test_tabs
 
@@ -43,4 +47,35 @@ test "the download has the same hauls" {
     "3 | Soil | Borrow pit | Station 20 m |  | 117.5 | 15",
     "4 | Soil | Borrow pit | Station 60 m |  | 10.0 | 2",
   ]
+}
+
+// Returns the rows that a road's list should have. A phone has no room for the distance.
+fn listed(road: Road, has_distance: Bool = true) -> List<Text> {
+  plan = plan_at(road.survey, road.design, best_height(road.survey, road.design))
+  plan.jobs.map(job => {
+    row = haul_row(plan, job)
+    distance = row.distance.map(metres => figures.tick(F64(metres))) else "off site"
+    var cells: List<Text> = ["{row.number}", row.material.label, row.from, row.to]
+    if has_distance { cells.push(distance) }
+    (cells + [figures.volume(job.haul.volume), "{job.loads}"]).join(" | ")
+  })
+}
+
+test "scrolling reaches every haul of the longest road" {
+  set_time_limit(120s)
+  width = each(390, 1280)
+  tab = open_road(long_road(200))
+  tab.resize(width, 800)
+  expect rows_scrolled_past(tab, ".hauls", 800.0)
+    == listed(long_road(200), has_distance: width > 390)
+}
+
+test "every haul of the longest road is printed and downloaded" {
+  set_time_limit(120s)
+  tab = open_road(long_road(200))
+  hauls = listed(long_road(200))
+  expect hauls.size > 200
+  tab.click("Download CSV")
+  expect csv.rows(tab.downloads()[0].text(), ',').size == 1 + hauls.size
+  expect rows_printed(tab, ".hauls") == hauls
 }
