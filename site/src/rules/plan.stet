@@ -5,6 +5,7 @@ import ./hauls { Haul, hauls_for, loads_for, pushed_across, rock_out, soil_in, s
 import ./mass_curve { balance_line, moves_between, running_totals }
 import ./section { Section }
 import ./survey { Distance, Survey }
+import ./textbook
 import ./volumes { Portion, RoadHeight, Volumes, portions_of }
 
 // The work at one station.
@@ -35,10 +36,20 @@ pub fn best_height(survey: Survey, design: Design) -> RoadHeight {
 
 pub fn plan_at(survey: Survey, design: Design, height: RoadHeight) -> Plan {
   spec listed = result.jobs.map(job => job.haul)
+  claim result.design == design and result.height == height
   claim result.surplus() == surplus_at(portions_of(survey, design), design, height)
 
   claim result.sites.map(site => site.portion) == portions_of(survey, design)
   claim every site in result.sites { site.volumes == site.portion.volumes(design, height) }
+
+  // Each section's walls and stakes follow from its own ground and slopes, at this height.
+  claim every at, site in result.sites {
+    site.section.has_true_banks(
+      survey.stations[at],
+      design,
+      textbook.centre_depth(survey, at, design, height),
+    )
+  }
 
   // The list of hauls builds every embankment from soil alone, and leaves nothing lying.
   claim every at, site in result.sites {
@@ -96,6 +107,10 @@ pub fn Plan.pushed(self) -> Int { @sites.sum(site => pushed_across(site.volumes)
 pub fn Plan.loads(self) -> Int { @jobs.sum(job => job.loads) }
 
 pub fn Plan.walls(self) -> Int {
+  // The page says that every bank lands only if that's so.
+  claim (result == 0)
+    == @sites.all(it => it.section.left.bank != :wall and it.section.right.bank != :wall)
+
   @sites.count(site => site.section.left.bank == :wall)
     + @sites.count(site => site.section.right.bank == :wall)
 }

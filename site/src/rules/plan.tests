@@ -44,3 +44,20 @@ test "of two cuts, the nearer one supplies the fill" {
   survey = Survey.of([level(0, 103), level(middle, 99.5), level(100, 103)])
   expect plan_at(survey, square_banks, 100).jobs[0].haul.route == :along(nearer, 1)
 }
+
+test "each side's wall comes and goes with the road's height" {
+  // The ground is 2.4 m above the left edge and below the right one, when the road is at its level.
+  steep = Station { ..level(20, 102), left: 120, right: -120 }
+  survey = Survey.of([level(0, 100), steep])
+  (height, left, right) = each(
+    (RoadHeight(97.59), true, false),
+    (RoadHeight(97.6), true, false),
+    (RoadHeight(97.61), true, true),
+    (RoadHeight(102.39), true, true),
+    (RoadHeight(102.4), false, true),
+  )
+  plan = plan_at(survey, Design { ..square_banks, grade: 10 }, height)
+  section = plan.sites[1].section
+  expect (section.left.bank == :wall, section.right.bank == :wall) == (left, right)
+  expect plan.walls() == if left and right { 2 } else { 1 }
+}

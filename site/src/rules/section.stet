@@ -4,6 +4,7 @@ must only panic explicitly
 import ./design { Design, bank_slope }
 import ./layer { Area, Depth, Shape, deeper_is_larger, layers_add_up, whole_ground }
 import ./survey { SideSlope, Station }
+import ./textbook
 
 // How far the ground at the centre line is above the road.
 pub type CentreDepth = Int where -7_000_000 <= it <= 7_000_000
@@ -20,11 +21,33 @@ pub data Side { edge_depth: Depth, bank: Bank, bed_areas: Areas, bank_areas: Are
 pub data Section { depth: CentreDepth, left: Side, right: Side }
 
 pub fn section_at(station: Station, design: Design, depth: CentreDepth) -> Section {
+  claim result.has_true_banks(station, design, depth)
+
   Section {
     depth,
     left: side_at(station.left, soil_thickness(station), design, depth),
     right: side_at(station.right, soil_thickness(station), design, depth),
   }
+}
+
+pub spec fn Section.has_true_banks(self, station: Station, design: Design, centre: Int) -> Bool {
+  @depth == centre
+    and @left.has_true_bank(centre, station.left, design)
+    and @right.has_true_bank(centre, station.right, design)
+}
+
+// A wall is flagged just when the bank would never land, and nothing is counted beyond it. Any
+// other bank is staked within a millimetre of where it lands.
+spec fn Side.has_true_bank(self, centre: Int, slope: Int, design: Design) -> Bool {
+  edge = textbook.edge_depth(centre, slope, design)
+  @edge_depth == edge
+    and (@bank == :wall) == textbook.needs_wall(centre, slope, design)
+    and match @bank {
+      :wall => @bank_areas == Areas {}
+      :flush => edge == 0
+      :slope(reach) => textbook.has_landed(reach + 1, edge, slope, design)
+        and not textbook.has_landed(reach - 1, edge, slope, design)
+    }
 }
 
 pub fn Section.soil(self) -> Int { @total(areas => areas.soil) }
@@ -46,11 +69,7 @@ fn soil_thickness(station: Station) -> SoilThickness? {
 type SoilThickness = Int where 0 <= it <= 30_000
 
 fn side_at(slope: SideSlope, soil: SoilThickness?, design: Design, depth: CentreDepth) -> Side {
-  // A wall is flagged just when the bank wouldn't reach the ground, however far it ran.
-  claim (result.bank == :wall) == not meets_ground(result.edge_depth, slope, design)
-
-  // Nothing is counted beyond a wall.
-  claim if result.bank == :wall { result.bank_areas == Areas {} }
+  claim result.has_true_bank(depth, slope, design)
 
   // Bare rock yields no soil, and ground without rock yields no rock.
   claim if soil == 0 { result.bed_areas.soil == 0 and result.bank_areas.soil == 0 }
@@ -58,9 +77,11 @@ fn side_at(slope: SideSlope, soil: SoilThickness?, design: Design, depth: Centre
 
   (cut, fill) = shapes(slope, design)
   edge_depth = depth + cut.rise
+  closing = if edge_depth > 0 { cut.closing } else { fill.closing }
+  proof lands_if_closing(depth, slope, design, closing)
   Side {
     edge_depth,
-    bank: bank_from(edge_depth, if edge_depth > 0 { cut.closing } else { fill.closing }),
+    bank: bank_from(edge_depth, closing),
     bed_areas: Areas {
       soil: cut.bed_area(depth, soil else whole_ground),
       rock: soil.map(thickness => cut.bed_area(depth - thickness, whole_ground)) else 0,
@@ -89,15 +110,18 @@ fn bank_from(edge_depth: Depth, closing: Int) -> Bank {
   :slope(edge_depth.abs() * 1000 / closing)
 }
 
-// Whether the bank has reached the ground at any distance out from the road's edge. A cut's bank
-// climbs from the edge, and a fill's falls. Heights here are in thousandths of a millimetre.
-spec fn meets_ground(edge_depth: Depth, slope: SideSlope, design: Design) -> Bool {
-  any out: Size {
-    if edge_depth > 0 {
-      out * bank_slope(design.cut_angle) >= edge_depth * 1000 + out * slope * 10
-    } else {
-      -out * bank_slope(design.fill_angle) <= edge_depth * 1000 + out * slope * 10
-    }
+// A bank that gains on the ground at all lands within a thousand times its height.
+proof fn lands_if_closing(centre: Int, slope: SideSlope, design: Design, closing: Int) {
+  spec edge = textbook.edge_depth(centre, slope, design)
+
+  require edge.abs() <= layer.max_depth
+  require closing
+    == if edge > 0 { shapes(slope, design).0.closing } else { shapes(slope, design).1.closing }
+
+  claim textbook.needs_wall(centre, slope, design) == (edge != 0 and closing <= 0)
+
+  if edge == 0 or closing > 0 {
+    prove textbook.has_landed(edge.abs() * 1000, edge, slope, design)
   }
 }
 

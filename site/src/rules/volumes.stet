@@ -5,6 +5,7 @@ must only panic explicitly
 import ./design { Design, Shrink }
 import ./section { CentreDepth, Section, lower_digs_more, section_at }
 import ./survey { Hundredths, Station, Survey }
+import ./textbook
 
 // The road's height at the first station, in metres. The range has room to put any surveyed road
 // wholly under its ground, or wholly above it.
@@ -39,6 +40,12 @@ pub fn portions_of(survey: Survey, design: Design) -> List<Portion> {
   claim result[0].from == survey.first().distance.units * 10
   claim result[result.size - 1].to == survey.last().distance.units * 10
   claim every later in 1..result.size { result[later - 1].to == result[later].from }
+
+  claim every at, portion in result {
+    every height: RoadHeight {
+      portion.depth(height) == textbook.centre_depth(survey, at, design, height)
+    }
+  }
 
   List.filled_by(survey.stations.size, index => portion_at(survey, design, index))
 }
