@@ -6,6 +6,8 @@
 // parts per thousand, which keeps the arithmetic exact.
 must only panic explicitly
 
+import ./textbook
+
 pub const max_depth = 8_000_000
 
 // How far the ground is above the road. It's negative where the ground is below.
@@ -60,6 +62,29 @@ fn rounded(amount: Size, divisor: Size) -> Int {
   require divisor > 0
 
   (amount + divisor / 2) / divisor
+}
+
+// With all of the ground counted, the wedges come to the textbook's trapeziums and triangles.
+pub proof fn matches_textbook(shape: Shape, centre: Depth) {
+  spec edge = centre + shape.rise
+  claim shape.bed_area(centre, whole_ground) == textbook.bed_area(centre, edge, shape.width)
+  claim shape.bank_area(centre, whole_ground)
+    == if edge > 0 and shape.closing > 0 { textbook.bank_area(edge, shape.closing) } else { 0 }
+
+  (low, high) = (min(centre, edge), max(centre, edge))
+  if high <= 0 {
+    prove shape.slice(centre, whole_ground) == 0
+  } else if low < 0 {
+    prove shape.slice(centre, whole_ground) == high * high
+  } else if low < high {
+    prove shape.slice(centre, whole_ground) == (low + high) * (high - low)
+    factor_cancels(shape.width * (low + high), high - low)
+  }
+}
+
+proof fn factor_cancels(amount: Int, factor: Int) {
+  require amount >= 0 and factor > 0
+  claim (amount * factor + 1000 * factor) / (2000 * factor) == (amount + 1000) / 2000
 }
 
 // A deeper cut never yields less. The search for the balance depends on this.

@@ -11,6 +11,16 @@ import ./volumes { Portion, RoadHeight, Volumes, portions_of }
 // The work at one station.
 pub data Site { portion: Portion, section: Section, volumes: Volumes }
 
+spec fn Site.is_true(self, survey: Survey, at: Int, design: Design, height: RoadHeight) -> Bool {
+  require 0 <= at < survey.stations.size
+
+  station = survey.stations[at]
+  centre = textbook.centre_depth(survey, at, design, height)
+  @section.has_true_banks(station, design, centre)
+    and @section.has_true_areas(station, design, centre)
+    and @volumes.are_true(station, design, centre, textbook.length(survey, at))
+}
+
 // A haul as it's listed, with the number that the drawings know it by.
 pub data Job { key number: Int, haul: Haul, loads: Int }
 
@@ -42,14 +52,8 @@ pub fn plan_at(survey: Survey, design: Design, height: RoadHeight) -> Plan {
   claim result.sites.map(site => site.portion) == portions_of(survey, design)
   claim every site in result.sites { site.volumes == site.portion.volumes(design, height) }
 
-  // Each section's walls and stakes follow from its own ground and slopes, at this height.
-  claim every at, site in result.sites {
-    site.section.has_true_banks(
-      survey.stations[at],
-      design,
-      textbook.centre_depth(survey, at, design, height),
-    )
-  }
+  // Each station's walls, stakes, areas and volumes follow from its own entries, at this height.
+  claim every at, site in result.sites { site.is_true(survey, at, design, height) }
 
   // The list of hauls builds every embankment from soil alone, and leaves nothing lying.
   claim every at, site in result.sites {
@@ -63,17 +67,24 @@ pub fn plan_at(survey: Survey, design: Design, height: RoadHeight) -> Plan {
     job.loads * design.truck.units * 100 >= job.haul.volume * (100 + design.swell)
   }
 
-  sites = portions_of(survey, design).map(portion => Site {
-    portion,
-    section: portion.section(design, height),
-    volumes: portion.volumes(design, height),
-  })
-
+  sites = sites_at(survey, design, height)
   totals = running_totals(sites.map(site => site.volumes.surplus()))
   line = balance_line(totals, gaps_of(survey))
   moves = moves_between(totals, line).sorted_by(move => (move.from, move.to))
   jobs = numbered(hauls_for(sites.map(site => site.volumes), moves), design)
   Plan { design, height, sites, totals, line, jobs }
+}
+
+fn sites_at(survey: Survey, design: Design, height: RoadHeight) -> List<Site> {
+  claim result.map(site => site.portion) == portions_of(survey, design)
+  claim every site in result { site.volumes == site.portion.volumes(design, height) }
+  claim every at, site in result { site.is_true(survey, at, design, height) }
+
+  portions_of(survey, design).map(portion => Site {
+    portion,
+    section: portion.section(design, height),
+    volumes: portion.volumes(design, height),
+  })
 }
 
 fn gaps_of(survey: Survey) -> List<Int> {

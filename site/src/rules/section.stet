@@ -2,7 +2,9 @@
 must only panic explicitly
 
 import ./design { Design, bank_slope }
-import ./layer { Area, Depth, Shape, deeper_is_larger, layers_add_up, whole_ground }
+import ./layer {
+  Area, Depth, Shape, deeper_is_larger, layers_add_up, matches_textbook, whole_ground,
+}
 import ./survey { SideSlope, Station }
 import ./textbook
 
@@ -48,6 +50,14 @@ spec fn Side.has_true_bank(self, centre: Int, slope: Int, design: Design) -> Boo
       :slope(reach) => textbook.has_landed(reach + 1, edge, slope, design)
         and not textbook.has_landed(reach - 1, edge, slope, design)
     }
+}
+
+// The soil is what's left of the cut without its rock, to within the rounding of four parts.
+pub spec fn Section.has_true_areas(self, station: Station, design: Design, centre: Int) -> Bool {
+  rock = textbook.rock_area(station, design, centre)
+  @rock() == rock
+    and (@soil() - (textbook.cut_area(station, design, centre) - rock)).abs() <= 4
+    and @fill() == textbook.fill_area(station, design, centre)
 }
 
 pub fn Section.soil(self) -> Int { @total(areas => areas.soil) }
@@ -123,6 +133,38 @@ proof fn lands_if_closing(centre: Int, slope: SideSlope, design: Design, closing
   if edge == 0 or closing > 0 {
     prove textbook.has_landed(edge.abs() * 1000, edge, slope, design)
   }
+}
+
+pub proof fn areas_are_true(station: Station, design: Design, depth: CentreDepth) {
+  claim section_at(station, design, depth).has_true_areas(station, design, depth)
+
+  rock_comes_out_of_soil(station, design, depth)
+  half_is_true(station.left, design, depth)
+  half_is_true(station.right, design, depth)
+  if soil_thickness(station) is some(soil) {
+    half_is_true(station.left, design, depth - soil)
+    half_is_true(station.right, design, depth - soil)
+  }
+}
+
+proof fn half_is_true(slope: SideSlope, design: Design, centre: Int) {
+  require centre.abs() <= 7_030_000
+
+  spec cut = shapes(slope, design).0
+  spec fill = shapes(slope, design).1
+  claim cut.bed_area(centre, whole_ground) + cut.bank_area(centre, whole_ground)
+    == textbook.half_cut(centre, slope, design)
+  claim fill.bed_area(-centre, whole_ground) + fill.bank_area(-centre, whole_ground)
+    == textbook.half_fill(centre, slope, design)
+
+  matches_textbook(cut, centre)
+  matches_textbook(fill, -centre)
+  lands_if_closing(
+    centre,
+    slope,
+    design,
+    if centre + cut.rise > 0 { cut.closing } else { fill.closing },
+  )
 }
 
 // Between two walls, the section is the bed alone, and the banks' angles make no difference to it.

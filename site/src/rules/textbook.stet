@@ -2,7 +2,7 @@
 // is run. The claims compare the program with it, so it shares no code with what it judges, except
 // for `bank_slope`. Lengths are in millimetres.
 import ./design { Design, bank_slope }
-import ./survey { Hundredths, Survey }
+import ./survey { Hundredths, Station, Survey }
 
 // How far the ground at a station's centre line is above the road.
 pub spec fn centre_depth(survey: Survey, at: Int, design: Design, height: Hundredths) -> Int {
@@ -34,4 +34,75 @@ pub spec fn needs_wall(centre: Int, slope: Int, design: Design) -> Bool {
   not (any out: Size {
     has_landed(out, edge_depth(centre, slope, design), slope, design)
   })
+}
+
+// The areas below are in thousandths of a square metre. A wall leaves only the road's bed to count.
+pub spec fn cut_area(station: Station, design: Design, centre: Int) -> Int {
+  half_cut(centre, station.left, design) + half_cut(centre, station.right, design)
+}
+
+// The rock's surface is like the ground's, but lower.
+pub spec fn rock_area(station: Station, design: Design, centre: Int) -> Int {
+  cover = station.rock else return 0
+  cut_area(station, design, centre - cover.units * 10)
+}
+
+pub spec fn fill_area(station: Station, design: Design, centre: Int) -> Int {
+  half_fill(centre, station.left, design) + half_fill(centre, station.right, design)
+}
+
+pub spec fn half_cut(centre: Int, slope: Int, design: Design) -> Int {
+  opaque
+
+  edge = edge_depth(centre, slope, design)
+  bed = bed_area(centre, edge, design.width.units * 50)
+  if edge <= 0 or needs_wall(centre, slope, design) { return bed }
+  bed + bank_area(edge, bank_slope(design.cut_angle) - slope * 10)
+}
+
+pub spec fn half_fill(centre: Int, slope: Int, design: Design) -> Int {
+  opaque
+
+  edge = edge_depth(centre, slope, design)
+  bed = bed_area(-centre, -edge, design.width.units * 50)
+  if edge >= 0 or needs_wall(centre, slope, design) { return bed }
+  bed + bank_area(-edge, bank_slope(design.fill_angle) + slope * 10)
+}
+
+// What stands on a bed is a trapezium, or a triangle if the ground crosses the bed.
+pub spec fn bed_area(centre: Int, edge: Int, width: Int) -> Int {
+  (low, high) = (min(centre, edge), max(centre, edge))
+  if high <= 0 { return 0 }
+  if low >= 0 { return nearest(width * (low + high), 2000) }
+  nearest(width * high * high, 2000 * (high - low))
+}
+
+// A bank encloses a triangle, which is as wide as it takes to close the gap at the road's edge.
+pub spec fn bank_area(gap: Int, closing: Int) -> Int { nearest(gap * gap, 2 * closing) }
+
+// The centimetres of road that a station stands for, which go halfway to each neighbour.
+pub spec fn length(survey: Survey, at: Int) -> Int {
+  require 0 <= at < survey.stations.size
+
+  here = survey.stations[at].distance.units
+  behind = if at == 0 { 0 } else { here - survey.stations[at - 1].distance.units }
+  ahead = if at + 1 == survey.stations.size {
+    0
+  } else {
+    survey.stations[at + 1].distance.units - here
+  }
+
+  (behind + ahead) * 5
+}
+
+// In tenths of a cubic metre.
+pub spec fn volume(area: Int, centimetres: Int) -> Int { nearest(area * centimetres, 10_000) }
+
+pub proof fn volume_grows(less: Int, more: Int, centimetres: Int) {
+  require less <= more and centimetres >= 0
+  claim volume(less, centimetres) <= volume(more, centimetres)
+}
+
+spec fn nearest(amount: Int, divisor: Int) -> Int {
+  if divisor <= 0 { 0 } else { (amount + divisor / 2) / divisor }
 }

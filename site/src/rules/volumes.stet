@@ -3,7 +3,7 @@
 must only panic explicitly
 
 import ./design { Design, Shrink }
-import ./section { CentreDepth, Section, lower_digs_more, section_at }
+import ./section { CentreDepth, Section, areas_are_true, lower_digs_more, section_at }
 import ./survey { Hundredths, Station, Survey }
 import ./textbook
 
@@ -21,6 +21,22 @@ pub data Volumes { soil: Volume, rock: Volume, fill: Volume, needed: Volume }
 
 // Rock is left out, since it can't be built with.
 pub fn Volumes.surplus(self) -> Int { @soil - @needed }
+
+// Each volume is the textbook's area times the length, so nothing is counted beyond a wall. The
+// soil leaves out all of the rock, however deep that lies, to within 0.004 m² of rounding.
+pub spec fn Volumes.are_true(
+  self,
+  station: Station,
+  design: Design,
+  centre: Int,
+  length: Int,
+) -> Bool {
+  rock = textbook.rock_area(station, design, centre)
+  soil = textbook.cut_area(station, design, centre) - rock
+  @rock == textbook.volume(rock, length)
+    and textbook.volume(soil - 4, length) <= @soil <= textbook.volume(soil + 4, length)
+    and @fill == textbook.volume(textbook.fill_area(station, design, centre), length)
+}
 
 type Centimetres = Int where 0 <= it <= 200_000
 
@@ -41,6 +57,7 @@ pub fn portions_of(survey: Survey, design: Design) -> List<Portion> {
   claim result[result.size - 1].to == survey.last().distance.units * 10
   claim every later in 1..result.size { result[later - 1].to == result[later].from }
 
+  claim every at, portion in result { portion.to - portion.from == textbook.length(survey, at) }
   claim every at, portion in result {
     every height: RoadHeight {
       portion.depth(height) == textbook.centre_depth(survey, at, design, height)
@@ -69,17 +86,27 @@ pub fn Portion.depth(self, height: RoadHeight) -> CentreDepth {
 }
 
 pub fn Portion.section(self, design: Design, height: RoadHeight) -> Section {
+  claim result.has_true_areas(@station, design, @depth(height))
+
+  proof areas_are_true(@station, design, @depth(height))
   section_at(@station, design, @depth(height))
 }
 
 pub fn Portion.volumes(self, design: Design, height: RoadHeight) -> Volumes {
+  claim result.are_true(@station, design, @depth(height), @to - @from)
+
   // However deep the cut in bare rock, it supplies nothing to build with.
   claim if @station.rock == 0 { result.soil == 0 }
 
-  // The soil that's asked for still fills the embankment once it has shrunk.
+  // The soil that's asked for still fills the embankment once it has shrunk, and no less would.
   claim result.needed * (100 - design.shrink) >= result.fill * 100
+  claim (result.needed - 1) * (100 - design.shrink) < result.fill * 100
 
   section = @section(design, height)
+  spec soil = textbook.cut_area(@station, design, section.depth) - section.rock()
+  proof textbook.volume_grows(soil - 4, section.soil(), @to - @from)
+  proof textbook.volume_grows(section.soil(), soil + 4, @to - @from)
+
   fill = volume_of(section.fill(), @to - @from)
   Volumes {
     soil: volume_of(section.soil(), @to - @from),
@@ -93,6 +120,8 @@ type SectionArea = Int where 0 <= it <= 132_000_000_000_000
 type SectionVolume = Int where 0 <= it <= 2_640_000_000_000_000
 
 fn volume_of(area: SectionArea, length: Centimetres) -> SectionVolume {
+  claim result == textbook.volume(area, length)
+
   Int((i128(area) * length + 5000) / 10_000)
 }
 

@@ -24,3 +24,12 @@ test "the grade runs from the first station, wherever that is" {
   depths = portions_of(survey, Design { grade: -7.5 }).map(portion => portion.depth(49))
   expect depths == [1000, 3250]
 }
+
+test "rock under soil is left out of the soil, and nothing is counted beyond a wall" {
+  // The cut is 2 m deep at the centre, with rock 0.5 m down. On the left it ends at a wall, so it's
+  // 6 m² with 5 m² of rock. On the right it's 6 m² with its bank, and 4.125 m² of that is rock.
+  walled = Station { ..level(0, 102), left: 100, rock: 0.5 }
+  portion = portions_of(Survey.of([walled, level(80, 100)]), square_banks)[0]
+  expect portion.volumes(square_banks, 100)
+    == Volumes { soil: 1150, rock: 3650, fill: 0, needed: 0 }
+}
