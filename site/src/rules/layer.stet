@@ -127,6 +127,22 @@ pub proof fn layers_add_up(shape: Shape, centre: Depth, top: Thickness, below: D
   }
 }
 
+// A layer holds no more than its thickness times its width, where the bank lands within `run`.
+pub proof fn fits_its_width(shape: Shape, centre: Depth, thickness: Thickness, run: Int) {
+  spec edge = centre + shape.rise
+
+  require run >= 0 and (edge <= 0 or shape.closing <= 0 or edge * 1000 <= run * shape.closing)
+
+  claim shape.bed_area(centre, thickness) * 1000 <= thickness * shape.width + 500
+  claim shape.bank_area(centre, thickness) * 1000 <= thickness * run + 500
+
+  if edge > 0 and shape.closing > 0 {
+    prove wedge(edge, thickness) <= 2 * thickness * edge
+    prove thickness * edge * 1000 <= thickness * run * shape.closing
+    rounds_within(wedge(edge, thickness), 2 * shape.closing, thickness * run)
+  }
+}
+
 proof fn wedge_grows(low: WedgeDepth, high: WedgeDepth, thickness: Thickness) {
   require low <= high
   claim 0 <= wedge(high, thickness) - wedge(low, thickness) <= 2 * thickness * (high - low)
@@ -149,4 +165,9 @@ proof fn wedges_add_up(depth: WedgeDepth, top: Thickness) {
 proof fn rounding_adds_up(a: Size, b: Size, divisor: Size) {
   require divisor > 0 and a + b <= Size.largest()
   claim -1 <= rounded(a, divisor) + rounded(b, divisor) - rounded(a + b, divisor) <= 1
+}
+
+proof fn rounds_within(amount: Size, divisor: Size, thousandths: Int) {
+  require divisor > 0 and amount * 1000 <= thousandths * divisor
+  claim rounded(amount, divisor) * 1000 <= thousandths + 500
 }

@@ -216,3 +216,20 @@ pub proof fn rock_comes_out_of_soil(station: Station, design: Design, depth: Cen
     layers_add_up(shapes(station.right, design).0, depth, soil, depth - soil)
   }
 }
+
+// However deep the cut goes, it's never credited with more soil than lies between its stakes.
+pub proof fn soil_fits_its_layer(station: Station, design: Design, depth: CentreDepth) {
+  spec section = section_at(station, design, depth)
+  spec span = design.width.units * 100 + section.left.run() + section.right.run()
+  claim if station.rock is some(cover) { section.soil() * 1000 <= cover.units * 10 * span + 2000 }
+
+  if soil_thickness(station) is some(soil) {
+    layer.fits_its_width(shapes(station.left, design).0, depth, soil, section.left.run())
+    layer.fits_its_width(shapes(station.right, design).0, depth, soil, section.right.run())
+  }
+}
+
+// How far a bank runs beyond the road's edge, rounded up.
+spec fn Side.run(self) -> Int {
+  if @bank is :slope(reach) { reach + 1 } else { 0 }
+}
