@@ -1,5 +1,6 @@
+import random
 import ./hauls { Route }
-import ./survey { Ground, RockDepth, SideSlope, Station }
+import ./survey { Ground, Hundredths, RockDepth, SideSlope, Station, Tenths, max_stations }
 
 const square_banks = Design { width: 4, cut_angle: 45, fill_angle: 45, shrink: 20, truck: 10 }
 
@@ -60,4 +61,129 @@ test "each side's wall comes and goes with the road's height" {
   section = plan.sites[1].section
   expect (section.left.bank == :wall, section.right.bank == :wall) == (left, right)
   expect plan.walls() == if left and right { 2 } else { 1 }
+}
+
+// Plans a road such as a technician might survey, at its balance or within half a metre of it. The
+// stations are unevenly spaced, and the ground wanders a few metres above and below the grade.
+fn likely_plan(seed: u32, count: Size) -> Plan {
+  var chance = random.new(seed), stations = List<Station>(), along = 0, hump = 0
+  design = Design { grade: Tenths.units(chance.below(201) - 100), shrink: chance.below(31) }
+  for id in 0..count {
+    hump = hump / 2 + chance.below(401) - 200
+    slope = chance.below(161) - 80
+    stations.push(Station {
+      id,
+      distance: Tenths.units(along),
+      ground: Hundredths.units(40_000 + along * design.grade.units / 100 + hump),
+      left: slope + chance.below(21) - 10,
+      right: -slope,
+      rock: if chance.below(4) == 0 { Hundredths.units(chance.below(200)) } else { none },
+    })
+
+    along += 1 + chance.below(min(20_000 / count, 500))
+  }
+
+  survey = Survey.of(stations) catch _ { panic("the stations are apart") }
+  offset = if chance.below(2) == 0 { 0 } else { chance.below(101) - 50 }
+  plan_at(survey, design, best_height(survey, design) + Hundredths.units(offset))
+}
+
+// Soil that could be sent from one station to another, and the cost of sending each part of it.
+data Trip { from: Size, to: Size, volume: Int, cost: Int }
+
+// Returns the least hauling that uses all the soil it can, by a method that has no balance line. It
+// keeps taking the cheapest trip, where going against earlier trips saves what they cost.
+fn least_hauling(plan: Plan) -> Int {
+  gaps = List.filled_by(
+    plan.sites.size - 1,
+    at => (plan.distance_at(at + 1) - plan.distance_at(at)).units,
+  )
+  var spare = plan.sites.map(site => site.volumes.soil - site.volumes.needed)
+  var crossing = List.filled(gaps.size, 0), hauling = 0
+  while cheapest_trip(spare, gaps, crossing) is some(trip) {
+    spare[trip.from] -= trip.volume
+    spare[trip.to] += trip.volume
+    hauling += trip.volume * trip.cost
+    for gap in min(trip.from, trip.to)..max(trip.from, trip.to) {
+      crossing[gap] += if trip.from < trip.to { trip.volume } else { -trip.volume }
+    }
+  }
+
+  hauling
+}
+
+fn cheapest_trip(spare: [Int], gaps: [Int], crossing: [Int]) -> Trip? {
+  var trips = List<Trip>()
+  for from in 0..spare.size {
+    for direction in [-1, 1] {
+      var to: Int = from, volume = spare[from], cost = 0
+      while volume > 0 and 0 <= to + direction < spare.size {
+        gap = min(to, to + direction)
+        against = -direction * crossing[gap]
+        if against > 0 { volume = min(volume, against) }
+        cost += if against > 0 { -gaps[gap] } else { gaps[gap] }
+        to += direction
+        if spare[to] < 0 {
+          trips.push(Trip { from, to, volume: min(volume, -spare[to]), cost })
+        }
+      }
+    }
+  }
+
+  trips.min_by(trip => trip.cost)
+}
+
+fn expect_best_hauls(plan: Plan) {
+  var tipped = 0, brought = 0, hauling = 0
+  for job in plan.jobs {
+    volume = job.haul.volume
+    match job.haul.route {
+      :along(from, to) =>
+        hauling += volume * (plan.distance_at(to) - plan.distance_at(from)).units.abs()
+      :soil_to_tip(_) => tipped += volume
+      :from_pit(_) => brought += volume
+      :rock_to_tip(_) => {}
+    }
+  }
+
+  expect (tipped, brought) == (max(plan.surplus(), 0), max(-plan.surplus(), 0))
+  expect hauling == least_hauling(plan)
+}
+
+type LikelyCount = Int where 2 <= it <= 40
+
+test "a likely road uses all the soil it can, and hauls it least" (seed: u32, count: LikelyCount) {
+  expect_best_hauls(likely_plan(seed, count))
+}
+
+test "so does the longest road" {
+  plan = likely_plan(u32(each(0..4)), max_stations)
+  expect plan.jobs.count(job => job.haul.route is :along(_, _)) > 100
+  expect_best_hauls(plan)
+}
+
+// The mass diagram draws each haul as a band, and each step of the line as soil off or onto the
+// site.
+test "the bands and the line's step fill each station's part of the curve" (
+  seed: u32,
+  count: LikelyCount,
+) {
+  plan = likely_plan(seed, count)
+  for at in 0..count {
+    var spans = plan.jobs.filter_map(job => match job.haul.route {
+      :along(from, to) if from == at or to == at =>
+        some((job.haul.level, job.haul.level + job.haul.volume))
+      else => none
+    })
+
+    (before, after) = (plan.line[at], plan.line[at + 1])
+    if before != after { spans.push((min(before, after), max(before, after))) }
+    var reached = min(plan.totals[at], plan.totals[at + 1])
+    for (bottom, top) in spans.sorted() {
+      expect bottom == reached
+      reached = top
+    }
+
+    expect reached == max(plan.totals[at], plan.totals[at + 1])
+  }
 }
