@@ -3,72 +3,257 @@
 // The curve is the running total of surplus soil. A level line drawn through it cuts off loops in
 // which the cut and the fill are equal, and each loop's area is its volume times its distance. This
 // file only proposes: hauls.stet holds every proposal to the soil that's really there.
-import ./volumes { Volume }
+import ./survey { max_stations }
+import ./volumes { Volume, max_volume }
 
 // Soil that goes from one station to another, by their positions in the survey. On the diagram it's
 // a band that's `volume` high, with its lower edge at `level`.
 pub data Move { from: Size, to: Size, volume: Volume, level: Int }
 
+// No road's running total can be further than this from zero.
+const max_total = max_stations * max_volume
+pub type Total = Int where -max_total <= it <= max_total
+
+// The distance from a station to the next, in tenths of a metre.
+pub type Gap = Int where 1 <= it <= 20_000
+
 // Returns the total before the first station, and then after each one.
-pub fn running_totals(surpluses: [Int]) -> List<Int> {
+pub fn running_totals(surpluses: [Int]) -> List<Total> {
+  require surpluses.size <= max_stations
+    and surpluses.all(surplus => -max_volume <= surplus <= max_volume)
   claim result.size == surpluses.size + 1
   claim every index, total in result { total == surpluses[..index].sum() }
+  claim every at, surplus in surpluses { rise(result, at) == surplus }
 
-  var totals: List<Int> = [0]
-  for index, surplus in surpluses { totals.push(totals[index] + surplus) }
+  var totals: List<Total> = [0]
+  for index, surplus in surpluses {
+    invariant totals.size == index + 1
+    invariant -index * max_volume <= totals[index] <= index * max_volume
+
+    totals.push(totals[index] + surplus)
+  }
 
   totals
 }
 
-// Returns the height of the balance line beside each total. The line starts at zero and ends at the
-// last total, so it steps up where spare soil is tipped, or down where soil is brought in. It keeps
-// as close to the curve as it can, which makes the hauling least. `gaps` has the distance from each
-// station to the next.
-pub fn balance_line(totals: [Int], gaps: [Int]) -> List<Int> {
-  require totals.size == gaps.size + 2
+// What a curve or a line gains across one station.
+pub spec fn rise(levels: [Total], at: Int) -> Int {
+  require 0 <= at < levels.size - 1
 
-  last = totals[totals.size - 1]
-  if last < 0 {
-    return balance_line(totals.map(total => -total), gaps).map(level => -level)
-  }
-
-  points = List.filled_by(gaps.size, index => Point { total: totals[index + 1], gap: gaps[index] })
-  [0] + closest_rising_line(points).map(level => level.clamp(0, last)) + [last]
+  levels[at + 1] - levels[at]
 }
 
-data Point { total: Int, gap: Int }
+// The line joins the curve's ends. It only steps toward the last total, and never by more than that
+// station has to spare, or lacks.
+pub spec fn is_balance_line(line: [Total], totals: [Total]) -> Bool {
+  require totals.size > 0
+
+  last = totals[totals.size - 1]
+  line.size == totals.size
+    and line[0] == totals[0]
+    and line[line.size - 1] == last
+    and every at in 0..totals.size - 1 {
+      rise(line, at) == 0
+        or (last > 0 and 0 < rise(line, at) <= rise(totals, at))
+        or (last < 0 and rise(totals, at) <= rise(line, at) < 0)
+    }
+}
+
+// Returns the height of the balance line beside each total. The line starts at zero and ends at the
+// last total, so it steps up where spare soil is tipped, or down where soil is brought in. It keeps
+// as close to the curve as it can, which makes the hauling least.
+pub fn balance_line(totals: [Total], gaps: [Gap]) -> List<Total> {
+  require 0 < gaps.size < max_stations and totals.size == gaps.size + 2 and totals[0] == 0
+  claim is_balance_line(result, totals)
+
+  if totals[totals.size - 1] >= 0 { return rising_line(totals, gaps) }
+  upside_down(rising_line(upside_down(totals), gaps))
+}
+
+fn upside_down(levels: [Total]) -> List<Total> { levels.map(level => -level) }
+
+fn rising_line(totals: [Total], gaps: [Gap]) -> List<Total> {
+  require 0 < gaps.size < max_stations and totals.size == gaps.size + 2 and totals[0] == 0
+  require totals[totals.size - 1] >= 0
+  claim is_balance_line(result, totals)
+
+  last = totals[totals.size - 1]
+  points = List.filled_by(gaps.size, index => Point { total: totals[index + 1], gap: gaps[index] })
+  levels = closest_rising_line(points)
+  List.filled_by(totals.size, index => {
+    if index == 0 {
+      0
+    } else if index > levels.size {
+      last
+    } else {
+      levels[index - 1].clamp(0, last)
+    }
+  })
+}
+
+data Point { total: Total, gap: Gap }
+
+// The points from `from` up to `to`, which share one level.
+data Pool { from: Size, to: Size, level: Total }
+
+// A pool's level is its median, and the curve falls through that level between the pool's ends.
+spec fn Pool.fits(self, points: [Point]) -> Bool {
+  @from < @to <= points.size
+    and is_median(points[@from..@to], @level)
+    and points[@from].total >= @level >= points[@to - 1].total
+}
 
 // Neighbours that would make the line fall are pooled, and share their median.
-fn closest_rising_line(points: [Point]) -> List<Int> {
-  var pools = List<List<Point>>()
-  for point in points {
-    var pool: List<Point> = [point]
-    while pools.last() is some(earlier) and median(earlier) > median(pool) {
-      pool.append(pools.remove(pools.size - 1))
+fn closest_rising_line(points: [Point]) -> List<Total> {
+  require 0 < points.size < max_stations
+  claim result.size == points.size
+
+  // The line only climbs where the curve climbs past it.
+  claim result[0] <= points[0].total and points[points.size - 1].total <= result[points.size - 1]
+  claim every at in 1..points.size { climbs_within(result, points, at) }
+
+  var line = List<Total>()
+  pools = pools_of(points)
+  for index, pool in pools {
+    invariant line.size == if index == 0 { 0 } else { pools[index - 1].to }
+    invariant index == 0
+      or (line[0] <= points[0].total and line[line.size - 1] == pools[index - 1].level)
+    invariant every at in 1..line.size { climbs_within(line, points, at) }
+
+    line.grow_by(pool.to - pool.from, pool.level)
+  }
+
+  line
+}
+
+spec fn climbs_within(line: [Total], points: [Point], at: Int) -> Bool {
+  require 0 < at < line.size <= points.size
+
+  line[at - 1] == line[at] or points[at - 1].total <= line[at - 1] < line[at] <= points[at].total
+}
+
+// The pools cover the points up to `end`, in order, and none is lower than the one before it.
+spec fn are_pools(pools: [Pool], points: [Point], end: Int) -> Bool {
+  (if pools.size == 0 { end == 0 } else { pools[0].from == 0 and pools[pools.size - 1].to == end })
+    and (every pool in pools { pool.fits(points) })
+    and every later in 1..pools.size {
+      pools[later - 1].to == pools[later].from and pools[later - 1].level <= pools[later].level
+    }
+}
+
+fn pools_of(points: [Point]) -> List<Pool> {
+  require points.size < max_stations
+  claim are_pools(result, points, points.size)
+
+  var pools = List<Pool>()
+  for at, point in points {
+    invariant are_pools(pools, points, at)
+
+    var pool = Pool { from: at, to: at + 1, level: point.total }
+    while pools.size > 0 and pools[pools.size - 1].level > pool.level {
+      invariant are_pools(pools, points, pool.from) and pool.fits(points) and pool.to == at + 1
+      decreases pools.size
+
+      pool = joined(pools.remove(pools.size - 1), pool, points)
     }
 
     pools.push(pool)
   }
 
-  pools.flat_map(pool => List.filled(pool.size, median(pool)))
+  pools
+}
+
+fn joined(earlier: Pool, later: Pool, points: [Point]) -> Pool {
+  proved require points.size < max_stations and earlier.fits(points) and later.fits(points)
+  proved require earlier.to == later.from and earlier.level > later.level
+  claim result.fits(points) and result.from == earlier.from and result.to == later.to
+
+  level = median(points[earlier.from..later.to])
+  spec first = points[earlier.from..earlier.to]
+  spec second = points[later.from..later.to]
+  prove points[earlier.from..later.to] == first + second
+  proof median_is_between(first, earlier.level, second, later.level, level)
+  Pool { from: earlier.from, to: later.to, level }
 }
 
 // Each total weighs as much as the length of road over which it's carried.
-fn median(pool: [Point]) -> Int {
-  var remaining = pool.sum(point => point.gap)
-  for point in pool.sorted_by(point => point.total) {
+fn median(pool: [Point]) -> Total {
+  require 0 < pool.size < max_stations
+  claim is_median(pool, result)
+
+  sorted = pool.sorted_by(point => point.total)
+  var remaining = sorted.sum(point => point.gap)
+  for at, point in sorted {
+    invariant remaining > 0
+    invariant remaining == sorted[at..].sum(it => it.gap) - sorted[..at].sum(it => it.gap)
+
     remaining -= 2 * point.gap
-    if remaining <= 0 { return point.total }
+    if remaining <= 0 {
+      proof halfway_is_median(sorted, at)
+      proof permutation_sum(sorted, pool, it => lean(it, point.total))
+      proof permutation_sum(sorted, pool, it => lean(it, point.total - 1))
+      return point.total
+    }
   }
 
-  panic("a pool has at least one point")
+  never
+}
+
+// This is the lowest level that has at least half of the weight at or below it.
+spec fn is_median(pool: [Point], level: Int) -> Bool {
+  pool.sum(it => lean(it, level - 1)) < 0 <= pool.sum(it => lean(it, level))
+}
+
+spec fn lean(point: Point, level: Int) -> Int {
+  if point.total <= level { point.gap } else { -point.gap }
+}
+
+proof fn halfway_is_median(sorted: [Point], at: Int) {
+  require 0 <= at < sorted.size
+  require every it in sorted[..at + 1] { it.total <= sorted[at].total }
+  require every it in sorted[at..] { it.total >= sorted[at].total }
+  require sorted[..at].sum(it => it.gap) < sorted[at..].sum(it => it.gap)
+  require sorted[..at + 1].sum(it => it.gap) >= sorted[at + 1..].sum(it => it.gap)
+  claim is_median(sorted, sorted[at].total)
+
+  level = sorted[at].total
+  lean_is_bounded(sorted[..at], level - 1)
+  lean_is_bounded(sorted[at..], level - 1)
+  lean_is_bounded(sorted[..at + 1], level)
+  lean_is_bounded(sorted[at + 1..], level)
+  sum_join(sorted[..at], sorted[at..], it => lean(it, level - 1))
+  sum_join(sorted[..at + 1], sorted[at + 1..], it => lean(it, level))
+}
+
+proof fn lean_is_bounded(pool: [Point], level: Int) {
+  spec weight = pool.sum(it => it.gap)
+  spec leaning = pool.sum(it => lean(it, level))
+  claim -weight <= leaning <= weight
+  claim if pool.all(it => it.total <= level) { leaning == weight }
+  claim if pool.all(it => it.total > level) { leaning == -weight }
+
+  if pool.size > 0 { lean_is_bounded(pool[1..], level) }
+}
+
+proof fn median_is_between(first: [Point], high: Int, second: [Point], low: Int, level: Int) {
+  require is_median(first, high) and is_median(second, low) and low <= high
+  require is_median(first + second, level)
+  claim low <= level <= high
+
+  if level < low {
+    sum_le(first, it => lean(it, level), it => lean(it, high - 1))
+    sum_le(second, it => lean(it, level), it => lean(it, low - 1))
+  } else if level > high {
+    sum_le(first, it => lean(it, high), it => lean(it, level - 1))
+    sum_le(second, it => lean(it, low), it => lean(it, level - 1))
+  }
 }
 
 // A station that's still waiting to give soil, or to get it if `amount` is negative.
 data Waiting { station: Size, amount: Int }
 
 // Slices each loop between the curve and the line into level bands, from the shortest outward.
-pub fn moves_between(totals: [Int], line: [Int]) -> List<Move> {
+pub fn moves_between(totals: [Total], line: [Total]) -> List<Move> {
   require totals.size == line.size and totals.size > 0
 
   var moves = List<Move>(), waiting = List<Waiting>()

@@ -1,4 +1,4 @@
-fn moves_for(surpluses: [Int], gaps: [Int]) -> List<Move> {
+fn moves_for(surpluses: [Int], gaps: [Gap]) -> List<Move> {
   totals = running_totals(surpluses)
   moves_between(totals, balance_line(totals, gaps))
 }
@@ -42,7 +42,7 @@ data Stop { surplus: Int where -4 <= it <= 4, gap: Int where 1 <= it <= 9 }
 
 test "no other plan hauls less" (stops: [Stop; 7]) {
   (surpluses, gaps) = (stops.map(stop => Int(stop.surplus)), stops.map(stop => Int(stop.gap)))
-  moves = moves_for(surpluses, gaps[..6])
+  moves = moves_for(surpluses, gaps[..6].map(gap => Gap(gap)))
   hauling =
     moves.sum(move => move.volume * gaps[min(move.from, move.to)..max(move.from, move.to)].sum())
   expect hauling == least_hauling(surpluses, gaps, 0, surpluses.sum() >= 0)

@@ -2,7 +2,7 @@
 import ./balance { balanced_height, surplus_at }
 import ./design { Design }
 import ./hauls { Haul, hauls_for, loads_for, pushed_across, rock_out, soil_in, soil_out }
-import ./mass_curve { balance_line, moves_between, running_totals }
+import ./mass_curve { Gap, Total, balance_line, moves_between, running_totals }
 import ./section { Section }
 import ./survey { Distance, Survey }
 import ./textbook
@@ -30,8 +30,8 @@ pub data Plan {
   design: Design,
   height: RoadHeight,
   sites: List<Site>,
-  totals: List<Int>,
-  line: List<Int>,
+  totals: List<Total>,
+  line: List<Total>,
   jobs: List<Job>,
 }
 
@@ -87,7 +87,7 @@ fn sites_at(survey: Survey, design: Design, height: RoadHeight) -> List<Site> {
   })
 }
 
-fn gaps_of(survey: Survey) -> List<Int> {
+fn gaps_of(survey: Survey) -> List<Gap> {
   distances = survey.stations.map(station => station.distance.units)
   List.filled_by(distances.size - 1, index => distances[index + 1] - distances[index])
 }
