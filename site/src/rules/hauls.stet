@@ -1,6 +1,6 @@
 // Lists where every cubic metre goes, and how many truckloads that is.
 import ./design { Design }
-import ./mass_curve { Move }
+import ./mass_curve { Move, received, sent }
 import ./volumes { Volume, Volumes }
 
 // Stations are given by their positions in the survey. Rock has no route that ends on the road.
@@ -9,6 +9,13 @@ pub type Route =
   | from_pit(to: Size)
   | soil_to_tip(from: Size)
   | rock_to_tip(from: Size)
+
+pub spec fn Route.is_within(self, stations: Int) -> Bool {
+  match self {
+    :along(from, to) => from < stations and to < stations
+    :from_pit(at) | :soil_to_tip(at) | :rock_to_tip(at) => at < stations
+  }
+}
 
 // `volume` is measured in the ground. `level` places a haul along the road on the mass diagram.
 pub data Haul { route: Route, volume: Volume, level: Int = 0 }
@@ -29,29 +36,41 @@ pub fn pushed_across(volumes: Volumes) -> Volume { min(volumes.soil, volumes.nee
 // Follows the proposed moves as far as the soil allows, and then settles what's left with the tip
 // and the borrow pit.
 pub fn hauls_for(stations: [Volumes], proposed: [Move]) -> List<Haul> {
+  require proposed.all(move => move.from < stations.size and move.to < stations.size)
+
   // Each station's soil is all accounted for, and each embankment gets just what it needs.
   claim every at, it in stations { pushed_across(it) + soil_out(result, at) == it.soil }
   claim every at, it in stations { pushed_across(it) + soil_in(result, at) == it.needed }
 
   // All of the rock goes to the tip.
   claim every at, it in stations { rock_out(result, at) == it.rock }
-  claim every haul in result { haul.volume > 0 }
+  claim every haul in result { haul.volume > 0 and haul.route.is_within(stations.size) }
+  claim result.size <= proposed.size + 3 * stations.size
+
+  // Given good moves, only the whole road's surplus is tipped, and only its shortfall is brought
+  // in.
+  spec surplus = stations.sum(it => it.surplus())
+  spec is_good = every at, it in stations { uses_enough(proposed, at, it, surplus) }
+  claim if is_good {
+    tipped(result) == max(surplus, 0) and brought_in(result) == max(-surplus, 0)
+  }
 
   var ledger = Ledger(stations)
-  for move in proposed {
-    invariant ledger.stations == stations
-
-    ledger.carry(move)
-  }
-
-  for at in 0..stations.size {
-    invariant ledger.stations == stations
-    invariant every done in 0..at { ledger.left[done] == Left {} }
-
-    ledger.settle(at)
-  }
-
+  ledger.carry_all(proposed)
+  prove if is_good and surplus <= 0 { ledger.left.sum(it => it.soil) == 0 }
+  prove if is_good and surplus >= 0 { ledger.left.sum(it => it.needed) == 0 }
+  ledger.settle_all()
   ledger.hauls
+}
+
+// The moves ask no more of a station than it has over or lacks. They take all that it has over if
+// the road has no soil to spare, and bring all that it lacks if the road has enough.
+pub spec fn uses_enough(moves: [Move], at: Int, station: Volumes, road_surplus: Int) -> Bool {
+  (over, lacking) = (max(station.surplus(), 0), max(-station.surplus(), 0))
+  sent(moves, at) <= over
+    and received(moves, at) <= lacking
+    and (road_surplus > 0 or sent(moves, at) == over)
+    and (road_surplus < 0 or received(moves, at) == lacking)
 }
 
 // What still has to leave a station, or come to it.
@@ -66,7 +85,9 @@ type Ledger { stations: List<Volumes>, left: List<Left>, hauls: List<Haul> = [] 
     pushed_across(it) + soil_in(@hauls, at) + @left[at].needed == it.needed
   }
   claim every at, it in @stations { rock_out(@hauls, at) + @left[at].rock == it.rock }
-  claim every haul in @hauls { haul.volume > 0 }
+  claim every haul in @hauls { haul.volume > 0 and haul.route.is_within(@stations.size) }
+  claim tipped(@hauls) - brought_in(@hauls) + @left.sum(it => it.soil) - @left.sum(it => it.needed)
+    == @stations.sum(it => it.surplus())
 
 fn Ledger.new(stations: [Volumes]) -> Ledger {
   left = stations.map(it => Left {
@@ -78,7 +99,40 @@ fn Ledger.new(stations: [Volumes]) -> Ledger {
   Ledger { stations, left }
 }
 
+fn Ledger.carry_all(edit self, moves: [Move]) {
+  require moves.all(move => move.from < @left.size and move.to < @left.size)
+  claim @stations == old @stations and @hauls.size <= old @hauls.size + moves.size
+  claim tipped(@hauls) == tipped(old @hauls) and brought_in(@hauls) == brought_in(old @hauls)
+
+  // Moves that ask no more than there is are followed in full.
+  spec before = old @left
+  spec all_fit = every at, it in before {
+    sent(moves, at) <= it.soil and received(moves, at) <= it.needed
+  }
+
+  claim if all_fit { has_followed(@left, before, moves) }
+
+  for index, move in moves {
+    invariant @stations == old @stations and @hauls.size <= old @hauls.size + index
+    invariant tipped(@hauls) == tipped(old @hauls) and brought_in(@hauls) == brought_in(old @hauls)
+    invariant if all_fit { has_followed(@left, before, moves[..index]) }
+
+    prove sent(moves[..index + 1], move.from) <= sent(moves, move.from)
+    prove received(moves[..index + 1], move.to) <= received(moves, move.to)
+    @carry(move)
+  }
+}
+
+spec fn has_followed(after: [Left], before: [Left], moves: [Move]) -> Bool {
+  after.size == before.size and every at, it in before {
+    after[at].soil == it.soil - sent(moves, at)
+      and after[at].needed == it.needed - received(moves, at)
+  }
+}
+
 fn Ledger.carry(edit self, move: Move) {
+  require move.from < @left.size and move.to < @left.size
+
   volume = min(move.volume, min(@left[move.from].soil, @left[move.to].needed))
   if volume == 0 { return }
   @left[move.from].soil -= volume
@@ -86,7 +140,33 @@ fn Ledger.carry(edit self, move: Move) {
   @hauls.push(Haul { route: :along(move.from, move.to), volume, level: move.level })
 }
 
+fn Ledger.settle_all(edit self) {
+  claim @stations == old @stations and @hauls.size <= old @hauls.size + 3 * @left.size
+  claim every it in @left { it == Left {} }
+  claim tipped(@hauls) == tipped(old @hauls) + (old @left).sum(it => it.soil)
+  claim brought_in(@hauls) == brought_in(old @hauls) + (old @left).sum(it => it.needed)
+
+  for at in 0..@left.size {
+    invariant @stations == old @stations and @hauls.size <= old @hauls.size + 3 * at
+    invariant every done in 0..at { @left[done] == Left {} }
+    invariant tipped(@hauls) + @left.sum(it => it.soil)
+      == tipped(old @hauls) + (old @left).sum(it => it.soil)
+    invariant brought_in(@hauls) + @left.sum(it => it.needed)
+      == brought_in(old @hauls) + (old @left).sum(it => it.needed)
+
+    @settle(at)
+  }
+
+  prove @left.sum(it => it.soil) == 0 and @left.sum(it => it.needed) == 0
+}
+
 fn Ledger.settle(edit self, at: Size) {
+  require at < @left.size
+  claim @stations == old @stations and @left == (old @left).with_item_at(at, Left {})
+  claim @hauls.size <= old @hauls.size + 3
+  claim tipped(@hauls) == tipped(old @hauls) + (old @left)[at].soil
+  claim brought_in(@hauls) == brought_in(old @hauls) + (old @left)[at].needed
+
   left = replace(edit @left[at], Left {})
   if left.needed > 0 {
     @hauls.push(Haul { route: :from_pit(at), volume: left.needed })
@@ -120,4 +200,12 @@ pub spec fn rock_out(hauls: [Haul], at: Int) -> Int {
     :rock_to_tip(from) if from == at => haul.volume
     else => 0
   })
+}
+
+pub spec fn tipped(hauls: [Haul]) -> Int {
+  hauls.sum(haul => if haul.route is :soil_to_tip(_) { haul.volume } else { 0 })
+}
+
+pub spec fn brought_in(hauls: [Haul]) -> Int {
+  hauls.sum(haul => if haul.route is :from_pit(_) { haul.volume } else { 0 })
 }

@@ -250,30 +250,112 @@ proof fn median_is_between(first: [Point], high: Int, second: [Point], low: Int,
 }
 
 // A station that's still waiting to give soil, or to get it if `amount` is negative.
-data Waiting { station: Size, amount: Int }
+data Waiting { station: Size, amount: Int where -max_volume <= it <= max_volume }
 
 // Slices each loop between the curve and the line into level bands, from the shortest outward.
 pub fn moves_between(totals: [Total], line: [Total]) -> List<Move> {
-  require totals.size == line.size and totals.size > 0
+  require totals.size > 0
+  proved require is_balance_line(line, totals)
+  proved require every at in 0..totals.size - 1 { rise(totals, at).abs() <= max_volume }
+  claim result.size < totals.size
+  claim every move in result { move.from < totals.size - 1 and move.to < totals.size - 1 }
+
+  // All that a station has over or lacks is moved, apart from the line's step there.
+  claim every at in 0..totals.size - 1 {
+    sent(result, at) == max(share(totals, line, at), 0)
+      and received(result, at) == max(-share(totals, line, at), 0)
+  }
 
   var moves = List<Move>(), waiting = List<Waiting>()
   for station in 0..totals.size - 1 {
-    var level = totals[station]
+    invariant moves.size + waiting.size <= station
+    invariant every move in moves { move.from < station and move.to < station }
+    invariant every it in waiting { it.station < station }
+    invariant are_alike(waiting)
+    invariant waiting.sum(it => it.amount) == totals[station] - line[station]
+    invariant every at in 0..totals.size - 1 {
+      is_matched(moves, waiting, at, if at < station { share(totals, line, at) } else { 0 })
+    }
+
+    var level: Int = totals[station]
     var amount = (totals[station + 1] - line[station + 1]) - (totals[station] - line[station])
     while amount != 0
-        and edit waiting.last() is some(other)
-        and (other.amount > 0) != (amount > 0) {
+        and waiting.size > 0
+        and (waiting[waiting.size - 1].amount > 0) != (amount > 0) {
+      invariant moves.size + waiting.size <= station + if amount == 0 { 1 } else { 0 }
+      invariant every move in moves { move.from <= station and move.to <= station }
+      invariant every it in waiting { it.station < station }
+      invariant are_alike(waiting)
+      invariant min(share(totals, line, station), 0)
+        <= amount
+        <= max(share(totals, line, station), 0)
+      invariant level + amount == totals[station] + share(totals, line, station)
+      invariant waiting.sum(it => it.amount) + amount == totals[station + 1] - line[station + 1]
+      invariant every at in 0..totals.size - 1 {
+        is_matched(
+          moves,
+          waiting,
+          at,
+          if at < station {
+            share(totals, line, at)
+          } else if at == station {
+            share(totals, line, at) - amount
+          } else {
+            0
+          },
+        )
+      }
+
+      decreases amount.abs()
+
+      other = waiting.remove(waiting.size - 1)
       step = if amount > 0 { min(amount, -other.amount) } else { max(amount, -other.amount) }
       (from, to) = if step > 0 { (station, other.station) } else { (other.station, station) }
       moves.push(Move { from, to, volume: step.abs(), level: min(level, level + step) })
       level += step
       amount -= step
-      other.amount += step
-      if other.amount == 0 { _ = waiting.pop() }
+      if other.amount + step != 0 {
+        waiting.push(Waiting { ..other, amount: other.amount + step })
+      }
     }
 
     if amount != 0 { waiting.push(Waiting { station, amount }) }
   }
 
+  proof none_left(waiting)
   moves
+}
+
+pub spec fn sent(moves: [Move], at: Int) -> Int {
+  moves.sum(move => if move.from == at { move.volume } else { 0 })
+}
+
+pub spec fn received(moves: [Move], at: Int) -> Int {
+  moves.sum(move => if move.to == at { move.volume } else { 0 })
+}
+
+// The soil that a station has to send along the road, or to get if it's negative.
+pub spec fn share(totals: [Total], line: [Total], at: Int) -> Int {
+  require 0 <= at < totals.size - 1 and line.size == totals.size
+
+  rise(totals, at) - rise(line, at)
+}
+
+// This much of a station's share has either been moved or is waiting.
+spec fn is_matched(moves: [Move], waiting: [Waiting], at: Int, amount: Int) -> Bool {
+  sent(moves, at) + waiting.sum(it => if it.station == at { max(it.amount, 0) } else { 0 })
+      == max(amount, 0)
+    and received(moves, at)
+        + waiting.sum(it => if it.station == at { max(-it.amount, 0) } else { 0 })
+      == max(-amount, 0)
+}
+
+// A cut and a fill never both wait, since one would have supplied the other.
+spec fn are_alike(waiting: [Waiting]) -> Bool {
+  (every it in waiting { it.amount > 0 }) or every it in waiting { it.amount < 0 }
+}
+
+proof fn none_left(waiting: [Waiting]) {
+  require are_alike(waiting)
+  claim waiting.sum(it => it.amount).abs() >= waiting.size
 }

@@ -1,7 +1,9 @@
 // Puts the rules together: everything that the page shows about a road at one height.
 import ./balance { balanced_height, surplus_at }
 import ./design { Design }
-import ./hauls { Haul, hauls_for, loads_for, pushed_across, rock_out, soil_in, soil_out }
+import ./hauls {
+  Haul, brought_in, hauls_for, loads_for, pushed_across, rock_out, soil_in, soil_out, tipped,
+}
 import ./mass_curve { Gap, Total, balance_line, moves_between, running_totals }
 import ./section { Section }
 import ./survey { Distance, Survey }
@@ -62,6 +64,10 @@ pub fn plan_at(survey: Survey, design: Design, height: RoadHeight) -> Plan {
       and rock_out(listed, at) == site.volumes.rock
   }
 
+  // No soil is thrown away that an embankment lacks, and none is fetched that the digging supplies.
+  claim tipped(listed) == max(result.surplus(), 0)
+  claim brought_in(listed) == max(-result.surplus(), 0)
+
   // No haul is given too few trucks.
   claim every job in result.jobs {
     job.loads * design.truck.units * 100 >= job.haul.volume * (100 + design.swell)
@@ -71,7 +77,11 @@ pub fn plan_at(survey: Survey, design: Design, height: RoadHeight) -> Plan {
   totals = running_totals(sites.map(site => site.volumes.surplus()))
   line = balance_line(totals, gaps_of(survey))
   moves = moves_between(totals, line).sorted_by(move => (move.from, move.to))
-  jobs = numbered(hauls_for(sites.map(site => site.volumes), moves), design)
+  stations = sites.map(site => site.volumes)
+  spec surplus = stations.sum(it => it.surplus())
+  prove totals[sites.size] == surplus
+  prove every at, it in stations { hauls.uses_enough(moves, at, it, surplus) }
+  jobs = numbered(hauls_for(stations, moves), design)
   Plan { design, height, sites, totals, line, jobs }
 }
 
