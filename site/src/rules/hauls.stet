@@ -1,7 +1,9 @@
 // Lists where every cubic metre goes, and how many truckloads that is.
+must only panic explicitly
+
 import ./design { Design }
 import ./mass_curve { Move, received, sent }
-import ./volumes { Volume, Volumes }
+import ./volumes { Volume, Volumes, max_volume }
 
 // Stations are given by their positions in the survey. Rock has no route that ends on the road.
 pub type Route =
@@ -20,7 +22,10 @@ pub spec fn Route.is_within(self, stations: Int) -> Bool {
 // `volume` is measured in the ground. `level` places a haul along the road on the mass diagram.
 pub data Haul { route: Route, volume: Volume, level: Int = 0 }
 
-pub fn loads_for(volume: Volume, design: Design) -> Int {
+// A truck holds at least 0.5 m³, and soil at most doubles when it's dug.
+pub type Loads = Int where 0 <= it <= max_volume * 2 / 5
+
+pub fn loads_for(volume: Volume, design: Design) -> Loads {
   // The trucks hold all of the soil once it has swelled, and one truck fewer wouldn't.
   spec loose = volume * (100 + design.swell)
   claim result * design.truck.units * 100 >= loose > (result - 1) * design.truck.units * 100
@@ -36,7 +41,7 @@ pub fn pushed_across(volumes: Volumes) -> Volume { min(volumes.soil, volumes.nee
 // Follows the proposed moves as far as the soil allows, and then settles what's left with the tip
 // and the borrow pit.
 pub fn hauls_for(stations: [Volumes], proposed: [Move]) -> List<Haul> {
-  require proposed.all(move => move.from < stations.size and move.to < stations.size)
+  proved require proposed.all(move => move.from < stations.size and move.to < stations.size)
 
   // Each station's soil is all accounted for, and each embankment gets just what it needs.
   claim every at, it in stations { pushed_across(it) + soil_out(result, at) == it.soil }
@@ -100,7 +105,7 @@ fn Ledger.new(stations: [Volumes]) -> Ledger {
 }
 
 fn Ledger.carry_all(edit self, moves: [Move]) {
-  require moves.all(move => move.from < @left.size and move.to < @left.size)
+  proved require moves.all(move => move.from < @left.size and move.to < @left.size)
   claim @stations == old @stations and @hauls.size <= old @hauls.size + moves.size
   claim tipped(@hauls) == tipped(old @hauls) and brought_in(@hauls) == brought_in(old @hauls)
 

@@ -3,6 +3,8 @@
 // The curve is the running total of surplus soil. A level line drawn through it cuts off loops in
 // which the cut and the fill are equal, and each loop's area is its volume times its distance. This
 // file only proposes: hauls.stet holds every proposal to the soil that's really there.
+must only panic explicitly
+
 import ./survey { max_stations }
 import ./volumes { Volume, max_volume }
 
@@ -20,7 +22,7 @@ pub type Gap = Int where 1 <= it <= 20_000
 // Returns the total before the first station, and then after each one.
 pub fn running_totals(surpluses: [Int]) -> List<Total> {
   require surpluses.size <= max_stations
-    and surpluses.all(surplus => -max_volume <= surplus <= max_volume)
+  proved require surpluses.all(surplus => -max_volume <= surplus <= max_volume)
   claim result.size == surpluses.size + 1
   claim every index, total in result { total == surpluses[..index].sum() }
   claim every at, surplus in surpluses { rise(result, at) == surplus }

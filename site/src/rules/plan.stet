@@ -1,12 +1,14 @@
 // Puts the rules together: everything that the page shows about a road at one height.
+must only panic explicitly
+
 import ./balance { balanced_height, surplus_at }
 import ./design { Design }
 import ./hauls {
-  Haul, brought_in, hauls_for, loads_for, pushed_across, rock_out, soil_in, soil_out, tipped,
+  Haul, Loads, brought_in, hauls_for, loads_for, pushed_across, rock_out, soil_in, soil_out, tipped,
 }
 import ./mass_curve { Gap, Total, balance_line, moves_between, running_totals }
 import ./section { Section }
-import ./survey { Distance, Survey }
+import ./survey { Distance, Survey, max_stations }
 import ./textbook
 import ./volumes { Portion, RoadHeight, Volumes, portions_of }
 
@@ -24,20 +26,27 @@ spec fn Site.is_true(self, survey: Survey, at: Int, design: Design, height: Road
 }
 
 // A haul as it's listed, with the number that the drawings know it by.
-pub data Job { key number: Int, haul: Haul, loads: Int }
+pub data Job { key number: Int, haul: Haul, loads: Loads }
 
 // `totals` is the running total of surplus soil at the ends of the sites, and `line` has the
 // balance line's height beside each of those.
-pub data Plan {
-  design: Design,
-  height: RoadHeight,
-  sites: List<Site>,
-  totals: List<Total>,
-  line: List<Total>,
-  jobs: List<Job>,
+pub type Plan {
+  pub readonly design: Design,
+  pub readonly height: RoadHeight,
+  pub readonly sites: List<Site>,
+  pub readonly totals: List<Total>,
+  pub readonly line: List<Total>,
+  pub readonly jobs: List<Job>,
 }
+  // Every position that a view looks up is there, and no total can overflow.
+  claim 2 <= @sites.size <= max_stations and @jobs.size <= 4 * max_stations
+  claim @totals.size == @sites.size + 1 and @line.size == @totals.size
+  claim every job in @jobs { job.haul.route.is_within(@sites.size) }
 
 pub fn best_height(survey: Survey, design: Design) -> RoadHeight {
+  claim never panics
+  claim terminates
+
   spec portions = portions_of(survey, design)
   claim every other: RoadHeight {
     surplus_at(portions, design, result).abs() <= surplus_at(portions, design, other).abs()
@@ -47,6 +56,10 @@ pub fn best_height(survey: Survey, design: Design) -> RoadHeight {
 }
 
 pub fn plan_at(survey: Survey, design: Design, height: RoadHeight) -> Plan {
+  // There's a plan for every road that the page accepts, at every height.
+  claim never panics
+  claim terminates
+
   spec listed = result.jobs.map(job => job.haul)
   claim result.design == design and result.height == height
   claim result.surplus() == surplus_at(portions_of(survey, design), design, height)
@@ -68,9 +81,16 @@ pub fn plan_at(survey: Survey, design: Design, height: RoadHeight) -> Plan {
   claim tipped(listed) == max(result.surplus(), 0)
   claim brought_in(listed) == max(-result.surplus(), 0)
 
-  // No haul is given too few trucks.
+  // No haul is given too few trucks, or one that would go empty.
   claim every job in result.jobs {
-    job.loads * design.truck.units * 100 >= job.haul.volume * (100 + design.swell)
+    job.loads * design.truck.units * 100
+      >= job.haul.volume * (100 + design.swell)
+      > (job.loads - 1) * design.truck.units * 100
+  }
+
+  // The running total is of usable soil alone.
+  claim every at, total in result.totals {
+    total == result.sites[..at].sum(it => it.volumes.soil - it.volumes.needed)
   }
 
   sites = sites_at(survey, design, height)
@@ -136,4 +156,8 @@ pub fn Plan.walls(self) -> Int {
     + @sites.count(site => site.section.right.bank == :wall)
 }
 
-pub fn Plan.distance_at(self, index: Size) -> Distance { @sites[index].portion.station.distance }
+pub fn Plan.distance_at(self, index: Size) -> Distance {
+  require index < @sites.size
+
+  @sites[index].portion.station.distance
+}
