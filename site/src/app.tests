@@ -1,3 +1,4 @@
+import json
 import test_tabs { css, open_tab, wait }
 import ./helpers { enter, headline, long_road, open_road, totals, worked_road }
 import ./rules/design { Design }
@@ -104,4 +105,16 @@ test "the wildest entries are still drawn" {
 test "clicking and typing at random breaks nothing" {
   set_time_limit(120s)
   open_tab("/").run_random_steps(60)
+}
+
+test "a stored road that isn't sound gives way to the example" {
+  tab = open_tab("/")
+  example = headline(tab)
+  sound = json.encode(worked_road())
+  tab.store(:local, "road", sound.replace(`"distance":20.0`, `"distance":70.0`), is_heard: false)
+  tab.reload()
+  expect headline(tab) == example
+  tab.store(:local, "road", sound, is_heard: false)
+  tab.reload()
+  expect headline(tab)[1] == "100.00 m"
 }

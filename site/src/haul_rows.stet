@@ -25,6 +25,14 @@ pub data HaulRow {
 pub HaulRow is fields.Fields
 
 pub fn haul_row(plan: Plan, job: Job) -> HaulRow {
+  // A row has its haul's own figures.
+  claim result.number == job.number and result.loads == job.loads
+  claim result.volume.units == job.haul.volume
+
+  // Rock is always listed as rock, and nobody is told to take it anywhere but the tip.
+  claim (result.material == :rock) == (job.haul.route is :rock_to_tip(_))
+  claim if result.material == :rock { result.to == "Spoil tip" }
+
   route = job.haul.route
   (from, to) = match route {
     :along(cut, fill) => (station_name(plan, cut), station_name(plan, fill))

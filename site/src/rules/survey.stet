@@ -55,6 +55,14 @@ pub Survey is Json
 pub fn Survey.of(take stations: List<Station>) -> Survey {
   claim if succeeds { is_permutation(result.stations, old stations) }
 
+  // A survey is refused only for one of these reasons.
+  spec given = old stations
+  spec are_apart = every later in 0..given.size {
+    every earlier in 0..later { given[earlier].distance != given[later].distance }
+  }
+
+  claim succeeds == (2 <= given.size <= max_stations and are_apart)
+
   if stations.size < 2 { fail Refusal.too_few }
   if stations.size > max_stations { fail Refusal.too_many }
   stations.sort_by(station => station.distance.units)
@@ -72,6 +80,13 @@ pub fn Survey.last(self) -> Station { @stations[@stations.size - 1] }
 
 // Returns the survey with this station in place of the one that has its id.
 pub fn Survey.changing(self, changed: Station) -> Survey {
+  // No other station's readings are lost.
+  claim if succeeds {
+    result.stations.size == @stations.size and every it in @stations {
+      result.stations.has(if it.id == changed.id { changed } else { it })
+    }
+  }
+
   Survey.of(@stations.map(station => if station.id == changed.id { changed } else { station }))
 }
 

@@ -1,5 +1,5 @@
 import test_tabs { BrowserTab, css }
-import ../helpers { area_within, corners, enter, open_road, worked_road }
+import ../helpers { area_within, corners, enter, headline, open_road, totals, worked_road }
 
 with test_tabs
 
@@ -57,4 +57,27 @@ test "the left half is drawn on the left" {
     corners(tab, ".section:nth-child(3) g:first-child .road") else panic("it has two ends")
   expect edge.x < centre.x
   expect corners(tab, ".section:nth-child(3) g:first-child .soil").all(it => it.x <= centre.x)
+}
+
+test "the walls are those of the height that's shown, even during a slide" {
+  // With the road at 100 m, the left edge of the last station is now 2.4 m under the ground.
+  tab = open_road(worked_road())
+  enter(tab, "Left slope at 60 m", "120")
+  expect tab.texts(css(".needs-wall"))
+    == ["Left: needs a wall, 2.40 m high", "Right: needs a wall, 2.00 m high"]
+  expect totals(tab)[4] == "2" and tab.count(css(".section .wall")) == 2
+
+  // The slider ends 3 m above the balance, which is at 99.63 m.
+  slider = "Raise or lower the road"
+  width = tab.bounding_box(slider).width
+  tab.point_at(slider, width / 2.0, 8.0)
+  tab.pointer_down()
+  tab.point_at(slider, width, 8.0)
+  expect headline(tab)[1] == "102.63 m"
+  expect tab.texts(css(".needs-wall")) == ["Right: needs a wall, 4.63 m high"]
+  tab.pointer_up()
+
+  enter(tab, "Road height (m)", "97.5")
+  expect tab.texts(css(".needs-wall")) == ["Left: needs a wall, 4.90 m high"]
+  expect totals(tab)[4] == "1" and tab.count(css(".section.walled")) == 1
 }
