@@ -152,12 +152,13 @@ fn Ledger.settle_all(edit self) {
   claim brought_in(@hauls) == brought_in(old @hauls) + (old @left).sum(it => it.needed)
 
   for at in 0..@left.size {
-    invariant @stations == old @stations and @hauls.size <= old @hauls.size + 3 * at
     invariant every done in 0..at { @left[done] == Left {} }
+
+    // What leaves the ledger goes to the tip, or comes from the pit.
     invariant tipped(@hauls) + @left.sum(it => it.soil)
-      == tipped(old @hauls) + (old @left).sum(it => it.soil)
-    invariant brought_in(@hauls) + @left.sum(it => it.needed)
-      == brought_in(old @hauls) + (old @left).sum(it => it.needed)
+        == tipped(old @hauls) + (old @left).sum(it => it.soil)
+      and brought_in(@hauls) + @left.sum(it => it.needed)
+        == brought_in(old @hauls) + (old @left).sum(it => it.needed)
 
     @settle(at)
   }

@@ -72,11 +72,9 @@ pub proof fn matches_textbook(shape: Shape, centre: Depth) {
     == if edge > 0 and shape.closing > 0 { textbook.bank_area(edge, shape.closing) } else { 0 }
 
   (low, high) = (min(centre, edge), max(centre, edge))
-  if high <= 0 {
-    prove shape.slice(centre, whole_ground) == 0
-  } else if low < 0 {
+  if low < 0 < high {
     prove shape.slice(centre, whole_ground) == high * high
-  } else if low < high {
+  } else if 0 <= low < high {
     prove shape.slice(centre, whole_ground) == (low + high) * (high - low)
     factor_cancels(shape.width * (low + high), high - low)
   }
@@ -136,11 +134,7 @@ pub proof fn fits_its_width(shape: Shape, centre: Depth, thickness: Thickness, r
   claim shape.bed_area(centre, thickness) * 1000 <= thickness * shape.width + 500
   claim shape.bank_area(centre, thickness) * 1000 <= thickness * run + 500
 
-  if edge > 0 and shape.closing > 0 {
-    prove wedge(edge, thickness) <= 2 * thickness * edge
-    prove thickness * edge * 1000 <= thickness * run * shape.closing
-    rounds_within(wedge(edge, thickness), 2 * shape.closing, thickness * run)
-  }
+  if edge > 0 and shape.closing > 0 { prove wedge(edge, thickness) <= 2 * thickness * edge }
 }
 
 proof fn wedge_grows(low: WedgeDepth, high: WedgeDepth, thickness: Thickness) {
@@ -165,9 +159,4 @@ proof fn wedges_add_up(depth: WedgeDepth, top: Thickness) {
 proof fn rounding_adds_up(a: Size, b: Size, divisor: Size) {
   require divisor > 0 and a + b <= Size.largest()
   claim -1 <= rounded(a, divisor) + rounded(b, divisor) - rounded(a + b, divisor) <= 1
-}
-
-proof fn rounds_within(amount: Size, divisor: Size, thousandths: Int) {
-  require divisor > 0 and amount * 1000 <= thousandths * divisor
-  claim rounded(amount, divisor) * 1000 <= thousandths + 500
 }

@@ -29,7 +29,6 @@ pub fn running_totals(surpluses: [Int]) -> List<Total> {
 
   var totals: List<Total> = [0]
   for index, surplus in surpluses {
-    invariant totals.size == index + 1
     invariant -index * max_volume <= totals[index] <= index * max_volume
 
     totals.push(totals[index] + surplus)
@@ -120,6 +119,9 @@ fn closest_rising_line(points: [Point]) -> List<Total> {
     invariant line.size == if index == 0 { 0 } else { pools[index - 1].to }
     invariant index == 0
       or (line[0] <= points[0].total and line[line.size - 1] == pools[index - 1].level)
+
+    // The line is level within a pool, so it can only climb from one pool's end to the next's
+    // start.
     invariant every at in 1..line.size { climbs_within(line, points, at) }
 
     line.grow_by(pool.to - pool.from, pool.level)
@@ -173,7 +175,6 @@ fn joined(earlier: Pool, later: Pool, points: [Point]) -> Pool {
   level = median(points[earlier.from..later.to])
   spec first = points[earlier.from..earlier.to]
   spec second = points[later.from..later.to]
-  prove points[earlier.from..later.to] == first + second
   proof median_is_between(first, earlier.level, second, later.level, level)
   Pool { from: earlier.from, to: later.to, level }
 }
@@ -219,12 +220,8 @@ proof fn halfway_is_median(sorted: [Point], at: Int) {
   claim is_median(sorted, sorted[at].total)
 
   level = sorted[at].total
-  lean_is_bounded(sorted[..at], level - 1)
   lean_is_bounded(sorted[at..], level - 1)
-  lean_is_bounded(sorted[..at + 1], level)
   lean_is_bounded(sorted[at + 1..], level)
-  sum_join(sorted[..at], sorted[at..], it => lean(it, level - 1))
-  sum_join(sorted[..at + 1], sorted[at + 1..], it => lean(it, level))
 }
 
 proof fn lean_is_bounded(pool: [Point], level: Int) {
@@ -242,6 +239,7 @@ proof fn median_is_between(first: [Point], high: Int, second: [Point], low: Int,
   require is_median(first + second, level)
   claim low <= level <= high
 
+  // Both parts lean one way at any level below their medians, and the other way above them.
   if level < low {
     sum_le(first, it => lean(it, level), it => lean(it, high - 1))
     sum_le(second, it => lean(it, level), it => lean(it, low - 1))
