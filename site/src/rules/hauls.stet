@@ -52,8 +52,7 @@ pub fn hauls_for(stations: [Volumes], proposed: [Move]) -> List<Haul> {
   claim every haul in result { haul.volume > 0 and haul.route.is_within(stations.size) }
   claim result.size <= proposed.size + 3 * stations.size
 
-  // Given good moves, only the whole road's surplus is tipped, and only its shortfall is brought
-  // in.
+  // Given good moves, only the road's surplus is tipped, and only its shortfall is brought in.
   spec surplus = stations.sum(it => it.surplus())
   spec is_good = every at, it in stations { uses_enough(proposed, at, it, surplus) }
   claim if is_good {

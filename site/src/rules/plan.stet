@@ -6,11 +6,11 @@ import ./design { Design }
 import ./hauls {
   Haul, Loads, brought_in, hauls_for, loads_for, pushed_across, rock_out, soil_in, soil_out, tipped,
 }
-import ./mass_curve { Gap, Total, balance_line, moves_between, running_totals }
+import ./mass_curve { balance_line, moves_between, running_totals }
 import ./section { Section }
-import ./survey { Distance, Survey, max_stations }
+import ./survey { Distance, Gap, Survey, max_stations }
 import ./textbook
-import ./volumes { Portion, RoadHeight, Volumes, portions_of }
+import ./volumes { Portion, RoadHeight, Total, Volumes, portions_of }
 
 // The work at one station.
 pub data Site { portion: Portion, section: Section, volumes: Volumes }

@@ -10,6 +10,9 @@ pub type Hundredths = Decimal(2)
 // In metres along the road.
 pub type Distance = Tenths where 0 <= it <= 2000
 
+// The distance from a station to the next, in tenths of a metre.
+pub type Gap = Int where 1 <= it <= 20_000
+
 // In metres above any datum.
 pub type Ground = Hundredths where -500 <= it <= 5000
 

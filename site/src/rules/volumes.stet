@@ -4,7 +4,7 @@ must only panic explicitly
 
 import ./design { Design, Shrink }
 import ./section { CentreDepth, Section, areas_are_true, lower_digs_more, section_at }
-import ./survey { Hundredths, Station, Survey }
+import ./survey { Hundredths, Station, Survey, max_stations }
 import ./textbook
 
 // The road's height at the first station, in metres. The range has room to put any surveyed road
@@ -14,6 +14,10 @@ pub type RoadHeight = Hundredths where -1100 <= it <= 5600
 // In tenths of a cubic metre. No entries that the survey and the design allow can exceed this.
 pub type Volume = Int where 0 <= it <= max_volume
 pub const max_volume = 6_000_000_000_000_000
+
+// No road's running total can be further than this from zero.
+const max_total = max_stations * max_volume
+pub type Total = Int where -max_total <= it <= max_total
 
 // `fill` is the embankment as it's built. The others are measured in the ground, before digging,
 // and `needed` is the soil that makes that embankment once it has shrunk.
