@@ -2,10 +2,12 @@ import csv
 import test_tabs { css }
 import ../examples { Example }
 import ../helpers {
-  enter, long_road, open_road, rows_printed, rows_scrolled_past, table_rows, worked_road,
+  enter, long_road, open_road, rows_printed, rows_scrolled_past, table_rows, totals, worked_road,
 }
+import ../rules/design { Design }
 import ../rules/plan { best_height, plan_at }
 import ../rules/road { Road }
+import ../rules/survey { Station, Survey }
 
 with test_tabs
 
@@ -78,4 +80,16 @@ test "every haul of the longest road is printed and downloaded" {
   tab.click("Download CSV")
   expect csv.rows(tab.downloads()[0].text(), ',').size == 1 + hauls.size
   expect rows_printed(tab, ".hauls") == hauls
+}
+
+test "thousands of loads are listed, downloaded and added up in full" {
+  // These are 70, 50, 117.5 and 10 m³ on a road that's 30 times as long, at 0.4 m³ to a load.
+  road = worked_road()
+  survey = Survey.of(road.survey.stations.map(it => Station { ..it, distance: it.distance * 30 }))
+  tab = open_road(Road { ..road, survey, design: Design { ..road.design, truck: 0.5 } })
+  expect tab.texts(css(".hauls td:last-child")) == ["5,250", "3,750", "8,813", "750"]
+  expect totals(tab)[3] == "18,563"
+  tab.click("Download CSV")
+  expect csv.rows(tab.downloads()[0].text(), ',')[1..].map(row => row[5..].join(" | "))
+    == ["2100.0 | 5250", "1500.0 | 3750", "3525.0 | 8813", "300.0 | 750"]
 }

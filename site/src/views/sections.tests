@@ -81,3 +81,10 @@ test "the walls are those of the height that's shown, even during a slide" {
   expect tab.texts(css(".needs-wall")) == ["Left: needs a wall, 4.90 m high"]
   expect totals(tab)[4] == "1" and tab.count(css(".section.walled")) == 1
 }
+
+test "a thin skin of rock is still listed" {
+  // The rock is a cut of 1 cm, which is 0.04 m².
+  tab = open_road(worked_road())
+  enter(tab, "Depth to unusable rock at 0 m", "1.99")
+  expect tab.texts(css(".section:first-child .area")) == ["Soil 11.96 m²", "Rock 0.04 m²"]
+}
