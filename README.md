@@ -37,29 +37,51 @@ The brief left these open.
 
 ## The rules
 
-These are proved, for every entry that the page accepts.
+These are proved of the plan that the page works out, for every road that it accepts and at every
+height. The claims are on `plan_at` and `best_height`, and on what they call.
 
-- **Rock marked unusable never counts as fill.** Marking rock takes its area out of the soil, to
-  within 0.004 m² of rounding, and bare rock yields no soil. The hauls take all of the rock to the
-  tip, and take from each station just the soil that it has.
-- **Every embankment gets the soil that it needs,** with enough over to shrink.
+- **There's always an answer.** Any 2 to 200 stations at different distances make a survey. Finding
+  its balance and its plan always ends, and never overflows or panics.
+- **Areas and volumes are the textbook's.** They're the trapeziums and triangles that follow from the
+  station's own entries and the road's height, times the length halfway to each neighbour. Heights
+  are taken to the millimetre, and the soil's area may be off by 0.004 m² of rounding.
+- **Rock marked unusable never counts as fill.** A station's soil is its cut less all of its rock,
+  however deep that lies, to within that rounding. It's no more than the layer of soil between its
+  stakes, and bare rock yields none at all. The hauls take all of the rock to the tip, and take from
+  each station just the soil that it has. The running total leaves rock out.
+- **Every embankment gets the soil that it needs,** with just enough over to shrink.
+- **No soil is wasted.** Only the whole road's surplus is tipped, and only its shortfall is brought
+  in, so a plan never does both.
 - **Truckloads are whole and sufficient.** Each haul's loads hold its swelled volume, and one fewer
   wouldn't.
-- **A bank is flagged as a wall just when it would never meet the ground,** and nothing is counted
-  beyond a wall.
+- **A bank is flagged as a wall just when it would never meet the ground,** going by that side's own
+  slope and the road's height. No area or volume is counted beyond a wall. Any other bank's reach is
+  right to a millimetre.
 - **No height balances better than the one that's found,** of all the centimetres from −1,100 to
   5,600 m.
 
-The proofs of the hauls say what's true of any list that comes out, and not that one always does.
-The rest is only tested.
+The proofs stop at three places.
 
-- That the areas and volumes are the true ones. Areas are compared with a sum of thin strips on
-  generated sections, and volumes with examples worked by hand. So is turning an angle into a slope.
-- That the hauls move the soil the least distance, which is compared with a search of every plan on
-  small roads, and that soil is never both tipped and brought in.
-- All that the page draws and does. Page tests read back its figures, tables and drawings, and try
-  dragging, pasting, Undo, files and a second tab. The sketch of the hillside is an illustration,
-  and no figure comes from it.
+- They take a bank's slope as given. Turning an angle into a slope is tested, at every angle that
+  can be entered.
+- They take the formulas in textbook.stet as right. The areas are also tested against a sum of thin
+  strips on generated sections, and the volumes against examples worked by hand.
+- They end at the plan, and at the rows of the haul list, which keep each haul's volume and loads and
+  send rock only to the tip. Nothing is proved of what the page writes or draws from those.
+
+These are only tested.
+
+- That the hauls move the soil the least distance. That's compared with a search of every plan on
+  small roads, and with a second method on generated roads of up to 200 unevenly spaced stations.
+  Those roads also test where each haul lies on the running total's diagram.
+- All that the page draws and does, including that it shows the plan for the height that it names.
+  Page tests read back its totals, tables, stakes and drawings, and try dragging, pasting, Undo, files
+  and a second tab. The sketch of the hillside is an illustration, and no figure comes from it.
+- That every row of the Hauls and Quantities tables can be scrolled to, and is printed, on a road of
+  200 stations. The test uses the print styles at the width of A4, but doesn't split it into sheets.
+
+The limits on each entry are checked as the page runs, whenever a road is typed, pasted, opened or
+read from the browser's storage. So are the number and order of the stations in a saved road.
 
 To check it all, run `stet prove --thorough` and `stet test --thorough --scripts`. The page tests
 need Chromium.
@@ -69,6 +91,7 @@ need Chromium.
 | In site/src | |
 |-|-|
 | rules/ | The arithmetic and its claims. Start at plan.stet |
+| rules/textbook.stet | The formulas that the claims go by, which are never run |
 | project.stet | The road that's being edited, with saving and Undo |
 | drawing/ | The shapes for the drawings |
 | views/ | The parts of the page |
