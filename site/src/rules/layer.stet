@@ -134,7 +134,19 @@ pub proof fn fits_its_width(shape: Shape, centre: Depth, thickness: Thickness, r
   claim shape.bed_area(centre, thickness) * 1000 <= thickness * shape.width + 500
   claim shape.bank_area(centre, thickness) * 1000 <= thickness * run + 500
 
-  if edge > 0 and shape.closing > 0 { prove wedge(edge, thickness) <= 2 * thickness * edge }
+  // Before rounding, each part is at most a parallelogram of that thickness.
+  if shape.rise != 0 {
+    rounds_within(
+      shape.width * shape.slice(centre, thickness),
+      2000 * shape.rise.abs(),
+      thickness * shape.width,
+    )
+  }
+
+  if edge > 0 and shape.closing > 0 {
+    prove wedge(edge, thickness) <= 2 * thickness * edge
+    rounds_within(wedge(edge, thickness), 2 * shape.closing, thickness * run)
+  }
 }
 
 proof fn wedge_grows(low: WedgeDepth, high: WedgeDepth, thickness: Thickness) {
@@ -159,4 +171,9 @@ proof fn wedges_add_up(depth: WedgeDepth, top: Thickness) {
 proof fn rounding_adds_up(a: Size, b: Size, divisor: Size) {
   require divisor > 0 and a + b <= Size.largest()
   claim -1 <= rounded(a, divisor) + rounded(b, divisor) - rounded(a + b, divisor) <= 1
+}
+
+proof fn rounds_within(amount: Size, divisor: Size, thousandths: Int) {
+  require divisor > 0 and amount * 1000 <= thousandths * divisor
+  claim rounded(amount, divisor) * 1000 <= thousandths + 500
 }

@@ -56,6 +56,7 @@ pub Survey is Json
 
 // Takes the stations in any order.
 pub fn Survey.of(take stations: List<Station>) -> Survey {
+  claim never panics
   claim if succeeds { is_permutation(result.stations, old stations) }
 
   // A survey is refused only for one of these reasons.
