@@ -35,3 +35,8 @@ test "thousands aren't taken for decimals, and an empty cell doesn't shift the r
     .starts_with("Line 1: “1,200” isn't a height")
   expect problem_with("0\t100\t\t5\t1\n20\t100\t0\t0").starts_with("Line 1: “” isn't a whole")
 }
+
+test "nor does a first row that's written in a way that can't be read" {
+  first = each("0 412,5 24 -20", "0m 412.5m 24% -20%", `"0","412.5","24","-20"`)
+  expect problem_with("{first}\n20 414 30 -26\n40 415 30 -26").starts_with("Line 1: ")
+}
