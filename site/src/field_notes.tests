@@ -40,3 +40,60 @@ test "nor does a first row that's written in a way that can't be read" {
   first = each("0 412,5 24 -20", "0m 412.5m 24% -20%", `"0","412.5","24","-20"`)
   expect problem_with("{first}\n20 414 30 -26\n40 415 30 -26").starts_with("Line 1: ")
 }
+
+table Separator   | text: Str {
+  tab             | "\t"
+  semicolon       | ";"
+  comma           | ","
+  comma_and_space | ", "
+  space           | " "
+  hard_space      | "\u{a0}"
+}
+
+type Dressing = bare | with_units | quoted
+
+// One of the ways in which a person or a spreadsheet might write a line.
+data Notation {
+  separator: Separator = :space,
+  has_decimal_comma: Bool = false,
+  dressing: Dressing = :bare,
+}
+
+fn Notation.line(self, station: Station) -> Text {
+  var cells: List<(Text, Str)> = [
+    ("{station.distance}", "m"),
+    ("{station.ground}", "m"),
+    ("{station.left}", "%"),
+    ("{station.right}", "%"),
+  ]
+  if station.rock is some(depth) { cells.push(("{depth}", "m")) }
+  cells.map(((number, unit)) => @cell(number, unit)).join(@separator.text)
+}
+
+fn Notation.cell(self, number: Str, unit: Str) -> Text {
+  marked = number.replace(".", if @has_decimal_comma { "," } else { "." })
+  match @dressing {
+    :bare => marked
+    :with_units => "{marked}{unit}"
+    :quoted => "\"{marked}\""
+  }
+}
+
+// Any notation may be refused, but no station may be lost or changed.
+test "a paste is read as it was meant, or refused" (stations: [Station; 3], notation: Notation) {
+  meant = Survey.of(stations) catch :same_distance(_) { return }
+  for odd_line in 0..3 {
+    lines = List.filled_by(
+      3,
+      at => (if at == odd_line { notation } else { Notation {} }).line(stations[at]),
+    )
+    survey = read_stations(lines.join("\n")) catch _ {
+      expect notation != Notation {}
+      continue
+    }
+
+    expect readings(survey) == readings(meant)
+  }
+}
+
+fn readings(survey: Survey) -> List<Station> { survey.stations.map(it => Station { ..it, id: 0 }) }
