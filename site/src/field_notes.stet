@@ -13,9 +13,7 @@ pub fn read_stations(text: Str) -> Survey {
   for index, line in text.replace("−", "-").lines() {
     cells = cells_of(line)
     if cells.is_empty() { continue }
-    is_heading =
-      replace(edit is_first, false) and not cells.any(cell => Hundredths.read(cell) is not none)
-    if is_heading { continue }
+    if replace(edit is_first, false) and are_headings(cells) { continue }
     station = station_from(cells, index) catch problem {
       fail Problem { message: "Line {index + 1}: {problem.message}" }
     }
@@ -24,6 +22,22 @@ pub fn read_stations(text: Str) -> Survey {
   }
 
   Survey.of(stations) catch refusal { fail Problem { message: refusal.message() } }
+}
+
+// Headings may have a number or two in them, as in "Slope 1". A line with more could be a station
+// that's written in a way that can't be read, and that mustn't be skipped.
+fn are_headings(cells: [Text]) -> Bool {
+  not cells.any(cell => Hundredths.read(cell) is not none)
+    and cells.sum(cell => runs_of_digits(cell)) <= 2
+}
+
+fn runs_of_digits(cell: Str) -> Int {
+  var runs = 0
+  for at, byte in cell.bytes {
+    if byte.is_digit() and (at == 0 or not cell[at - 1].is_digit()) { runs += 1 }
+  }
+
+  runs
 }
 
 // Between tabs or semicolons a comma is a decimal mark, and elsewhere it separates the cells.

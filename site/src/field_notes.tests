@@ -41,6 +41,11 @@ test "nor does a first row that's written in a way that can't be read" {
   expect problem_with("{first}\n20 414 30 -26\n40 415 30 -26").starts_with("Line 1: ")
 }
 
+test "headings may name a datum, or number their slopes" {
+  headings = each("Station\tGround (NAVD88)\tLeft\tRight", "Station,Ground,Slope 1,Slope 2")
+  expect read_stations("{headings}\n0 412 24 -20\n20 414 30 -26").stations.size == 2
+}
+
 table Separator   | text: Str {
   tab             | "\t"
   semicolon       | ";"
