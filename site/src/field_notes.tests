@@ -46,6 +46,20 @@ test "headings may name a datum, or number their slopes" {
   expect read_stations("{headings}\n0 412 24 -20\n20 414 30 -26").stations.size == 2
 }
 
+test "a point that may mark thousands isn't taken for a decimal point" {
+  expect problem_with("900;412;24;-20\n1.000;414,5;30;-26")
+    == "Line 2: “1.000” could be 1 or 1000, so write it as one of those."
+  expect problem_with("0\t1.180\t24\t-20\n20\t1.190\t30\t-26")
+    == "Line 1: “1.180” could be 1.18 or 1180, so write it as one of those."
+}
+
+test "between commas with spaces, a comma inside a number doesn't shift the rest" {
+  expect problem_with("0, 1,180, 35, 20\n20, 1,182, 30, 26")
+    .starts_with("Line 1: “1,180” isn't a height")
+  expect problem_with("0, 41,5, 35, 20\n20, 42,5, 30, 26")
+    .starts_with("Line 1: “41,5” isn't a height")
+}
+
 table Separator   | text: Str {
   tab             | "\t"
   semicolon       | ";"
