@@ -75,6 +75,8 @@ type Dressing = bare | with_units | quoted
 data Notation {
   separator: Separator = :space,
   has_decimal_comma: Bool = false,
+  marks_thousands: Bool = false,
+  drops_zeros: Bool = false,
   dressing: Dressing = :bare,
 }
 
@@ -90,7 +92,17 @@ fn Notation.line(self, station: Station) -> Text {
 }
 
 fn Notation.cell(self, number: Str, unit: Str) -> Text {
-  marked = number.replace(".", if @has_decimal_comma { "," } else { "." })
+  (thousands_mark, decimal_mark) = if @has_decimal_comma { (".", ",") } else { (",", ".") }
+  (whole, fraction) = number.cut('.')
+  var marked = Text(whole)
+  if @marks_thousands and whole.to_int() is some(size) and size >= 1000 {
+    marked = size.with_commas().replace(",", thousands_mark)
+  }
+
+  if fraction is some(digits) and not (@drops_zeros and digits.to_int() == 0) {
+    marked.add("{decimal_mark}{digits}")
+  }
+
   match @dressing {
     :bare => marked
     :with_units => "{marked}{unit}"
@@ -99,11 +111,15 @@ fn Notation.cell(self, number: Str, unit: Str) -> Text {
 }
 
 // Any notation may be refused, but no station may be lost or changed.
-test "a paste is read as it was meant, or refused" (stations: [Station; 3], notation: Notation) {
-  meant = Survey.of(stations) catch :same_distance(_) { return }
-  for odd_line in 0..3 {
+fn expect_read_or_refused(stations: [Station], notation: Notation) {
+  // Nobody could tell whether 0,1,180,35,20 is four numbers or five.
+  has_commas = notation.has_decimal_comma or notation.marks_thousands
+  if notation.separator == :comma and has_commas and notation.drops_zeros { return }
+
+  meant = Survey.of(stations) catch _ { return }
+  for odd_line in 0..stations.size {
     lines = List.filled_by(
-      3,
+      stations.size,
       at => (if at == odd_line { notation } else { Notation {} }).line(stations[at]),
     )
     survey = read_stations(lines.join("\n")) catch _ {
@@ -112,6 +128,20 @@ test "a paste is read as it was meant, or refused" (stations: [Station; 3], nota
     }
 
     expect readings(survey) == readings(meant)
+  }
+}
+
+test "a paste is read as it was meant, or refused" (stations: [Station; 3], notation: Notation) {
+  expect_read_or_refused(stations, notation)
+}
+
+// Round numbers are the likeliest to pass for something else, and are seldom generated.
+test "so is a paste of round numbers" (notation: Notation) {
+  for distance in [900, 1000, 1020, 1100] {
+    for ground in [Ground(41.5), 412, 1180, 2000] {
+      first = Station { id: 0, distance: Distance(distance), ground, left: 35, right: 20 }
+      expect_read_or_refused([first, Station { ..first, distance: 0, rock: 1.5 }], notation)
+    }
   }
 }
 
