@@ -45,12 +45,28 @@ fn cells_of(line: Str) -> List<Text> {
   var cells = if line.has('\t') or line.has(';') {
     line.replace(";", "\t").split('\t').list().map(cell => with_decimal_point(cell.trim()))
   } else if line.has(',') {
-    line.split(',').list().map(cell => Text(cell.trim()))
+    between_commas(line)
   } else {
     line.split(' ').list().filter(cell => not cell.is_empty()).map(cell => Text(cell))
   }
 
   while cells.last() == "" { _ = cells.pop() }
+
+  cells
+}
+
+// Where the cells are set apart as in "0, 1,180", a comma with a digit straight after it is part of
+// a number, which is left to be refused.
+fn between_commas(line: Str) -> List<Text> {
+  is_spaced = line.trim().contains(", ")
+  var cells = List<Text>()
+  for piece in line.split(',') {
+    if is_spaced and cells.size > 0 and piece.size > 0 and piece[0].is_digit() {
+      cells[cells.size - 1].add(",{piece.trim()}")
+    } else {
+      cells.push(piece.trim())
+    }
+  }
 
   cells
 }
@@ -68,6 +84,8 @@ fn station_from(cells: [Text], id: Int) -> Station {
     }
   }
 
+  refuse_if_ambiguous(cells[0], cell => distance_from(cell) is not none)
+  refuse_if_ambiguous(cells[1], cell => ground_from(cell) is not none)
   distance =
     distance_from(cells[0]) else fail unlike(cells[0], "a distance from 0 to 2000 m, to a tenth")
   ground =
@@ -77,6 +95,18 @@ fn station_from(cells: [Text], id: Int) -> Station {
   if cells.size == 4 { return Station { id, distance, ground, left, right } }
   rock = rock_from(cells[4]) else fail unlike(cells[4], "a depth from 0 to 30 m, to a hundredth")
   Station { id, distance, ground, left, right, rock }
+}
+
+// Many countries write a thousand as 1.000, so such a cell is refused if it would fit either way.
+fn refuse_if_ambiguous(cell: Str, fits: fn(Str) -> Bool) {
+  (whole, some(fraction)) = cell.cut('.') else return
+  as_thousands = "{whole}{fraction}"
+  if fraction.size == 3 and (whole.to_int() else 0) != 0 and fits(cell) and fits(as_thousands) {
+    as_decimal = cell.to_float() else panic("a cell that fits is a number")
+    fail Problem {
+      message: "“{cell}” could be {as_decimal} or {as_thousands}, so write it as one of those.",
+    }
+  }
 }
 
 fn distance_from(cell: Str) -> Distance? { Distance.of(try Tenths.read(cell)) }

@@ -3,6 +3,7 @@ test "tabs, semicolons, commas and spaces all separate the cells" {
     "Station\tGround\tLeft\tRight\tRock\r\n0\t412.1\t24%\t-20%\t\r\n20.5\t414\t30\t-26\t1.5\r\n",
     "0;412,1;24;-20;\n20,5;414;30;−26;1,5",
     "0, 412.10, 24, -20,\n20.5, 414, +30, -26, 1.5",
+    "0,412.1,24,-20, \n20.5, 414, 30,-26, 1.5",
     "  0  412.1  24  -20\n20.5 414 30 -26 1.5\n\n",
   )
   expect read_stations(text).stations.map(it => Station { ..it, id: 0 }) == [
@@ -51,6 +52,12 @@ test "a point that may mark thousands isn't taken for a decimal point" {
     == "Line 2: “1.000” could be 1 or 1000, so write it as one of those."
   expect problem_with("0\t1.180\t24\t-20\n20\t1.190\t30\t-26")
     == "Line 1: “1.180” could be 1.18 or 1180, so write it as one of those."
+}
+
+test "three decimals are read where they can't be thousands" {
+  stations = read_stations("0.000 412.100 24 -20 1.500\n2.500 0.250 30 -26").stations
+  expect stations.map(it => "{it.distance} {it.ground}") == ["0.0 412.10", "2.5 0.25"]
+  expect stations[0].rock == 1.5
 }
 
 test "between commas with spaces, a comma inside a number doesn't shift the rest" {
