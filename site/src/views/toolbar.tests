@@ -25,6 +25,21 @@ test "the keys bring back a station that was removed, and remove it again" {
   expect tab.count("Ground at 20 m") == 0
 }
 
+test "the keys undo a new station, and not the entry before it" {
+  tab = open_road(worked_road())
+  enter(tab, "Ground at 20 m", "98")
+  tab.click("Add station")
+  tab.press("control+z")
+  expect tab.count(css(".section")) == 3 and tab.value("Ground at 20 m") == "98.00"
+}
+
+test "the figures follow an entry that's undone from within its field" {
+  tab = open_road(worked_road())
+  enter(tab, "Width", "6")
+  tab.press("control+z")
+  expect tab.value("Width") == "4.0" and totals(tab)[0] == "110.0 m³"
+}
+
 test "an entry that's refused, or that changes nothing, leaves nothing to undo" {
   tab = open_road(worked_road())
   enter(tab, "Distance of the station at 20 m", "60")
