@@ -1,0 +1,57 @@
+import test_tabs { BrowserTab, css }
+import ./helpers { open_road, worked_road }
+
+with test_tabs
+
+// Each of the worked road's kinds of field, with something new to put in it.
+const entries = [
+  ("Road height (m)", "99"),
+  ("Distance of the station at 20 m", "30"),
+  ("Ground at 0 m", "103"),
+  ("Left slope at 0 m", "10"),
+  ("Right slope at 0 m", "-10"),
+  ("Depth to unusable rock at 0 m", "0.5"),
+  ("Width", "6"),
+  ("Grade", "2"),
+  ("Cut bank", "50"),
+  ("Fill bank", "40"),
+  ("Shrinkage", "10"),
+  ("Swell", "30"),
+  ("Truck", "12"),
+]
+
+// Returns the fields and the figures, but not the toolbar, since Undo changes its buttons.
+fn entries_and_figures(tab: BrowserTab) -> List<Text> {
+  tab.screen()
+    .lines()
+    .filter(line => not line.contains("Undo") and not line.contains("Redo"))
+    .map(line => Text(line))
+}
+
+// One press takes back all that was done and nothing else, wherever that left the focus.
+fn expect_one_step(tab: BrowserTab, act: fn()) {
+  before = entries_and_figures(tab)
+  act()
+  after = entries_and_figures(tab)
+  expect after != before
+  tab.press("control+z")
+  expect entries_and_figures(tab) == before
+  tab.press("control+shift+z")
+  expect entries_and_figures(tab) == after
+}
+
+test "the keys undo and redo each entry and each button, as one step" {
+  set_time_limit(120s)
+  last_key = each("enter", "tab")
+  tab = open_road(worked_road())
+  for (field, text) in entries {
+    expect_one_step(tab, () => {
+      tab.type(field, text)
+      tab.press(last_key)
+    })
+  }
+
+  for button in ["Add station", "Remove the station at 60 m", "Balance"] {
+    expect_one_step(tab, () => tab.click(button))
+  }
+}
