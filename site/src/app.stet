@@ -25,6 +25,9 @@ const commands = [
 view Page() {
   var listener = shortcuts.Listener()
 
+  // Whether the field that has the focus holds typing that hasn't been entered yet.
+  var is_typing = false
+
   // The wide drawings have a unit to a pixel, so that their labels are one size on any screen.
   var drawing_width = 800.0
 
@@ -35,14 +38,23 @@ view Page() {
   }
 
   fn press(event: KeyEvent) {
-    step = @listener.press(event, commands) else return
+    // The browser is left to undo only such typing. Otherwise it would go back to an earlier field,
+    // and change its text without changing the road.
+    is_for_field = event.in_text_field and @is_typing
+    step = @listener.press(KeyEvent { ..event, in_text_field: is_for_field }, commands) else return
     match step {
       :back => project.step_back()
       :forward => project.step_forward()
     }
   }
 
-  <div class="app" on.keydown={press(event)}>
+  <div
+    class="app"
+    on.keydown={press(event)}
+    on.input={@is_typing = event.input_type != "historyUndo"}
+    on.change={@is_typing = is_entry_refused()}
+    on.focusin={@is_typing = false}
+  >
     <header class="masthead">
       <Icon name={icons.mountain}/>
       <h1>"Cut and Fill Balance"</h1>
@@ -66,3 +78,6 @@ view Page() {
     <tooltips.Tooltips/>
   </div>
 }
+
+// Text that a field can't take stays there after Enter.
+fn is_entry_refused() -> Bool { not Window.find("input:focus:invalid", "type").is_empty() }

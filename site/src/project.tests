@@ -3,21 +3,22 @@ import ./helpers { open_road, worked_road }
 
 with test_tabs
 
-// Each of the worked road's kinds of field, with something new to put in it.
+// Each of the worked road's kinds of field, with something new to put in it. A field keeps the
+// spelling that was typed, so these are spelled as Redo will write them.
 const entries = [
-  ("Road height (m)", "99"),
-  ("Distance of the station at 20 m", "30"),
-  ("Ground at 0 m", "103"),
+  ("Road height (m)", "99.00"),
+  ("Distance of the station at 20 m", "30.0"),
+  ("Ground at 0 m", "103.00"),
   ("Left slope at 0 m", "10"),
   ("Right slope at 0 m", "-10"),
-  ("Depth to unusable rock at 0 m", "0.5"),
-  ("Width", "6"),
-  ("Grade", "2"),
-  ("Cut bank", "50"),
-  ("Fill bank", "40"),
+  ("Depth to unusable rock at 0 m", "0.50"),
+  ("Width", "6.0"),
+  ("Grade", "2.0"),
+  ("Cut bank", "50.0"),
+  ("Fill bank", "40.0"),
   ("Shrinkage", "10"),
   ("Swell", "30"),
-  ("Truck", "12"),
+  ("Truck", "12.0"),
 ]
 
 // Returns the fields and the figures, but not the toolbar, since Undo changes its buttons.

@@ -27,7 +27,7 @@ test "the keys bring back a station that was removed, and remove it again" {
 
 test "the keys undo a new station, and not the entry before it" {
   tab = open_road(worked_road())
-  enter(tab, "Ground at 20 m", "98")
+  enter(tab, "Ground at 20 m", "98.00")
   tab.click("Add station")
   tab.press("control+z")
   expect tab.count(css(".section")) == 3 and tab.value("Ground at 20 m") == "98.00"
@@ -38,6 +38,25 @@ test "the figures follow an entry that's undone from within its field" {
   enter(tab, "Width", "6")
   tab.press("control+z")
   expect tab.value("Width") == "4.0" and totals(tab)[0] == "110.0 m³"
+}
+
+test "the keys take back typing that hasn't been entered, and only then the last change" {
+  tab = open_road(worked_road())
+  enter(tab, "Width", "6.0")
+  tab.click("Remove the station at 20 m")
+  tab.type("Ground at 0 m", each("", "9000", "103"))
+  tab.press("control+z")
+  expect tab.value("Ground at 0 m") == "102.00" and tab.count(css(".section")) == 2
+  tab.press("control+z")
+  expect tab.value("Width") == "6.0" and tab.count(css(".section")) == 3
+}
+
+test "they also take back typing that Enter turned down" {
+  tab = open_road(worked_road())
+  tab.click("Remove the station at 20 m")
+  enter(tab, "Ground at 0 m", each("", "9000"))
+  tab.press("control+z")
+  expect tab.value("Ground at 0 m") == "102.00" and tab.count(css(".section")) == 2
 }
 
 test "an entry that's refused, or that changes nothing, leaves nothing to undo" {
