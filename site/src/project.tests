@@ -1,5 +1,5 @@
 import test_tabs { BrowserTab, css }
-import ./helpers { open_road, worked_road }
+import ./helpers { headline, open_road, totals, worked_road }
 
 with test_tabs
 
@@ -55,4 +55,23 @@ test "the keys undo and redo each entry and each button, as one step" {
   for button in ["Add station", "Remove the station at 60 m", "Balance"] {
     expect_one_step(tab, () => tab.click(button))
   }
+}
+
+fn hold_key(tab: BrowserTab, key: Str, repeats: Int) {
+  tab.key_down(key)
+  for _ in 0..repeats { tab.key_repeat(key) }
+  tab.key_up(key)
+}
+
+test "Undo still brings back a replaced road after the slider is moved 2 m by its key" {
+  set_time_limit(120s)
+  tab = open_road(worked_road())
+  tab.click("Start from")
+  tab.click("A blank road")
+  tab.focus("Raise or lower the road")
+  hold_key(tab, "right", 199)
+  expect headline(tab)[1] == "102.00 m"
+  tab.click("Undo")
+  tab.click("Undo")
+  expect totals(tab)[0] == "110.0 m³"
 }
