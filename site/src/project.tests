@@ -75,3 +75,15 @@ test "Undo still brings back a replaced road after the slider is moved 2 m by it
   tab.click("Undo")
   expect totals(tab)[0] == "110.0 m³"
 }
+
+test "a key that's held on the slider or in any field is one step, and so is the next" {
+  set_time_limit(120s)
+  tab = open_road(worked_road())
+  for control in ["Raise or lower the road"] + entries.map(entry => entry.0) {
+    tab.focus(control)
+    hold_key(tab, "up", 0)
+    expect_one_step(tab, () => hold_key(tab, "up", 3))
+  }
+
+  expect_one_step(tab, () => tab.click("Balance"))
+}
