@@ -22,6 +22,9 @@ const commands = [
   shortcuts.Command { id: Step.forward, label: "Redo", keys: "mod+shift+z" },
 ]
 
+// The keys that step a number field or the slider.
+const stepping_keys = ["ArrowUp", "ArrowDown", "ArrowLeft", "ArrowRight", "PageUp", "PageDown"]
+
 view Page() {
   var listener = shortcuts.Listener()
 
@@ -38,6 +41,8 @@ view Page() {
   }
 
   fn press(event: KeyEvent) {
+    project.set_key_repeating(event.repeat and stepping_keys.has(event.key))
+
     // The browser is left to undo only such typing. Otherwise it would go back to an earlier field,
     // and change its text without changing the road.
     is_for_field = event.in_text_field and @is_typing
@@ -48,12 +53,19 @@ view Page() {
     }
   }
 
+  // A key that was let go in another window sends no keyup.
+  fn start_afresh() {
+    @is_typing = false
+    project.set_key_repeating(false)
+  }
+
   <div
     class="app"
     on.keydown={press(event)}
+    on.keyup={project.set_key_repeating(false)}
     on.input={@is_typing = event.input_type != "historyUndo"}
     on.change={@is_typing = is_entry_refused()}
-    on.focusin={@is_typing = false}
+    on.focusin={start_afresh()}
   >
     <header class="masthead">
       <Icon name={icons.mountain}/>

@@ -18,6 +18,9 @@ live saved =
 // The height under the pointer during a drag, which isn't saved until the drag ends.
 var trial_height: RoadHeight? = none
 
+// A key that's held down changes a number many times, and all of that is one step for Undo.
+var is_key_repeating = false
+
 pub live current = @saved.value
 pub live best = best_height(@current.survey, @current.design)
 pub live settled_height = @current.held_height else @best
@@ -28,9 +31,16 @@ pub live can_redo = @history.can_redo()
 
 fn change<E>(make_change: fn(edit Road) fails E) {
   var changed = copy @current
-  @history.change(edit changed, make_change)
+  if @is_key_repeating {
+    make_change(edit changed)
+  } else {
+    @history.change(edit changed, make_change)
+  }
+
   show(changed)
 }
+
+pub fn set_key_repeating(is_repeating: Bool) { @is_key_repeating = is_repeating }
 
 fn show(road: Road) {
   @trial_height = none
