@@ -148,7 +148,7 @@ pub fn Plan.pushed(self) -> Int { @sites.sum(site => pushed_across(site.volumes)
 pub fn Plan.loads(self) -> Int { @jobs.sum(job => job.loads) }
 
 pub fn Plan.walls(self) -> Int {
-  // The page says that every bank lands only if that's so.
+  // The page counts no walls only if every station's banks land.
   claim (result == 0)
     == @sites.all(it => it.section.left.bank != :wall and it.section.right.bank != :wall)
 

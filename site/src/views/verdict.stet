@@ -115,7 +115,7 @@ pub view Totals(plan: Plan) {
       kind="wall"
       label="Walls"
       amount="{plan.walls()}"
-      note={if plan.walls() == 0 { "every bank lands" } else { "see the sections" }}
+      note={if plan.walls() == 0 { "checked at stations only" } else { "see the sections" }}
     />
   </dl>
 }

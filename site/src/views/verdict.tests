@@ -7,11 +7,11 @@ import ../rules/survey { Station, Survey }
 
 with test_tabs
 
-test "the totals say that every bank lands only when there's no wall" {
+test "the totals point to the sections only when there's a wall" {
   tab = open_road(worked_road())
   expect tab.texts(css(".totals .note"))[4] == "see the sections"
   enter(tab, "Right slope at 60 m", "-99")
-  expect tab.texts(css(".totals .note"))[4] == "every bank lands"
+  expect tab.texts(css(".totals .note"))[4] == "checked at stations only"
 }
 
 test "a cut through bare rock isn't called soil to spare, or no work" {
