@@ -22,6 +22,11 @@ pub fn balanced_height(portions: [Portion], design: Design) -> RoadHeight {
     surplus_at(portions, design, result).abs() <= surplus_at(portions, design, other).abs()
   }
 
+  // The road is sunk no further than it has to be, since any higher one would be short of soil.
+  claim every other: RoadHeight {
+    if result < other < 5600 { surplus_at(portions, design, other) < 0 }
+  }
+
   var low: RoadHeight = -1100, high: RoadHeight = 5600
   while high - low > 0.01 {
     invariant low == -1100 or surplus_at(portions, design, low) >= 0

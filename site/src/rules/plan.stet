@@ -52,6 +52,11 @@ pub fn best_height(survey: Survey, design: Design) -> RoadHeight {
     surplus_at(portions, design, result).abs() <= surplus_at(portions, design, other).abs()
   }
 
+  // In bare rock every depth balances, so this is what keeps the road from being buried.
+  claim every other: RoadHeight {
+    if result < other < 5600 { surplus_at(portions, design, other) < 0 }
+  }
+
   balanced_height(portions_of(survey, design), design)
 }
 
