@@ -101,7 +101,9 @@ fn station_from(cells: [Text], id: Int) -> Station {
 fn refuse_if_ambiguous(cell: Str, fits: fn(Str) -> Bool) {
   (whole, some(fraction)) = cell.cut('.') else return
   as_thousands = "{whole}{fraction}"
-  if fraction.size == 3 and (whole.to_int() else 0) != 0 and fits(cell) and fits(as_thousands) {
+  is_grouped =
+    (whole.to_int() else 0) != 0 and fraction.size == 3 and fraction.bytes.all(it => it.is_digit())
+  if is_grouped and fits(cell) and fits(as_thousands) {
     as_decimal = cell.to_float() else panic("a cell that fits is a number")
     fail Problem {
       message: "“{cell}” could be {as_decimal} or {as_thousands}, so write it as one of those.",

@@ -58,6 +58,7 @@ test "three decimals are read where they can't be thousands" {
   stations = read_stations("0.000 412.100 24 -20 1.500\n2.500 0.250 30 -26").stations
   expect stations.map(it => "{it.distance} {it.ground}") == ["0.0 412.10", "2.5 0.25"]
   expect stations[0].rock == 1.5
+  expect read_stations("0 1.2e2 0 0\n20 120 0 0").first().ground == 120
 }
 
 test "between commas with spaces, a comma inside a number doesn't shift the rest" {
