@@ -17,8 +17,29 @@ server, written in Stet, whose pages are experimental. It has only been tried in
    cross-section with its stakes. Pointing at a haul picks it out in the list and the drawings.
 4. To try another height, type it, slide it, or drag the road on the profile. **Balance** goes back.
 
-The road is kept in the browser, and changes can be undone. **Save** and **Open** move it as a
-file, the hauls download as CSV, and the page prints as a report.
+The road is kept in the browser. The last 200 changes can be undone until the page is reloaded, and
+a drag or a held arrow key counts as one. Ctrl+Z first takes back any typing that isn't entered yet.
+**Save** and **Open** move the road as a file, the hauls download as CSV, and the page prints as a
+report.
+
+A paste's columns go by their order, and not by their headings. A number that could be read in two
+ways, such as 1.180, is refused. In a line with bare commas, each one separates two cells.
+
+## Questions for the owner
+
+1. **Should the page look for walls between stations?** It doesn't, and says so. If the road's edge
+   goes from cut to fill on steep ground between two stations, the sketch may show a wall that isn't
+   counted. Adding a station there finds it. The page could blend the ground, and warn of it.
+2. **Should rock have a swell of its own?** It shares the soil's, and blasted rock usually swells
+   more. The first example's rock gets 20 loads at 25%, and would need 27 at 60%.
+3. **Should a very long bank count as a wall?** It does land, so it's counted in full. Under the
+   default fill bank, ground that falls at 68% gets a wall, while 67% can get a fill that runs out
+   100 m and lowers the balance by a metre. Only its cross-section warns of that.
+4. **Should a very low wall be flagged?** Any is, down to "0.00 m high". On steep bare rock the
+   balance can have walls of 9 cm, where a road that much lower would balance as well with none.
+5. **Should a replaced road outlast a reload?** There's one road in the browser, which Start from,
+   Open and Paste replace without asking. A stored road that can't be read gives way to the example
+   without a word. The page could ask first, or keep earlier roads.
 
 ## What it takes for granted
 
@@ -54,16 +75,18 @@ height. The claims are on `plan_at` and `best_height`, and on what they call.
   in, so a plan never does both.
 - **Truckloads are whole and sufficient.** Each haul's loads hold its swelled volume, and one fewer
   wouldn't.
-- **A bank is flagged as a wall just when it would never meet the ground,** going by that side's own
-  slope and the road's height. No area or volume is counted beyond a wall. Any other bank's reach is
-  right to a millimetre.
+- **A station's bank is flagged as a wall just when it would never meet the ground,** going by that
+  side's own slope and the road's height. No area or volume is counted beyond a wall. Any other
+  bank's reach is right to a millimetre, for the rounded slope and heights.
 - **No height balances better than the one that's found,** of all the centimetres from −1,100 to
-  5,600 m.
+  5,600 m. The road isn't sunk further than it has to be: every height between it and 5,600 m would
+  leave the embankments short.
 
 The proofs stop at three places.
 
 - They take a bank's slope as given. Turning an angle into a slope is tested, at every angle that
-  can be entered.
+  can be entered. Its rounding matters where a bank is nearly parallel to the ground: 35° is taken as
+  70%, so it's a wall on ground that falls at 70%, though it would land some kilometres out.
 - They take the formulas in textbook.stet as right. The areas are also tested against a sum of thin
   strips on generated sections, and the volumes against examples worked by hand.
 - They end at the plan, and at the rows of the haul list, which keep each haul's volume and loads and
@@ -77,6 +100,8 @@ These are only tested.
 - All that the page draws and does, including that it shows the plan for the height that it names.
   Page tests read back its totals, tables, stakes and drawings, and try dragging, pasting, Undo, files
   and a second tab. The sketch of the hillside is an illustration, and no figure comes from it.
+- That a paste is read as it was meant, or else refused. That's tried on generated stations, with
+  several separators, decimal and thousands marks, units and quotes.
 - That every row of the Hauls and Quantities tables can be scrolled to, and is printed, on a road of
   200 stations. The test uses the print styles at the width of A4, but doesn't split it into sheets.
 
