@@ -11,35 +11,40 @@ server, written in Stet, whose pages are experimental. It has only been tried in
 
 1. Enter the stations, or paste them from a spreadsheet. Each has a distance along the road, the
    ground's height at the centre line, the slope on each side, and the depth to any unusable rock.
-2. Enter the road's width and grade, the banks' angles, the soil's shrinkage and swell, and the
-   truck's size.
+2. Enter the road's width and grade, the banks' angles, the soil's shrinkage and swell, the rock's
+   swell, and the truck's size.
 3. Read the balanced height, the profile, the running total of surplus soil, the hauls, and each
    cross-section with its stakes. Pointing at a haul picks it out in the list and the drawings.
 4. To try another height, type it, slide it, or drag the road on the profile. **Balance** goes back.
 
-The road is kept in the browser. The last 200 changes can be undone until the page is reloaded, and
-a drag or a held arrow key counts as one. Ctrl+Z first takes back any typing that isn't entered yet.
-**Save** and **Open** move the road as a file, the hauls download as CSV, and the page prints as a
-report.
+The browser keeps one road, which Start from, Open and Paste replace. The last 200 changes can be
+undone until the page is reloaded, and a drag or a held arrow key counts as one. Ctrl+Z first takes
+back any typing that isn't entered yet. **Save** is the way to keep another road, as a file that
+**Open** reads. The hauls download as CSV, and the page prints as a report.
+
+If the stored road can't be read, the page starts from the example, says so, and offers the stored
+text as a download. That message outlasts changes and reloads, until it's dismissed.
 
 A paste's columns go by their order, and not by their headings. A number that could be read in two
 ways, such as 1.180, is refused. In a line with bare commas, each one separates two cells.
 
-## Questions for the owner
+## Walls, long banks and swell
 
-1. **Should the page look for walls between stations?** It doesn't, and says so. If the road's edge
-   goes from cut to fill on steep ground between two stations, the sketch may show a wall that isn't
-   counted. Adding a station there finds it. The page could blend the ground, and warn of it.
-2. **Should rock have a swell of its own?** It shares the soil's, and blasted rock usually swells
-   more. The first example's rock gets 20 loads at 25%, and would need 27 at 60%.
-3. **Should a very long bank count as a wall?** It does land, so it's counted in full. Under the
-   default fill bank, ground that falls at 68% gets a wall, while 67% can get a fill that runs out
-   100 m and lowers the balance by a metre. Only its cross-section warns of that.
-4. **Should a very low wall be flagged?** Any is, down to "0.00 m high". On steep bare rock the
-   balance can have walls of 9 cm, where a road that much lower would balance as well with none.
-5. **Should a replaced road outlast a reload?** There's one road in the browser, which Start from,
-   Open and Paste replace without asking. A stored road that can't be read gives way to the example
-   without a word. The page could ask first, or keep earlier roads.
+- **A wall stands upright at the road's edge,** wherever a bank would never meet the hillside. The
+  earth over or under the road's bed still counts. The Walls total counts those at stations.
+- **A wall between stations gets a warning.** The ground's height and each side's slope are taken to
+  change evenly from one station to the next. A stretch that needs a wall and takes in a station is
+  that station's wall. Each other one is listed under the totals, with its side and its ends to the
+  nearest 0.1 m. They're in order of the starts that are shown, and left before right at a tie. A
+  warning changes no volume, haul or balance.
+- **A wall is flagged however low or short it is.** Heights are taken to the millimetre, so where the
+  road's edge is within about 1.5 mm of the ground, rounding decides whether there's one.
+- **A long bank isn't a wall.** It does land, so it's counted in full. The totals say how many banks
+  at stations run over 15 m out from the road's edge, and where the longest is. Of equals they name
+  the first, and left before right.
+- **Rock has a swell of its own,** a whole percentage from 0 to 100, which changes only the loads of
+  rock hauls. Left blank, it follows the soil's. It's blank in the examples, and in a road that was
+  saved without one.
 
 ## What it takes for granted
 
@@ -50,11 +55,9 @@ The brief left these open.
 - The ground runs on at its side slope without end, and rock lies parallel to it. There are no
   ditches, topsoil, surfacing or curves. A bank's slope is rounded to 0.1%.
 - Each station stands for the road halfway to its neighbours, which adds up to the same as average
-  end areas. A haul's distance is from station to station, and walls are only looked for at stations.
-- A wall stands upright at the road's edge. The earth over or under the road's bed still counts. A
-  bank that does meet the ground is counted in full, and is pointed out if it runs over 15 m.
-- Volumes are measured in the ground, to 0.1 m³. Trucks carry them swelled, rock and soil alike. Soil
-  that goes from a station's cut to its own fill is pushed across, and takes no truck.
+  end areas. A haul's distance is from station to station.
+- Volumes are measured in the ground, to 0.1 m³, and trucks carry them swelled. Soil that goes from a
+  station's cut to its own fill is pushed across, and takes no truck.
 
 ## The rules
 
