@@ -3,7 +3,7 @@ import test_tabs { BrowserTab, css, open_blank_tab, wait }
 import ./drawing/geometry { Point, point }
 import ./rules/design { Design }
 import ./rules/road { Road }
-import ./rules/survey { Distance, Ground, Station, Survey }
+import ./rules/survey { Distance, Ground, SideSlope, Station, Survey }
 
 // A road whose figures are easy to work out by hand. It's level and 4 m wide, and its banks are at
 // 45°. With the road at 100 m:
@@ -20,6 +20,22 @@ pub fn worked_road() -> Road {
   ])
   design = Design { width: 4, cut_angle: 45, fill_angle: 45, shrink: 20, swell: 25, truck: 10 }
   Road { survey, design, held_height: 100 }
+}
+
+// A station's distance, ground, and left and right slopes.
+pub type Reading = (Distance, Ground, SideSlope, SideSlope)
+
+// The right edge is in cut at 0 m, on ground that's too steep to fill. Further on it's above that
+// ground, which doesn't ease until 32.5 m.
+pub const road_a: List<Reading> = [(0, 103, 60, -100), (40, 99, 30, -60)]
+
+pub fn held_at_100(readings: [Reading], design: Design = Design {}) -> Road {
+  stations = List.filled_by(readings.size, id => {
+    (distance, ground, left, right) = readings[id]
+    Station { id, distance, ground, left, right }
+  })
+
+  Road { survey: Survey.of(stations), design, held_height: 100 }
 }
 
 // A road at its balance, with a station every 10 m.

@@ -1,6 +1,6 @@
 import test_tabs { BrowserTab, css }
 import ../examples { Example }
-import ../helpers { corners, enter, open_road, worked_road }
+import ../helpers { corners, enter, held_at_100, open_road, totals, worked_road }
 
 with test_tabs
 
@@ -38,4 +38,10 @@ test "a road is seen from its downhill side" {
   tab = open_road(Example.rolling_bench.road())
   expect corners(tab, ".station-line:first-of-type")[0].x
     > corners(tab, ".station-line:last-of-type")[0].x
+}
+
+test "no wall is sketched where the ground has eased before the fill begins" {
+  // The right side is too steep to fill for the first 3 m, and its edge is in cut for the first 8.
+  tab = open_road(held_at_100([(0, 102.1, 30, -70), (40, 98.6, 30, -35)]))
+  expect totals(tab)[4] == "0" and not shows(tab, "wall")
 }

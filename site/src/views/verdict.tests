@@ -1,6 +1,6 @@
-import test_tabs { css }
+import test_tabs { BrowserTab, css }
 import ../examples { Example }
-import ../helpers { enter, headline, open_road, totals, worked_road }
+import ../helpers { enter, headline, held_at_100, open_road, road_a, totals, worked_road }
 import ../rules/design { Design }
 import ../rules/road { Road }
 import ../rules/survey { Station, Survey }
@@ -33,4 +33,16 @@ test "the totals don't vouch for the banks between stations" {
   tab = open_road(Road { survey, design: Design {}, held_height: 100 })
   expect tab.count(css("[data-surface=wall]")) > 0 and totals(tab)[4] == "0"
   expect tab.texts(css(".totals .note"))[4] == "checked at stations only"
+}
+
+fn warnings(tab: BrowserTab) -> List<Text> { tab.texts(css(".wall-warning")) }
+
+test "a wall between two stations is warned of, and changes no figure" {
+  tab = open_road(held_at_100(road_a))
+  expect totals(tab) == ["512.5 m³", "991.3 m³", "0.0 m³", "156", "0"]
+  expect warnings(tab)
+    == ["A wall is needed on the right, from 9.7 to 32.5 m. Survey a station there."]
+  expect tab.texts(css(".totals .note"))[4] == "1 more between stations"
+  enter(tab, "Road height (m)", "98")
+  expect totals(tab)[4] == "0" and warnings(tab).is_empty()
 }
