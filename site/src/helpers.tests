@@ -1,9 +1,10 @@
 import json
+import random
 import test_tabs { BrowserTab, css, open_blank_tab, wait }
 import ./drawing/geometry { Point, point }
 import ./rules/design { Design }
 import ./rules/road { Road }
-import ./rules/survey { Distance, Ground, SideSlope, Station, Survey }
+import ./rules/survey { Distance, Ground, Hundredths, SideSlope, Station, Survey, Tenths }
 
 // A road whose figures are easy to work out by hand. It's level and 4 m wide, and its banks are at
 // 45°. With the road at 100 m:
@@ -36,6 +37,18 @@ pub fn held_at_100(readings: [Reading], design: Design = Design {}) -> Road {
   })
 
   Road { survey: Survey.of(stations), design, held_height: 100 }
+}
+
+// A level road whose edges wander above and below ground that's often too steep for a bank.
+pub fn steep_road(seed: u32, count: Size) -> Road {
+  var chance = random.new(seed), readings = List<Reading>(), along = chance.below(1000)
+  for _ in 0..count {
+    ground = Hundredths.units(9700 + chance.below(121) * 5)
+    readings.push((Tenths.units(along), ground, chance.below(61) * 5 - 150, chance.below(301) - 150))
+    along += 1 + chance.below(min(19_000 / count, 400))
+  }
+
+  held_at_100(readings, Design { width: 4, cut_angle: 45 })
 }
 
 // A road at its balance, with a station every 10 m.

@@ -8,6 +8,7 @@ import ./hauls {
 }
 import ./mass_curve { balance_line, moves_between, running_totals }
 import ./section { Section }
+import ./stretches { Edge, Stretch, is_true_stretch }
 import ./survey { Distance, Gap, Survey, max_stations }
 import ./textbook
 import ./volumes { Portion, RoadHeight, Total, Volumes, portions_of }
@@ -25,6 +26,33 @@ spec fn Site.is_true(self, survey: Survey, at: Int, design: Design, height: Road
     and @volumes.are_true(station, design, centre, textbook.length(survey, at))
 }
 
+pub type Hand = left | right
+
+fn Site.edge(self, hand: Hand) -> Edge {
+  station = @portion.station
+  match hand {
+    :left => Edge {
+      distance: station.distance,
+      depth: @section.left.edge_depth,
+      slope: station.left,
+    }
+    :right => Edge {
+      distance: station.distance,
+      depth: @section.right.edge_depth,
+      slope: station.right,
+    }
+  }
+}
+
+// A wall that's left to its station is one that the station counts.
+spec fn Site.edges_agree(self, design: Design) -> Bool {
+  @edge(:left).needs_wall(design) == (@section.left.bank == :wall)
+    and @edge(:right).needs_wall(design) == (@section.right.bank == :wall)
+}
+
+// A wall that takes in no station.
+pub data Warning { hand: Hand, stretch: Stretch }
+
 // A haul as it's listed, with the number that the drawings know it by.
 pub data Job { key number: Int, haul: Haul, loads: Loads }
 
@@ -37,6 +65,7 @@ pub type Plan {
   pub readonly totals: List<Total>,
   pub readonly line: List<Total>,
   pub readonly jobs: List<Job>,
+  pub readonly warnings: List<Warning>,
 }
   // Every position that a view looks up is there, and no total can overflow.
   claim 2 <= @sites.size <= max_stations and @jobs.size <= 4 * max_stations
@@ -75,6 +104,10 @@ pub fn plan_at(survey: Survey, design: Design, height: RoadHeight) -> Plan {
   // Each station's walls, stakes, areas and volumes follow from its own entries, at this height.
   claim every at, site in result.sites { site.is_true(survey, at, design, height) }
 
+  // Every wall between stations is warned of, unless it's a station's own, and nothing else is.
+  claim are_true_warnings(result.warnings, result.sites, design)
+  claim every site in result.sites { site.edges_agree(design) }
+
   // The list of hauls builds every embankment from soil alone, and leaves nothing lying.
   claim every at, site in result.sites {
     pushed_across(site.volumes) + soil_out(listed, at) == site.volumes.soil
@@ -99,6 +132,11 @@ pub fn plan_at(survey: Survey, design: Design, height: RoadHeight) -> Plan {
   }
 
   sites = sites_at(survey, design, height)
+  prove every site in sites { site.edges_agree(design) } by {
+    stretches.rules_agree(site.edge(:left), site.section.depth, design)
+    stretches.rules_agree(site.edge(:right), site.section.depth, design)
+  }
+
   totals = running_totals(sites.map(site => site.volumes.surplus()))
   line = balance_line(totals, gaps_of(survey))
   moves = moves_between(totals, line).sorted_by(move => (move.from, move.to))
@@ -107,7 +145,7 @@ pub fn plan_at(survey: Survey, design: Design, height: RoadHeight) -> Plan {
   prove totals[sites.size] == surplus
   prove every at, it in stations { hauls.uses_enough(moves, at, it, surplus) }
   jobs = numbered(hauls_for(stations, moves), design)
-  Plan { design, height, sites, totals, line, jobs }
+  Plan { design, height, sites, totals, line, jobs, warnings: [] }
 }
 
 fn sites_at(survey: Survey, design: Design, height: RoadHeight) -> List<Site> {
@@ -120,6 +158,30 @@ fn sites_at(survey: Survey, design: Design, height: RoadHeight) -> List<Site> {
     section: portion.section(design, height),
     volumes: portion.volumes(design, height),
   })
+}
+
+spec fn are_true_warnings(warnings: [Warning], sites: [Site], design: Design) -> Bool {
+  opaque
+
+  are_all_there = every later in 1..sites.size {
+    every hand: Hand {
+      (before, after) = (sites[later - 1].edge(hand), sites[later].edge(hand))
+      is_true_stretch(none, before, after, design) or any it in warnings {
+        it.hand == hand and is_true_stretch(it.stretch, before, after, design)
+      }
+    }
+  }
+
+  are_all_there and every it in warnings {
+    any later in 1..sites.size {
+      is_true_stretch(
+        it.stretch,
+        sites[later - 1].edge(it.hand),
+        sites[later].edge(it.hand),
+        design,
+      )
+    }
+  }
 }
 
 fn gaps_of(survey: Survey) -> List<Gap> {

@@ -1,4 +1,5 @@
 import random
+import ../helpers { steep_road }
 import ./hauls { Route }
 import ./survey { Ground, Hundredths, RockDepth, SideSlope, Station, Tenths, max_stations }
 
@@ -186,4 +187,41 @@ test "the bands and the line's step fill each station's part of the curve" (
 
     expect reached == max(plan.totals[at], plan.totals[at + 1])
   }
+}
+
+// Walks one side of a `steep_road`, and returns the runs of wall that meet no station, in tenths of
+// a metre. It looks just short of the middle of each tenth, which is what rounds the ends.
+fn walls_walked_past(survey: Survey, slope_of: fn(Station) -> Int) -> List<(Int, Int)> {
+  var found = List<(Int, Int)>()
+  for later in 1..survey.stations.size {
+    (from, to) = (survey.stations[later - 1], survey.stations[later])
+    (start, end) = (from.distance.units, to.distance.units)
+    whole = (end - start) * 1_000_000
+    parts = [0] + List.filled_by(end - start, tenth => tenth * 1_000_000 + 499_999) + [whole]
+    is_walled = parts.map(part => {
+      slope = slope_of(from) * (whole - part) + slope_of(to) * part
+      ground = from.ground.units * (whole - part) + to.ground.units * part
+      over_edge = ground - 10_000 * whole + 2 * slope
+      (over_edge > 0 and slope >= 100 * whole) or (over_edge < 0 and slope * 10 <= -675 * whole)
+    })
+
+    for first in 1..parts.size {
+      if is_walled[first - 1] or not is_walled[first] { continue }
+      length = is_walled[first..].find(false) else continue
+      found.push((start + first - 1, start + first - 1 + length))
+    }
+  }
+
+  found
+}
+
+test "the warnings are the walls that a walk along the road finds, in order" (seed: u32) {
+  road = steep_road(seed, 12)
+  left = walls_walked_past(road.survey, it => it.left).map(it => (it.0, "left", it.1))
+  right = walls_walked_past(road.survey, it => it.right).map(it => (it.0, "right", it.1))
+  warned = plan_at(road.survey, road.design, 100).warnings
+    .map(it => (it.stretch.from.units, it.hand.name, it.stretch.to.units))
+
+  // A walk steps over a wall whose ends round alike.
+  expect warned.filter(it => it.0 != it.2) == (left + right).sorted()
 }

@@ -2,6 +2,7 @@
 // is run. The claims compare the program with it, so it shares no code with what it judges, except
 // for `bank_slope`. Lengths are in millimetres.
 import ./design { Design, bank_slope }
+import ./stretches { Edge }
 import ./survey { Hundredths, Station, Survey }
 
 // How far the ground at a station's centre line is above the road.
@@ -34,6 +35,22 @@ pub spec fn needs_wall(centre: Int, slope: Int, design: Design) -> Bool {
   not (any out: Size {
     has_landed(out, edge_depth(centre, slope, design), slope, design)
   })
+}
+
+// Any fraction of the way from one station to the next.
+pub data Share { part: Size, whole: Size } where part <= whole and whole > 0
+
+// What a value that changes evenly has come to there, times `whole`.
+pub spec fn Share.between(self, first: Int, last: Int) -> Int {
+  first * (@whole - @part) + last * @part
+}
+
+// A bank never lands on ground that runs away from it at its own slope, or more.
+pub spec fn needs_wall_between(before: Edge, after: Edge, share: Share, design: Design) -> Bool {
+  depth = share.between(before.depth, after.depth)
+  slope = share.between(before.slope, after.slope) * 10
+  (depth > 0 and slope >= bank_slope(design.cut_angle) * share.whole)
+    or (depth < 0 and -slope >= bank_slope(design.fill_angle) * share.whole)
 }
 
 // The areas below are in thousandths of a square metre. A wall leaves only the road's bed to count.
