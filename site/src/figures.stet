@@ -27,6 +27,8 @@ pub fn metres(value: F64) -> Text { length((value * 1000.0).round().to_int_clamp
 
 pub fn height(value: Hundredths) -> Text { decimal(value.units, 2) }
 
+pub fn to_a_tenth(value: Distance) -> Text { decimal(value.units, 1) }
+
 // An axis's round value is written with no more places than it needs.
 pub fn tick(value: F64) -> Text {
   tenths = (value * 10.0).round().to_int_clamped()

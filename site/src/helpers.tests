@@ -44,7 +44,9 @@ pub fn steep_road(seed: u32, count: Size) -> Road {
   var chance = random.new(seed), readings = List<Reading>(), along = chance.below(1000)
   for _ in 0..count {
     ground = Hundredths.units(9700 + chance.below(121) * 5)
-    readings.push((Tenths.units(along), ground, chance.below(61) * 5 - 150, chance.below(301) - 150))
+    readings.push(
+      (Tenths.units(along), ground, chance.below(61) * 5 - 150, chance.below(301) - 150)
+    )
     along += 1 + chance.below(min(19_000 / count, 400))
   }
 

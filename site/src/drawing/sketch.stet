@@ -38,7 +38,7 @@ pub fn sketch_of(plan: Plan, width: F64, height: F64) -> Sketch {
   }
 
   surveyed = surveyed_slices(plan)
-  slices = filled_in(surveyed, banks)
+  slices = filled_in(plan, surveyed, banks)
   camera = camera_for(plan, surveyed, width, height)
   var faces = List<Face>()
   for later in 1..slices.size {

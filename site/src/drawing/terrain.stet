@@ -3,7 +3,7 @@
 //
 // The model is in metres, and is seen from the downhill side. Its heights have the road's grade
 // taken out, so that a long climb doesn't shrink the picture.
-import ../rules/plan { Plan }
+import ../rules/plan { Hand, Plan }
 import ./geometry { Point, blend, point }
 import ./outline { Half, left_half, right_half }
 
@@ -33,30 +33,44 @@ pub fn surveyed_slices(plan: Plan) -> List<Slice> {
 }
 
 // Adds enough slices between the surveyed ones for the banks to look smooth.
-pub fn filled_in(surveyed: [Slice], banks: Banks) -> List<Slice> {
+pub fn filled_in(plan: Plan, surveyed: [Slice], banks: Banks) -> List<Slice> {
+  (far, near) = if is_uphill_on_left(plan) {
+    (Hand.left, Hand.right)
+  } else {
+    (Hand.right, Hand.left)
+  }
+
   var slices: List<Slice> = [surveyed[0]]
   for later in 1..surveyed.size {
     (from, to) = (surveyed[later - 1], surveyed[later])
     steps = ((to.share - from.share) * slice_count).ceil().to_int_clamped(1, 100)
-    for step in 1..=steps {
+    for step in 1..steps {
       part = F64(step) / F64(steps)
+      distance = blend(F64(plan.distance_at(later - 1)), F64(plan.distance_at(later)), part)
       slices.push(Slice {
         share: blend(from.share, to.share, part),
         road: from.road,
-        far: half_between(from.far, to.far, part, banks),
-        near: half_between(from.near, to.near, part, banks),
+        far: half_between(from.far, to.far, part, banks, is_warned_of(plan, far, distance)),
+        near: half_between(from.near, to.near, part, banks, is_warned_of(plan, near, distance)),
       })
     }
+
+    slices.push(to)
   }
 
   slices
 }
 
+fn is_warned_of(plan: Plan, hand: Hand, distance: F64) -> Bool {
+  plan.warnings.any(it => it.hand == hand and F64(it.stretch.from) < distance < F64(it.stretch.to))
+}
+
 // The banks' slopes, as a rise over a run of 1.
 pub data Banks { cut: F64, fill: F64 }
 
-// A wall or a bed of rock runs halfway to the next station, as it does in the volumes.
-fn half_between(from: Half, to: Half, part: F64, banks: Banks) -> Half {
+// A station's wall or bed of rock runs halfway to the next station, as it does in the volumes. The
+// only other walls are those that the plan warns of.
+fn half_between(from: Half, to: Half, part: F64, banks: Banks, has_warning: Bool) -> Half {
   nearest = if part < 0.5 { from } else { to }
   ground = Half {
     ..nearest,
@@ -64,8 +78,12 @@ fn half_between(from: Half, to: Half, part: F64, banks: Banks) -> Half {
     slope: blend(from.slope, to.slope, part),
   }
 
-  spread = spread_of(nearest, ground.is_cut(), banks)
-  if spread == 0.0 { return Half { ..ground, reach: 0.0, has_wall: true } }
+  is_steep = spread_of(nearest, ground.is_cut(), banks) == 0.0
+  is_counted = [from, to].any(it => it.has_wall and it.is_cut() == ground.is_cut())
+  if has_warning or (is_steep and is_counted) {
+    return Half { ..ground, reach: 0.0, has_wall: true }
+  }
+
   blended =
     blend(spread_of(from, ground.is_cut(), banks), spread_of(to, ground.is_cut(), banks), part)
   Half { ..ground, reach: ground.ground(ground.edge).y.abs() * blended, has_wall: false }

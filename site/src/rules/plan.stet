@@ -8,7 +8,7 @@ import ./hauls {
 }
 import ./mass_curve { balance_line, moves_between, running_totals }
 import ./section { Section }
-import ./stretches { Edge, Stretch, is_true_stretch }
+import ./stretches { Edge, Stretch, is_true_stretch, stretch_between }
 import ./survey { Distance, Gap, Survey, max_stations }
 import ./textbook
 import ./volumes { Portion, RoadHeight, Total, Volumes, portions_of }
@@ -145,7 +145,7 @@ pub fn plan_at(survey: Survey, design: Design, height: RoadHeight) -> Plan {
   prove totals[sites.size] == surplus
   prove every at, it in stations { hauls.uses_enough(moves, at, it, surplus) }
   jobs = numbered(hauls_for(stations, moves), design)
-  Plan { design, height, sites, totals, line, jobs, warnings: [] }
+  Plan { design, height, sites, totals, line, jobs, warnings: warnings_for(sites, design) }
 }
 
 fn sites_at(survey: Survey, design: Design, height: RoadHeight) -> List<Site> {
@@ -182,6 +182,28 @@ spec fn are_true_warnings(warnings: [Warning], sites: [Site], design: Design) ->
       )
     }
   }
+}
+
+fn warnings_for(sites: [Site], design: Design) -> List<Warning> {
+  proved require every later in 1..sites.size {
+    sites[later - 1].portion.station.distance < sites[later].portion.station.distance
+  }
+
+  claim are_true_warnings(result, sites, design)
+
+  var warnings = List<Warning>()
+  for later in 1..sites.size {
+    (before, after) = (sites[later - 1], sites[later])
+    if stretch_between(before.edge(:left), after.edge(:left), design) is some(stretch) {
+      warnings.push(Warning { hand: :left, stretch })
+    }
+
+    if stretch_between(before.edge(:right), after.edge(:right), design) is some(stretch) {
+      warnings.push(Warning { hand: :right, stretch })
+    }
+  }
+
+  warnings.sorted_by(it => (it.stretch.from.units, Int(it.hand)))
 }
 
 fn gaps_of(survey: Survey) -> List<Gap> {

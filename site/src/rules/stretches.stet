@@ -4,7 +4,7 @@ must only panic explicitly
 
 import ./design { Design, bank_slope }
 import ./layer { Depth }
-import ./survey { Distance, SideSlope }
+import ./survey { Distance, SideSlope, Tenths }
 import ./textbook { Share, needs_wall_between }
 
 // One edge of the road at a station. `depth` is the millimetres that the ground is above it.
@@ -59,6 +59,167 @@ spec fn Stretch.agrees(
     (from - 1) * share.whole <= twentieths <= (to + 1) * share.whole
   } else {
     twentieths <= (from + 1) * share.whole or twentieths >= (to - 1) * share.whole
+  }
+}
+
+pub fn stretch_between(before: Edge, after: Edge, design: Design) -> Stretch? {
+  require before.distance < after.distance
+  claim is_true_stretch(result, before, after, design)
+
+  cut = (before.cut_bank(design), after.cut_bank(design))
+  fill = (before.fill_bank(design), after.fill_bank(design))
+  prove every share: Share {
+    needs_wall_between(before, after, share, design)
+      == (misses(cut.0, cut.1, share) or misses(fill.0, fill.1, share))
+  }
+
+  prove before.needs_wall(design) == (cut.0.never_lands() or fill.0.never_lands())
+  prove after.needs_wall(design) == (cut.1.never_lands() or fill.1.never_lands())
+
+  (in_cut, in_fill) = (missed_stretch(cut.0, cut.1), missed_stretch(fill.0, fill.1))
+  prove if in_cut is not none {
+    in_fill is none and not fill.0.never_lands() and not fill.1.never_lands()
+  }
+
+  prove if in_fill is not none { not cut.0.never_lands() and not cut.1.never_lands() }
+  prove if in_cut is not none {
+    every share: Share { not misses(fill.0, fill.1, share) }
+  }
+
+  prove if in_fill is not none {
+    every share: Share { not misses(cut.0, cut.1, share) }
+  }
+
+  in_cut else in_fill
+}
+
+// A cut's bank, or a fill's. It has a `height` to make up, which is negative where the edge needs
+// the other kind. `closing` is how much steeper it is than the ground.
+data Bank { distance: Distance, height: Depth, closing: Int where -20_000 <= it <= 20_000 }
+
+fn Edge.cut_bank(self, design: Design) -> Bank {
+  Bank { distance: @distance, height: @depth, closing: bank_slope(design.cut_angle) - @slope * 10 }
+}
+
+fn Edge.fill_bank(self, design: Design) -> Bank {
+  Bank {
+    distance: @distance,
+    height: -@depth,
+    closing: bank_slope(design.fill_angle) + @slope * 10,
+  }
+}
+
+spec fn Bank.never_lands(self) -> Bool { @height > 0 and @closing <= 0 }
+
+spec fn misses(before: Bank, after: Bank, share: Share) -> Bool {
+  share.between(before.height, after.height) > 0
+    and share.between(before.closing, after.closing) <= 0
+}
+
+// One station is too steep for the bank but has none, and the other has one that lands. A wall lies
+// between them if the bank begins before the ground has eased.
+fn begins_too_soon(steep: Bank, gentle: Bank) -> Bool {
+  steep.closing <= 0 < gentle.closing
+    and steep.height <= 0 < gentle.height
+    and steep.closing * gentle.height < steep.height * gentle.closing
+}
+
+fn missed_stretch(before: Bank, after: Bank) -> Stretch? {
+  require before.distance < after.distance
+  claim if result is none and not before.never_lands() and not after.never_lands() {
+    every share: Share { not misses(before, after, share) }
+  }
+
+  claim if result is not none {
+    any share: Share { misses(before, after, share) }
+  }
+
+  claim if result is some(stretch) {
+    every share: Share {
+      stretch.agrees(before.distance, after.distance, share, misses(before, after, share))
+    }
+  }
+
+  prove every share: Share {
+    if misses(before, after, share) and not before.never_lands() and not after.never_lands() {
+      begins_too_soon(before, after) or begins_too_soon(after, before)
+    }
+  } by {
+    if before.closing <= 0 {
+      must_begin_too_soon(before, after, share.whole - share.part, share.part)
+    } else {
+      must_begin_too_soon(after, before, share.part, share.whole - share.part)
+    }
+  }
+
+  if not (begins_too_soon(before, after) or begins_too_soon(after, before)) { return none }
+  prove misses(before, after, Share {
+    part: before.closing.abs(),
+    whole: before.closing.abs() + after.closing.abs(),
+  })
+
+  begins = zero_between(before.distance, after.distance, before.height.abs(), after.height.abs())
+  eases = zero_between(before.distance, after.distance, before.closing.abs(), after.closing.abs())
+  if before.closing <= 0 {
+    Stretch { from: begins, to: eases }
+  } else {
+    Stretch { from: eases, to: begins }
+  }
+}
+
+proof fn must_begin_too_soon(steep: Bank, gentle: Bank, near: Int, far: Int) {
+  require near >= 0 and far >= 0 and not steep.never_lands() and not gentle.never_lands()
+  require steep.height * near + gentle.height * far > 0
+  require steep.closing * near + gentle.closing * far <= 0
+  require steep.closing <= 0
+  claim begins_too_soon(steep, gentle)
+
+  prove gentle.height > 0 and far > 0 and gentle.closing > 0
+  prove (steep.height * near + gentle.height * far) * gentle.closing > 0
+  prove (steep.closing * near + gentle.closing * far) * gentle.height <= 0
+  prove (steep.height * gentle.closing - steep.closing * gentle.height) * near > 0
+}
+
+// Returns where a value passes zero, if it's `first` short of that at the start, and `last` past it
+// at the end.
+fn zero_between(start: Distance, end: Distance, first: Depth, last: Depth) -> Distance {
+  require start < end and first >= 0 and last >= 0 and first + last > 0
+  claim every share: Share { is_near_zero(result, start, end, first, last, share) }
+
+  (length, change) = ((end - start).units, first + last)
+  run = (2 * length * first + change) / (2 * change)
+  prove (2 * run - 1) * change <= 2 * length * first <= (2 * run + 1) * change
+  zero = Tenths.units(start.units + run)
+  prove every share: Share { is_near_zero(zero, start, end, first, last, share) } by {
+    scaled(2 * run - 1, 2 * length, first, change, share.part, share.whole)
+    scaled(-2 * run - 1, 2 * length, -first, change, -share.part, share.whole)
+  }
+
+  zero
+}
+
+spec fn is_near_zero(
+  zero: Distance,
+  start: Distance,
+  end: Distance,
+  first: Int,
+  last: Int,
+  share: Share,
+) -> Bool {
+  twentieths = 2 * share.between(start.units, end.units)
+  (share.between(-first, last) < 0 or twentieths >= (2 * zero.units - 1) * share.whole)
+    and (share.between(-first, last) > 0 or twentieths <= (2 * zero.units + 1) * share.whole)
+}
+
+// A bound on one fraction of a length holds for any greater fraction.
+proof fn scaled(bound: Int, length: Int, less: Int, out_of: Int, part: Int, whole: Int) {
+  require length > 0 and out_of > 0 and whole > 0 and bound * out_of <= length * less
+  claim if less * whole <= part * out_of { bound * whole <= length * part }
+
+  if less * whole <= part * out_of {
+    prove bound * out_of * whole <= length * less * whole
+    prove length * (less * whole) <= length * (part * out_of)
+    prove (length * part - bound * whole) * out_of >= 0
   }
 }
 

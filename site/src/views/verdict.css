@@ -14,6 +14,11 @@ h2 strong { margin-right: 0.3rem; color: var(--foreground); font: 600 2.6rem/1.2
 .totals dd { margin: 0 }
 .totals .amount { font-size: 1.35rem; font-weight: 600; font-variant-numeric: tabular-nums; overflow-wrap: anywhere }
 
+.caution { display: flex; gap: 0.45rem; margin: 0; font-size: 0.9rem }
+.caution + .caution { margin-top: -0.6rem }
+.caution svg { flex: none; margin-top: 0.2em }
+.wall-warning { color: var(--wall); font-weight: 600 }
+
 @media (max-width: 40rem) {
   .height-controls { flex-grow: 1 }
   .totals { grid-template-columns: 1fr 1fr }

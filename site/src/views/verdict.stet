@@ -3,6 +3,7 @@ import icons { Icon }
 import ../figures
 import ../project
 import ../rules/plan { Plan }
+import ../rules/stretches { Stretch }
 import ../rules/survey { Hundredths }
 import ../rules/volumes { RoadHeight }
 
@@ -111,13 +112,24 @@ pub view Totals(plan: Plan) {
       amount={plan.loads().with_commas()}
       note="in {plan.jobs.size.with_noun("haul", "hauls")}"
     />
-    <Total
-      kind="wall"
-      label="Walls"
-      amount="{plan.walls()}"
-      note={if plan.walls() == 0 { "checked at stations only" } else { "see the sections" }}
-    />
+    <Total kind="wall" label="Walls" amount="{plan.walls()}" note={walls_note(plan)}/>
   </dl>
+  for index, warning in plan.warnings key index {
+    Stretch { from, to } = warning.stretch
+    <p class="caution wall-warning">
+      <Icon name={icons.brick_wall}/>
+      "A wall is needed on the {warning.hand.name}, from {figures.to_a_tenth(from)} to {figures.to_a_tenth(to)} m. Survey a station there."
+    </p>
+  }
+}
+
+fn walls_note(plan: Plan) -> Text {
+  more = if plan.warnings.is_empty() { "none" } else { "{plan.warnings.size} more" }
+  if plan.walls() == 0 {
+    "{more} between stations"
+  } else {
+    "see the sections; {more} between stations"
+  }
 }
 
 view Total(kind: Literal, label: Str, amount: Str, note: Str) {

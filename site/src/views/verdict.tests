@@ -1,6 +1,6 @@
 import test_tabs { BrowserTab, css }
 import ../examples { Example }
-import ../helpers { enter, headline, held_at_100, open_road, road_a, totals, worked_road }
+import ../helpers { Reading, enter, headline, held_at_100, open_road, road_a, totals, worked_road }
 import ../rules/design { Design }
 import ../rules/road { Road }
 import ../rules/survey { Station, Survey }
@@ -9,9 +9,9 @@ with test_tabs
 
 test "the totals point to the sections only when there's a wall" {
   tab = open_road(worked_road())
-  expect tab.texts(css(".totals .note"))[4] == "see the sections"
+  expect tab.texts(css(".totals .note"))[4] == "see the sections; none between stations"
   enter(tab, "Right slope at 60 m", "-99")
-  expect tab.texts(css(".totals .note"))[4] == "checked at stations only"
+  expect tab.texts(css(".totals .note"))[4] == "none between stations"
 }
 
 test "a cut through bare rock isn't called soil to spare, or no work" {
@@ -23,7 +23,7 @@ test "a cut through bare rock isn't called soil to spare, or no work" {
   expect totals(tab)[0] == "0.0 m³"
 }
 
-test "the totals don't vouch for the banks between stations" {
+test "the totals tell of a wall that's sketched between stations" {
   // The right edge is just in cut at 0 m, on ground that's too steep to fill. A few metres on, it's
   // above that ground, which the sketch shows as a wall.
   survey = Survey.of([
@@ -32,7 +32,7 @@ test "the totals don't vouch for the banks between stations" {
   ])
   tab = open_road(Road { survey, design: Design {}, held_height: 100 })
   expect tab.count(css("[data-surface=wall]")) > 0 and totals(tab)[4] == "0"
-  expect tab.texts(css(".totals .note"))[4] == "checked at stations only"
+  expect tab.texts(css(".totals .note"))[4] == "1 more between stations"
 }
 
 fn warnings(tab: BrowserTab) -> List<Text> { tab.texts(css(".wall-warning")) }
@@ -45,4 +45,36 @@ test "a wall between two stations is warned of, and changes no figure" {
   expect tab.texts(css(".totals .note"))[4] == "1 more between stations"
   enter(tab, "Road height (m)", "98")
   expect totals(tab)[4] == "0" and warnings(tab).is_empty()
+}
+
+test "a stretch that takes in a station is that station's wall, and isn't warned of" {
+  readings: List<Reading> = each(road_a + [(20, 101, 45, -80)], [road_a[0], (40, 99, 30, -100)])
+  tab = open_road(held_at_100(readings))
+  expect totals(tab)[4] == "1" and warnings(tab).is_empty()
+}
+
+test "a cut's wall between two stations is warned of too" {
+  tab = open_road(held_at_100([(0, 97, 120, 0), (40, 102, 80, 0)], Design { cut_angle: 45 }))
+  expect totals(tab)[4] == "0"
+  expect warnings(tab)
+    == ["A wall is needed on the left, from 2.9 to 20.0 m. Survey a station there."]
+}
+
+test "warnings go along the road with left before right, on the screen and on paper" {
+  // After 1,040 m both sides are road A's right side, backward. The last station has its own wall.
+  tab = open_road(held_at_100([
+    (1000, 103, -80, -100),
+    (1040, 99, -60, -60),
+    (1080, 103, -100, -100),
+    (1100, 103, 150, 0),
+  ]))
+  if each(false, true) { tab.set_printing(true) }
+  expect warnings(tab) == [
+    "A wall is needed on the right, from 1,009.7 to 1,032.5 m. Survey a station there.",
+    "A wall is needed on the left, from 1,013.5 to 1,025.0 m. Survey a station there.",
+    "A wall is needed on the left, from 1,047.5 to 1,070.3 m. Survey a station there.",
+    "A wall is needed on the right, from 1,047.5 to 1,070.3 m. Survey a station there.",
+  ]
+  expect totals(tab)[4] == "1"
+  expect tab.texts(css(".totals .note"))[4] == "see the sections; 4 more between stations"
 }
