@@ -118,3 +118,18 @@ test "a stored road that isn't sound gives way to the example" {
   tab.reload()
   expect headline(tab)[1] == "100.00 m"
 }
+
+const unread_notice = ".unread-road"
+
+test "a stored road that can't be read is owned up to, and can be downloaded after a change" {
+  tab = open_tab("/")
+  expect tab.count(css(unread_notice)) == 0
+  sound = json.encode(worked_road())
+  damaged = sound[..sound.size - 1]
+  tab.store(:local, "road", damaged, is_heard: false)
+  tab.reload()
+  expect tab.has_text(css(unread_notice), "couldn't read your road")
+  enter(tab, "Width", "6")
+  tab.click("Download the stored text")
+  expect tab.downloads().map(file => file.text()) == [damaged]
+}
