@@ -14,6 +14,7 @@ import ./views/quantities { Quantities }
 import ./views/sections { Sections }
 import ./views/stations { Stations }
 import ./views/toolbar { Toolbar }
+import ./views/unread_roads { UnreadRoads }
 
 type Step = back | forward
 
@@ -73,6 +74,7 @@ view Page() {
       <p>"Find the height at which a road's digging builds its own embankments."</p>
       <Toolbar/>
     </header>
+    <UnreadRoads/>
     <main>
       <Overview plan={project.shown} width={@drawing_width}/>
       <div class="entries">
