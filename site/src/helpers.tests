@@ -95,6 +95,17 @@ pub fn corners(tab: BrowserTab, selector: Str) -> List<Point> {
   })
 }
 
+// There are labels, each is wholly in its drawing, and there's a space between every two.
+pub fn expect_clear_labels(tab: BrowserTab, drawing: Str, labels: Str) {
+  frame = tab.bounding_box(css(drawing))
+  boxes = tab.bounding_boxes(css("{drawing} {labels}")).sorted_by(box => box.x.to_int_clamped())
+  expect boxes.size >= 2
+  for index, box in boxes {
+    expect frame.x <= box.x and box.x + box.width <= frame.x + frame.width
+    if index > 0 { expect box.x - (boxes[index - 1].x + boxes[index - 1].width) >= 4.0 }
+  }
+}
+
 // Returns a polygon's area, in square pixels.
 pub fn area_within(polygon: [Point]) -> F64 {
   var twice = 0.0

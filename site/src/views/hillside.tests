@@ -1,6 +1,9 @@
-import test_tabs { BrowserTab, css }
+import test_tabs { BrowserTab, css, wait }
 import ../examples { Example }
-import ../helpers { corners, enter, held_at_100, open_road, totals, worked_road }
+import ../helpers {
+  corners, enter, expect_clear_labels, held_at_100, open_road, totals, worked_road,
+}
+import ../rules/survey { Tenths }
 
 with test_tabs
 
@@ -44,4 +47,14 @@ test "no wall is sketched where the ground has eased before the fill begins" {
   // The right side is too steep to fill for the first 3 m, and its edge is in cut for the first 8.
   tab = open_road(held_at_100([(0, 102.1, 30, -70), (40, 98.6, 30, -35)]))
   expect totals(tab)[4] == "0" and not shows(tab, "wall")
+}
+
+test "the labels of a road from 1,207.3 m are whole and apart, on a laptop and a phone" {
+  tab = open_road(
+    held_at_100(List.filled_by(16, at => (Tenths.units(12_073 + at * 200), 100, 30, -30)))
+  )
+  tab.resize(each(1366, 375), 800)
+  wait(1s)
+  expect tab.texts(css(".station-name"))[0] == "1,207.3"
+  expect_clear_labels(tab, ".hillside", ".station-name")
 }
