@@ -1,9 +1,11 @@
 import json
 import test_tabs { BrowserTab, css, open_tab, wait }
-import ./helpers { enter, headline, long_road, open_road, totals, worked_road }
+import ./helpers {
+  enter, expect_clear_labels, headline, held_at_100, long_road, open_road, totals, worked_road,
+}
 import ./rules/design { Design }
 import ./rules/road { Road }
-import ./rules/survey { Station, Survey }
+import ./rules/survey { SideSlope, Station, Survey, Tenths }
 
 with test_tabs
 
@@ -202,4 +204,24 @@ test "the text is offered even when the browser can't save" {
   tab.reload()
   enter(tab, "Width", "6")
   expect offered(tab) == ["lost"]
+}
+
+test "every drawing's distance labels are whole and apart, however long or crowded they are" {
+  set_time_limit(120s)
+
+  // These are the first distance and the gap in tenths of a metre, and the number of stations.
+  (first, gap, count) = each((12_073, 200, 16), (0, 19_999, 2), (1, 333, 60), (18_888, 1, 40))
+
+  // The sketch runs from right to left if the hill is on the right.
+  slope: SideSlope = each(30, -30)
+  tab = open_road(
+    held_at_100(List.filled_by(count, at => (Tenths.units(first + at * gap), 100, slope, -slope)))
+  )
+  for width in [320, 375, 700, 1140, 1366] {
+    tab.resize(width, 800)
+    wait(1s)
+    expect_clear_labels(tab, ".profile", ".axes text:not(.value)")
+    expect_clear_labels(tab, ".mass", ".axes text:not(.value)")
+    expect_clear_labels(tab, ".hillside", ".station-name")
+  }
 }
