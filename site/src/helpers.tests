@@ -102,7 +102,9 @@ pub fn expect_clear_labels(tab: BrowserTab, drawing: Str, labels: Str) {
   expect boxes.size >= 2
   for index, box in boxes {
     expect frame.x <= box.x and box.x + box.width <= frame.x + frame.width
-    if index > 0 { expect box.x - (boxes[index - 1].x + boxes[index - 1].width) >= 4.0 }
+    if index > 0 {
+      expect box.x - (boxes[index - 1].x + boxes[index - 1].width) >= 4.0
+    }
   }
 }
 

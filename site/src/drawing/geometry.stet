@@ -31,11 +31,26 @@ pub fn range_of(values: [F64]) -> (F64, F64) {
   (low, high)
 }
 
-// Returns the indexes of the labels to show, leaving out each that would run into the one before.
-pub fn spaced_out(positions: [F64]) -> List<Int> {
-  var shown: List<Int> = [0]
-  for index, position in positions {
-    if (position - positions[shown[shown.size - 1]]).abs() >= 40.0 { shown.push(index) }
+// A number that's written with its middle at `x`.
+pub data Label { text: Text, x: F64 }
+
+// These are the pixels that a digit and a mark take in the widest of the usual fonts, at a chart's
+// font size.
+fn Label.half_width(self) -> F64 {
+  digits = @text.bytes.count(byte => byte.is_digit())
+  (F64(digits) * 7.7 + F64(@text.size - digits) * 4.4) / 2.0
+}
+
+// Returns the labels to show in a drawing of this width. One that would be cut off is moved in, and
+// one that would crowd the one before is left out.
+pub fn spaced_out(labels: [Label], width: F64) -> List<Label> {
+  var shown = List<Label>()
+  for label in labels {
+    half = label.half_width()
+    x = label.x.clamp(half, width - half)
+    is_crowded =
+      shown.last() is some(last) and (x - last.x).abs() < max(last.half_width() + half + 8.0, 40.0)
+    if not is_crowded { shown.push(Label { ..label, x }) }
   }
 
   shown

@@ -1,5 +1,5 @@
 // What the charts along the road have in common. They share one scale of distance, so they line up.
-import ../drawing/geometry { Point, Scale, point, points_text, spaced_out }
+import ../drawing/geometry { Label, Point, Scale, point, points_text, spaced_out }
 import ../figures
 import ../rules/plan { Plan, Site }
 
@@ -36,7 +36,10 @@ pub fn ends_of(site: Site) -> (F64, F64) {
 }
 
 pub view Axes(chart: Chart, plan: Plan) {
-  labelled = spaced_out(plan.sites.map(site => chart.along.at(F64(site.portion.station.distance))))
+  stations = plan.sites.map(site => {
+    distance = site.portion.station.distance
+    Label { text: figures.distance(distance), x: chart.along.at(F64(distance)) }
+  })
 
   <g class="axes">
     for index, value in chart.up.ticks(32.0) key index {
@@ -46,14 +49,11 @@ pub view Axes(chart: Chart, plan: Plan) {
         {figures.tick(value)}
       </text>
     }
-    for index in 0..plan.sites.size {
-      x = chart.along.at(F64(plan.distance_at(index)))
-      <line x1={x} x2={x} y1={chart.up.end} y2={chart.up.start + 4.0}/>
-      if labelled.has(index) {
-        <text x={x} y={chart.up.start + 18.0} text-anchor="middle">
-          {figures.distance(plan.distance_at(index))}
-        </text>
-      }
+    for index, station in stations key index {
+      <line x1={station.x} x2={station.x} y1={chart.up.end} y2={chart.up.start + 4.0}/>
+    }
+    for index, label in spaced_out(stations, chart.width) key index {
+      <text x={label.x} y={chart.up.start + 18.0} text-anchor="middle">{label.text}</text>
     }
   </g>
 }

@@ -1,5 +1,5 @@
 // A sketch of the finished road on its hillside, with an arrow for each haul.
-import ../drawing/geometry { Point, point, points_text, spaced_out }
+import ../drawing/geometry { Label, Point, point, points_text, spaced_out }
 import ../drawing/sketch { Marker, Tree, sketch_of }
 import ../figures
 import ../haul_rows { haul_row }
@@ -25,7 +25,7 @@ pub view Hillside(plan: Plan, width: F64) {
         points={points_text(face.corners)}
       />
     }
-    <StationMarks plan={plan} markers={picture.markers} baseline={height - 4.0}/>
+    <StationMarks plan={plan} markers={picture.markers} width={width} baseline={height - 4.0}/>
     for index, tree in picture.trees key index { <Fir tree={tree}/> }
     for job in plan.jobs {
       <Arrow
@@ -38,16 +38,17 @@ pub view Hillside(plan: Plan, width: F64) {
   </svg>
 }
 
-view StationMarks(plan: Plan, markers: [Marker], baseline: F64) {
-  labelled = spaced_out(markers.map(marker => marker.front().x))
+view StationMarks(plan: Plan, markers: [Marker], width: F64, baseline: F64) {
+  labels = List.filled_by(markers.size, index => Label {
+    text: figures.distance(plan.distance_at(index)),
+    x: markers[index].front().x,
+  })
 
   for index, marker in markers key index {
     <polyline class="station-line" points={points_text(marker.line)}/>
-    if labelled.has(index) {
-      <text class="station-name" x={marker.front().x} y={baseline} text-anchor="middle">
-        {figures.distance(plan.distance_at(index))}
-      </text>
-    }
+  }
+  for index, label in spaced_out(labels, width) key index {
+    <text class="station-name" x={label.x} y={baseline} text-anchor="middle">{label.text}</text>
   }
 }
 
