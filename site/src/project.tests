@@ -18,6 +18,7 @@ const entries = [
   ("Fill bank", "40.0"),
   ("Shrinkage", "10"),
   ("Swell", "30"),
+  ("Rock swell", "60"),
   ("Truck", "12.0"),
 ]
 

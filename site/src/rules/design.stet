@@ -11,6 +11,7 @@ pub type Capacity = Tenths where 0.5 <= it <= 50
 
 // Angles are in degrees from the horizontal. `shrink` and `swell` are percentages of the soil's
 // volume in the ground: what it loses when it's compacted, and what it gains when it's dug loose.
+// Without a `rock_swell`, rock swells as the soil does.
 pub data Design {
   width: Width = 4.5,
   grade: Grade = 0,
@@ -18,6 +19,7 @@ pub data Design {
   fill_angle: BankAngle = 34,
   shrink: Shrink = 15,
   swell: Swell = 25,
+  rock_swell: Swell? = none,
   truck: Capacity = 8,
 }
 

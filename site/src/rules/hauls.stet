@@ -22,17 +22,32 @@ pub spec fn Route.is_within(self, stations: Int) -> Bool {
 // `volume` is measured in the ground. `level` places a haul along the road on the mass diagram.
 pub data Haul { route: Route, volume: Volume, level: Int = 0 }
 
-// A truck holds at least 0.5 m³, and soil at most doubles when it's dug.
+// A truck holds at least 0.5 m³, and soil or rock at most doubles when it's dug.
 pub type Loads = Int where 0 <= it <= max_volume * 2 / 5
 
-pub fn loads_for(volume: Volume, design: Design) -> Loads {
-  // The trucks hold all of the soil once it has swelled, and one truck fewer wouldn't.
-  spec loose = volume * (100 + design.swell)
-  claim result * design.truck.units * 100 >= loose > (result - 1) * design.truck.units * 100
-  claim (result > 0) == (volume > 0)
+pub fn loads_for(haul: Haul, design: Design) -> Loads {
+  // The trucks hold all of the haul once it has swelled, and one truck fewer wouldn't.
+  claim result * design.truck.units * 100
+    >= haul.loose(design)
+    > (result - 1) * design.truck.units * 100
+  claim (result > 0) == (haul.volume > 0)
   claim never panics
 
-  (volume * (100 + design.swell)).ceil_div(design.truck.units * 100)
+  swell = if haul.route is :rock_to_tip(_) {
+    design.rock_swell else design.swell
+  } else {
+    design.swell
+  }
+
+  (haul.volume * (100 + swell)).ceil_div(design.truck.units * 100)
+}
+
+// What a haul comes to at its own material's swell, in thousandths of a cubic metre.
+pub spec fn Haul.loose(self, design: Design) -> Int {
+  match (@route, design.rock_swell) {
+    (:rock_to_tip(_), some(swell)) => @volume * (100 + swell)
+    else => @volume * (100 + design.swell)
+  }
 }
 
 // The soil that's pushed across the road from a station's cut to its own fill. It needs no truck.

@@ -4,11 +4,13 @@ fn dug(soil: Volume, needed: Volume, rock: Volume = 0) -> Volumes {
   Volumes { soil, rock, fill: needed, needed }
 }
 
+fn soil_haul(volume: Volume) -> Haul { Haul { route: :soil_to_tip(0), volume } }
+
 test "a truck is filled by loose soil, and the least bit more takes another" {
-  expect loads_for(0, eight_cubic_metres) == 0
-  expect loads_for(1, eight_cubic_metres) == 1
-  expect loads_for(64, eight_cubic_metres) == 1
-  expect loads_for(65, eight_cubic_metres) == 2
+  expect loads_for(soil_haul(0), eight_cubic_metres) == 0
+  expect loads_for(soil_haul(1), eight_cubic_metres) == 1
+  expect loads_for(soil_haul(64), eight_cubic_metres) == 1
+  expect loads_for(soil_haul(65), eight_cubic_metres) == 2
 }
 
 test "rock goes to the tip even while soil is brought in" {

@@ -122,7 +122,7 @@ pub fn plan_at(survey: Survey, design: Design, height: RoadHeight) -> Plan {
   // No haul is given too few trucks, or one that would go empty.
   claim every job in result.jobs {
     job.loads * design.truck.units * 100
-      >= job.haul.volume * (100 + design.swell)
+      >= job.haul.loose(design)
       > (job.loads - 1) * design.truck.units * 100
   }
 
@@ -213,12 +213,12 @@ fn gaps_of(survey: Survey) -> List<Gap> {
 
 fn numbered(listed: [Haul], design: Design) -> List<Job> {
   claim result.map(job => job.haul) == listed
-  claim every job in result { job.loads == loads_for(job.haul.volume, design) }
+  claim every job in result { job.loads == loads_for(job.haul, design) }
 
   List.filled_by(listed.size, index => Job {
     number: index + 1,
     haul: listed[index],
-    loads: loads_for(listed[index].volume, design),
+    loads: loads_for(listed[index], design),
   })
 }
 

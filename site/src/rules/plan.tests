@@ -1,5 +1,6 @@
 import random
 import ../helpers { steep_road }
+import ./design { Swell }
 import ./hauls { Route }
 import ./survey { Ground, Hundredths, RockDepth, SideSlope, Station, Tenths, max_stations }
 
@@ -39,6 +40,19 @@ test "soil is never both tipped and brought in" (
   tipped = plan.jobs.filter(job => job.haul.route is :soil_to_tip(_)).sum(job => job.haul.volume)
   brought = plan.jobs.filter(job => job.haul.route is :from_pit(_)).sum(job => job.haul.volume)
   expect (tipped, brought) == (max(plan.surplus(), 0), max(-plan.surplus(), 0))
+}
+
+test "rock's swell changes nothing but the loads of rock" (seed: u32, rock_swell: Swell) {
+  before = likely_plan(seed, 10)
+  survey = Survey.of(before.sites.map(site => site.portion.station))
+  design = Design { ..before.design, rock_swell }
+  after = plan_at(survey, design, before.height)
+  expect best_height(survey, design) == best_height(survey, before.design)
+  expect after.sites == before.sites and after.jobs.size == before.jobs.size
+  for index, job in after.jobs {
+    was = before.jobs[index]
+    expect job.haul == was.haul and (job.loads == was.loads or job.haul.route is :rock_to_tip(_))
+  }
 }
 
 test "of two cuts, the nearer one supplies the fill" {

@@ -70,6 +70,17 @@ pub view DesignForm(design: Design) {
           on.change={change_design(it => it.swell = value)}
         />
       </Field>
+      <Field label="Rock swell" unit="%" hint="blank follows the soil's swell">
+        <input
+          type="number"
+          placeholder="as soil"
+          min="0"
+          max="100"
+          aria-label="Rock swell"
+          value={design.rock_swell}
+          on.change={change_design(it => it.rock_swell = value)}
+        />
+      </Field>
       <Field label="Truck" unit="m³" hint="of loose soil">
         <input
           type="number"

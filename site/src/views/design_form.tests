@@ -12,6 +12,7 @@ test "each of the design's fields changes its own part of the totals" {
     ("Fill bank", "63.4", ["110.0 m³", "269.0 m³", "50.0 m³", "37", "0"]),
     ("Shrinkage", "0", ["110.0 m³", "190.0 m³", "50.0 m³", "26", "1"]),
     ("Swell", "0", ["110.0 m³", "237.5 m³", "50.0 m³", "25", "1"]),
+    ("Rock swell", "100", ["110.0 m³", "237.5 m³", "50.0 m³", "36", "1"]),
     ("Truck", "20", ["110.0 m³", "237.5 m³", "50.0 m³", "18", "1"]),
   )
   tab = open_road(worked_road())
@@ -32,4 +33,20 @@ test "each bank's angle is also given as a ratio and a percentage" {
   tab = open_road(worked_road())
   enter(tab, "Fill bank", "33.7")
   expect tab.texts(css(".fields small"))[2..4] == ["1.00 : 1, or 100.0%", "1.50 : 1, or 66.7%"]
+}
+
+test "a blank rock swell follows the soil's, and says so" {
+  tab = open_road(worked_road())
+  expect tab.value("Rock swell") == "" and tab.is_visible("blank follows the soil's swell")
+  enter(tab, "Swell", "100")
+  expect tab.texts(css(".hauls td:last-child"))[1] == "10"
+}
+
+test "a rock swell is a whole number from 0 to 100" {
+  tab = open_road(worked_road())
+  enter(tab, "Rock swell", "100")
+  for text in ["101", "-1", "60.5"] {
+    enter(tab, "Rock swell", text)
+    expect totals(tab)[3] == "36"
+  }
 }

@@ -4,6 +4,7 @@ import icons { Icon }
 import extra/data_table
 import ../figures
 import ../haul_rows { HaulRow, haul_row, hauls_as_csv }
+import ../rules/design { Design }
 import ../rules/plan { Plan }
 import ../spotlight
 
@@ -51,7 +52,7 @@ pub view HaulList(plan: Plan) {
       }
     </data_table.Table>
     <p class="hint">
-      "Volumes are measured in the ground. Each haul swells by {plan.design.swell}%, and is rounded up to whole loads of {plan.design.truck} m³. "
+      "Volumes are measured in the ground. Each haul swells by {swells(plan.design)}, and is rounded up to whole loads of {plan.design.truck} m³. "
       if plan.pushed() > 0 {
         <span class="pushed">
           "{figures.volume(plan.pushed())} m³ needs no truck: it's pushed across the road, from a station's cut to its own fill."
@@ -59,6 +60,11 @@ pub view HaulList(plan: Plan) {
       }
     </p>
   </section>
+}
+
+fn swells(design: Design) -> Text {
+  rock_swell = design.rock_swell else return "{design.swell}%"
+  "{design.swell}% if it's soil or {rock_swell}% if it's rock"
 }
 
 view HaulCell(row: HaulRow, field: Text) {

@@ -2,7 +2,8 @@ import csv
 import test_tabs { css }
 import ../examples { Example }
 import ../helpers {
-  enter, long_road, open_road, rows_printed, rows_scrolled_past, table_rows, totals, worked_road,
+  enter, headline, long_road, open_road, rows_printed, rows_scrolled_past, table_rows, totals,
+  worked_road,
 }
 import ../rules/design { Design }
 import ../rules/plan { best_height, plan_at }
@@ -92,4 +93,32 @@ test "thousands of loads are listed, downloaded and added up in full" {
   tab.click("Download CSV")
   expect csv.rows(tab.downloads()[0].text(), ',')[1..].map(row => row[5..].join(" | "))
     == ["2100.0 | 5250", "1500.0 | 3750", "3525.0 | 8813", "300.0 | 750"]
+}
+
+test "rock's own swell gives its loads in the list, the total, the sketch and the download" {
+  set_time_limit(120s)
+  tab = open_road(Example.spur_and_gully.road())
+  for (swell, first, second, total) in [
+    ("60", 16, 11, 129), ("0", 10, 7, 119), ("100", 19, 13, 134), ("", 12, 8, 122),
+  ] {
+    enter(tab, "Rock swell", swell)
+    expected: List<Text> = ["76.0 | {first}", "50.8 | {second}"]
+    rock_rows = table_rows(tab, ".hauls").filter(row => row.contains("Rock"))
+    expect rock_rows.map(row => Text(row.cut_text("off site | ").1 else "")) == expected
+    expect totals(tab)[3] == "{total}" and headline(tab)[1] == "412.04 m"
+    tab.hover(css(".hauls tbody tr", showing: "76.0"))
+    expect tab.texts(css("figcaption"))[0].ends_with("76.0 m³ in {first} loads")
+    tab.click("Download CSV")
+    rows = csv.rows(tab.downloads().last()?.text() else "", ',')
+    expect rows.filter(row => row[1] == "Rock").map(row => row[5..].join(" | ")) == expected
+  }
+}
+
+test "the list says which swell each haul has, on paper too" {
+  tab = open_road(worked_road())
+  expect tab.has_text(css(".hauls .hint"), "swells by 25%, and")
+  enter(tab, "Rock swell", "60")
+  tab.set_printing(true)
+  expect tab.has_text(css(".hauls .hint"), "swells by 25% if it's soil or 60% if it's rock, and")
+  expect tab.is_visible("Rock swell") and tab.value("Rock swell") == "60"
 }

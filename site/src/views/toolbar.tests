@@ -117,3 +117,20 @@ test "stations that share an id in a file are still edited one at a time" {
   enter(tab, "Ground at 20 m", "98.25")
   expect tab.value("Ground at 0 m") == "102.00" and tab.value("Ground at 20 m") == "98.25"
 }
+
+// The worked road with a swell of 40, as it was saved before rock had a swell of its own.
+const older_file = `{"survey":{"stations":[{"id":1,"distance":0.0,"ground":102.00,"left":0,"right":0,"rock":1.00},{"id":2,"distance":20.0,"ground":99.00,"left":0,"right":0,"rock":null},{"id":3,"distance":60.0,"ground":100.00,"left":50,"right":-100,"rock":null}]},"design":{"width":4.0,"grade":0.0,"cut_angle":45.0,"fill_angle":45.0,"shrink":20,"swell":40,"truck":10.0},"held_height":100.00}`
+
+test "an older file opens with the loads that it had, and then keeps a rock swell" {
+  tab = open_tab("/")
+  choose_file(tab, older_file)
+  expect tab.value("Rock swell") == ""
+  expect tab.texts(css(".hauls td:last-child")) == ["10", "7", "17", "2"]
+  enter(tab, "Rock swell", "60")
+  tab.click("Save")
+  tab.reload()
+  other = open_tab("/", browser: "office")
+  choose_file(other, tab.downloads()[0].text())
+  expect tab.value("Rock swell") == "60" and other.value("Rock swell") == "60"
+  expect other.texts(css(".hauls td:last-child")) == ["10", "8", "17", "2"]
+}
