@@ -245,6 +245,25 @@ pub fn Plan.walls(self) -> Int {
     + @sites.count(site => site.section.right.bank == :wall)
 }
 
+// A bank that runs further than this many millimetres beyond the road's edge is pointed out.
+pub const long_reach = 15_000
+
+pub data LongBank { hand: Hand, distance: Distance, reach: Int }
+
+// They're in order along the road, with left before right.
+pub fn Plan.long_banks(self) -> List<LongBank> {
+  var found = List<LongBank>()
+  for site in @sites {
+    for (hand, side) in [(Hand.left, site.section.left), (Hand.right, site.section.right)] {
+      if side.bank is :slope(reach) and reach > long_reach {
+        found.push(LongBank { hand, distance: site.portion.station.distance, reach })
+      }
+    }
+  }
+
+  found
+}
+
 pub fn Plan.distance_at(self, index: Size) -> Distance {
   require index < @sites.size
 

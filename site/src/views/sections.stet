@@ -4,13 +4,13 @@ import ../drawing/geometry { Point, point, points_text, range_of }
 import ../drawing/outline { Half, left_half, right_half }
 import ../figures
 import ../rules/design { Design }
-import ../rules/plan { Plan, Site }
+import ../rules/plan { Plan, Site, long_reach }
 
 const width = 300.0
 const height = 170.0
 
-// A bank that runs further than this many metres is cropped in its drawing, and is pointed out.
-const long_reach = 15.0
+// A bank that runs further than this is cropped in its drawing, and is pointed out.
+const long_metres = F64(long_reach) / 1000.0
 
 pub view Sections(plan: Plan) {
   // All the sections share one scale, so that they can be compared by eye.
@@ -42,7 +42,7 @@ fn frame_of(site: Site, design: Design) -> Frame {
   Frame { middle: point((end.x - start.x) / 2.0, (low + high) / 2.0), span }
 }
 
-fn shown_stake(half: Half) -> Point { half.ground(half.edge + min(half.reach, long_reach)) }
+fn shown_stake(half: Half) -> Point { half.ground(half.edge + min(half.reach, long_metres)) }
 
 view SectionCard(site: Site, design: Design, scale: F64) {
   (left, right) = (left_half(site, design), right_half(site, design))
@@ -94,7 +94,7 @@ view Stake(side: Str, half: Half) {
     </p>
   } else if half.reach == 0.0 {
     <p class="stake">"{side}: no bank"</p>
-  } else if half.reach > long_reach {
+  } else if half.reach > long_metres {
     <p class="stake long">"{side}: {place}. That's a long bank, so consider a wall."</p>
   } else {
     <p class="stake">"{side}: {place}"</p>

@@ -2,7 +2,7 @@
 import icons { Icon }
 import ../figures
 import ../project
-import ../rules/plan { Plan }
+import ../rules/plan { Plan, long_reach }
 import ../rules/stretches { Stretch }
 import ../rules/survey { Hundredths }
 import ../rules/volumes { RoadHeight }
@@ -121,6 +121,18 @@ pub view Totals(plan: Plan) {
       "A wall is needed on the {warning.hand.name}, from {figures.to_a_tenth(from)} to {figures.to_a_tenth(to)} m. Survey a station there."
     </p>
   }
+  if long_banks_note(plan) is some(note) {
+    <p class="caution long-banks"><Icon name={icons.triangle_alert}/>{note}</p>
+  }
+}
+
+fn long_banks_note(plan: Plan) -> Text? {
+  banks = plan.long_banks()
+  longest = try banks.min_by(bank => -bank.reach)
+  limit = "over {long_reach / 1000} m"
+  place = "on the {longest.hand.name} at {figures.distance(longest.distance)} m, and runs {figures.length(longest.reach)} m out from the road's edge"
+  if banks.size == 1 { return "1 bank at a station runs {limit}. It's {place}." }
+  "{banks.size} banks at stations run {limit}. The longest is {place}."
 }
 
 fn walls_note(plan: Plan) -> Text {

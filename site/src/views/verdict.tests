@@ -78,3 +78,27 @@ test "warnings go along the road with left before right, on the screen and on pa
   expect totals(tab)[4] == "1"
   expect tab.texts(css(".totals .note"))[4] == "see the sections; 4 more between stations"
 }
+
+test "a long bank is pointed out, and is still counted in full and not as a wall" {
+  tab = open_road(Example.spur_and_gully.road())
+  expect tab.count(css(".long-banks")) == 0 and warnings(tab).is_empty()
+  enter(tab, "Right slope at 100 m", "-67")
+  expect headline(tab)[1] == "409.78 m" and totals(tab)[3..] == ["480", "0"]
+
+  // The edge is 0.987 m above the ground, and the bank gains 5 mm on it in a metre.
+  expect tab.texts(css(".long-banks")) == [
+    "1 bank at a station runs over 15 m. It's on the right at 100 m, and runs 197.40 m out from the road's edge.",
+  ]
+}
+
+test "the totals count the long cuts and fills that the sections do, and name the first longest" {
+  // At 45° on level ground a bank runs as far as it's high. Just 15 m isn't over, and a wall isn't
+  // a bank.
+  readings: List<Reading> = [(0, 115, 0, 0), (20, 84.99, 0, -150), (40, 120, 0, 0), (60, 80, 0, 0)]
+  tab = open_road(held_at_100(readings, Design { cut_angle: 45, fill_angle: 45 }))
+  if each(false, true) { tab.set_printing(true) }
+  expect tab.texts(css(".long-banks")) == [
+    "5 banks at stations run over 15 m. The longest is on the left at 40 m, and runs 20.00 m out from the road's edge.",
+  ]
+  expect tab.count(css(".stake.long")) == 5
+}
