@@ -34,6 +34,9 @@ body { background: var(--paper) }
 
 main, .entries, .results { display: grid; grid-template-columns: minmax(0, 1fr); gap: 1rem; align-content: start }
 
+/* Warnings come and go above the profile as its road is dragged, so the scrolling holds on to it. */
+.app:has(.grip:active) :is(.masthead, .unread-road, .answer, .entries) { overflow-anchor: none }
+
 /* On a wide screen the entries stay beside whichever result is being read. */
 @media screen and (min-width: 70rem) {
   main { grid-template-columns: 28.5rem minmax(0, 1fr); align-items: start }

@@ -1,5 +1,7 @@
-import test_tabs { BrowserTab, css }
-import ../helpers { area_within, corners, enter, headline, open_road, worked_road }
+import test_tabs { BrowserTab, css, wait }
+import ../helpers {
+  area_within, corners, enter, headline, held_at_100, open_road, road_a, worked_road,
+}
 
 with test_tabs
 
@@ -82,4 +84,20 @@ test "the grade is drawn from the first station, wherever that is" {
   enter(tab, "Grade", "-4")
   expect drawn_road(tab) == ["100.0", "98.0"]
   expect tab.texts(css(".profile .axes text:not(.value)")) == ["10", "20", "60"]
+}
+
+test "the profile stays under the pointer when a drag brings up a warning above it" {
+  tab = open_road(held_at_100(road_a))
+  tab.resize(1366, 768)
+  enter(tab, "Road height (m)", "98")
+  tab.scroll_by(css("#sketch"), 0.0, 300.0)
+  wait(1s)
+  road = corners(tab, ".profile .road")[0]
+  tab.point_at(css(".profile"), 200.0, road.y)
+  tab.pointer_down()
+  top = tab.bounding_box(css(".profile")).y
+  tab.point_at(css(".profile"), 200.0, road.y - 50.0)
+  wait(1s)
+  expect tab.count(css(".wall-warning")) == 1
+  expect tab.bounding_box(css(".profile")).y.is_near(top, 1.0)
 }
