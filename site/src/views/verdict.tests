@@ -3,7 +3,7 @@ import ../examples { Example }
 import ../helpers { Reading, enter, headline, held_at_100, open_road, road_a, totals, worked_road }
 import ../rules/design { Design }
 import ../rules/road { Road }
-import ../rules/survey { Station, Survey }
+import ../rules/survey { Distance, Station, Survey }
 
 with test_tabs
 
@@ -101,4 +101,19 @@ test "the totals count the long cuts and fills that the sections do, and name th
     "5 banks at stations run over 15 m. The longest is on the left at 40 m, and runs 20.00 m out from the road's edge.",
   ]
   expect tab.count(css(".stake.long")) == 5
+}
+
+test "the longest road can have two warnings between every two stations, and prints them all" {
+  set_time_limit(120s)
+  readings = List.filled_by(200, at => {
+    (_, ground, _, slope) = road_a[at % 2]
+    (Distance(at * 10), ground, slope, slope)
+  })
+
+  tab = open_road(held_at_100(readings))
+  tab.set_printing(true)
+  listed = warnings(tab)
+  expect listed.size == 398 and tab.texts(css(".totals .note"))[4] == "398 more between stations"
+  expect listed[397]
+    == "A wall is needed on the right, from 1,982.4 to 1,988.1 m. Survey a station there."
 }
