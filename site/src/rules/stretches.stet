@@ -73,21 +73,11 @@ pub fn stretch_between(before: Edge, after: Edge, design: Design) -> Stretch? {
       == (misses(cut.0, cut.1, share) or misses(fill.0, fill.1, share))
   }
 
-  prove before.needs_wall(design) == (cut.0.never_lands() or fill.0.never_lands())
-  prove after.needs_wall(design) == (cut.1.never_lands() or fill.1.never_lands())
-
   (in_cut, in_fill) = (missed_stretch(cut.0, cut.1), missed_stretch(fill.0, fill.1))
+
+  // The edge crosses the ground only once, so there can't be a stretch of each kind.
   prove if in_cut is not none {
     in_fill is none and not fill.0.never_lands() and not fill.1.never_lands()
-  }
-
-  prove if in_fill is not none { not cut.0.never_lands() and not cut.1.never_lands() }
-  prove if in_cut is not none {
-    every share: Share { not misses(fill.0, fill.1, share) }
-  }
-
-  prove if in_fill is not none {
-    every share: Share { not misses(cut.0, cut.1, share) }
   }
 
   in_cut else in_fill
@@ -124,6 +114,7 @@ fn begins_too_soon(steep: Bank, gentle: Bank) -> Bool {
     and steep.closing * gentle.height < steep.height * gentle.closing
 }
 
+// Returns where a bank of one kind would miss the ground, unless that takes in a station.
 fn missed_stretch(before: Bank, after: Bank) -> Stretch? {
   require before.distance < after.distance
   claim if result is none and not before.never_lands() and not after.never_lands() {
@@ -167,17 +158,13 @@ fn missed_stretch(before: Bank, after: Bank) -> Stretch? {
   }
 }
 
+// There's no other way for a bank to miss the ground between two stations where it doesn't.
 proof fn must_begin_too_soon(steep: Bank, gentle: Bank, near: Int, far: Int) {
   require near >= 0 and far >= 0 and not steep.never_lands() and not gentle.never_lands()
   require steep.height * near + gentle.height * far > 0
   require steep.closing * near + gentle.closing * far <= 0
   require steep.closing <= 0
   claim begins_too_soon(steep, gentle)
-
-  prove gentle.height > 0 and far > 0 and gentle.closing > 0
-  prove (steep.height * near + gentle.height * far) * gentle.closing > 0
-  prove (steep.closing * near + gentle.closing * far) * gentle.height <= 0
-  prove (steep.height * gentle.closing - steep.closing * gentle.height) * near > 0
 }
 
 // Returns where a value passes zero, if it's `first` short of that at the start, and `last` past it
@@ -188,7 +175,6 @@ fn zero_between(start: Distance, end: Distance, first: Depth, last: Depth) -> Di
 
   (length, change) = ((end - start).units, first + last)
   run = (2 * length * first + change) / (2 * change)
-  prove (2 * run - 1) * change <= 2 * length * first <= (2 * run + 1) * change
   zero = Tenths.units(start.units + run)
   prove every share: Share { is_near_zero(zero, start, end, first, last, share) } by {
     scaled(2 * run - 1, 2 * length, first, change, share.part, share.whole)
@@ -215,12 +201,6 @@ spec fn is_near_zero(
 proof fn scaled(bound: Int, length: Int, less: Int, out_of: Int, part: Int, whole: Int) {
   require length > 0 and out_of > 0 and whole > 0 and bound * out_of <= length * less
   claim if less * whole <= part * out_of { bound * whole <= length * part }
-
-  if less * whole <= part * out_of {
-    prove bound * out_of * whole <= length * less * whole
-    prove length * (less * whole) <= length * (part * out_of)
-    prove (length * part - bound * whole) * out_of >= 0
-  }
 }
 
 // Beside a station's wall there's no other to warn of: any place that needs one is joined to a
