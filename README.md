@@ -23,7 +23,8 @@ back any typing that isn't entered yet. **Save** is the way to keep another road
 **Open** reads. The hauls download as CSV, and the page prints as a report.
 
 If the stored road can't be read, the page starts from the example, says so, and offers the stored
-text as a download. That message outlasts changes and reloads, until it's dismissed.
+text as a download. That message outlasts changes and reloads, until it's dismissed, which ends the
+offer. If it happens again before then, both texts are offered.
 
 A paste's columns go by their order, and not by their headings. A number that could be read in two
 ways, such as 1.180, is refused. In a line with bare commas, each one separates two cells.
@@ -76,11 +77,15 @@ height. The claims are on `plan_at` and `best_height`, and on what they call.
 - **Every embankment gets the soil that it needs,** with just enough over to shrink.
 - **No soil is wasted.** Only the whole road's surplus is tipped, and only its shortfall is brought
   in, so a plan never does both.
-- **Truckloads are whole and sufficient.** Each haul's loads hold its swelled volume, and one fewer
-  wouldn't.
+- **Truckloads are whole and sufficient.** Each haul's loads hold its volume at its own material's
+  swell, and one fewer wouldn't.
 - **A station's bank is flagged as a wall just when it would never meet the ground,** going by that
   side's own slope and the road's height. No area or volume is counted beyond a wall. Any other
   bank's reach is right to a millimetre, for the rounded slope and heights.
+- **A wall between stations is never missed.** Any place between two stations where a bank would
+  never land is in a wall that runs to a station and is counted there, or else has a warning for its
+  side. Each warning is of a real wall that takes in no station, and its ends are right to 5 cm.
+  That goes by the rounded slopes, and the stations' rounded heights.
 - **No height balances better than the one that's found,** of all the centimetres from −1,100 to
   5,600 m. The road isn't sunk further than it has to be: every height between it and 5,600 m would
   leave the embankments short.
@@ -100,6 +105,15 @@ These are only tested.
 - That the hauls move the soil the least distance. That's compared with a search of every plan on
   small roads, and with a second method on generated roads of up to 200 unevenly spaced stations.
   Those roads also test where each haul lies on the running total's diagram.
+- That the warnings are in order, and that none is repeated. They're compared with a walk along
+  generated roads, which also tests that each side is given its own station's entries.
+- That the sketch shows no wall that's neither counted nor warned of, on generated roads. It runs a
+  station's wall halfway to the next, as the volumes do, and may leave out a very short one.
+- The count of long banks, and that rock's swell changes nothing but the loads of rock.
+- That a stored road that can't be read is offered unchanged until it's dismissed. That's tried with
+  several kinds of damage, reloads, two tabs and a full storage.
+- That the distance labels under the sketch and the charts are whole and apart. They're measured at
+  widths from 320 to 1,366 pixels, in the one font that the tests' browser picks.
 - All that the page draws and does, including that it shows the plan for the height that it names.
   Page tests read back its totals, tables, stakes and drawings, and try dragging, pasting, Undo, files
   and a second tab. The sketch of the hillside is an illustration, and no figure comes from it.
