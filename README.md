@@ -63,7 +63,7 @@ The brief left these open.
 ## The rules
 
 These are proved of the plan that the page works out, for every road that it accepts and at every
-height. The claims are on `plan_at` and `best_height`, and on what they call.
+height. The claims are on `plan_at` and `best_height`, on what they call, and in stretches.stet.
 
 - **There's always an answer.** Any 2 to 200 stations at different distances make a survey. Finding
   its balance and its plan always ends, and never overflows or panics.
@@ -108,7 +108,7 @@ These are only tested.
 - That the warnings are in order, and that none is repeated. They're compared with a walk along
   generated roads, which also tests that each side is given its own station's entries.
 - That the sketch shows no wall that's neither counted nor warned of, on generated roads. It runs a
-  station's wall halfway to the next, as the volumes do, and may leave out a very short one.
+  station's wall halfway to the next, as the volumes do, and may leave out a short warned one.
 - The count of long banks, and that rock's swell changes nothing but the loads of rock.
 - That a stored road that can't be read is offered unchanged until it's dismissed. That's tried with
   several kinds of damage, reloads, two tabs and a full storage.
