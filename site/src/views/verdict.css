@@ -12,7 +12,8 @@ h2 strong { margin-right: 0.3rem; color: var(--foreground); font: 600 2.6rem/1.2
 .totals { display: grid; grid-template-columns: repeat(5, auto); gap: 0.75rem 1rem; margin: 0 }
 .totals dt, .totals .note { color: var(--muted-foreground); font-size: 0.85rem }
 .totals dd { margin: 0 }
-.totals > :last-child .note { max-width: 9.5rem }
+/* The note on walls is the longest, and wraps before it takes room from the figures. */
+.totals > :last-child .note { min-width: 6.5rem; contain: inline-size }
 .totals .amount { font-size: 1.35rem; font-weight: 600; font-variant-numeric: tabular-nums; overflow-wrap: anywhere }
 
 .caution { display: flex; gap: 0.45rem; margin: 0; font-size: 0.9rem }
