@@ -10,9 +10,10 @@ server, written in Stet, whose pages are experimental. It has only been tried in
 ## Using it
 
 1. Enter the stations, or paste them from a spreadsheet. Each has a distance along the road, the
-   ground's height at the centre line, the slope on each side, and the depth to any unusable rock.
-2. Enter the road's width and grade, the banks' angles, the soil's shrinkage and swell, the rock's
-   swell, and the truck's size.
+   ground's height at the centre line, the slope on each side, the depth to any unusable rock, and
+   any new grade.
+2. Enter the road's width, its first grade and any limits on its grades, the banks' angles, the
+   soil's shrinkage and swell, the rock's swell, and the truck's size.
 3. Read the balanced height, the profile, the running total of surplus soil, the hauls, and each
    cross-section with its stakes. Pointing at a haul picks it out in the list and the drawings.
 4. To try another height, type it, slide it, or drag the road on the profile. **Balance** goes back.
@@ -28,6 +29,33 @@ offer. If it happens again before then, both texts are offered.
 
 A paste's columns go by their order, and not by their headings. A number that could be read in two
 ways, such as 1.180, is refused. In a line with bare commas, each one separates two cells.
+
+## Grades
+
+- **A station with a New grade is a break,** and that grade holds until the next break. Grade starts
+  the road, and the breaks divide it into legs. A break at the last station is kept and marked on the
+  profile, but does nothing until a station follows it.
+- **Breaks are corners. There are no vertical curves.**
+- **The height is given at the first station.** Balancing, typing, sliding and dragging move the whole
+  road, and change no grade. Any other height is that one plus the rise since, to the centimetre. Half
+  a centimetre of rise or fall counts as a whole one.
+- **A break moves with its station, and is removed with it.** Add station copies none. If a break's
+  station becomes the first, its grade becomes Grade, and it stops being a break. So a file with a
+  break at its first station isn't one that the page saved, and is refused.
+- **When the road's start changes,** a held height becomes the old road's height at the new start.
+  Beyond its ends, the old road's end legs run on.
+- **Paste replaces all breaks.** New grade is an optional sixth column, after a rock depth that may be
+  empty. An empty cell needs tabs, semicolons or commas, since a run of spaces is one separator. On
+  the first station, the one with the least distance, it sets Grade, which otherwise stays.
+- **Steepest climb and Steepest descent** go toward the greater distances, and blank means 25%. Each
+  leg that's steeper gets a warning. So does each break that changes the grade by more than 10 points,
+  as a crest or a sag. These follow the notes on walls and long banks, in order along the road, with a
+  break before the leg that it starts. They change no figure.
+- **Fit grades sets every leg's grade, and moves no break.** It starts at the held height, or else at
+  the first station's ground. It aims each leg in turn at the ground at its far end, from the
+  unrounded height that the earlier legs reach. The grade is rounded to 0.1%, halves away from zero,
+  and then kept within the limits. A held height stays held, and otherwise the road balances afresh.
+- **The sketch flattens a road** whose highest and lowest points are over 5 m apart, all its legs alike.
 
 ## Walls, long banks and swell
 
@@ -51,8 +79,8 @@ ways, such as 1.180, is refused. In a line with bare commas, each one separates 
 
 The brief left these open.
 
-- Units are metric. A road has one width and one grade, and 2 to 200 stations within 2,000 m. Its
-  height is given at the first station, to the centimetre, so a balance usually leaves a little over.
+- Units are metric. A road has one width, and 2 to 200 stations within 2,000 m. Its height is given
+  at the first station, to the centimetre, so a balance usually leaves a little over.
 - The ground runs on at its side slope without end, and rock lies parallel to it. There are no
   ditches, topsoil, surfacing or curves. A bank's slope is rounded to 0.1%.
 - Each station stands for the road halfway to its neighbours, which adds up to the same as average
