@@ -1,12 +1,13 @@
 // Roads to start from.
 import ./rules/design { Design }
 import ./rules/road { Road }
-import ./rules/survey { Distance, Ground, RockDepth, SideSlope, Station, Survey }
+import ./rules/survey { Distance, Grade, Ground, RockDepth, SideSlope, Station, Survey }
 
 pub table Example | label: Str {
   spur_and_gully  | "A spur and a gully"
   rolling_bench   | "A rolling bench"
   granite_bluff   | "A granite bluff"
+  ridge           | "Over a ridge"
   blank           | "A blank road"
 }
 
@@ -47,6 +48,17 @@ const bluff_rows: List<Row> = [
   (90, 1187.8, 40, -30, none),
 ]
 
+const ridge_rows: List<Row> = [
+  (0, 100, 30, -30, none),
+  (20, 102, 30, -30, none),
+  (40, 103, 30, -30, none),
+  (60, 104.9, 30, -30, none),
+  (80, 104.2, 30, -30, none),
+  (100, 104.1, 30, -30, none),
+  (120, 105.6, 30, -30, none),
+  (140, 106.4, 30, -30, none),
+]
+
 const blank_rows: List<Row> = [(0, 100, 0, 0, none), (20, 100, 0, 0, none)]
 
 pub fn Example.road(self) -> Road {
@@ -55,14 +67,16 @@ pub fn Example.road(self) -> Road {
     :rolling_bench =>
       road_from(bench_rows, Design { width: 5.5, grade: -3, cut_angle: 45, shrink: 20 })
     :granite_bluff => road_from(bluff_rows, Design { width: 4, grade: 8, shrink: 10, swell: 40 })
+    :ridge => road_from(ridge_rows, Design { grade: 8 }, breaks: [(60, -2), (100, 6)])
     :blank => road_from(blank_rows, Design {})
   }
 }
 
-fn road_from(rows: [Row], design: Design) -> Road {
+fn road_from(rows: [Row], design: Design, breaks: [(Distance, Grade)] = []) -> Road {
   stations = List.filled_by(rows.size, id => {
     (distance, ground, left, right, rock) = rows[id]
-    Station { id, distance, ground, left, right, rock }
+    new_grade = breaks.first_where(it => it.0 == distance).map(it => it.1)
+    Station { id, distance, ground, left, right, rock, new_grade }
   })
 
   survey = Survey.of(stations) catch _ { panic("an example's stations make a survey") }

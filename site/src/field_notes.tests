@@ -140,7 +140,8 @@ fn expect_read_or_refused(stations: [Station], notation: Notation) {
 }
 
 test "a paste is read as it was meant, or refused" (stations: [Station; 3], notation: Notation) {
-  expect_read_or_refused(stations, notation)
+  // A paste has no column for a break yet.
+  expect_read_or_refused(stations.map(it => Station { ..it, new_grade: none }), notation)
 }
 
 // Round numbers are the likeliest to pass for something else, and are seldom generated.

@@ -2,9 +2,10 @@ import json
 import random
 import test_tabs { BrowserTab, css, open_blank_tab, wait }
 import ./drawing/geometry { Point, point }
+import ./examples { Example }
 import ./rules/design { Design }
 import ./rules/road { Road }
-import ./rules/survey { Distance, Ground, Hundredths, SideSlope, Station, Survey, Tenths }
+import ./rules/survey { Distance, Grade, Ground, Hundredths, SideSlope, Station, Survey, Tenths }
 
 // A road whose figures are easy to work out by hand. It's level and 4 m wide, and its banks are at
 // 45°. With the road at 100 m:
@@ -65,6 +66,30 @@ pub fn long_road(count: Size) -> Road {
   })
 
   Road { ..worked_road(), survey: Survey.of(stations), held_height: none }
+}
+
+// Its stations are 20 m apart. Its Grade is 8, with breaks to -2 at 60 m and to 6 at 100 m.
+pub fn road_b() -> Road { Example.ridge.road() }
+
+pub type Break = (Distance, Grade)
+
+// Returns the road with these breaks in place of its own.
+pub fn with_breaks(road: Road, breaks: [Break]) -> Road {
+  stations = road.survey.stations.map(station => Station {
+    ..station,
+    new_grade: breaks.first_where(it => it.0 == station.distance).map(it => it.1),
+  })
+
+  Road { ..road, survey: Survey.of(stations) }
+}
+
+// Every station but the first is a break, and no leg rises by a whole number of millimetres.
+pub fn zigzag_road() -> Road {
+  readings: List<Reading> =
+    List.filled_by(200, at => (Tenths.units(at * 99), Ground(100 + at / 10), 30, -30))
+  breaks: List<Break> =
+    List.filled_by(200, at => (readings[at].0, if at % 2 == 0 { 0.5 } else { 1.5 }))
+  with_breaks(held_at_100(readings, Design { grade: 0.5 }), breaks[1..])
 }
 
 pub fn open_road(road: Road) -> BrowserTab {

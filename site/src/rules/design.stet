@@ -1,9 +1,8 @@
 // What the technician chooses about the road, and knows about the soil and the truck.
 import json { Json }
-import ./survey { Tenths }
+import ./survey { Grade, Tenths }
 
 pub type Width = Tenths where 1 <= it <= 20
-pub type Grade = Tenths where -25 <= it <= 25
 pub type BankAngle = Tenths where 10 <= it <= 85
 pub type Shrink = Int where 0 <= it <= 50
 pub type Swell = Int where 0 <= it <= 100
@@ -11,7 +10,7 @@ pub type Capacity = Tenths where 0.5 <= it <= 50
 
 // Angles are in degrees from the horizontal. `shrink` and `swell` are percentages of the soil's
 // volume in the ground: what it loses when it's compacted, and what it gains when it's dug loose.
-// Without a `rock_swell`, rock swells as the soil does.
+// Without a `rock_swell`, rock swells as the soil does. `grade` holds until the first break.
 pub data Design {
   width: Width = 4.5,
   grade: Grade = 0,

@@ -1,7 +1,8 @@
 import random
-import ../helpers { steep_road }
+import ../helpers { held_at_100, road_b, steep_road, with_breaks }
 import ./design { Swell }
 import ./hauls { Route }
+import ./road { Road }
 import ./survey { Ground, Hundredths, RockDepth, SideSlope, Station, Tenths, max_stations }
 
 const square_banks = Design { width: 4, cut_angle: 45, fill_angle: 45, shrink: 20, truck: 10 }
@@ -238,4 +239,57 @@ test "the warnings are the walls that a walk along the road finds, in order" (se
 
   // A walk steps over a wall whose ends round alike.
   expect warned.filter(it => it.0 != it.2) == (left + right).sorted()
+}
+
+fn balanced(road: Road) -> Plan {
+  plan_at(road.survey, road.design, best_height(road.survey, road.design))
+}
+
+test "breaks let a road follow its ridge, and one at the last station changes nothing" {
+  plan = balanced(each(road_b(), with_breaks(road_b(), [(60, -2), (100, 6), (140, -25)])))
+  expect (plan.height, plan.soil(), plan.needed(), plan.loads()) == (99.99, 1948, 1924, 19)
+  straight = balanced(with_breaks(road_b(), []))
+  expect (straight.height, straight.soil(), straight.loads()) == (97.78, 11_100, 175)
+}
+
+test "a wall between stations follows the breaks" {
+  straight =
+    held_at_100([(0, 98, 0, 0), (20, 103, 60, -100), (60, 97, 30, -60)], Design { grade: 10 })
+  plan = plan_at(with_breaks(straight, [(20, -5)]).survey, straight.design, 98)
+  expect (plan.loads(), plan.walls()) == (156, 0)
+  expect plan.warnings == [Warning { hand: :right, stretch: Stretch { from: 29.7, to: 52.5 } }]
+  expect plan_at(straight.survey, straight.design, 98).warnings
+    == [Warning { hand: :right, stretch: Stretch { from: 23.3, to: 52.5 } }]
+}
+
+test "bending a level road and its ground alike changes no section, haul or wall" (seed: u32) {
+  // At whole metres and whole percentages, every rise is in whole centimetres.
+  road = steep_road(seed, 12)
+  var chance = random.new(seed), flat = List<Station>(), bent = List<Station>()
+  var metres = 0, grade = 0, rise = 0
+  for at, surveyed in road.survey.stations {
+    station = Station {
+      ..surveyed,
+      distance: Distance(metres),
+      rock: if at % 3 == 0 { 1 } else { none },
+    }
+
+    is_break = at > 0 and chance.below(2) == 0
+    if is_break { grade = chance.below(51) - 25 }
+    flat.push(station)
+    bent.push(Station {
+      ..station,
+      ground: station.ground + Hundredths.units(rise),
+      new_grade: if is_break { Tenths(grade) } else { none },
+    })
+
+    run = 1 + chance.below(60)
+    metres += run
+    rise += run * grade
+  }
+
+  before = balanced(Road { ..road, survey: Survey.of(flat) })
+  after = balanced(Road { ..road, survey: Survey.of(bent) })
+  expect (after.height, after.jobs, after.warnings) == (before.height, before.jobs, before.warnings)
+  expect after.sites.map(it => it.section) == before.sites.map(it => it.section)
 }

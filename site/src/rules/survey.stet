@@ -22,7 +22,11 @@ pub type SideSlope = Int where -200 <= it <= 200
 // In metres below the surface, where 0 is bare rock.
 pub type RockDepth = Hundredths where 0 <= it <= 30
 
-// Left and right are as seen by someone who walks toward the greater distances.
+// In percent. It's positive where the road climbs toward the greater distances.
+pub type Grade = Tenths where -25 <= it <= 25
+
+// Left and right are as seen by someone who walks toward the greater distances. A station with a
+// `new_grade` is a break, and that grade holds until the next one.
 pub data Station {
   key id: Int,
   distance: Distance,
@@ -30,6 +34,7 @@ pub data Station {
   left: SideSlope,
   right: SideSlope,
   rock: RockDepth? = none,
+  new_grade: Grade? = none,
 }
 
 pub Station is fields.Fields

@@ -3,14 +3,30 @@
 // for `bank_slope`. Lengths are in millimetres.
 import ./design { Design, bank_slope }
 import ./stretches { Edge }
-import ./survey { Hundredths, Station, Survey }
+import ./survey { Grade, Hundredths, Station, Survey }
+
+// The grade from a station onward is the latest break's, or else the one that starts the road.
+pub spec fn grade_from(survey: Survey, at: Int, design: Design) -> Grade {
+  require 0 <= at < survey.stations.size
+
+  if at == 0 { return design.grade }
+  survey.stations[at].new_grade else grade_from(survey, at - 1, design)
+}
+
+// The rise of each grade before a station, all added up, in tenths of a millimetre.
+pub spec fn rise(survey: Survey, at: Int, design: Design) -> Int {
+  require 0 <= at < survey.stations.size
+
+  if at == 0 { return 0 }
+  run = survey.stations[at].distance.units - survey.stations[at - 1].distance.units
+  rise(survey, at - 1, design) + run * grade_from(survey, at - 1, design).units
+}
 
 // How far the ground at a station's centre line is above the road.
 pub spec fn centre_depth(survey: Survey, at: Int, design: Design, height: Hundredths) -> Int {
   require 0 <= at < survey.stations.size
 
-  run = (survey.stations[at].distance.units - survey.stations[0].distance.units) * 100
-  road = height.units * 10 + run * design.grade.units / 1000
+  road = height.units * 10 + rise(survey, at, design) / 10
   survey.stations[at].ground.units * 10 - road
 }
 

@@ -3,6 +3,7 @@
 must only panic explicitly
 
 import ./design { Design, Shrink }
+import ./grades { Level, levels_of }
 import ./section { CentreDepth, Section, areas_are_true, lower_digs_more, section_at }
 import ./survey { Hundredths, Station, Survey, max_stations }
 import ./textbook
@@ -44,14 +45,9 @@ pub spec fn Volumes.are_true(
 
 type Centimetres = Int where 0 <= it <= 200_000
 
-// The part of the road that one station stands for. `climb` is the millimetres that the road has
-// gained since the first station.
-pub data Portion {
-  station: Station,
-  from: Centimetres,
-  to: Centimetres,
-  climb: Int where -500_000 <= it <= 500_000,
-} where from <= to
+// The part of the road that one station stands for.
+pub data Portion { station: Station, from: Centimetres, to: Centimetres, level: Level }
+  where from <= to
 
 pub fn portions_of(survey: Survey, design: Design) -> List<Portion> {
   // The portions cover the road from end to end, with no gap and no overlap.
@@ -68,10 +64,11 @@ pub fn portions_of(survey: Survey, design: Design) -> List<Portion> {
     }
   }
 
-  List.filled_by(survey.stations.size, index => portion_at(survey, design, index))
+  levels = levels_of(survey, design)
+  List.filled_by(survey.stations.size, index => portion_at(survey, levels[index], index))
 }
 
-fn portion_at(survey: Survey, design: Design, index: Size) -> Portion {
+fn portion_at(survey: Survey, level: Level, index: Size) -> Portion {
   require index < survey.stations.size
 
   station = survey.stations[index]
@@ -81,12 +78,12 @@ fn portion_at(survey: Survey, design: Design, index: Size) -> Portion {
     station,
     from: (before.distance + station.distance).units * 5,
     to: (station.distance + after.distance).units * 5,
-    climb: (station.distance - survey.first().distance).units * design.grade.units / 10,
+    level,
   }
 }
 
 pub fn Portion.depth(self, height: RoadHeight) -> CentreDepth {
-  (@station.ground - height).units * 10 - @climb
+  (@station.ground - height).units * 10 - @level.rise / 10
 }
 
 pub fn Portion.section(self, design: Design, height: RoadHeight) -> Section {

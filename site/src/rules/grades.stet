@@ -1,0 +1,43 @@
+// How the road climbs and falls. Its grade changes only at a break, which is a station with a new
+// grade.
+must only panic explicitly
+
+import ./design { Design }
+import ./survey { Grade, Hundredths, Survey }
+import ./textbook
+import ./volumes { RoadHeight }
+
+// What the road has gained since its first station, in tenths of a millimetre. A tenth of a metre
+// at a tenth of a percent is just one of those, so no rounding builds up along the road.
+pub type Rise = Int where -5_000_000 <= it <= 5_000_000
+
+// The road at a station. `grade` is the one that it leaves by, or would if the road went on.
+pub data Level { rise: Rise, grade: Grade }
+
+pub fn levels_of(survey: Survey, design: Design) -> List<Level> {
+  // The road has no step: each station's rise is exactly that of the grades before it.
+  claim result.size == survey.stations.size
+  claim every at, level in result {
+    level.rise == textbook.rise(survey, at, design)
+      and level.grade == textbook.grade_from(survey, at, design)
+  }
+
+  var levels: List<Level> = [Level { rise: 0, grade: design.grade }]
+  for later in 1..survey.stations.size {
+    (station, behind) = (survey.stations[later], levels[later - 1])
+    run = station.distance - survey.stations[later - 1].distance
+    levels.push(Level {
+      rise: behind.rise + run.units * behind.grade.units,
+      grade: station.new_grade else behind.grade,
+    })
+  }
+
+  levels
+}
+
+// Returns the height that a road reaches from `start`, to the centimetre.
+pub fn height_after(start: RoadHeight, rise: Rise) -> Hundredths {
+  claim (result.units * 100 - (start.units * 100 + rise)).abs() <= 50
+
+  start + Hundredths.units(rise).div(100, :half_up)
+}
