@@ -83,6 +83,10 @@ pub fn with_breaks(road: Road, breaks: [Break]) -> Road {
   Road { ..road, survey: Survey.of(stations) }
 }
 
+pub fn breaks_of(road: Road) -> List<Break> {
+  road.survey.stations.filter_map(it => it.new_grade.map(grade => (it.distance, grade)))
+}
+
 // Every station but the first is a break, and no leg rises by a whole number of millimetres.
 pub fn zigzag_road() -> Road {
   readings: List<Reading> =
@@ -102,6 +106,13 @@ pub fn open_road(road: Road) -> BrowserTab {
 pub fn enter(tab: BrowserTab, field: Str, text: Str) {
   tab.type(field, text)
   tab.press_in(field, "enter")
+}
+
+// Reads Grade, and then the New grade of each station after the first.
+pub fn grade_fields(tab: BrowserTab) -> List<Text> {
+  [tab.value("Grade")] + List.filled_by(tab.count(css("[id^=distance-]")) - 1, row => {
+    tab.value(css(".stations tr:nth-child({row + 2} of :has(input)) [aria-label^='New grade']"))
+  })
 }
 
 // These are the soil dug, the soil needed, the rock, the truckloads and the walls.

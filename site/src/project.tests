@@ -12,6 +12,7 @@ const entries = [
   ("Left slope at 0 m", "10"),
   ("Right slope at 0 m", "-10"),
   ("Depth to unusable rock at 0 m", "0.50"),
+  ("New grade at 60 m", "3.0"),
   ("Width", "6.0"),
   ("Grade", "2.0"),
   ("Cut bank", "50.0"),

@@ -3,7 +3,7 @@
 must only panic explicitly
 
 import ./design { Design }
-import ./survey { Grade, Hundredths, Survey }
+import ./survey { Distance, Grade, Hundredths, Survey }
 import ./textbook
 import ./volumes { RoadHeight }
 
@@ -33,6 +33,14 @@ pub fn levels_of(survey: Survey, design: Design) -> List<Level> {
   }
 
   levels
+}
+
+// Beyond the road's ends, its end legs run on.
+pub fn rise_at(survey: Survey, design: Design, distance: Distance) -> Rise {
+  starts = survey.stations[..survey.stations.size - 1]
+  behind = starts.find_last_where(station => station.distance <= distance) else 0
+  level = levels_of(survey, design)[behind]
+  level.rise + (distance - starts[behind].distance).units * level.grade.units
 }
 
 // Returns the height that a road reaches from `start`, to the centimetre.

@@ -99,15 +99,25 @@ pub fn Survey.changing(self, changed: Station) -> Survey {
   Survey.of(@stations.map(station => if station.id == changed.id { changed } else { station }))
 }
 
+pub fn Survey.with_new_grade(self, index: Size, new_grade: Grade?) -> Survey {
+  require index < @stations.size
+
+  var stations = copy @stations
+  stations[index].new_grade = new_grade
+  Survey { stations }
+}
+
 pub fn Survey.removing(self, id: Int) -> Survey {
   Survey.of(@stations.filter(station => station.id != id))
 }
 
 // Returns the survey with a copy of its last station, as far on as the last gap where that fits.
+// The copy isn't a break.
 pub fn Survey.extended(self) -> Survey {
   last = @last()
   if last.distance == 2000 { fail Refusal.no_room }
   gap = last.distance - @stations[@stations.size - 2].distance
   id = (@stations.map(station => station.id).max() else 0) + 1
-  Survey.of(copy @stations + [Station { ..last, id, distance: min(last.distance + gap, 2000) }])
+  distance = min(last.distance + gap, 2000)
+  Survey.of(copy @stations + [Station { ..last, id, distance, new_grade: none }])
 }

@@ -17,7 +17,7 @@ pub view DesignForm(design: Design) {
           on.change={change_design(it => it.width = value)}
         />
       </Field>
-      <Field label="Grade" unit="%" hint="positive climbs">
+      <Field label="Grade" unit="%" hint="at the start; positive climbs">
         <input
           type="number"
           step="0.1"

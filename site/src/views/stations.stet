@@ -13,6 +13,7 @@ const columns = [
   data_table.column("left", "Left (%)", sortable: false, numeric: true),
   data_table.column("right", "Right (%)", sortable: false, numeric: true),
   data_table.column("rock", "Rock at (m)", sortable: false, numeric: true),
+  data_table.column("new_grade", "New grade (%)", sortable: false, numeric: true),
   data_table.column("remove", "", sortable: false, has_data: false),
 ]
 
@@ -36,7 +37,9 @@ pub view Stations() {
     <p class="hint">
       "A side slope is positive where the ground climbs away from the centre line. "
       <b>"Rock at"</b>
-      " marks all below that depth as unusable: 0 is bare rock, and blank is none."
+      " marks all below that depth as unusable: 0 is bare rock, and blank is none. A "
+      <b>"New grade"</b>
+      " holds from its station until the next one that has one."
     </p>
     if @is_pasting { <PasteDialog on.close={@is_pasting = false}/> }
   </section>
@@ -91,6 +94,17 @@ view StationCell(station: Station, field: Text) {
       value={station.rock}
       on.change={change(station.id, it => it.rock = value)}
     />
+    "new_grade" => if station.id != project.current.survey.first().id {
+      <input
+        type="number"
+        step="0.1"
+        min="-25"
+        max="25"
+        aria-label="New grade {place}"
+        value={station.new_grade}
+        on.change={change(station.id, it => it.new_grade = value)}
+      />
+    }
     else => <button
       class="ghost icon small"
       aria-label="Remove the station {place}"

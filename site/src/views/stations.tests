@@ -1,5 +1,5 @@
 import test_tabs { BrowserTab, css, role }
-import ../helpers { enter, headline, open_road, totals, worked_road }
+import ../helpers { enter, grade_fields, headline, open_road, road_b, totals, worked_road }
 
 with test_tabs
 
@@ -73,4 +73,38 @@ test "a held road stays where it was when its first station goes" {
   tab.click("Remove the station at 0 m")
   expect headline(tab)[1] == "99.00 m"
   expect tab.texts(css(".section h3 small")) == ["at ground level", "3.00 m cut at the centre"]
+}
+
+test "every station but the first takes a new grade, which can be cleared" {
+  tab = open_road(road_b())
+  expect grade_fields(tab) == ["8.0", "", "", "-2.0", "", "6.0", "", ""]
+  expect tab.count("New grade at 0 m") == 0
+  enter(tab, "New grade at 140 m", "-25")
+  for text in ["25.1", "-25.1", "2.55"] {
+    enter(tab, "New grade at 60 m", text)
+    tab.focus("Road height (m)")
+  }
+
+  expect headline(tab)[1] == "99.99 m"
+    and totals(tab)[..4] == ["194.8 m³", "192.4 m³", "0.0 m³", "19"]
+  enter(tab, "New grade at 60 m", "")
+  enter(tab, "New grade at 100 m", "")
+  expect headline(tab)[1] == "97.78 m" and totals(tab)[3] == "175"
+}
+
+test "a break that becomes the first station moves into Grade, and Undo moves it back" {
+  tab = open_road(road_b())
+  enter(tab, "Road height (m)", "100")
+  for distance in [0, 20, 40] { tab.click("Remove the station at {distance} m") }
+  expect headline(tab)[1] == "104.80 m" and grade_fields(tab) == ["-2.0", "", "6.0", "", ""]
+  expect tab.count("New grade at 60 m") == 0
+  tab.click("Undo")
+  expect headline(tab)[1] == "103.20 m" and grade_fields(tab) == ["8.0", "-2.0", "", "6.0", "", ""]
+}
+
+test "Add station copies no break" {
+  tab = open_road(worked_road())
+  enter(tab, "New grade at 60 m", "-2.5")
+  tab.click("Add station")
+  expect grade_fields(tab) == ["0.0", "", "-2.5", ""]
 }

@@ -1,6 +1,6 @@
 import json
 import test_tabs { BrowserTab, css, open_tab }
-import ../helpers { enter, headline, open_road, totals, worked_road }
+import ../helpers { enter, grade_fields, headline, open_road, totals, worked_road }
 
 with test_tabs
 
@@ -133,4 +133,27 @@ test "an older file opens with the loads that it had, and then keeps a rock swel
   choose_file(other, tab.downloads()[0].text())
   expect tab.value("Rock swell") == "60" and other.value("Rock swell") == "60"
   expect other.texts(css(".hauls td:last-child")) == ["10", "8", "17", "2"]
+}
+
+// "A spur and a gully", as it was saved before a road could have breaks.
+const file_without_breaks = `{"survey":{"stations":[{"id":0,"distance":0.0,"ground":412.10,"left":24,"right":-20},{"id":1,"distance":20.0,"ground":414.30,"left":30,"right":-26},{"id":2,"distance":40.0,"ground":416.60,"left":38,"right":-30,"rock":1.60},{"id":3,"distance":60.0,"ground":417.10,"left":42,"right":-36,"rock":1.20},{"id":4,"distance":80.0,"ground":416.20,"left":40,"right":-42},{"id":5,"distance":100.0,"ground":416.30,"left":46,"right":-72},{"id":6,"distance":120.0,"ground":418.10,"left":34,"right":-32},{"id":7,"distance":140.0,"ground":420.90,"left":28,"right":-24},{"id":8,"distance":160.0,"ground":422.60,"left":22,"right":-18}]},"design":{"width":4.5,"grade":6.0,"cut_angle":53.0,"fill_angle":34.0,"shrink":15,"swell":25,"truck":8.0}}`
+
+test "a road that was saved or stored before there were breaks has none, and keeps its figures" {
+  tab = open_road(worked_road())
+  if each(true, false) {
+    choose_file(tab, file_without_breaks)
+  } else {
+    tab.store(:local, "road", file_without_breaks)
+  }
+
+  expect headline(tab)[1] == "412.04 m" and totals(tab)[3] == "122"
+  expect grade_fields(tab) == ["6.0", "", "", "", "", "", "", "", ""]
+  expect tab.count(css(".unread-road")) == 0
+}
+
+test "Start from offers a road with breaks" {
+  tab = open_tab("/")
+  tab.click("Start from")
+  tab.click("Over a ridge")
+  expect headline(tab)[..2] == ["Best balance", "99.99 m"] and totals(tab)[3] == "19"
 }
