@@ -1,13 +1,13 @@
 // Reads stations that were pasted from a spreadsheet or typed as lines of text.
 import ./rules/survey {
-  Distance, Ground, Hundredths, RockDepth, SideSlope, Station, Survey, Tenths,
+  Distance, Grade, Ground, Hundredths, RockDepth, SideSlope, Station, Survey, Tenths,
 }
 
 // A sentence for the person who pasted the text.
 pub data Problem { message: Text }
 
-// Each line has a distance, a ground height, two side slopes and perhaps a depth to rock. Blank
-// lines are skipped, and so is a first row of headings.
+// Each line has a distance, a ground height, two side slopes, and perhaps a depth to rock and a new
+// grade. Blank lines are skipped, and so is a first row of headings.
 pub fn read_stations(text: Str) -> Survey {
   var stations = List<Station>(), is_first = true
   for index, line in text.replace("−", "-").lines() {
@@ -74,13 +74,13 @@ fn between_commas(line: Str) -> List<Text> {
 // A comma with three digits after it may mark thousands, so it's left to be refused.
 fn with_decimal_point(cell: Str) -> Text {
   (whole, some(fraction)) = cell.cut(',') else return cell
-  if fraction.size <= 2 { "{whole}.{fraction}" } else { cell }
+  if (fraction.strip_suffix("%") else fraction).size <= 2 { "{whole}.{fraction}" } else { cell }
 }
 
 fn station_from(cells: [Text], id: Int) -> Station {
-  if not (4 <= cells.size <= 5) {
+  if not (4 <= cells.size <= 6) {
     fail Problem {
-      message: "it needs 4 numbers, or 5 with a depth to rock, and it has {cells.size}.",
+      message: "it needs 4 numbers, 5 with a depth to rock or 6 with a new grade, and it has {cells.size}.",
     }
   }
 
@@ -92,9 +92,17 @@ fn station_from(cells: [Text], id: Int) -> Station {
     ground_from(cells[1]) else fail unlike(cells[1], "a height from -500 to 5000 m, to a hundredth")
   left = slope_from(cells[2]) else fail unlike(cells[2], "a whole percentage from -200 to 200")
   right = slope_from(cells[3]) else fail unlike(cells[3], "a whole percentage from -200 to 200")
-  if cells.size == 4 { return Station { id, distance, ground, left, right } }
-  rock = rock_from(cells[4]) else fail unlike(cells[4], "a depth from 0 to 30 m, to a hundredth")
-  Station { id, distance, ground, left, right, rock }
+  var station = Station { id, distance, ground, left, right }
+  if cells.get(4) is some(cell) and not cell.is_empty() {
+    station.rock = rock_from(cell) else fail unlike(cell, "a depth from 0 to 30 m, to a hundredth")
+  }
+
+  if cells.get(5) is some(cell) {
+    station.new_grade =
+      grade_from(cell) else fail unlike(cell, "a grade from -25 to 25%, to a tenth")
+  }
+
+  station
 }
 
 // Many countries write a thousand as 1.000, so such a cell is refused if it would fit either way.
@@ -120,5 +128,7 @@ fn slope_from(cell: Str) -> SideSlope? {
 }
 
 fn rock_from(cell: Str) -> RockDepth? { RockDepth.of(try Hundredths.read(cell)) }
+
+fn grade_from(cell: Str) -> Grade? { Grade.of(try Tenths.read(cell.strip_suffix("%") else cell)) }
 
 fn unlike(cell: Str, wanted: Str) -> Problem { Problem { message: "“{cell}” isn't {wanted}." } }

@@ -19,7 +19,7 @@ fn problem_with(text: Str) -> Text {
 
 test "a mistake is pointed to by its line" {
   expect problem_with("0 100 0 0\n\n20 100 0")
-    == "Line 3: it needs 4 numbers, or 5 with a depth to rock, and it has 3."
+    == "Line 3: it needs 4 numbers, 5 with a depth to rock or 6 with a new grade, and it has 3."
   expect problem_with("0 100 0 0\n20 100 0 250")
     == "Line 2: “250” isn't a whole percentage from -200 to 200."
   expect problem_with("0 100 0 0\n0 101 0 0") == "There can't be two stations at 0.0 m."
@@ -68,6 +68,25 @@ test "between commas with spaces, a comma inside a number doesn't shift the rest
     .starts_with("Line 1: “41,5” isn't a height")
 }
 
+test "a sixth cell is a new grade, after a depth to rock that may be empty" {
+  text = each(
+    "0,100,30,-30,,5\n60,103,30,-30,1.5,-4.5\n100,101,30,-30",
+    "0, 100, 30, -30, , 5\n60, 103, 30, -30, 1.5, -4.5\n100, 101, 30, -30, ,",
+    "0\t100\t30\t-30\t\t+5%\n60;103;30;-30;1,5;−4,5%\n100\t101\t30\t-30\t\t",
+    "0;100;30;-30;;5,00%\n60 103 30 -30 1.5 -4.50%\n100 101 30 -30",
+  )
+  stations = read_stations(text).stations
+  expect stations.map(it => it.new_grade) == [5, -4.5, none]
+  expect stations.map(it => it.rock) == [none, 1.5, none]
+}
+
+test "a new grade that's too steep or too fine is refused, and so is a seventh cell" {
+  grade = each("25.1", "-25.1", "2.55")
+  expect problem_with("0,100,0,0\n20,100,0,0,,{grade}")
+    == "Line 2: “{grade}” isn't a grade from -25 to 25%, to a tenth."
+  expect problem_with("0,100,0,0\n20,100,0,0,,,5").ends_with("and it has 7.")
+}
+
 table Separator   | text: Str {
   tab             | "\t"
   semicolon       | ";"
@@ -96,7 +115,14 @@ fn Notation.line(self, station: Station) -> Text {
     ("{station.right}", "%"),
   ]
   if station.rock is some(depth) { cells.push(("{depth}", "m")) }
-  cells.map(((number, unit)) => @cell(number, unit)).join(@separator.text)
+  var written = cells.map(((number, unit)) => @cell(number, unit))
+  if station.new_grade is some(grade) {
+    if station.rock is none { written.push("") }
+    written.push(@cell("{grade}", "%"))
+  }
+
+  // Spaces have no way to write an empty cell.
+  written.join(if @separator == :space and written.has("") { "\t" } else { @separator.text })
 }
 
 fn Notation.cell(self, number: Str, unit: Str) -> Text {
@@ -118,6 +144,18 @@ fn Notation.cell(self, number: Str, unit: Str) -> Text {
   }
 }
 
+// With decimal commas between bare commas, a station's slopes can pass for a depth and a grade.
+fn Notation.writes_six_columns_for_four(self, station: Station) -> Bool {
+  has_four = station.rock is none and station.new_grade is none
+  slopes_fit = 0 <= station.left <= 30 and -25 <= station.right <= 25
+  @separator == :comma and @has_decimal_comma and @dressing == :bare and has_four and slopes_fit
+}
+
+test "each bare comma separates two cells, even where it might be a decimal mark" {
+  expect read_stations("20,5,100,50,24,-20\n40,100,0,0").first()
+    == Station { id: 0, distance: 20, ground: 5, left: 100, right: 50, rock: 24, new_grade: -20 }
+}
+
 // Any notation may be refused, but no station may be lost or changed.
 fn expect_read_or_refused(stations: [Station], notation: Notation) {
   // Nobody could tell whether 0,1,180,35,20 is four numbers or five.
@@ -126,6 +164,7 @@ fn expect_read_or_refused(stations: [Station], notation: Notation) {
 
   meant = Survey.of(stations) catch _ { return }
   for odd_line in 0..stations.size {
+    if notation.writes_six_columns_for_four(stations[odd_line]) { continue }
     lines = List.filled_by(
       stations.size,
       at => (if at == odd_line { notation } else { Notation {} }).line(stations[at]),
@@ -140,8 +179,7 @@ fn expect_read_or_refused(stations: [Station], notation: Notation) {
 }
 
 test "a paste is read as it was meant, or refused" (stations: [Station; 3], notation: Notation) {
-  // A paste has no column for a break yet.
-  expect_read_or_refused(stations.map(it => Station { ..it, new_grade: none }), notation)
+  expect_read_or_refused(stations, notation)
 }
 
 // Round numbers are the likeliest to pass for something else, and are seldom generated.

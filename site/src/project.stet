@@ -6,7 +6,7 @@ import extra/undo
 import ./examples { Example }
 import ./rules/design { Design }
 import ./rules/plan { best_height, plan_at }
-import ./rules/road { Road }
+import ./rules/road { Road, road_over }
 import ./rules/survey { Station, Survey }
 import ./rules/volumes { RoadHeight }
 
@@ -107,7 +107,7 @@ pub fn follow_balance() { change(it => it.held_height = none) }
 pub fn change_design(make_change: fn(edit Design)) { change(it => make_change(edit it.design)) }
 
 // A height that was held on the old ground would mean nothing on the new.
-pub fn replace_survey(survey: Survey) { open(Road { survey, design: @current.design }) }
+pub fn replace_survey(survey: Survey) { open(road_over(survey, @current.design)) }
 
 // This and the next two fail with a survey.Refusal, and then change nothing.
 pub fn change_station(id: Int, make_change: fn(edit Station)) {

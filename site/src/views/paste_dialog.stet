@@ -31,7 +31,8 @@ pub view PasteDialog(on.close) {
           on.input={@problem = none}
         ></textarea>
         <small>
-          "Give its distance, ground height, left slope and right slope, and then the depth to any unusable rock."
+          "Give its distance, ground height, left slope and right slope, and then the depth to any unusable rock, and any new grade. "
+          "For a new grade with no rock, leave an empty cell between tabs or commas, as in 60,103,30,-30,,-4."
         </small>
       </label>
       if @problem is some(message) { <p class="alert danger" role="alert">{message}</p> }

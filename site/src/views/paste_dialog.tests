@@ -1,5 +1,5 @@
 import test_tabs { css }
-import ../helpers { headline, open_road, totals, worked_road }
+import ../helpers { grade_fields, headline, open_road, road_b, totals, worked_road }
 
 with test_tabs
 
@@ -21,4 +21,24 @@ test "Cancel leaves the survey alone" {
   tab.type("A line for each station", "0 301 0 0\n20 303 0 0")
   tab.click("Cancel")
   expect totals(tab)[0] == "110.0 m³" and tab.is_disabled("Undo")
+}
+
+test "a paste replaces all breaks, and a new grade at its first station sets Grade" {
+  tab = open_road(road_b())
+  lines = ["0,100,30,-30,,5", "60,103,30,-30,1.5,-4", "100,101,30,-30"]
+  tab.click("Paste")
+  tab.type("A line for each station", each(lines.join("\n"), lines.reversed().join("\n")))
+  tab.click("Replace the stations")
+  expect grade_fields(tab) == ["5.0", "-4.0", ""]
+  expect [0, 60, 100].map(it => tab.value("Depth to unusable rock at {it} m")) == ["", "1.50", ""]
+  tab.click("Undo")
+  expect grade_fields(tab) == ["8.0", "", "", "-2.0", "", "6.0", "", ""]
+}
+
+test "a paste with no grades leaves Grade, and no break" {
+  tab = open_road(road_b())
+  tab.click("Paste")
+  tab.type("A line for each station", "0 100 0 0\n60 103 0 0\n100 101 0 0")
+  tab.click("Replace the stations")
+  expect grade_fields(tab) == ["8.0", "", ""]
 }
