@@ -3,13 +3,14 @@ must only panic explicitly
 
 import ./balance { balanced_height, surplus_at }
 import ./design { Design }
+import ./grades { height_after }
 import ./hauls {
   Haul, Loads, brought_in, hauls_for, loads_for, pushed_across, rock_out, soil_in, soil_out, tipped,
 }
 import ./mass_curve { balance_line, moves_between, running_totals }
 import ./section { Section }
 import ./stretches { Edge, Stretch, is_true_stretch, stretch_between }
-import ./survey { Distance, Gap, Survey, max_stations }
+import ./survey { Distance, Gap, Hundredths, Survey, max_stations }
 import ./textbook
 import ./volumes { Portion, RoadHeight, Total, Volumes, portions_of }
 
@@ -268,4 +269,11 @@ pub fn Plan.distance_at(self, index: Size) -> Distance {
   require index < @sites.size
 
   @sites[index].portion.station.distance
+}
+
+// The road's height at a station, to the centimetre.
+pub fn Plan.height_at(self, index: Size) -> Hundredths {
+  require index < @sites.size
+
+  height_after(@height, @sites[index].portion.level.rise)
 }

@@ -7,6 +7,8 @@ import ./chart { ends_of }
 
 data QuantityRow {
   station: Text,
+  height: Text,
+  grade: Text,
   length: Text,
   soil: Text,
   rock: Text,
@@ -19,6 +21,8 @@ QuantityRow is fields.Fields
 
 const columns = [
   data_table.column("station", "Station (m)", sortable: false, numeric: true),
+  data_table.column("height", "Road height (m)", sortable: false, numeric: true),
+  data_table.column("grade", "Grade to next (%)", sortable: false, numeric: true),
   data_table.column("length", "Length (m)", sortable: false, numeric: true),
   data_table.column("soil", "Soil dug", sortable: false, numeric: true),
   data_table.column("rock", "Rock dug", sortable: false, numeric: true),
@@ -34,7 +38,9 @@ pub view Quantities(plan: Plan) {
   <section class="sheet quantities" aria-labelledby="quantities-title">
     <header>
       <h2 id="quantities-title">"Quantities"</h2>
-      <p class="hint">"In m³. Each station stands for the road halfway to its neighbours."</p>
+      <p class="hint">
+        "Volumes in m³. Each station stands for the road halfway to its neighbours."
+      </p>
     </header>
     <data_table.Table table={@table} label="Quantities" cards={false}/>
     <p class="hint">
@@ -51,6 +57,12 @@ fn row_at(plan: Plan, index: Size) -> QuantityRow {
   (from, to) = ends_of(site)
   QuantityRow {
     station: figures.distance(plan.distance_at(index)),
+    height: figures.height(plan.height_at(index)),
+    grade: if index + 1 < plan.sites.size {
+      figures.to_a_tenth(site.portion.level.grade)
+    } else {
+      ""
+    },
     length: figures.metres(to - from),
     soil: figures.volume(site.volumes.soil),
     rock: figures.volume(site.volumes.rock),

@@ -6,6 +6,7 @@ h3 small { font-size: 0.8rem; font-weight: 400 }
 .walled > svg { border-color: var(--wall) }
 
 .areas { display: flex; flex-wrap: wrap; gap: 0 0.8rem; margin: 0.4rem 0 0.1rem; font-size: 0.85rem; font-weight: 550 }
+.road-height { margin: 0; font-size: 0.8rem }
 .stake { display: flex; gap: 0.3rem; align-items: center; margin: 0; color: var(--muted-foreground); font-size: 0.8rem }
 .needs-wall { color: var(--wall); font-weight: 650 }
 .long { color: var(--warning) }

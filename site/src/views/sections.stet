@@ -5,6 +5,7 @@ import ../drawing/outline { Half, left_half, right_half }
 import ../figures
 import ../rules/design { Design }
 import ../rules/plan { Plan, Site, long_reach }
+import ../rules/survey { Hundredths }
 
 const width = 300.0
 const height = 170.0
@@ -24,8 +25,13 @@ pub view Sections(plan: Plan) {
       </p>
     </header>
     <ol class="sections">
-      for site in plan.sites key site.portion.station.id {
-        <SectionCard site={site} design={plan.design} scale={width / span}/>
+      for index, site in plan.sites key site.portion.station.id {
+        <SectionCard
+          site={site}
+          road_height={plan.height_at(index)}
+          design={plan.design}
+          scale={width / span}
+        />
       }
     </ol>
   </section>
@@ -44,7 +50,7 @@ fn frame_of(site: Site, design: Design) -> Frame {
 
 fn shown_stake(half: Half) -> Point { half.ground(half.edge + min(half.reach, long_metres)) }
 
-view SectionCard(site: Site, design: Design, scale: F64) {
+view SectionCard(site: Site, road_height: Hundredths, design: Design, scale: F64) {
   (left, right) = (left_half(site, design), right_half(site, design))
   middle = frame_of(site, design).middle
   origin = point(width / 2.0 - middle.x * scale, height / 2.0 + middle.y * scale)
@@ -62,6 +68,7 @@ view SectionCard(site: Site, design: Design, scale: F64) {
       <Area kind="rock" label="Rock" area={site.section.rock()}/>
       <Area kind="fill" label="Fill" area={site.section.fill()}/>
     </p>
+    <p class="road-height">"Road height {figures.height(road_height)} m"</p>
     <Stake side="Left" half={left}/>
     <Stake side="Right" half={right}/>
   </li>

@@ -1,5 +1,5 @@
 import test_tabs { BrowserTab, css }
-import ../helpers { area_within, corners, enter, headline, open_road, totals, worked_road }
+import ../helpers { area_within, corners, enter, headline, open_road, road_b, totals, worked_road }
 
 with test_tabs
 
@@ -87,4 +87,12 @@ test "a thin skin of rock is still listed" {
   tab = open_road(worked_road())
   enter(tab, "Depth to unusable rock at 0 m", "1.99")
   expect tab.texts(css(".section:first-child .area")) == ["Soil 11.96 m²", "Rock 0.04 m²"]
+}
+
+test "each section gives its road height, which follows the breaks and the starting height" {
+  tab = open_road(road_b())
+  enter(tab, "Road height (m)", "101")
+  heights = ["101.00", "102.60", "104.20", "105.80", "105.40", "105.00", "106.20", "107.40"]
+  expect tab.texts(css(".road-height")) == heights.map(it => "Road height {it} m")
+  expect tab.texts(css(".section h3 small"))[4] == "1.20 m fill at the centre"
 }
