@@ -1,5 +1,5 @@
 // How the page writes its numbers.
-import ./rules/survey { Distance, Hundredths, Tenths }
+import ./rules/survey { Distance, Grade, Hundredths, Tenths }
 
 // Writes a count of tenths, hundredths or the like, as in −1,234.5.
 fn decimal(units: Int, places: Int) -> Text {
@@ -28,6 +28,8 @@ pub fn metres(value: F64) -> Text { length((value * 1000.0).round().to_int_clamp
 pub fn height(value: Hundredths) -> Text { decimal(value.units, 2) }
 
 pub fn to_a_tenth(value: Tenths) -> Text { decimal(value.units, 1) }
+
+pub fn grade(value: Grade) -> Text { "{to_a_tenth(value)}%" }
 
 // An axis's round value is written with no more places than it needs.
 pub fn tick(value: F64) -> Text {

@@ -34,11 +34,19 @@ pub fn range_of(values: [F64]) -> (F64, F64) {
 // A number that's written with its middle at `x`.
 pub data Label { text: Text, x: F64 }
 
-// These are the pixels that a digit and a mark take in the widest of the usual fonts, at a chart's
+// These are the pixels that each character takes in the widest of the usual fonts, at a chart's
 // font size.
-fn Label.half_width(self) -> F64 {
-  digits = @text.bytes.count(byte => byte.is_digit())
-  (F64(digits) * 7.7 + F64(@text.size - digits) * 4.4) / 2.0
+pub fn Label.half_width(self) -> F64 {
+  var width = 0.0
+  for character in @text.chars {
+    width += match character {
+      '0'..='9' => 7.7
+      '.' | ',' => 4.4
+      else => 11.4
+    }
+  }
+
+  width / 2.0
 }
 
 // Returns the labels to show in a drawing of this width. One that would be cut off is moved in, and

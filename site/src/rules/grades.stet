@@ -49,3 +49,20 @@ pub fn height_after(start: RoadHeight, rise: Rise) -> Hundredths {
 
   start + Hundredths.units(rise).div(100, :half_up)
 }
+
+// A length of road with one grade. Its ends are given by their positions in the survey.
+pub data Leg { first: Size, last: Size, grade: Grade }
+
+// A break at the last station starts no leg.
+pub fn legs_of(survey: Survey, design: Design) -> List<Leg> {
+  end = survey.stations.size - 1
+  var legs = List<Leg>(), first: Size = 0, grade = design.grade
+  for at in 1..end {
+    new_grade = survey.stations[at].new_grade else continue
+    legs.push(Leg { first, last: at, grade })
+    (first, grade) = (at, new_grade)
+  }
+
+  legs.push(Leg { first, last: end, grade })
+  legs
+}

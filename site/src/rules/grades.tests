@@ -15,3 +15,12 @@ test "no rounding builds up over 199 legs" { expect heights(zigzag_road(), 100).
 test "a height is rounded once, and half a centimetre of rise or fall counts as a whole one" {
   expect [49, 50, -49, -50].map(rise => height_after(100, rise)) == [100, 100.01, 100, 99.99]
 }
+
+test "each break starts a leg, even with the same grade, unless it's at the last station" {
+  road = with_breaks(road_b(), [(20, 8), (120, 0), (140, -25)])
+  expect legs_of(road.survey, road.design) == [
+    Leg { first: 0, last: 1, grade: 8 },
+    Leg { first: 1, last: 6, grade: 8 },
+    Leg { first: 6, last: 7, grade: 0 },
+  ]
+}

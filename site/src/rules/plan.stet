@@ -3,7 +3,7 @@ must only panic explicitly
 
 import ./balance { balanced_height, surplus_at }
 import ./design { Design }
-import ./grades { height_after }
+import ./grades { Leg, height_after, legs_of }
 import ./hauls {
   Haul, Loads, brought_in, hauls_for, loads_for, pushed_across, rock_out, soil_in, soil_out, tipped,
 }
@@ -63,6 +63,7 @@ pub type Plan {
   pub readonly design: Design,
   pub readonly height: RoadHeight,
   pub readonly sites: List<Site>,
+  pub readonly legs: List<Leg>,
   pub readonly totals: List<Total>,
   pub readonly line: List<Total>,
   pub readonly jobs: List<Job>,
@@ -72,6 +73,7 @@ pub type Plan {
   claim 2 <= @sites.size <= max_stations and @jobs.size <= 4 * max_stations
   claim @totals.size == @sites.size + 1 and @line.size == @totals.size
   claim every job in @jobs { job.haul.route.is_within(@sites.size) }
+  claim every leg in @legs { leg.first < leg.last < @sites.size }
 
 pub fn best_height(survey: Survey, design: Design) -> RoadHeight {
   claim never panics
@@ -146,7 +148,8 @@ pub fn plan_at(survey: Survey, design: Design, height: RoadHeight) -> Plan {
   prove totals[sites.size] == surplus
   prove every at, it in stations { hauls.uses_enough(moves, at, it, surplus) }
   jobs = numbered(hauls_for(stations, moves), design)
-  Plan { design, height, sites, totals, line, jobs, warnings: warnings_for(sites, design) }
+  legs = legs_of(survey, design)
+  Plan { design, height, sites, legs, totals, line, jobs, warnings: warnings_for(sites, design) }
 }
 
 fn sites_at(survey: Survey, design: Design, height: RoadHeight) -> List<Site> {

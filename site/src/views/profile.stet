@@ -1,10 +1,12 @@
 // The ground and the road along the centre line. The road can be dragged up and down.
-import ../drawing/geometry { Point, clipped, point, range_of }
+import ../drawing/geometry { Label, Point, blend, clipped, point, range_of }
+import ../figures
 import ../project
-import ../rules/plan { Plan }
+import ../rules/grades { Leg }
+import ../rules/plan { Plan, Site }
 import ../rules/survey { Hundredths }
 import ../rules/volumes { RoadHeight }
-import ./chart { Axes, Chart, chart_of, ends_of }
+import ./chart { Axes, Chart, chart_of }
 
 const height = 230.0
 
@@ -48,11 +50,8 @@ pub view Profile(plan: Plan, width: F64) {
     cancel()
   }
 
-  road = [
-    road_at(plan, plan.height, @frame.along.low),
-    road_at(plan, plan.height, @frame.along.high),
-  ]
-  handle = @frame.place(road_at(plan, plan.height, (@frame.along.low + @frame.along.high) / 2.0))
+  road = road_of(plan, plan.height)
+  handle = @frame.place(point_on(road, (@frame.along.low + @frame.along.high) / 2.0))
 
   <svg
     class="chart profile"
@@ -63,6 +62,7 @@ pub view Profile(plan: Plan, width: F64) {
     <Earthworks plan={plan} frame={@frame}/>
     <Axes chart={@frame} plan={plan}/>
     <polyline class="road" points={@frame.trace(road)}/>
+    <Grades plan={plan} frame={@frame}/>
     <g
       class="grip"
       on.pointerdown={take_hold(event)}
@@ -79,27 +79,54 @@ pub view Profile(plan: Plan, width: F64) {
 
 view Earthworks(plan: Plan, frame: Chart) {
   ground = ground_of(plan)
-  earth = closed_at(ground, frame.up.low)
 
-  <polygon class="earth" points={frame.trace(earth)}/>
-  <polygon class="soil" points={frame.trace(clipped(earth, it => above_road(plan, it)))}/>
-  <polygon
-    class="fill"
-    points={frame.trace(clipped(closed_at(ground, frame.up.high), it => -above_road(plan, it)))}
-  />
-  for index in 0..plan.sites.size {
-    top = rock_top(plan, ground, index) else continue
-    rock = clipped(closed_at(top, frame.up.low - 30.0), it => it.y - frame.up.low)
-    <polygon class="bedrock" points={frame.trace(rock)}/>
-    <polygon class="rock" points={frame.trace(clipped(rock, it => above_road(plan, it)))}/>
+  <polygon class="earth" points={frame.trace(closed_at(ground, frame.up.low))}/>
+  for index, leg in plan.legs key index {
+    <LegEarthworks plan={plan} frame={frame} leg={leg} ground={ground[leg.first..leg.last + 1]}/>
   }
   <polyline class="ground" points={frame.trace(ground)}/>
 }
 
+// A shape can only be clipped by a straight line, so each leg has shapes of its own.
+view LegEarthworks(plan: Plan, frame: Chart, leg: Leg, ground: List<Point>) {
+  cut = clipped(closed_at(ground, frame.up.low), it => above_road(plan, leg, it))
+  fill = clipped(closed_at(ground, frame.up.high), it => -above_road(plan, leg, it))
+
+  <g class="leg">
+    <polygon class="soil" points={frame.trace(cut)}/>
+    <polygon class="fill" points={frame.trace(fill)}/>
+    for index in 0..ground.size {
+      top = rock_top(plan.sites[leg.first + index], ground, index) else continue
+      rock = clipped(closed_at(top, frame.up.low - 30.0), it => it.y - frame.up.low)
+      <polygon class="bedrock" points={frame.trace(rock)}/>
+      <polygon class="rock" points={frame.trace(clipped(rock, it => above_road(plan, leg, it)))}/>
+    }
+  </g>
+}
+
+// A line runs up from each break to the top of the chart, where the legs' grades are written.
+view Grades(plan: Plan, frame: Chart) {
+  for index, site in plan.sites key index {
+    if site.portion.station.new_grade is none { continue }
+    corner = frame.place(road_at(plan, plan.height, index))
+    <g class="break">
+      <line x1={corner.x} x2={corner.x} y1="2" y2={corner.y}/>
+      <circle cx={corner.x} cy={corner.y} r="3.5"/>
+    </g>
+  }
+  for index, leg in plan.legs key index {
+    from = frame.along.at(F64(plan.distance_at(leg.first)))
+    to = frame.along.at(F64(plan.distance_at(leg.last)))
+    label = Label { text: figures.grade(leg.grade), x: (from + to) / 2.0 }
+    if label.x + label.half_width() + 2.0 <= to {
+      <text class="leg-grade" x={label.x} y="12" text-anchor="middle">{label.text}</text>
+    }
+  }
+}
+
 // The frame fits the road where it was last left, so that the scale holds still during a drag.
 fn frame_for(plan: Plan, width: F64, settled: RoadHeight) -> Chart {
-  ground = ground_of(plan)
-  (low, high) = range_of(ground.flat_map(it => [it.y, road_at(plan, settled, it.x).y]))
+  (low, high) = range_of((ground_of(plan) + road_of(plan, settled)).map(it => it.y))
   margin = max((high - low) * 0.1, 1.5)
   chart_of(plan, width, height, low - margin, high + margin)
 }
@@ -110,28 +137,40 @@ fn ground_of(plan: Plan) -> List<Point> {
   )
 }
 
-fn road_at(plan: Plan, start: RoadHeight, distance: F64) -> Point {
-  point(
-    distance,
-    F64(start) + (distance - F64(plan.distance_at(0))) * F64(plan.design.grade) / 100.0,
-  )
+fn road_at(plan: Plan, start: RoadHeight, index: Size) -> Point {
+  rise = plan.sites[index].portion.level.rise
+  point(F64(plan.distance_at(index)), F64(start) + F64(rise) / 10_000.0)
 }
 
-fn above_road(plan: Plan, spot: Point) -> F64 { spot.y - road_at(plan, plan.height, spot.x).y }
+// Returns the road's ends, with its corners between them.
+fn road_of(plan: Plan, start: RoadHeight) -> List<Point> {
+  [road_at(plan, start, 0)] + plan.legs.map(leg => road_at(plan, start, leg.last))
+}
+
+// The distance has to be between the line's ends.
+fn point_on(line: [Point], distance: F64) -> Point {
+  next = line.partition_point(it => it.x < distance)
+  (from, to) = (line[next - 1], line[next])
+  point(distance, blend(from.y, to.y, (distance - from.x) / (to.x - from.x)))
+}
+
+fn above_road(plan: Plan, leg: Leg, spot: Point) -> F64 {
+  start = road_at(plan, plan.height, leg.first)
+  spot.y - (start.y + (spot.x - start.x) * F64(leg.grade) / 100.0)
+}
 
 fn closed_at(line: [Point], level: F64) -> List<Point> {
   line + [point(line[line.size - 1].x, level), point(line[0].x, level)]
 }
 
-// A station's rock follows the ground for as much of the road as the station stands for.
-fn rock_top(plan: Plan, ground: [Point], index: Size) -> List<Point>? {
-  depth = F64(try plan.sites[index].portion.station.rock)
-  (from, to) = ends_of(plan.sites[index])
+// A station's rock follows the ground for as much of a leg as the station stands for.
+fn rock_top(site: Site, ground: [Point], index: Size) -> List<Point>? {
+  depth = F64(try site.portion.station.rock)
   (before, here, after) =
     (ground[max(index - 1, 0)], ground[index], ground[min(index + 1, ground.size - 1)])
   [
-    point(from, (before.y + here.y) / 2.0 - depth),
+    point((before.x + here.x) / 2.0, (before.y + here.y) / 2.0 - depth),
     point(here.x, here.y - depth),
-    point(to, (here.y + after.y) / 2.0 - depth),
+    point((here.x + after.x) / 2.0, (here.y + after.y) / 2.0 - depth),
   ]
 }
