@@ -10,9 +10,6 @@ import ./terrain { Banks, Slice, filled_in, is_uphill_on_left, surface_of, surve
 const recession = 0.62
 const shear = 0.3
 
-// The most that the road is shown to climb or fall, in metres.
-const greatest_climb = 5.0
-
 const sky_height = 36.0
 const base_height = 32.0
 const label_height = 20.0
@@ -55,31 +52,26 @@ pub fn sketch_of(plan: Plan, width: F64, height: F64) -> Sketch {
 }
 
 // Seen from its left, the road runs from right to left, and the picture is `is_mirrored`.
-data Camera { along: Scale, up: Scale, climb: F64, width: F64, is_mirrored: Bool }
+data Camera { along: Scale, up: Scale, width: F64, is_mirrored: Bool }
 
 fn camera_for(plan: Plan, surveyed: [Slice], width: F64, height: F64) -> Camera {
-  length = F64(plan.distance_at(plan.sites.size - 1) - plan.distance_at(0))
-  climb = (length * F64(plan.design.grade) / 100.0).clamp(-greatest_climb, greatest_climb)
   rim = surveyed[0].far.edge + verge
-  (low, high) = range_of(surveyed.flat_map(slice => {
-    level = slice.road + slice.share * climb
-    [
-      level,
-      level + slice.far.ground(rim).y + rim * recession,
-      level + slice.near.ground(rim).y - rim * recession,
-    ]
-  }))
+  (low, high) = range_of(surveyed.flat_map(slice => [
+    slice.road,
+    slice.road + slice.far.ground(rim).y + rim * recession,
+    slice.road + slice.near.ground(rim).y - rim * recession,
+  ]))
 
   up = Scale { low, high: max(high, low + 20.0), start: height - base_height, end: sky_height }
   inset = 14.0 + rim * shear * up.pixels_per_unit()
   along = Scale { low: 0.0, high: 1.0, start: inset, end: width - inset }
-  Camera { along, up, climb, width, is_mirrored: not is_uphill_on_left(plan) }
+  Camera { along, up, width, is_mirrored: not is_uphill_on_left(plan) }
 }
 
 // `spot.x` is the distance behind the centre line, and `spot.y` the height above the road.
 fn Camera.place(self, slice: Slice, spot: Point) -> Point {
   x = @along.at(slice.share) + spot.x * shear * @up.pixels_per_unit()
-  y = @up.at(slice.road + slice.share * @climb + spot.y + spot.x * recession)
+  y = @up.at(slice.road + spot.y + spot.x * recession)
   point(if @is_mirrored { @width - x } else { x }, y)
 }
 

@@ -1,4 +1,4 @@
-import ../helpers { steep_road }
+import ../helpers { road_b, steep_road }
 import ../rules/design { Design }
 import ../rules/plan { Hand, plan_at }
 import ../rules/survey { Station, Survey }
@@ -38,5 +38,22 @@ test "a wall is sketched only if it's counted or warned of" (seed: u32, hand: Ha
       it => it.section.left.bank == :wall or it.section.right.bank == :wall
     )
     expect is_counted or plan.warnings.any(it => F64(it.stretch.from) < middle < F64(it.stretch.to))
+  }
+}
+
+test "the sketched road rises and falls with its legs, and runs straight between stations" {
+  picture = sketch_of(plan_at(road_b().survey, road_b().design, 100), 800.0, 336.0)
+  centres = picture.markers.map(marker => marker.centre)
+  metres = Scale { low: centres[0].y, high: centres[7].y, start: 0.0, end: 6.4 }
+  expect centres[7].y < centres[0].y
+  expect centres.map(it => metres.at(it.y).to_fixed(1))
+    == ["0.0", "1.6", "3.2", "4.8", "4.4", "4.0", "5.2", "6.4"]
+
+  for face in picture.faces.filter(it => it.surface == :road) {
+    (far, near) = (face.corners[0], face.corners[2])
+    middle = point((far.x + near.x) / 2.0, (far.y + near.y) / 2.0)
+    next = centres.partition_point(it => it.x < middle.x)
+    (from, to) = (centres[next - 1], centres[next])
+    expect middle.y.is_near(blend(from.y, to.y, (middle.x - from.x) / (to.x - from.x)), 0.01)
   }
 }

@@ -1,16 +1,19 @@
 // A model of the hillside with the road built, for the sketch. The survey says nothing about the
 // ground between stations, so that's blended from the stations on either side.
 //
-// The model is in metres, and is seen from the downhill side. Its heights have the road's grade
-// taken out, so that a long climb doesn't shrink the picture.
-import ../rules/plan { Hand, Plan }
-import ./geometry { Point, blend, point }
+// The model is in metres, and is seen from the downhill side. Its heights have most of the road's
+// rise taken out, so that a long climb doesn't shrink the picture.
+import ../rules/plan { Hand, Plan, Site }
+import ./geometry { Point, blend, point, range_of }
 import ./outline { Half, left_half, right_half }
 
 // How much ground is shown beyond each edge of the road.
 pub const verge = 12.0
 
 const slice_count = 80.0
+
+// The most that the road is shown to climb or fall, in metres.
+const greatest_climb = 5.0
 
 // A cut across the road, `share` of the way along it. `road` is the road's height above the ground
 // at the first station.
@@ -24,13 +27,18 @@ pub fn is_uphill_on_left(plan: Plan) -> Bool {
 pub fn surveyed_slices(plan: Plan) -> List<Slice> {
   (first, last) = (plan.distance_at(0), plan.distance_at(plan.sites.size - 1))
   is_left_far = is_uphill_on_left(plan)
+  start = F64(plan.height - plan.sites[0].portion.station.ground)
+  (low, high) = range_of(plan.sites.map(site => metres_risen(site)))
+  flattening = greatest_climb / max(high - low, greatest_climb)
   plan.sites.map(site => {
     (left, right) = (left_half(site, plan.design), right_half(site, plan.design))
     (far, near) = if is_left_far { (left, right) } else { (right, left) }
     share = F64(site.portion.station.distance - first) / F64(last - first)
-    Slice { share, road: F64(plan.height - plan.sites[0].portion.station.ground), far, near }
+    Slice { share, road: start + metres_risen(site) * flattening, far, near }
   })
 }
+
+pub fn metres_risen(site: Site) -> F64 { F64(site.portion.level.rise) / 10_000.0 }
 
 // Adds enough slices between the surveyed ones for the banks to look smooth.
 pub fn filled_in(plan: Plan, surveyed: [Slice], banks: Banks) -> List<Slice> {
@@ -49,7 +57,7 @@ pub fn filled_in(plan: Plan, surveyed: [Slice], banks: Banks) -> List<Slice> {
       distance = blend(F64(plan.distance_at(later - 1)), F64(plan.distance_at(later)), part)
       slices.push(Slice {
         share: blend(from.share, to.share, part),
-        road: from.road,
+        road: blend(from.road, to.road, part),
         far: half_between(from.far, to.far, part, banks, is_warned_of(plan, far, distance)),
         near: half_between(from.near, to.near, part, banks, is_warned_of(plan, near, distance)),
       })

@@ -1,5 +1,6 @@
 // The ground and the road along the centre line. The road can be dragged up and down.
 import ../drawing/geometry { Label, Point, blend, clipped, point, range_of }
+import ../drawing/terrain { metres_risen }
 import ../figures
 import ../project
 import ../rules/grades { Leg }
@@ -138,8 +139,7 @@ fn ground_of(plan: Plan) -> List<Point> {
 }
 
 fn road_at(plan: Plan, start: RoadHeight, index: Size) -> Point {
-  rise = plan.sites[index].portion.level.rise
-  point(F64(plan.distance_at(index)), F64(start) + F64(rise) / 10_000.0)
+  point(F64(plan.distance_at(index)), F64(start) + metres_risen(plan.sites[index]))
 }
 
 // Returns the road's ends, with its corners between them.
