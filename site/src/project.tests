@@ -15,6 +15,8 @@ const entries = [
   ("New grade at 60 m", "3.0"),
   ("Width", "6.0"),
   ("Grade", "2.0"),
+  ("Steepest climb", "1.0"),
+  ("Steepest descent", "9.0"),
   ("Cut bank", "50.0"),
   ("Fill bank", "40.0"),
   ("Shrinkage", "10"),

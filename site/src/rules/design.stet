@@ -3,6 +3,7 @@ import json { Json }
 import ./survey { Grade, Tenths }
 
 pub type Width = Tenths where 1 <= it <= 20
+pub type GradeLimit = Tenths where 0 <= it <= 25
 pub type BankAngle = Tenths where 10 <= it <= 85
 pub type Shrink = Int where 0 <= it <= 50
 pub type Swell = Int where 0 <= it <= 100
@@ -14,6 +15,8 @@ pub type Capacity = Tenths where 0.5 <= it <= 50
 pub data Design {
   width: Width = 4.5,
   grade: Grade = 0,
+  steepest_climb: GradeLimit? = none,
+  steepest_descent: GradeLimit? = none,
   cut_angle: BankAngle = 53,
   fill_angle: BankAngle = 34,
   shrink: Shrink = 15,
@@ -23,6 +26,10 @@ pub data Design {
 }
 
 pub Design is Json
+
+pub fn Design.climb_limit(self) -> GradeLimit { @steepest_climb else 25 }
+
+pub fn Design.descent_limit(self) -> GradeLimit { @steepest_descent else 25 }
 
 // A bank's rise in a thousand of run.
 pub type BankSlope = Int where 176 <= it <= 11_430

@@ -28,6 +28,30 @@ pub view DesignForm(design: Design) {
           on.change={change_design(it => it.grade = value)}
         />
       </Field>
+      <Field label="Steepest climb" unit="%" hint="going from the start">
+        <input
+          type="number"
+          step="0.1"
+          placeholder="25"
+          min="0"
+          max="25"
+          aria-label="Steepest climb"
+          value={design.steepest_climb}
+          on.change={change_design(it => it.steepest_climb = value)}
+        />
+      </Field>
+      <Field label="Steepest descent" unit="%" hint="going from the start">
+        <input
+          type="number"
+          step="0.1"
+          placeholder="25"
+          min="0"
+          max="25"
+          aria-label="Steepest descent"
+          value={design.steepest_descent}
+          on.change={change_design(it => it.steepest_descent = value)}
+        />
+      </Field>
       <Field label="Cut bank" unit="°" hint={as_ratio(design.cut_angle)}>
         <input
           type="number"

@@ -32,7 +32,7 @@ test "the road follows the balance as the entries change, unless its height is h
 test "each bank's angle is also given as a ratio and a percentage" {
   tab = open_road(worked_road())
   enter(tab, "Fill bank", "33.7")
-  expect tab.texts(css(".fields small"))[2..4] == ["1.00 : 1, or 100.0%", "1.50 : 1, or 66.7%"]
+  expect tab.texts(css(".fields small"))[4..6] == ["1.00 : 1, or 100.0%", "1.50 : 1, or 66.7%"]
 }
 
 test "a blank rock swell follows the soil's, and says so" {
@@ -49,4 +49,16 @@ test "a rock swell is a whole number from 0 to 100" {
     enter(tab, "Rock swell", text)
     expect totals(tab)[3] == "36"
   }
+}
+
+test "a limit on the grade is from 0 to 25, in tenths" {
+  tab = open_road(worked_road())
+  field = each("Steepest climb", "Steepest descent")
+  for text in ["25.1", "-0.1", "2.55"] {
+    enter(tab, field, text)
+    expect tab.is_disabled("Undo")
+  }
+
+  enter(tab, field, "0")
+  expect tab.is_enabled("Undo")
 }

@@ -1,6 +1,6 @@
 import json
 import test_tabs { BrowserTab, css, open_tab }
-import ../helpers { enter, grade_fields, headline, open_road, totals, worked_road }
+import ../helpers { enter, grade_fields, headline, open_road, road_b, totals, worked_road }
 
 with test_tabs
 
@@ -148,6 +148,7 @@ test "a road that was saved or stored before there were breaks has none, and kee
 
   expect headline(tab)[1] == "412.04 m" and totals(tab)[3] == "122"
   expect grade_fields(tab) == ["6.0", "", "", "", "", "", "", "", ""]
+  expect tab.value("Steepest climb") == "" and tab.value("Steepest descent") == ""
   expect tab.count(css(".unread-road")) == 0
 }
 
@@ -156,4 +157,22 @@ test "Start from offers a road with breaks" {
   tab.click("Start from")
   tab.click("Over a ridge")
   expect headline(tab)[..2] == ["Best balance", "99.99 m"] and totals(tab)[3] == "19"
+}
+
+test "breaks and limits outlast a reload, and Save and Open" {
+  tab = open_road(road_b())
+  enter(tab, "New grade at 60 m", "-2.1")
+  enter(tab, "New grade at 100 m", "8")
+  enter(tab, "Steepest climb", "8")
+  enter(tab, "Steepest descent", "2")
+  warnings = tab.texts(css(".grade-warning"))
+  tab.click("Save")
+  tab.reload()
+  other = open_tab("/", browser: "office")
+  choose_file(other, tab.downloads()[0].text())
+  for it in [tab, other] {
+    expect grade_fields(it) == ["8.0", "", "", "-2.1", "", "8.0", "", ""]
+    expect it.value("Steepest climb") == "8.0" and it.value("Steepest descent") == "2.0"
+    expect it.texts(css(".grade-warning")) == warnings and warnings.size == 3
+  }
 }

@@ -20,7 +20,7 @@ h2 strong { margin-right: 0.3rem; color: var(--foreground); font: 600 2.6rem/1.2
 .caution + .caution { margin-top: -0.6rem }
 .caution svg { flex: none; margin-top: 0.2em }
 .wall-warning { color: var(--wall); font-weight: 600 }
-.long-banks { color: var(--warning) }
+.long-banks, .grade-warning { color: var(--warning) }
 
 @media (max-width: 40rem) {
   .height-controls { flex-grow: 1 }

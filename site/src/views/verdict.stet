@@ -3,8 +3,9 @@ import icons { Icon }
 import ../figures
 import ../project
 import ../rules/plan { Plan, long_reach }
+import ../rules/steepness { GradeWarning, grade_warnings }
 import ../rules/stretches { Stretch }
-import ../rules/survey { Hundredths }
+import ../rules/survey { Distance, Hundredths, Tenths }
 import ../rules/volumes { RoadHeight }
 
 const slider_reach: Hundredths = 3
@@ -124,6 +125,32 @@ pub view Totals(plan: Plan) {
   if long_banks_note(plan) is some(note) {
     <p class="caution long-banks"><Icon name={icons.triangle_alert}/>{note}</p>
   }
+  for index, warning in grade_warnings(plan.legs, plan.design) key index {
+    <p class="caution grade-warning">
+      <Icon name={icons.triangle_alert}/>{grade_note(plan, warning)}
+    </p>
+  }
+}
+
+fn grade_note(plan: Plan, warning: GradeWarning) -> Text {
+  match warning {
+    :crest(at, change) => curve_note("crest", plan.distance_at(at), change)
+    :sag(at, change) => curve_note("sag", plan.distance_at(at), change)
+    :too_steep(leg) => {
+      (from, to) = (plan.distance_at(leg.first), plan.distance_at(leg.last))
+      limit = if leg.grade > 0 {
+        "climb is {figures.grade(plan.design.climb_limit())}"
+      } else {
+        "descent is {figures.grade(plan.design.descent_limit())}"
+      }
+
+      "The leg from {figures.distance(from)} to {figures.distance(to)} m is too steep, at {figures.grade(leg.grade)}. The limit for a {limit}."
+    }
+  }
+}
+
+fn curve_note(shape: Str, distance: Distance, change: Tenths) -> Text {
+  "A {shape} of {figures.tick(F64(change))} points at {figures.distance(distance)} m needs a vertical curve."
 }
 
 fn long_banks_note(plan: Plan) -> Text? {

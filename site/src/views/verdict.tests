@@ -1,6 +1,9 @@
 import test_tabs { BrowserTab, css }
 import ../examples { Example }
-import ../helpers { Reading, enter, headline, held_at_100, open_road, road_a, totals, worked_road }
+import ../helpers {
+  Reading, enter, headline, held_at_100, open_road, road_a, road_b, totals, with_breaks,
+  worked_road,
+}
 import ../rules/design { Design }
 import ../rules/road { Road }
 import ../rules/survey { Distance, Station, Survey }
@@ -116,4 +119,41 @@ test "the longest road can have two warnings between every two stations, and pri
   expect listed.size == 398 and tab.texts(css(".totals .note"))[4] == "398 more between stations"
   expect listed[397]
     == "A wall is needed on the right, from 1,982.4 to 1,988.1 m. Survey a station there."
+}
+
+test "sharp breaks and steep legs are warned of in order, in print too, and change no figure" {
+  tab = open_road(with_breaks(road_b(), [(60, -2), (100, 6), (140, -25)]))
+  expect tab.count(css(".caution")) == 0
+  enter(tab, "New grade at 60 m", "-2.1")
+  enter(tab, "New grade at 100 m", "8")
+  before = headline(tab) + totals(tab)
+  enter(tab, "Steepest climb", "8")
+  enter(tab, "Steepest descent", "2")
+  expect headline(tab) + totals(tab) == before
+  if each(false, true) { tab.set_printing(true) }
+  expect tab.texts(css(".caution")) == [
+    "A crest of 10.1 points at 60 m needs a vertical curve.",
+    "The leg from 60 to 100 m is too steep, at −2.1%. The limit for a descent is 2.0%.",
+    "A sag of 10.1 points at 100 m needs a vertical curve.",
+  ]
+}
+
+test "a road with no break is one leg, which can be too steep" {
+  tab = open_road(with_breaks(road_b(), []))
+  enter(tab, "Steepest climb", "7.9")
+  expect tab.texts(css(".grade-warning"))
+    == ["The leg from 0 to 140 m is too steep, at 8.0%. The limit for a climb is 7.9%."]
+}
+
+test "a break moves a wall's warning, and gets its own" {
+  road = held_at_100([(0, 98, 0, 0), (20, 103, 60, -100), (60, 97, 30, -60)], Design { grade: 10 })
+  tab = open_road(Road { ..road, held_height: 98 })
+  expect tab.texts(css(".wall-warning, .grade-warning"))
+    == ["A wall is needed on the right, from 23.3 to 52.5 m. Survey a station there."]
+  enter(tab, "New grade at 20 m", "-5")
+  expect totals(tab)[3..] == ["156", "0"]
+  expect tab.texts(css(".wall-warning, .grade-warning")) == [
+    "A wall is needed on the right, from 29.7 to 52.5 m. Survey a station there.",
+    "A crest of 15 points at 20 m needs a vertical curve.",
+  ]
 }
