@@ -5,6 +5,7 @@ import storage
 import extra/undo
 import ./examples { Example }
 import ./rules/design { Design }
+import ./rules/fitting { fitted }
 import ./rules/plan { best_height, plan_at }
 import ./rules/road { Road, road_over }
 import ./rules/survey { Station, Survey }
@@ -105,6 +106,8 @@ pub fn hold_height(height: RoadHeight) { change(it => it.held_height = height) }
 pub fn follow_balance() { change(it => it.held_height = none) }
 
 pub fn change_design(make_change: fn(edit Design)) { change(it => make_change(edit it.design)) }
+
+pub fn fit_grades() { change(it => it = fitted(it)) }
 
 // A height that was held on the old ground would mean nothing on the new.
 pub fn replace_survey(survey: Survey) { open(road_over(survey, @current.design)) }

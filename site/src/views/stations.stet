@@ -31,6 +31,13 @@ pub view Stations() {
       <button class="ghost small" on.click={@is_pasting = true}>
         <Icon name={icons.clipboard_paste}/>"Paste"
       </button>
+      <button
+        class="ghost small"
+        data-tip="Aim each leg at the ground at its far end, within the limits"
+        on.click={project.fit_grades()}
+      >
+        <Icon name={icons.trending_up}/>"Fit grades"
+      </button>
       <button class="small" on.click={add()}><Icon name={icons.plus}/>"Add station"</button>
     </header>
     <data_table.Table table={@table} label="Stations" cards={false} cell={StationCell}/>

@@ -108,3 +108,25 @@ test "Add station copies no break" {
   tab.click("Add station")
   expect grade_fields(tab) == ["0.0", "", "-2.5", ""]
 }
+
+test "Fit grades balances afresh, and is one step for Undo however often it's pressed" {
+  tab = open_road(road_b())
+  for _ in 0..2 {
+    tab.click("Fit grades")
+    expect grade_fields(tab) == ["8.2", "", "", "-2.1", "", "5.8", "", ""]
+    expect headline(tab)[..2] == ["Best balance", "99.93 m"] and totals(tab)[3] == "22"
+    expect tab.texts(css(".caution")) == ["A crest of 10.3 points at 60 m needs a vertical curve."]
+  }
+
+  tab.click("Undo")
+  expect grade_fields(tab) == ["8.0", "", "", "-2.0", "", "6.0", "", ""] and tab.is_disabled("Undo")
+}
+
+test "Fit grades goes by a limit that was typed just before it" {
+  tab = open_road(road_b())
+  enter(tab, "Road height (m)", "101")
+  tab.type("Steepest descent", "1")
+  tab.click("Fit grades")
+  expect grade_fields(tab) == ["6.5", "", "", "-1.0", "", "4.8", "", ""]
+  expect headline(tab)[1..] == ["101.00 m", "The embankments are 460.1 m³ of soil short."]
+}
