@@ -75,16 +75,18 @@ main, .entries, .results { display: grid; grid-template-columns: minmax(0, 1fr);
 .stations table { table-layout: fixed; min-width: 0 }
 .stations :is(th, td) { height: auto; min-width: 0; padding: 0.1rem 0.12rem }
 .stations th { padding-block: 0.3rem; font-size: 0.78rem; white-space: normal }
-.stations th:nth-child(2) { width: 22% }
-.stations th:is(:nth-child(3), :nth-child(4)) { width: 15% }
+.stations th:nth-child(1) { width: 17.5% }
+.stations th:nth-child(2) { width: 20% }
+.stations th:is(:nth-child(3), :nth-child(4)) { width: 12.3% }
 .stations th:last-child { width: 2.1rem }
-.stations td input { width: 100%; height: 1.9rem; min-height: 0; padding-inline: 0.4rem; text-align: end; font-variant-numeric: tabular-nums; appearance: textfield }
+.stations td input { width: 100%; height: 1.9rem; min-height: 0; padding-inline: 0.3rem; text-align: end; font-variant-numeric: tabular-nums; appearance: textfield }
 .stations input::-webkit-inner-spin-button { display: none }
 
 /* Columns are as wide as their contents, so that the last one isn't pushed out of sight. */
 .results table { table-layout: auto; min-width: 0 !important; font-variant-numeric: tabular-nums }
 .results :is(th, td) { width: auto !important; height: auto; max-width: none; padding: 0.3rem 0.45rem; white-space: nowrap }
 .results th, .results th * { white-space: normal }
+.quantities :is(th, td) { padding-inline: 0.2rem }
 .hauls :is(th, td):first-child { width: 1% !important }
 .hauls tr.lit { --row-background: var(--selected) }
 .haul-number { display: inline-block; min-width: 1.5rem; border-radius: 1rem; background: var(--secondary); font-size: 0.85rem; font-weight: 600; text-align: center }
@@ -115,9 +117,24 @@ polyline.wall { stroke: var(--wall); stroke-width: 5 }
   .masthead > p { margin-left: 0 }
   .toolbar { flex: 1 0 100%; justify-content: space-between }
   .toolbar button > span { position: absolute; width: 1px; overflow: hidden; clip-path: inset(50%) }
-  .stations td input { padding-inline: 0.2rem }
+  .sheet.stations { padding-inline: 0.15rem }
+  .stations > :is(header, .hint) { padding-inline: 0.6rem }
+  .stations > div { margin-inline: 0; padding-inline: 0 }
+  .stations > header h2 { flex-basis: 100% }
+  .stations :is(th, td) { padding-inline: 1px }
+  .stations th:last-child { width: 1.9rem }
+  .stations td:last-child { padding-inline: 0 }
+  .stations td input { padding-inline: 1px; font-size: min(16px, 4.2vw) }
   .results :is(th, td), .results th * { padding-inline: 0.12rem; font-size: 0.75rem }
   .results th svg, .hauls :is(th, td):nth-child(5) { display: none }
+
+  /* Nine columns don't fit, so each station has a line for the road, and one for its volumes. */
+  .quantities :is(table, thead, tbody) { display: block }
+  .quantities tr { display: grid; grid-template-columns: repeat(4, 1fr) 1.15fr }
+  .quantities tr:not([aria-hidden]) { height: auto; padding-block: 0.2rem; border-bottom: 1px solid var(--border) }
+  .quantities tr:not([aria-hidden]) > * { min-width: 0; padding-block: 0.1rem; border: 0; background: none; box-shadow: none }
+  .quantities tr > :nth-child(-n + 4) { font-weight: 650 }
+  .quantities tr > :nth-child(5) { grid-column: 1 }
 }
 
 @media print {

@@ -1,5 +1,5 @@
 import json
-import test_tabs { BrowserTab, css, open_tab, wait }
+import test_tabs { BrowserTab, css, open_blank_tab, open_tab, wait }
 import ./helpers {
   enter, expect_clear_labels, headline, held_at_100, long_road, open_road, totals, worked_road,
 }
@@ -57,6 +57,39 @@ test "no figure is pushed off a phone or a small laptop" {
     (frame, last) =
       (tab.bounding_box(css(sheet)), tab.bounding_box(css("{sheet} thead th:last-child")))
     expect last.x + last.width <= frame.x + frame.width
+  }
+}
+
+test "the longest entries are whole in their fields, and Quantities needs no scrolling sideways" {
+  set_time_limit(120s)
+  first = Station { id: 1, distance: 1688.8, ground: 1888.88, left: -188, right: -188, rock: 28.88 }
+  survey = Survey.of([first, Station { ..first, id: 2, distance: 1888.8, new_grade: -24.8 }])
+  tab = open_blank_tab()
+  tab.add_touch_screen()
+  tab.store(:local, "road", json.encode(Road {
+    survey,
+    design: Design { grade: -24.8 },
+    held_height: 1900,
+  }))
+
+  tab.visit("/")
+  for width in [320, 360, 390, 700, 1140] {
+    tab.resize(width, 800)
+    wait(1s)
+    expect not tab.overflows_horizontally(css("main"))
+    for column in 1..=6 {
+      field = ".stations tr:nth-child(2 of :has(input)) > :nth-child({column}) input"
+      expect not tab.overflows_horizontally(css(field))
+    }
+
+    tab.hover(css(".quantities > .hint"))
+    wait(1s)
+    frame = tab.bounding_box(css(".quantities"))
+    for column in 1..=9 {
+      cell = css(".quantities tbody tr[aria-rowindex='2'] > :nth-child({column})")
+      box = tab.bounding_box(cell)
+      expect box.x + box.width <= frame.x + frame.width and not tab.overflows_horizontally(cell)
+    }
   }
 }
 
