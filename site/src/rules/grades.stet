@@ -15,6 +15,9 @@ pub type Rise = Int where -5_000_000 <= it <= 5_000_000
 pub data Level { rise: Rise, grade: Grade }
 
 pub fn levels_of(survey: Survey, design: Design) -> List<Level> {
+  claim never panics
+  claim terminates
+
   // The road has no step: each station's rise is exactly that of the grades before it.
   claim result.size == survey.stations.size
   claim every at, level in result {
@@ -37,6 +40,15 @@ pub fn levels_of(survey: Survey, design: Design) -> List<Level> {
 
 // Beyond the road's ends, its end legs run on.
 pub fn rise_at(survey: Survey, design: Design, distance: Distance) -> Rise {
+  claim every at in 0..survey.stations.size - 1 {
+    (from, to) = (survey.stations[at].distance, survey.stations[at + 1].distance)
+    if (at == 0 or from <= distance) and (distance < to or at == survey.stations.size - 2) {
+      result
+        == textbook.rise(survey, at, design)
+          + (distance.units - from.units) * textbook.grade_from(survey, at, design).units
+    }
+  }
+
   starts = survey.stations[..survey.stations.size - 1]
   behind = starts.find_last_where(station => station.distance <= distance) else 0
   level = levels_of(survey, design)[behind]
@@ -53,8 +65,29 @@ pub fn height_after(start: RoadHeight, rise: Rise) -> Hundredths {
 // A length of road with one grade. Its ends are given by their positions in the survey.
 pub data Leg { first: Size, last: Size, grade: Grade }
 
+// The legs cover the road from end to end. Each runs from one break to the next, and has the grade
+// that the road has all along it.
+pub spec fn are_true_legs(legs: [Leg], survey: Survey, design: Design) -> Bool {
+  legs.size > 0
+    and legs[0].first == 0
+    and legs[legs.size - 1].last == survey.stations.size - 1
+    and (every later in 1..legs.size { legs[later - 1].last == legs[later].first })
+    and every leg in legs { leg.is_true(survey, design) }
+}
+
+spec fn Leg.is_true(self, survey: Survey, design: Design) -> Bool {
+  @first < @last < survey.stations.size
+    and (@first == 0 or survey.stations[@first].new_grade is not none)
+    and every at in @first..@last {
+      textbook.grade_from(survey, at, design) == @grade
+        and (at == @first or survey.stations[at].new_grade is none)
+    }
+}
+
 // A break at the last station starts no leg.
 pub fn legs_of(survey: Survey, design: Design) -> List<Leg> {
+  claim are_true_legs(result, survey, design)
+
   end = survey.stations.size - 1
   var legs = List<Leg>(), first: Size = 0, grade = design.grade
   for at in 1..end {

@@ -3,7 +3,7 @@ must only panic explicitly
 
 import ./balance { balanced_height, surplus_at }
 import ./design { Design }
-import ./grades { Leg, height_after, legs_of }
+import ./grades { Leg, are_true_legs, height_after, legs_of }
 import ./hauls {
   Haul, Loads, brought_in, hauls_for, loads_for, pushed_across, rock_out, soil_in, soil_out, tipped,
 }
@@ -103,6 +103,16 @@ pub fn plan_at(survey: Survey, design: Design, height: RoadHeight) -> Plan {
 
   claim result.sites.map(site => site.portion) == portions_of(survey, design)
   claim every site in result.sites { site.volumes == site.portion.volumes(design, height) }
+
+  // The road has no step. Each section is within a millimetre of the starting height plus the rise
+  // of each grade before it, and the height that's listed is the nearest centimetre to that.
+  claim every at, site in result.sites {
+    exact = height.units * 100 + textbook.rise(survey, at, design)
+    (survey.stations[at].ground.units * 100 - site.section.depth * 10 - exact).abs() < 10
+      and (result.height_at(at).units * 100 - exact).abs() <= 50
+  }
+
+  claim are_true_legs(result.legs, survey, design)
 
   // Each station's walls, stakes, areas and volumes follow from its own entries, at this height.
   claim every at, site in result.sites { site.is_true(survey, at, design, height) }

@@ -16,10 +16,18 @@ pub spec fn grade_from(survey: Survey, at: Int, design: Design) -> Grade {
 // The rise of each grade before a station, all added up, in tenths of a millimetre.
 pub spec fn rise(survey: Survey, at: Int, design: Design) -> Int {
   require 0 <= at < survey.stations.size
+  claim result.abs()
+    <= (survey.stations[at].distance.units - survey.stations[0].distance.units) * 250
 
   if at == 0 { return 0 }
   run = survey.stations[at].distance.units - survey.stations[at - 1].distance.units
   rise(survey, at - 1, design) + run * grade_from(survey, at - 1, design).units
+}
+
+// A blank limit allows any grade that can be entered.
+pub spec fn is_too_steep(grade: Grade, design: Design) -> Bool {
+  (design.steepest_climb is some(climb) and grade.units > climb.units)
+    or (design.steepest_descent is some(descent) and -grade.units > descent.units)
 }
 
 // How far the ground at a station's centre line is above the road.

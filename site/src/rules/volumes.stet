@@ -58,6 +58,7 @@ pub fn portions_of(survey: Survey, design: Design) -> List<Portion> {
   claim every later in 1..result.size { result[later - 1].to == result[later].from }
 
   claim every at, portion in result { portion.to - portion.from == textbook.length(survey, at) }
+  claim every at, portion in result { portion.level.rise == textbook.rise(survey, at, design) }
   claim every at, portion in result {
     every height: RoadHeight {
       portion.depth(height) == textbook.centre_depth(survey, at, design, height)
