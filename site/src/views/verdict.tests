@@ -1,8 +1,8 @@
 import test_tabs { BrowserTab, css }
 import ../examples { Example }
 import ../helpers {
-  Reading, enter, headline, held_at_100, open_road, road_a, road_b, totals, with_breaks,
-  worked_road,
+  Break, Reading, enter, headline, held_at_100, open_road, road_a, road_b, totals, with_breaks,
+  worked_road, zigzag_road,
 }
 import ../rules/design { Design }
 import ../rules/road { Road }
@@ -156,4 +156,21 @@ test "a break moves a wall's warning, and gets its own" {
     "A wall is needed on the right, from 29.7 to 52.5 m. Survey a station there.",
     "A crest of 15 points at 20 m needs a vertical curve.",
   ]
+}
+
+test "every leg and break of the longest road can have a warning, and one fit clears them all" {
+  set_time_limit(120s)
+  road = Road {
+    ..zigzag_road(),
+    design: Design { grade: 25, steepest_climb: 5, steepest_descent: 5 },
+  }
+
+  breaks: List<Break> =
+    road.survey.stations[1..].map(it => (it.distance, if it.id % 2 == 0 { 25 } else { -25 }))
+  tab = open_road(with_breaks(road, breaks))
+  listed = tab.texts(css(".grade-warning"))
+  expect listed.size == 199 + 198
+  expect listed[395] == "A sag of 50 points at 1,960.2 m needs a vertical curve."
+  tab.click("Fit grades")
+  expect tab.count(css(".grade-warning")) == 0 and tab.count(css(".break")) == 199
 }
