@@ -17,6 +17,7 @@ server, written in Stet, whose pages are experimental. It has only been tried in
 3. Read the balanced height, the profile, the running total of surplus soil, the hauls, and each
    cross-section with its stakes. Pointing at a haul picks it out in the list and the drawings.
 4. To try another height, type it, slide it, or drag the road on the profile. **Balance** goes back.
+5. To follow rolling ground, give a New grade wherever the road should turn, and press **Fit grades**.
 
 The browser keeps one road, which Start from, Open and Paste replace. The last 200 changes can be
 undone until the page is reloaded, and a drag or a held arrow key counts as one. Ctrl+Z first takes
@@ -28,7 +29,8 @@ text as a download. That message outlasts changes and reloads, until it's dismis
 offer. If it happens again before then, both texts are offered.
 
 A paste's columns go by their order, and not by their headings. A number that could be read in two
-ways, such as 1.180, is refused. In a line with bare commas, each one separates two cells.
+ways, such as 1.180, is refused. In a line with bare commas, each one separates two cells, so
+decimal commas need tabs or semicolons between the cells.
 
 ## Grades
 
@@ -91,10 +93,14 @@ The brief left these open.
 ## The rules
 
 These are proved of the plan that the page works out, for every road that it accepts and at every
-height. The claims are on `plan_at` and `best_height`, on what they call, and in stretches.stet.
+height. The claims are on `plan_at` and `best_height`, on what they call, and in grades.stet,
+steepness.stet, fitting.stet and stretches.stet.
 
 - **There's always an answer.** Any 2 to 200 stations at different distances make a survey. Finding
   its balance and its plan always ends, and never overflows or panics.
+- **The road has no step.** At every station, its section is worked out within a millimetre of the
+  starting height plus the rise of each grade before it, however many breaks there are. The height
+  that's listed is the nearest centimetre to that sum.
 - **Areas and volumes are the textbook's.** They're the trapeziums and triangles that follow from the
   station's own entries and the road's height, times the length halfway to each neighbour. Heights
   are taken to the millimetre, and the soil's area may be off by 0.004 m² of rounding.
@@ -117,6 +123,10 @@ height. The claims are on `plan_at` and `best_height`, on what they call, and in
 - **No height balances better than the one that's found,** of all the centimetres from −1,100 to
   5,600 m. The road isn't sunk further than it has to be: every height between it and 5,600 m would
   leave the embankments short.
+- **No steep leg or sharp break is missed.** The legs cover the road, from break to break. A leg has a
+  warning just when it's over its limit, and every change of over 10 points has its crest or sag.
+- **Fit grades never leaves a leg steeper than its limit, and fitting again changes nothing.** It
+  changes only grades, so it moves no break and keeps a held height.
 
 The proofs stop at three places.
 
@@ -133,10 +143,14 @@ These are only tested.
 - That the hauls move the soil the least distance. That's compared with a search of every plan on
   small roads, and with a second method on generated roads of up to 200 unevenly spaced stations.
   Those roads also test where each haul lies on the running total's diagram.
-- That the warnings are in order, and that none is repeated. They're compared with a walk along
+- That the wall warnings are in order, and that none is repeated. They're compared with a walk along
   generated roads, which also tests that each side is given its own station's entries.
 - That the sketch shows no wall that's neither counted nor warned of, on generated roads. It runs a
   station's wall halfway to the next, as the volumes do, and may leave out a short warned one.
+- That Fit grades aims well. On generated roads, no other grade within the limits would end a leg
+  nearer to the ground.
+- That the grade warnings are in order, and that no gentler break gets one.
+- What becomes of the breaks and a held height as stations are moved, added, removed or pasted.
 - The count of long banks, and that rock's swell changes nothing but the loads of rock.
 - That a stored road that can't be read is offered unchanged until it's dismissed. That's tried with
   several kinds of damage, reloads, two tabs and a full storage.
@@ -151,7 +165,8 @@ These are only tested.
   200 stations. The test uses the print styles at the width of A4, but doesn't split it into sheets.
 
 The limits on each entry are checked as the page runs, whenever a road is typed, pasted, opened or
-read from the browser's storage. So are the number and order of the stations in a saved road.
+read from the browser's storage. So are the number and order of the stations in a saved road, and
+that the first isn't a break.
 
 To check it all, run `stet prove --thorough` and `stet test --thorough --scripts`. The page tests
 need Chromium.
