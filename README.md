@@ -12,8 +12,8 @@ server, written in Stet, whose pages are experimental. It has only been tried in
 1. Enter the stations, or paste them from a spreadsheet. Each has a distance along the road, the
    ground's height at the centre line, the slope on each side, the depth to any unusable rock, and
    any new grade.
-2. Enter the road's width, its first grade and any limits on its grades, the banks' angles, the
-   soil's shrinkage and swell, the rock's swell, and the truck's size.
+2. Enter the road's width, its first grade and any limits on its grades, the banks' angles and any
+   longest bank, the soil's shrinkage and swell, the rock's swell, and the truck's size.
 3. Read the balanced height, the profile, the running total of surplus soil, the hauls, and each
    cross-section with its stakes. Pointing at a haul picks it out in the list and the drawings.
 4. To try another height, type it, slide it, or drag the road on the profile. **Balance** goes back.
@@ -63,6 +63,17 @@ decimal commas need tabs or semicolons between the cells.
 
 - **A wall stands upright at the road's edge,** wherever a bank would never meet the hillside. The
   earth over or under the road's bed still counts. The Walls total counts those at stations.
+- **Longest bank gives a wall to any bank at a station that would run further,** whether it's a cut or
+  a fill. It's from 1 to 100 m, in tenths, and blank means no limit. The run is measured level from
+  the road's edge, in whole millimetres, and a bank that runs exactly the limit stays a bank. It's a
+  wall like any other, but its cross-section also says how far the bank would have run. Paste and Fit
+  grades leave the limit alone. The examples have none, and nor has a road that was saved without one.
+- **The limit applies only at stations.** Warnings of walls between stations are only for banks that
+  would never land. At a given height, the limit adds none and removes none.
+- **With a limit, a road may nearly balance at several heights,** since a bank's earth goes all at
+  once when it becomes a wall. The page takes the one that leaves the least soil over or short. Of
+  equals it takes the higher, except that a tie around the highest balance is settled as it is without
+  a limit. So a small change to an entry can move the balance a long way.
 - **A wall between stations gets a warning.** The ground's height and each side's slope are taken to
   change evenly from one station to the next. A stretch that needs a wall and takes in a station is
   that station's wall. Each other one is listed under the totals, with its side and its ends to the
