@@ -24,7 +24,7 @@ fn half_of(site: Site, side: Side, slope: SideSlope, design: Design) -> Half {
     slope: F64(slope) / 100.0,
     rock_depth: site.portion.station.rock.map(depth => F64(depth)),
     reach: if side.bank is :slope(reach) { F64(reach) / 1000.0 } else { 0.0 },
-    has_wall: side.bank == :wall,
+    has_wall: side.has_wall(),
   }
 }
 

@@ -35,7 +35,7 @@ test "a wall is sketched only if it's counted or warned of" (seed: u32, hand: Ha
     middle = metres.at((face.corners[0].x + face.corners[1].x) / 2.0)
     next = survey.stations.partition_point(it => F64(it.distance) < middle)
     is_counted = plan.sites[next - 1..next + 1].any(
-      it => it.section.left.bank == :wall or it.section.right.bank == :wall
+      it => it.section.left.has_wall() or it.section.right.has_wall()
     )
     expect is_counted or plan.warnings.any(it => F64(it.stretch.from) < middle < F64(it.stretch.to))
   }

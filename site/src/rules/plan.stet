@@ -45,10 +45,10 @@ fn Site.edge(self, hand: Hand) -> Edge {
   }
 }
 
-// A wall that's left to its station is one that the station counts.
+// A wall that's left to its station is one that the station counts, as a bank that never lands.
 spec fn Site.edges_agree(self, design: Design) -> Bool {
-  @edge(:left).needs_wall(design) == (@section.left.bank == :wall)
-    and @edge(:right).needs_wall(design) == (@section.right.bank == :wall)
+  @edge(:left).needs_wall(design) == (@section.left.bank == :wall(none))
+    and @edge(:right).needs_wall(design) == (@section.right.bank == :wall(none))
 }
 
 // A wall that takes in no station.
@@ -251,12 +251,12 @@ pub fn Plan.pushed(self) -> Int { @sites.sum(site => pushed_across(site.volumes)
 pub fn Plan.loads(self) -> Int { @jobs.sum(job => job.loads) }
 
 pub fn Plan.walls(self) -> Int {
-  // The page counts no walls only if every station's banks land.
+  // The page counts no walls only if no station has one.
   claim (result == 0)
-    == @sites.all(it => it.section.left.bank != :wall and it.section.right.bank != :wall)
+    == @sites.all(it => not it.section.left.has_wall() and not it.section.right.has_wall())
 
-  @sites.count(site => site.section.left.bank == :wall)
-    + @sites.count(site => site.section.right.bank == :wall)
+  @sites.count(site => site.section.left.has_wall())
+    + @sites.count(site => site.section.right.has_wall())
 }
 
 // A bank that runs further than this many millimetres beyond the road's edge is pointed out.

@@ -1,8 +1,9 @@
 import random
 import ../helpers { held_at_100, road_b, steep_road, with_breaks }
-import ./design { Swell }
+import ./design { BankLimit, Swell }
 import ./hauls { Route }
 import ./road { Road }
+import ./section { Areas, Side }
 import ./survey { Ground, Hundredths, RockDepth, SideSlope, Station, Tenths, max_stations }
 
 const square_banks = Design { width: 4, cut_angle: 45, fill_angle: 45, shrink: 20, truck: 10 }
@@ -75,7 +76,7 @@ test "each side's wall comes and goes with the road's height" {
   )
   plan = plan_at(survey, Design { ..square_banks, grade: 10 }, height)
   section = plan.sites[1].section
-  expect (section.left.bank == :wall, section.right.bank == :wall) == (left, right)
+  expect (section.left.has_wall(), section.right.has_wall()) == (left, right)
   expect plan.walls() == if left and right { 2 } else { 1 }
 }
 
@@ -292,4 +293,27 @@ test "bending a level road and its ground alike changes no section, haul or wall
   after = balanced(Road { ..road, survey: Survey.of(bent) })
   expect (after.height, after.jobs, after.warnings) == (before.height, before.jobs, before.warnings)
   expect after.sites.map(it => it.section) == before.sites.map(it => it.section)
+}
+
+test "a longest bank only turns longer banks into walls, and changes no warning" (
+  seed: u32,
+  longest_bank: BankLimit,
+) {
+  road = steep_road(seed, 12)
+  before = plan_at(road.survey, road.design, 100)
+  after = plan_at(road.survey, Design { ..road.design, longest_bank }, 100)
+  expect after.warnings == before.warnings
+  for at, site in after.sites {
+    unlimited = before.sites[at].section
+    for (side, was) in [
+      (site.section.left, unlimited.left),
+      (site.section.right, unlimited.right),
+    ] {
+      if was.bank is :slope(reach) and reach > longest_bank.units * 100 {
+        expect side == Side { ..was, bank: :wall(reach), bank_areas: Areas {} }
+      } else {
+        expect side == was
+      }
+    }
+  }
 }

@@ -14,11 +14,14 @@ pub type CentreDepth = Int where -7_000_000 <= it <= 7_000_000
 // What's dug is split into `soil`, which can be built with, and `rock`, which can't.
 pub data Areas { soil: Area = 0, rock: Area = 0, fill: Area = 0 }
 
-// What joins the road's edge to the hillside. A slope meets the ground `reach` beyond the edge.
-pub type Bank = flush | slope(reach: Int) | wall
+// What joins the road's edge to the hillside. A slope meets the ground `reach` beyond the edge. A
+// wall has the reach of the bank that it stands in for, or none if that would never land.
+pub type Bank = flush | slope(reach: Int) | wall(reach: Int?)
 
 // One side of the centre line. `edge_depth` is how far the ground is above the road's edge.
 pub data Side { edge_depth: Depth, bank: Bank, bed_areas: Areas, bank_areas: Areas }
+
+pub fn Side.has_wall(self) -> Bool { @bank is :wall(_) }
 
 pub data Section { depth: CentreDepth, left: Side, right: Side }
 
@@ -38,16 +41,18 @@ pub spec fn Section.has_true_banks(self, station: Station, design: Design, centr
     and @right.has_true_bank(centre, station.right, design)
 }
 
-// A wall is flagged just when the bank would never land, and nothing is counted beyond it. Any
-// other bank is staked within a millimetre of where it lands.
+// A wall is flagged just when the bank would never land or would run too far, and nothing is
+// counted beyond it. Every reach is within a millimetre of where its bank lands.
 spec fn Side.has_true_bank(self, centre: Int, slope: Int, design: Design) -> Bool {
   edge = textbook.edge_depth(centre, slope, design)
   @edge_depth == edge
-    and (@bank == :wall) == textbook.needs_wall(centre, slope, design)
+    and @has_wall() == textbook.has_wall(centre, slope, design)
+    and (@bank == :wall(none)) == textbook.needs_wall(centre, slope, design)
+    and (not @has_wall() or @bank_areas == Areas {})
     and match @bank {
-      :wall => @bank_areas == Areas {}
+      :wall(none) => true
       :flush => edge == 0
-      :slope(reach) => textbook.has_landed(reach + 1, edge, slope, design)
+      :slope(reach) | :wall(some(reach)) => textbook.has_landed(reach + 1, edge, slope, design)
         and not textbook.has_landed(reach - 1, edge, slope, design)
     }
 }
@@ -89,18 +94,23 @@ fn side_at(slope: SideSlope, soil: SoilThickness?, design: Design, depth: Centre
   edge_depth = depth + cut.rise
   closing = if edge_depth > 0 { cut.closing } else { fill.closing }
   proof lands_if_closing(depth, slope, design, closing)
+  bank = bank_from(edge_depth, closing, design)
   Side {
     edge_depth,
-    bank: bank_from(edge_depth, closing),
+    bank,
     bed_areas: Areas {
       soil: cut.bed_area(depth, soil else whole_ground),
       rock: soil.map(thickness => cut.bed_area(depth - thickness, whole_ground)) else 0,
       fill: fill.bed_area(-depth, whole_ground),
     },
-    bank_areas: Areas {
-      soil: cut.bank_area(depth, soil else whole_ground),
-      rock: soil.map(thickness => cut.bank_area(depth - thickness, whole_ground)) else 0,
-      fill: fill.bank_area(-depth, whole_ground),
+    bank_areas: if bank is :wall(_) {
+      Areas {}
+    } else {
+      Areas {
+        soil: cut.bank_area(depth, soil else whole_ground),
+        rock: soil.map(thickness => cut.bank_area(depth - thickness, whole_ground)) else 0,
+        fill: fill.bank_area(-depth, whole_ground),
+      }
     },
   }
 }
@@ -114,10 +124,11 @@ fn shapes(slope: SideSlope, design: Design) -> (Shape, Shape) {
   (cut, fill)
 }
 
-fn bank_from(edge_depth: Depth, closing: Int) -> Bank {
+fn bank_from(edge_depth: Depth, closing: Int, design: Design) -> Bank {
   if edge_depth == 0 { return :flush }
-  if closing <= 0 { return :wall }
-  :slope(edge_depth.abs() * 1000 / closing)
+  if closing <= 0 { return :wall(none) }
+  reach = edge_depth.abs() * 1000 / closing
+  if design.is_too_long(reach) { :wall(reach) } else { :slope(reach) }
 }
 
 // A bank that gains on the ground at all lands within a thousand times its height.
@@ -139,25 +150,26 @@ pub proof fn areas_are_true(station: Station, design: Design, depth: CentreDepth
   claim section_at(station, design, depth).has_true_areas(station, design, depth)
 
   rock_comes_out_of_soil(station, design, depth)
-  half_is_true(station.left, design, depth)
-  half_is_true(station.right, design, depth)
+  half_is_true(station.left, design, depth, 0)
+  half_is_true(station.right, design, depth, 0)
   if soil_thickness(station) is some(soil) {
-    half_is_true(station.left, design, depth - soil)
-    half_is_true(station.right, design, depth - soil)
+    half_is_true(station.left, design, depth, soil)
+    half_is_true(station.right, design, depth, soil)
   }
 }
 
-proof fn half_is_true(slope: SideSlope, design: Design, centre: Int) {
-  require centre.abs() <= 7_030_000
-
+proof fn half_is_true(slope: SideSlope, design: Design, centre: CentreDepth, cover: SoilThickness) {
   spec cut = shapes(slope, design).0
   spec fill = shapes(slope, design).1
-  claim cut.bed_area(centre, whole_ground) + cut.bank_area(centre, whole_ground)
-    == textbook.half_cut(centre, slope, design)
-  claim fill.bed_area(-centre, whole_ground) + fill.bank_area(-centre, whole_ground)
+  spec has_wall = textbook.has_wall(centre, slope, design)
+  spec cut_bank = if has_wall { 0 } else { cut.bank_area(centre - cover, whole_ground) }
+  spec fill_bank = if has_wall { 0 } else { fill.bank_area(-centre, whole_ground) }
+  claim cut.bed_area(centre - cover, whole_ground) + cut_bank
+    == textbook.half_cut(centre, cover, slope, design)
+  claim fill.bed_area(-centre, whole_ground) + fill_bank
     == textbook.half_fill(centre, slope, design)
 
-  matches_textbook(cut, centre)
+  matches_textbook(cut, centre - cover)
   matches_textbook(fill, -centre)
   lands_if_closing(
     centre,
@@ -179,7 +191,7 @@ pub proof fn walls_add_nothing(
   spec walled = section_at(station, design, depth)
   spec banked = section_at(station, other, depth)
 
-  require walled.left.bank == :wall and walled.right.bank == :wall
+  require walled.left.has_wall() and walled.right.has_wall()
 
   claim walled.soil() == banked.left.bed_areas.soil + banked.right.bed_areas.soil
   claim walled.rock() == banked.left.bed_areas.rock + banked.right.bed_areas.rock

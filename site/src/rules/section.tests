@@ -21,7 +21,7 @@ test "rock is split from the soil above it" {
 
 test "a bank that's parallel to the ground needs a wall, and only the bed is counted" {
   section = section_at(hillside(100, -100), plain, 0)
-  expect section.left.bank == :wall and section.right.bank == :wall
+  expect section.left.bank == :wall(none) and section.right.bank == :wall(none)
   expect (section.soil(), section.fill()) == (2000, 2000)
 }
 
@@ -32,7 +32,26 @@ test "a bank that's barely steeper than the ground meets it far away" {
 test "steep ground needs no wall if the road is benched into it" {
   expect section_at(hillside(0, -120), plain, 2400).right.bank == :flush
   expect section_at(hillside(0, -120), plain, 2620).right.bank == :slope(100)
-  expect section_at(hillside(0, -120), plain, 2399).right.bank == :wall
+  expect section_at(hillside(0, -120), plain, 2399).right.bank == :wall(none)
+}
+
+test "a cut or a fill that runs exactly the limit is a bank, and a millimetre more is a wall" {
+  (limited, sign) = (Design { ..plain, longest_bank: 2 }, each(1, -1))
+  expect section_at(hillside(0, 0), limited, sign * 2000).left.bank == :slope(2000)
+  walled = section_at(hillside(0, 0), limited, sign * 2001)
+  expect walled.left.bank == :wall(2001) and walled.soil() + walled.fill() == 4 * 2001
+}
+
+test "a part of a millimetre doesn't take a bank over the limit" {
+  // The bank gains 1.5 m on the ground in a metre, so these run 2,000.7 and 2,001.3 mm.
+  limited = Design { ..plain, longest_bank: 2 }
+  expect section_at(hillside(0, -50), limited, 4001).right.bank == :slope(2000)
+  expect section_at(hillside(0, -50), limited, 4002).right.bank == :wall(2001)
+}
+
+test "no rock is counted beyond a wall, though the rock's own bank would be short enough" {
+  section = section_at(hillside(0, 0, rock: 1), Design { ..plain, longest_bank: 2.9 }, 3000)
+  expect (section.soil(), section.rock()) == (4000, 8000)
 }
 
 // Adds up thin upright strips between the ground and the finished road, in square metres.
@@ -47,7 +66,11 @@ fn strips(slope: SideSlope, rock: RockDepth?, design: Design, depth: F64) -> (F6
   }
 
   closing = (bank / 1000.0 - ground_slope) * bank.sign()
-  reach = if closing > 0.0001 { (depth + ground_slope * edge).abs() / closing } else { 0.0 }
+  run = if closing > 0.0001 { (depth + ground_slope * edge).abs() / closing } else { 0.0 }
+
+  // A run is over the limit once it's a whole millimetre over.
+  is_walled = design.longest_bank is some(longest) and run > F64(longest) + 0.001 - 1e-9
+  reach = if is_walled { 0.0 } else { run }
   var soil = 0.0, stone = 0.0, fill = 0.0
   for (from, width) in [(0.0, edge / 1000.0), (edge, reach / 1000.0)] {
     for strip in 0..1000 {

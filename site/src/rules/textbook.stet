@@ -61,6 +61,21 @@ pub spec fn needs_wall(centre: Int, slope: Int, design: Design) -> Bool {
   })
 }
 
+// Whether the bank would run further than the limit. Its run is counted in whole millimetres, so it
+// would if it hasn't yet gone through the ground, a millimetre beyond that.
+pub spec fn runs_too_far(centre: Int, slope: Int, design: Design) -> Bool {
+  longest = design.longest_bank else return false
+  (out, edge) = (longest.units * 100 + 1, edge_depth(centre, slope, design))
+  ground = edge * 1000 + out * slope * 10
+  (edge > 0 and out * bank_slope(design.cut_angle) <= ground)
+    or (edge < 0 and -out * bank_slope(design.fill_angle) >= ground)
+}
+
+// Whether a station has a wall on this side, for either reason.
+pub spec fn has_wall(centre: Int, slope: Int, design: Design) -> Bool {
+  needs_wall(centre, slope, design) or runs_too_far(centre, slope, design)
+}
+
 // Any fraction of the way from one station to the next.
 pub data Share { part: Size, whole: Size } where part <= whole and whole > 0
 
@@ -79,25 +94,27 @@ pub spec fn needs_wall_between(before: Edge, after: Edge, share: Share, design: 
 
 // The areas below are in thousandths of a square metre. A wall leaves only the road's bed to count.
 pub spec fn cut_area(station: Station, design: Design, centre: Int) -> Int {
-  half_cut(centre, station.left, design) + half_cut(centre, station.right, design)
+  half_cut(centre, 0, station.left, design) + half_cut(centre, 0, station.right, design)
 }
 
 // The rock's surface is like the ground's, but lower.
 pub spec fn rock_area(station: Station, design: Design, centre: Int) -> Int {
-  cover = station.rock else return 0
-  cut_area(station, design, centre - cover.units * 10)
+  rock = station.rock else return 0
+  cover = rock.units * 10
+  half_cut(centre, cover, station.left, design) + half_cut(centre, cover, station.right, design)
 }
 
 pub spec fn fill_area(station: Station, design: Design, centre: Int) -> Int {
   half_fill(centre, station.left, design) + half_fill(centre, station.right, design)
 }
 
-pub spec fn half_cut(centre: Int, slope: Int, design: Design) -> Int {
+// The part of a cut that's more than `cover` below the ground. A wall goes by the whole cut.
+pub spec fn half_cut(centre: Int, cover: Int, slope: Int, design: Design) -> Int {
   opaque
 
-  edge = edge_depth(centre, slope, design)
-  bed = bed_area(centre, edge, design.width.units * 50)
-  if edge <= 0 or needs_wall(centre, slope, design) { return bed }
+  edge = edge_depth(centre - cover, slope, design)
+  bed = bed_area(centre - cover, edge, design.width.units * 50)
+  if edge <= 0 or has_wall(centre, slope, design) { return bed }
   bed + bank_area(edge, bank_slope(design.cut_angle) - slope * 10)
 }
 
@@ -106,7 +123,7 @@ pub spec fn half_fill(centre: Int, slope: Int, design: Design) -> Int {
 
   edge = edge_depth(centre, slope, design)
   bed = bed_area(-centre, -edge, design.width.units * 50)
-  if edge >= 0 or needs_wall(centre, slope, design) { return bed }
+  if edge >= 0 or has_wall(centre, slope, design) { return bed }
   bed + bank_area(-edge, bank_slope(design.fill_angle) + slope * 10)
 }
 
