@@ -3,7 +3,9 @@ must only panic explicitly
 
 import ./design { Design }
 import ./survey { Hundredths, max_stations }
-import ./volumes { Portion, RoadHeight, higher_has_less, max_volume }
+import ./volumes {
+  Portion, RoadHeight, Total, higher_has_less, max_total, max_volume, own_walls_give_surplus,
+}
 
 // The soil that's left once every embankment is built. It's negative if there isn't enough.
 pub fn surplus_at(portions: [Portion], design: Design, height: RoadHeight) -> Int {
@@ -11,6 +13,18 @@ pub fn surplus_at(portions: [Portion], design: Design, height: RoadHeight) -> In
   claim result.abs() <= portions.size * max_volume
 
   portions.sum(portion => portion.volumes(design, height).surplus())
+}
+
+// The surplus at `height`, if the limit gave the walls that it gives at `walls_height`.
+fn surplus_with(
+  portions: [Portion],
+  design: Design,
+  height: RoadHeight,
+  walls_height: RoadHeight,
+) -> Int {
+  require portions.size <= max_stations
+
+  portions.sum(portion => portion.surplus_with(design, height, walls_height))
 }
 
 // Of several heights that balance exactly, this gives the highest, which digs the least rock.
@@ -22,9 +36,62 @@ pub fn balanced_height(portions: [Portion], design: Design) -> RoadHeight {
     surplus_at(portions, design, result).abs() <= surplus_at(portions, design, other).abs()
   }
 
-  // The road is sunk no further than it has to be, since any higher one would be short of soil.
+  claim is_sunk_no_further(portions, design, result)
+
+  low = highest_with_enough(portions, design)
+  high: RoadHeight = low + 0.01
+  (over, short) = (surplus_at(portions, design, low), surplus_at(portions, design, high))
+  var best = if over.abs() <= short.abs() { low } else { high }
+  if design.longest_bank is none {
+    prove every other: RoadHeight {
+      if other <= low {
+        surplus_at(portions, design, other) >= over
+      } else {
+        surplus_at(portions, design, other) <= short
+      }
+    } by {
+      if other <= low {
+        surplus_falls(portions, design, other, low)
+      } else {
+        surplus_falls(portions, design, high, other)
+      }
+    }
+
+    return best
+  }
+
+  // The limit's walls make the surplus jump, so it may come nearer to zero somewhere else.
+  loop {
+    miss = surplus_at(portions, design, best).abs()
+    best = highest_within(portions, design, 1 - miss, miss - 1, -1100, 5600) else return best
+  }
+}
+
+// The road is sunk no further than it has to be, since any higher one would be short of soil. With
+// a limit a higher one may have enough, but then it and all above it balance worse.
+pub spec fn is_sunk_no_further(portions: [Portion], design: Design, height: RoadHeight) -> Bool {
+  require portions.size <= max_stations
+
+  miss = surplus_at(portions, design, height).abs()
+  every other: RoadHeight {
+    if height < other < 5600 and surplus_at(portions, design, other) >= 0 {
+      design.longest_bank is not none and every above: RoadHeight {
+        above < other or surplus_at(portions, design, above).abs() > miss
+      }
+    }
+  }
+}
+
+// Returns the highest height below 5,600 m that isn't short of soil, or else the lowest of all.
+fn highest_with_enough(portions: [Portion], design: Design) -> RoadHeight {
+  require portions.size <= max_stations
+  claim result == -1100 or (result < 5600 and surplus_at(portions, design, result) >= 0)
   claim every other: RoadHeight {
     if result < other < 5600 { surplus_at(portions, design, other) < 0 }
+  }
+
+  if design.longest_bank is not none {
+    return highest_within(portions, design, 0, max_total, -1100, 5599.99) else -1100
   }
 
   var low: RoadHeight = -1100, high: RoadHeight = 5600
@@ -37,31 +104,57 @@ pub fn balanced_height(portions: [Portion], design: Design) -> RoadHeight {
   }
 
   prove every other: RoadHeight {
-    if other <= low {
-      surplus_at(portions, design, other) >= surplus_at(portions, design, low)
-    } else {
+    if high <= other {
       surplus_at(portions, design, other) <= surplus_at(portions, design, high)
     }
   } by {
-    if other <= low {
-      surplus_falls(portions, design, other, low)
-    } else {
-      surplus_falls(portions, design, high, other)
+    if high <= other { surplus_falls(portions, design, high, other) }
+  }
+
+  low
+}
+
+// Returns the highest height from `low` to `high` that has a surplus from `least` to `most`.
+fn highest_within(
+  portions: [Portion],
+  design: Design,
+  least: Total,
+  most: Total,
+  low: RoadHeight,
+  high: RoadHeight,
+) -> RoadHeight? {
+  require portions.size <= max_stations and low <= high
+  claim if result is some(found) {
+    low <= found <= high and least <= surplus_at(portions, design, found) <= most
+  }
+
+  claim every other: RoadHeight {
+    if low <= other <= high and least <= surplus_at(portions, design, other) <= most {
+      result is some(found) and other <= found
     }
   }
 
-  (over, short) = (surplus_at(portions, design, low), surplus_at(portions, design, high))
-  if over.abs() <= short.abs() { low } else { high }
+  // Each end, with the other's walls, bounds every surplus between them. That rules out most
+  // ranges.
+  if surplus_with(portions, design, low, high) < least { return none }
+  if surplus_with(portions, design, high, low) > most { return none }
+  if low == high { return low }
+  middle = Hundredths.units(low.units + (high - low).units / 2)
+  highest_within(portions, design, least, most, middle + 0.01, high)
+    else highest_within(portions, design, least, most, low, middle)
 }
 
-// The surplus only falls as the road rises, which is why halving the range finds the best height.
+// Without a limit the surplus only falls as the road rises, which is why halving the range finds
+// the best height.
 proof fn surplus_falls(portions: [Portion], design: Design, low: RoadHeight, high: RoadHeight) {
-  require portions.size <= max_stations and low <= high
+  require portions.size <= max_stations and low <= high and design.longest_bank is none
   claim surplus_at(portions, design, high) <= surplus_at(portions, design, low)
 
   prove every portion in portions {
     portion.volumes(design, high).surplus() <= portion.volumes(design, low).surplus()
   } by {
-    higher_has_less(portion, design, low, high)
+    higher_has_less(portion, design, low, high, low, high)
+    own_walls_give_surplus(portion, design, low, high)
+    own_walls_give_surplus(portion, design, high, low)
   }
 }

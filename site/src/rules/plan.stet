@@ -1,7 +1,7 @@
 // Puts the rules together: everything that the page shows about a road at one height.
 must only panic explicitly
 
-import ./balance { balanced_height, surplus_at }
+import ./balance { balanced_height, is_sunk_no_further, surplus_at }
 import ./design { Design }
 import ./grades { Leg, are_true_legs, height_after, legs_of }
 import ./hauls {
@@ -85,9 +85,7 @@ pub fn best_height(survey: Survey, design: Design) -> RoadHeight {
   }
 
   // In bare rock every depth balances, so this is what keeps the road from being buried.
-  claim every other: RoadHeight {
-    if result < other < 5600 { surplus_at(portions, design, other) < 0 }
-  }
+  claim is_sunk_no_further(portions, design, result)
 
   balanced_height(portions_of(survey, design), design)
 }

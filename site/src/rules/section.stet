@@ -3,7 +3,7 @@ must only panic explicitly
 
 import ./design { Design, bank_slope }
 import ./layer {
-  Area, Depth, Shape, deeper_is_larger, layers_add_up, matches_textbook, whole_ground,
+  Area, Depth, Shape, Thickness, deeper_is_larger, layers_add_up, matches_textbook, whole_ground,
 }
 import ./survey { SideSlope, Station }
 import ./textbook
@@ -131,6 +131,37 @@ fn bank_from(edge_depth: Depth, closing: Int, design: Design) -> Bank {
   if design.is_too_long(reach) { :wall(reach) } else { :slope(reach) }
 }
 
+// Returns the soil and the fill at `depth`, if the limit gave the walls that it gives at
+// `walls_depth`. The search for the balance uses it to bound what lies between two depths.
+pub fn soil_and_fill(
+  station: Station,
+  design: Design,
+  depth: CentreDepth,
+  walls_depth: CentreDepth,
+) -> (Int, Int) {
+  soil = soil_thickness(station) else whole_ground
+  (left, right) = (shapes(station.left, design), shapes(station.right, design))
+  (
+    counted_area(left.0, design, depth, walls_depth, soil)
+      + counted_area(right.0, design, depth, walls_depth, soil),
+    counted_area(left.1, design, -depth, -walls_depth, whole_ground)
+      + counted_area(right.1, design, -depth, -walls_depth, whole_ground),
+  )
+}
+
+fn counted_area(
+  shape: Shape,
+  design: Design,
+  centre: CentreDepth,
+  walls_depth: CentreDepth,
+  thickness: Thickness,
+) -> Int {
+  bed = shape.bed_area(centre, thickness)
+  gap = walls_depth + shape.rise
+  if shape.closing > 0 and design.is_too_long(gap * 1000 / shape.closing) { return bed }
+  bed + shape.bank_area(centre, thickness)
+}
+
 // A bank that gains on the ground at all lands within a thousand times its height.
 proof fn lands_if_closing(centre: Int, slope: SideSlope, design: Design, closing: Int) {
   spec edge = textbook.edge_depth(centre, slope, design)
@@ -198,16 +229,34 @@ pub proof fn walls_add_nothing(
   claim walled.fill() == banked.left.bed_areas.fill + banked.right.bed_areas.fill
 }
 
-// Lowering the road never yields less soil, and never needs more fill.
+// With a depth's own walls, or with no limit, the soil and the fill are those of its section.
+pub proof fn own_walls_agree(
+  station: Station,
+  design: Design,
+  depth: CentreDepth,
+  walls_depth: CentreDepth,
+) {
+  require walls_depth == depth or design.longest_bank is none
+
+  spec section = section_at(station, design, depth)
+  claim soil_and_fill(station, design, depth, walls_depth) == (section.soil(), section.fill())
+}
+
+// Lowering the road never yields less soil, and never needs more fill, except by way of the limit's
+// walls. Those work the other way, since a deeper road has more cuts walled, and fewer fills.
 pub proof fn lower_digs_more(
   station: Station,
   design: Design,
   shallow: CentreDepth,
   deep: CentreDepth,
+  shallow_walls: CentreDepth,
+  deep_walls: CentreDepth,
 ) {
-  require shallow <= deep
-  claim section_at(station, design, shallow).soil() <= section_at(station, design, deep).soil()
-  claim section_at(station, design, shallow).fill() >= section_at(station, design, deep).fill()
+  require shallow <= deep and shallow_walls <= deep_walls
+
+  spec poorer = soil_and_fill(station, design, shallow, deep_walls)
+  spec richer = soil_and_fill(station, design, deep, shallow_walls)
+  claim poorer.0 <= richer.0 and poorer.1 >= richer.1
 
   soil = soil_thickness(station) else whole_ground
   deeper_is_larger(shapes(station.left, design).0, shallow, deep, soil)

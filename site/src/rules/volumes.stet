@@ -4,7 +4,7 @@ must only panic explicitly
 
 import ./design { Design, Shrink }
 import ./grades { Level, levels_of }
-import ./section { CentreDepth, Section, areas_are_true, lower_digs_more, section_at }
+import ./section { CentreDepth, Section, areas_are_true, lower_digs_more, own_walls_agree, section_at, soil_and_fill }
 import ./survey { Hundredths, Station, Survey, max_stations }
 import ./textbook
 
@@ -17,7 +17,7 @@ pub type Volume = Int where 0 <= it <= max_volume
 pub const max_volume = 6_000_000_000_000_000
 
 // No road's running total can be further than this from zero.
-const max_total = max_stations * max_volume
+pub const max_total = max_stations * max_volume
 pub type Total = Int where -max_total <= it <= max_total
 
 // `fill` is the embankment as it's built. The others are measured in the ground, before digging,
@@ -118,6 +118,14 @@ pub fn Portion.volumes(self, design: Design, height: RoadHeight) -> Volumes {
   }
 }
 
+// The surplus at `height`, if the limit gave the walls that it gives at `walls_height`.
+pub fn Portion.surplus_with(self, design: Design, height: RoadHeight, walls_height: RoadHeight) -> Int {
+  claim result.abs() <= max_volume
+
+  (soil, fill) = soil_and_fill(@station, design, @depth(height), @depth(walls_height))
+  volume_of(soil, @to - @from) - soil_for(volume_of(fill, @to - @from), design.shrink)
+}
+
 type SectionArea = Int where 0 <= it <= 132_000_000_000_000
 type SectionVolume = Int where 0 <= it <= 2_640_000_000_000_000
 
@@ -134,16 +142,41 @@ fn soil_for(fill: SectionVolume, shrink: Shrink) -> Volume {
   (fill * 100).ceil_div(100 - shrink)
 }
 
-// Raising the road never adds to a portion's surplus.
-pub proof fn higher_has_less(portion: Portion, design: Design, low: RoadHeight, high: RoadHeight) {
-  require low <= high
-  claim portion.volumes(design, high).surplus() <= portion.volumes(design, low).surplus()
+// With a height's own walls, or with no limit, that's the surplus of its volumes.
+pub proof fn own_walls_give_surplus(
+  portion: Portion,
+  design: Design,
+  height: RoadHeight,
+  walls_height: RoadHeight,
+) {
+  require walls_height == height or design.longest_bank is none
+  claim portion.surplus_with(design, height, walls_height)
+    == portion.volumes(design, height).surplus()
 
-  lower_digs_more(portion.station, design, portion.depth(high), portion.depth(low))
-  (lower, higher) = (portion.section(design, low), portion.section(design, high))
+  own_walls_agree(portion.station, design, portion.depth(height), portion.depth(walls_height))
+}
+
+// Raising the road never adds to a portion's surplus, and nor does taking a lower road's walls.
+pub proof fn higher_has_less(
+  portion: Portion,
+  design: Design,
+  low: RoadHeight,
+  high: RoadHeight,
+  low_walls: RoadHeight,
+  high_walls: RoadHeight,
+) {
+  require low <= high and low_walls <= high_walls
+  claim portion.surplus_with(design, high, low_walls)
+    <= portion.surplus_with(design, low, high_walls)
+
+  (shallow, deep) = (portion.depth(high), portion.depth(low))
+  (shallow_walls, deep_walls) = (portion.depth(high_walls), portion.depth(low_walls))
+  lower_digs_more(portion.station, design, shallow, deep, shallow_walls, deep_walls)
+  lower = soil_and_fill(portion.station, design, deep, shallow_walls)
+  higher = soil_and_fill(portion.station, design, shallow, deep_walls)
   length = portion.to - portion.from
-  more_area_needs_more(higher.soil(), lower.soil(), length, design.shrink)
-  more_area_needs_more(lower.fill(), higher.fill(), length, design.shrink)
+  more_area_needs_more(higher.0, lower.0, length, design.shrink)
+  more_area_needs_more(lower.1, higher.1, length, design.shrink)
 }
 
 proof fn more_area_needs_more(
