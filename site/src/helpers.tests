@@ -71,6 +71,12 @@ pub fn long_road(count: Size) -> Road {
 // Its stations are 20 m apart. Its Grade is 8, with breaks to -2 at 60 m and to 6 at 100 m.
 pub fn road_b() -> Road { Example.ridge.road() }
 
+// The right bank at 100 m only just lands, a long way down the hill.
+pub fn road_g() -> Road {
+  road = Example.spur_and_gully.road()
+  Road { ..road, survey: road.survey.changing(Station { ..road.survey.stations[5], right: -67 }) }
+}
+
 pub type Break = (Distance, Grade)
 
 // Returns the road with these breaks in place of its own.

@@ -1,5 +1,5 @@
 import test_tabs { BrowserTab, css }
-import ./helpers { headline, open_road, totals, worked_road }
+import ./helpers { enter, headline, open_road, totals, worked_road }
 
 with test_tabs
 
@@ -19,6 +19,7 @@ const entries = [
   ("Steepest descent", "9.0"),
   ("Cut bank", "50.0"),
   ("Fill bank", "40.0"),
+  ("Longest bank", "1.5"),
   ("Shrinkage", "10"),
   ("Swell", "30"),
   ("Rock swell", "60"),
@@ -83,6 +84,9 @@ test "Undo still brings back a replaced road after the slider is moved 2 m by it
 test "a key that's held on the slider or in any field is one step, and so is the next" {
   set_time_limit(120s)
   tab = open_road(worked_road())
+
+  // From blank, this field would step to a whole 1.
+  enter(tab, "Longest bank", "1.1")
   for control in ["Raise or lower the road"] + entries.map(entry => entry.0) {
     tab.focus(control)
     hold_key(tab, "up", 0)

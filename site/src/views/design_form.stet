@@ -74,6 +74,18 @@ pub view DesignForm(design: Design) {
           on.change={change_design(it => it.fill_angle = value)}
         />
       </Field>
+      <Field label="Longest bank" unit="m" hint="a longer one gets a wall">
+        <input
+          type="number"
+          step="0.1"
+          placeholder="no limit"
+          min="1"
+          max="100"
+          aria-label="Longest bank"
+          value={design.longest_bank}
+          on.change={change_design(it => it.longest_bank = value)}
+        />
+      </Field>
       <Field label="Shrinkage" unit="%" hint="when compacted">
         <input
           type="number"

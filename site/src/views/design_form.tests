@@ -10,6 +10,7 @@ test "each of the design's fields changes its own part of the totals" {
     ("Grade", "-5", ["615.0 m³", "0.0 m³", "50.0 m³", "85", "0"]),
     ("Cut bank", "26.5", ["120.1 m³", "237.5 m³", "60.0 m³", "36", "2"]),
     ("Fill bank", "63.4", ["110.0 m³", "269.0 m³", "50.0 m³", "37", "0"]),
+    ("Longest bank", "1", ["60.0 m³", "237.5 m³", "40.0 m³", "33", "4"]),
     ("Shrinkage", "0", ["110.0 m³", "190.0 m³", "50.0 m³", "26", "1"]),
     ("Swell", "0", ["110.0 m³", "237.5 m³", "50.0 m³", "25", "1"]),
     ("Rock swell", "100", ["110.0 m³", "237.5 m³", "50.0 m³", "36", "1"]),
@@ -61,4 +62,20 @@ test "a limit on the grade is from 0 to 25, in tenths" {
 
   enter(tab, field, "0")
   expect tab.is_enabled("Undo")
+}
+
+test "a longest bank is blank, or from 1 to 100 in tenths" {
+  tab = open_road(worked_road())
+  before = totals(tab)
+  for text in ["0.9", "100.1", "1.55"] {
+    enter(tab, "Longest bank", text)
+    expect tab.is_disabled("Undo") and totals(tab) == before
+  }
+
+  enter(tab, "Longest bank", "100")
+  expect tab.is_enabled("Undo") and totals(tab) == before
+  enter(tab, "Longest bank", "1")
+  expect totals(tab) != before
+  enter(tab, "Longest bank", "")
+  expect totals(tab) == before
 }

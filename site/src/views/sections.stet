@@ -5,6 +5,7 @@ import ../drawing/outline { Half, left_half, right_half }
 import ../figures
 import ../rules/design { Design }
 import ../rules/plan { Plan, Site, long_reach }
+import ../rules/section { Bank }
 import ../rules/survey { Hundredths }
 
 const width = 300.0
@@ -69,8 +70,8 @@ view SectionCard(site: Site, road_height: Hundredths, design: Design, scale: F64
       <Area kind="fill" label="Fill" area={site.section.fill()}/>
     </p>
     <p class="road-height">"Road height {figures.height(road_height)} m"</p>
-    <Stake side="Left" half={left}/>
-    <Stake side="Right" half={right}/>
+    <Stake side="Left" half={left} bank={site.section.left.bank}/>
+    <Stake side="Right" half={right} bank={site.section.right.bank}/>
   </li>
 }
 
@@ -86,7 +87,7 @@ view Area(kind: Literal, label: Str, area: Int) {
   }
 }
 
-view Stake(side: Str, half: Half) {
+view Stake(side: Str, half: Half, bank: Bank) {
   stake = half.stake()
   (out, rise) = (figures.metres(stake.x), figures.metres(stake.y.abs()))
   place = if half.is_cut() {
@@ -98,6 +99,9 @@ view Stake(side: Str, half: Half) {
   if half.has_wall {
     <p class="stake needs-wall">
       <Icon name={icons.brick_wall}/>"{side}: needs a wall, {rise} m high"
+      if bank is :wall(some(reach)) {
+        ". The bank would have run {figures.length(reach)} m from the road's edge."
+      }
     </p>
   } else if half.reach == 0.0 {
     <p class="stake">"{side}: no bank"</p>

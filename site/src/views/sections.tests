@@ -1,5 +1,9 @@
 import test_tabs { BrowserTab, css }
-import ../helpers { area_within, corners, enter, headline, open_road, road_b, totals, worked_road }
+import ../helpers {
+  area_within, corners, enter, headline, held_at_100, open_road, road_b, road_g, totals,
+  worked_road,
+}
+import ../rules/design { Design }
 
 with test_tabs
 
@@ -95,4 +99,67 @@ test "each section gives its road height, which follows the breaks and the start
   heights = ["101.00", "102.60", "104.20", "105.80", "105.40", "105.00", "106.20", "107.40"]
   expect tab.texts(css(".road-height")) == heights.map(it => "Road height {it} m")
   expect tab.texts(css(".section h3 small"))[4] == "1.20 m fill at the centre"
+}
+
+test "a longest bank gives a wall that tells of its bank, in print too, and one Undo clears it" {
+  tab = open_road(road_g())
+  enter(tab, "Longest bank", "15")
+  tab.set_printing(each(false, true))
+  expect headline(tab)[..2] == ["Best balance", "412.04 m"]
+  expect totals(tab)[..3] == ["631.5 m³", "631.5 m³", "126.8 m³"] and totals(tab)[4] == "1"
+  expect tab.count(css(".long, .long-banks")) == 0
+  expect tab.texts(css(".section.walled h3"))[0].starts_with("Station 100 m")
+  expect tab.texts(css(".needs-wall"))
+    == ["Right: needs a wall, 3.25 m high. The bank would have run 649.40 m from the road's edge."]
+  tab.set_printing(false)
+  tab.click("Undo")
+  expect tab.value("Longest bank") == "" and tab.is_disabled("Undo")
+  expect headline(tab)[1] == "409.78 m" and totals(tab)[3..] == ["480", "0"]
+}
+
+test "each bank that's too long gets its own wall" {
+  tab = open_road(road_g())
+  enter(tab, "Road height (m)", "412.31")
+  enter(tab, "Longest bank", "5")
+  expect totals(tab)[..3] == ["511.1 m³", "513.1 m³", "79.4 m³"] and totals(tab)[4] == "3"
+  expect tab.texts(css(".section.walled h3")).map(it => Text(it.cut('m').0))
+    == ["Station 80 ", "Station 100 ", "Station 120 "]
+  expect tab.texts(css(".needs-wall")).map(it => it.starts_with("Right")) == [true, true, true]
+}
+
+fn open_flat_road() -> BrowserTab {
+  design = Design { width: 4, cut_angle: 45, fill_angle: 45 }
+  open_road(held_at_100([(0, 100, 0, 0), (20, 100, 0, 0)], design))
+}
+
+fn expect_four_walls(tab: BrowserTab, metres: Str) {
+  wall = "needs a wall, {metres} m high. The bank would have run {metres} m from the road's edge."
+  expect tab.texts(css(".stake")) == ["Left", "Right", "Left", "Right"].map(it => "{it}: {wall}")
+  expect tab.count(css(".section .wall")) == 4
+}
+
+test "a fill that runs exactly the limit stays a bank, and a centimetre higher it's walled" {
+  tab = open_flat_road()
+  enter(tab, "Longest bank", "2")
+  enter(tab, "Road height (m)", "102")
+  expect totals(tab) == ["0.0 m³", "282.4 m³", "0.0 m³", "46", "0"]
+  enter(tab, "Road height (m)", "102.01")
+  expect totals(tab) == ["0.0 m³", "189.2 m³", "0.0 m³", "30", "4"]
+  expect_four_walls(tab, "2.01")
+  expect drawn(tab, 1, "fill") == ["4.0", "4.0"]
+}
+
+test "a cut's wall leaves out the soil and the rock beyond it, and is drawn upright" {
+  tab = open_flat_road()
+  for station in [0, 20] { enter(tab, "Depth to unusable rock at {station} m", "1") }
+  enter(tab, "Road height (m)", "97")
+  enter(tab, "Longest bank", "3")
+  expect totals(tab) == ["180.0 m³", "0.0 m³", "240.0 m³", "68", "0"]
+  enter(tab, "Longest bank", "2.9")
+  expect totals(tab) == ["80.0 m³", "0.0 m³", "160.0 m³", "40", "4"]
+  expect_four_walls(tab, "3.00")
+  expect drawn(tab, 1, "soil") == ["2.0", "2.0"] and drawn(tab, 1, "rock") == ["4.0", "4.0"]
+  [foot, top] =
+    corners(tab, ".section:first-child g:first-child .wall") else panic("it has two ends")
+  expect foot.x == top.x and top.y < foot.y
 }

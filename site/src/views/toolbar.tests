@@ -1,5 +1,6 @@
 import json
 import test_tabs { BrowserTab, css, open_tab }
+import ../examples { Example }
 import ../helpers { enter, grade_fields, headline, open_road, road_b, totals, worked_road }
 
 with test_tabs
@@ -176,3 +177,34 @@ test "breaks and limits outlast a reload, and Save and Open" {
     expect it.texts(css(".grade-warning")) == warnings and warnings.size == 3
   }
 }
+
+test "a longest bank outlasts a reload, Save and Open, a paste and Fit grades" {
+  tab = open_road(road_b())
+  enter(tab, "Longest bank", "12.5")
+  tab.reload()
+  expect tab.value("Longest bank") == "12.5"
+  tab.click("Save")
+  other = open_tab("/", browser: "office")
+  choose_file(other, tab.downloads()[0].text())
+  expect other.value("Longest bank") == "12.5"
+  other.click("Paste")
+  other.type("A line for each station", "0 301 0 0\n20 303 0 0")
+  other.click("Replace the stations")
+  expect other.value("Ground at 20 m") == "303.00" and other.value("Longest bank") == "12.5"
+  other.click("Fit grades")
+  expect other.value("Grade") == "10.0" and other.value("Longest bank") == "12.5"
+}
+
+test "an older file has no longest bank, and its wall that never lands gives no run under one" {
+  tab = open_road(worked_road())
+  enter(tab, "Longest bank", "1")
+  choose_file(tab, file_without_breaks)
+  expect tab.value("Longest bank") == ""
+  expect headline(tab)[1] == "412.04 m" and totals(tab)[3] == "122"
+  before = headline(tab) + totals(tab)
+  enter(tab, "Longest bank", "100")
+  expect headline(tab) + totals(tab) == before
+  expect tab.texts(css(".needs-wall")) == ["Right: needs a wall, 3.36 m high"]
+}
+
+expect Example.all.all(example => example.road().design.longest_bank is none)

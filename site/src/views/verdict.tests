@@ -174,3 +174,17 @@ test "every leg and break of the longest road can have a warning, and one fit cl
   tab.click("Fit grades")
   expect tab.count(css(".grade-warning")) == 0 and tab.count(css(".break")) == 199
 }
+
+test "a limit turns a long bank into a wall, and leaves the warning beside it as it was" {
+  road = held_at_100([(0, 98, 0, 0), (20, 103, 60, -100), (60, 97, 30, -60)], Design { grade: 10 })
+  tab = open_road(Road { ..with_breaks(road, [(20, -5)]), held_height: 98 })
+  warning = "A wall is needed on the right, from 29.7 to 52.5 m. Survey a station there."
+  enter(tab, "Longest bank", "31.4")
+  expect totals(tab)[1] == "991.3 m³" and totals(tab)[4] == "0" and warnings(tab) == [warning]
+  expect tab.has_text(css(".long-banks"), "runs 31.33 m out")
+  enter(tab, "Longest bank", "31.3")
+  expect totals(tab)[1] == "125.1 m³" and totals(tab)[4] == "1" and warnings(tab) == [warning]
+  expect tab.count(css(".long, .long-banks")) == 0
+  expect tab.texts(css(".section:nth-child(3) .needs-wall"))
+    == ["Right: needs a wall, 2.35 m high. The bank would have run 31.33 m from the road's edge."]
+}
