@@ -1,7 +1,7 @@
-import ../helpers { road_b, steep_road }
+import ../helpers { held_at_100, road_b, steep_road }
 import ../rules/design { Design }
 import ../rules/plan { Hand, plan_at }
-import ../rules/survey { Station, Survey }
+import ../rules/survey { Ground, Station, Survey }
 import ../rules/volumes { RoadHeight }
 
 test "any road can be sketched" (stations: [Station; 3], design: Design, height: RoadHeight) {
@@ -11,7 +11,7 @@ test "any road can be sketched" (stations: [Station; 3], design: Design, height:
 }
 
 test "a wall is sketched only if it's counted or warned of" (seed: u32, hand: Hand) {
-  // The other side is level, so every wall is on this one.
+  // The other side is level, and its banks are within the limit, so every wall is on this one.
   road = steep_road(seed, each(2, 8, 100))
   survey = Survey.of(road.survey.stations.map(it => if hand == :left {
     Station { ..it, right: 0 }
@@ -19,7 +19,7 @@ test "a wall is sketched only if it's counted or warned of" (seed: u32, hand: Ha
     Station { ..it, left: 0 }
   }))
 
-  plan = plan_at(survey, road.design, 100)
+  plan = plan_at(survey, Design { ..road.design, longest_bank: each(none, 4.5) }, 100)
   picture = sketch_of(plan, 800.0, 336.0)
 
   // A wall is upright, so its corners are as far across the picture as the road's edge is.
@@ -39,6 +39,19 @@ test "a wall is sketched only if it's counted or warned of" (seed: u32, hand: Ha
     )
     expect is_counted or plan.warnings.any(it => F64(it.stretch.from) < middle < F64(it.stretch.to))
   }
+}
+
+test "a limit's wall is sketched halfway to each neighbour, in a cut or a fill" {
+  (near, far) = each((Ground(101), Ground(103)), (Ground(99), Ground(97)))
+  design = Design { cut_angle: 45, fill_angle: 45, longest_bank: 2 }
+  survey = held_at_100([(0, near, 0, 0), (40, far, 0, 0), (80, near, 0, 0)]).survey
+  plan = plan_at(survey, design, 100)
+  slices = filled_in(plan, surveyed_slices(plan), Banks { cut: 1.0, fill: 1.0 })
+  for slice in slices {
+    expect (slice.far.has_wall and slice.near.has_wall) == (0.25 <= slice.share < 0.75)
+  }
+
+  expect sketch_of(plan, 800.0, 336.0).faces.count(it => it.surface == :wall) == 2 * 39
 }
 
 test "the sketched road rises and falls with its legs, and runs straight between stations" {

@@ -99,6 +99,7 @@ fn half_between(from: Half, to: Half, part: F64, banks: Banks, has_warning: Bool
 
 // How far a bank runs for each metre between the road's edge and the ground. It's 0 at a wall.
 fn spread_of(half: Half, is_cut: Bool, banks: Banks) -> F64 {
+  if half.has_wall and half.is_cut() == is_cut { return 0.0 }
   closing = if is_cut { banks.cut - half.slope } else { banks.fill + half.slope }
   if closing > 0.0001 { 1.0 / closing } else { 0.0 }
 }

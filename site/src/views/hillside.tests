@@ -1,7 +1,7 @@
 import test_tabs { BrowserTab, css, wait }
 import ../examples { Example }
 import ../helpers {
-  corners, enter, expect_clear_labels, held_at_100, open_road, totals, worked_road,
+  corners, enter, expect_clear_labels, held_at_100, open_road, road_g, totals, worked_road,
 }
 import ../rules/survey { Tenths }
 
@@ -35,6 +35,14 @@ test "a wall and rock are sketched only where there are some" {
   enter(tab, "Right slope at 60 m", "-50")
   enter(tab, "Depth to unusable rock at 0 m", "")
   expect not shows(tab, "wall") and not shows(tab, "rock")
+}
+
+test "a wall that the limit gives is sketched, and goes when the limit does" {
+  tab = open_road(road_g())
+  enter(tab, "Longest bank", "15")
+  expect shows(tab, "wall")
+  enter(tab, "Longest bank", "")
+  expect not shows(tab, "wall")
 }
 
 test "a road is seen from its downhill side" {
