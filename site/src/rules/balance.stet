@@ -15,18 +15,6 @@ pub fn surplus_at(portions: [Portion], design: Design, height: RoadHeight) -> In
   portions.sum(portion => portion.volumes(design, height).surplus())
 }
 
-// The surplus at `height`, if the limit gave the walls that it gives at `walls_height`.
-fn surplus_with(
-  portions: [Portion],
-  design: Design,
-  height: RoadHeight,
-  walls_height: RoadHeight,
-) -> Int {
-  require portions.size <= max_stations
-
-  portions.sum(portion => portion.surplus_with(design, height, walls_height))
-}
-
 // Of several heights that balance exactly, this gives the highest, which digs the least rock.
 pub fn balanced_height(portions: [Portion], design: Design) -> RoadHeight {
   require portions.size <= max_stations
@@ -62,8 +50,10 @@ pub fn balanced_height(portions: [Portion], design: Design) -> RoadHeight {
 
   // The limit's walls make the surplus jump, so it may come nearer to zero somewhere else.
   loop {
+    decreases surplus_at(portions, design, best).abs()
+
     miss = surplus_at(portions, design, best).abs()
-    best = highest_within(portions, design, 1 - miss, miss - 1, -1100, 5600) else return best
+    best = highest_within(portions, design, 1 - miss, miss - 1, 5600) else return best
   }
 }
 
@@ -91,7 +81,7 @@ fn highest_with_enough(portions: [Portion], design: Design) -> RoadHeight {
   }
 
   if design.longest_bank is not none {
-    return highest_within(portions, design, 0, max_total, -1100, 5599.99) else -1100
+    return highest_within(portions, design, 0, max_total, 5599.99) else -1100
   }
 
   var low: RoadHeight = -1100, high: RoadHeight = 5600
@@ -114,34 +104,91 @@ fn highest_with_enough(portions: [Portion], design: Design) -> RoadHeight {
   low
 }
 
-// Returns the highest height from `low` to `high` that has a surplus from `least` to `most`.
+// Returns the highest height, up to `ceiling`, that has a surplus from `least` to `most`.
 fn highest_within(
   portions: [Portion],
   design: Design,
   least: Total,
   most: Total,
-  low: RoadHeight,
-  high: RoadHeight,
+  ceiling: RoadHeight,
 ) -> RoadHeight? {
-  require portions.size <= max_stations and low <= high
+  require portions.size <= max_stations
   claim if result is some(found) {
-    low <= found <= high and least <= surplus_at(portions, design, found) <= most
+    found <= ceiling and least <= surplus_at(portions, design, found) <= most
   }
 
   claim every other: RoadHeight {
-    if low <= other <= high and least <= surplus_at(portions, design, other) <= most {
+    if other <= ceiling and least <= surplus_at(portions, design, other) <= most {
       result is some(found) and other <= found
     }
   }
 
-  // Each end, with the other's walls, bounds every surplus between them. That rules out most
-  // ranges.
-  if surplus_with(portions, design, low, high) < least { return none }
-  if surplus_with(portions, design, high, low) > most { return none }
-  if low == high { return low }
-  middle = Hundredths.units(low.units + (high - low).units / 2)
-  highest_within(portions, design, least, most, middle + 0.01, high)
-    else highest_within(portions, design, least, most, low, middle)
+  // It works downward, ruling out `span` centimetres at a time, and more or fewer as it's able to.
+  var high = ceiling, span: Size = (ceiling + 1100).units
+  loop {
+    invariant high <= ceiling and every other: RoadHeight {
+      not (high < other <= ceiling and least <= surplus_at(portions, design, other) <= most)
+    }
+
+    decreases (high.units + 110_000, span)
+
+    low: RoadHeight = Hundredths.units(max(high.units - span, -110_000))
+    if surplus_bound(portions, design, low, high) < least
+        or surplus_bound(portions, design, high, low) > most {
+      if low == -1100 { return none }
+      (high, span) = (low - 0.01, 2 * (high - low).units + 1)
+    } else if low == high {
+      return high
+    } else {
+      span = (high - low).units / 2
+    }
+  }
+}
+
+// The surplus at one end of a range of heights, with the walls that the limit gives at the other.
+fn surplus_bound(
+  portions: [Portion],
+  design: Design,
+  end: RoadHeight,
+  other_end: RoadHeight,
+) -> Int {
+  require portions.size <= max_stations
+
+  // From the low end it's the most that any height in the range leaves, and from the high end the
+  // least.
+  claim every height: RoadHeight {
+    (if end <= height <= other_end { surplus_at(portions, design, height) <= result })
+      and (if other_end <= height <= end { surplus_at(portions, design, height) >= result })
+  }
+
+  bound = portions.sum(portion => portion.surplus_with(design, end, other_end))
+  prove every height: RoadHeight {
+    if end <= height <= other_end { surplus_at(portions, design, height) <= bound }
+  } by {
+    if end <= height <= other_end {
+      prove every portion in portions {
+        portion.volumes(design, height).surplus() <= portion.surplus_with(design, end, other_end)
+      } by {
+        own_walls_give_surplus(portion, design, height, height)
+        higher_has_less(portion, design, end, height, height, other_end)
+      }
+    }
+  }
+
+  prove every height: RoadHeight {
+    if other_end <= height <= end { surplus_at(portions, design, height) >= bound }
+  } by {
+    if other_end <= height <= end {
+      prove every portion in portions {
+        portion.volumes(design, height).surplus() >= portion.surplus_with(design, end, other_end)
+      } by {
+        own_walls_give_surplus(portion, design, height, height)
+        higher_has_less(portion, design, height, end, other_end, height)
+      }
+    }
+  }
+
+  bound
 }
 
 // Without a limit the surplus only falls as the road rises, which is why halving the range finds

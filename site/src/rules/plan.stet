@@ -115,6 +115,11 @@ pub fn plan_at(survey: Survey, design: Design, height: RoadHeight) -> Plan {
   // Each station's walls, stakes, areas and volumes follow from its own entries, at this height.
   claim every at, site in result.sites { site.is_true(survey, at, design, height) }
 
+  claim every site in result.sites {
+    site.section.left.keeps_to_limit(site.portion.station.left, design)
+      and site.section.right.keeps_to_limit(site.portion.station.right, design)
+  }
+
   // Every wall between stations is warned of, unless it's a station's own, and nothing else is.
   claim are_true_warnings(result.warnings, result.sites, design)
   claim every site in result.sites { site.edges_agree(design) }

@@ -48,6 +48,7 @@ spec fn Side.has_true_bank(self, centre: Int, slope: Int, design: Design) -> Boo
   @edge_depth == edge
     and @has_wall() == textbook.has_wall(centre, slope, design)
     and (@bank == :wall(none)) == textbook.needs_wall(centre, slope, design)
+    and @keeps_to_limit(slope, design)
     and (not @has_wall() or @bank_areas == Areas {})
     and match @bank {
       :wall(none) => true
@@ -55,6 +56,19 @@ spec fn Side.has_true_bank(self, centre: Int, slope: Int, design: Design) -> Boo
       :slope(reach) | :wall(some(reach)) => textbook.has_landed(reach + 1, edge, slope, design)
         and not textbook.has_landed(reach - 1, edge, slope, design)
     }
+}
+
+// No bank runs further than the limit, and none that lands within it is given a wall. With no
+// limit, the only walls are those whose banks would never land.
+pub spec fn Side.keeps_to_limit(self, slope: Int, design: Design) -> Bool {
+  longest = design.longest_bank else return @bank is not :wall(some(_))
+  limit = longest.units * 100
+  match @bank {
+    :flush => true
+    :slope(reach) => reach <= limit and textbook.has_landed(limit + 1, @edge_depth, slope, design)
+    :wall(reach) => (reach is none or reach is some(run) and run > limit)
+      and not textbook.has_landed(limit, @edge_depth, slope, design)
+  }
 }
 
 // The soil is what's left of the cut without its rock, to within the rounding of four parts.
@@ -285,12 +299,17 @@ pub proof fn soil_fits_its_layer(station: Station, design: Design, depth: Centre
   claim if station.rock is some(cover) { section.soil() * 1000 <= cover.units * 10 * span + 2000 }
 
   if soil_thickness(station) is some(soil) {
-    layer.fits_its_width(shapes(station.left, design).0, depth, soil, section.left.run())
-    layer.fits_its_width(shapes(station.right, design).0, depth, soil, section.right.run())
+    layer.fits_its_width(shapes(station.left, design).0, depth, soil, section.left.full_run())
+    layer.fits_its_width(shapes(station.right, design).0, depth, soil, section.right.full_run())
   }
 }
 
 // How far a bank runs beyond the road's edge, rounded up.
 spec fn Side.run(self) -> Int {
   if @bank is :slope(reach) { reach + 1 } else { 0 }
+}
+
+// The same, if the limit hadn't stopped it.
+spec fn Side.full_run(self) -> Int {
+  if @bank is :wall(some(reach)) { reach + 1 } else { @run() }
 }

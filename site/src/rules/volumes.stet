@@ -4,7 +4,9 @@ must only panic explicitly
 
 import ./design { Design, Shrink }
 import ./grades { Level, levels_of }
-import ./section { CentreDepth, Section, areas_are_true, lower_digs_more, own_walls_agree, section_at, soil_and_fill }
+import ./section {
+  CentreDepth, Section, areas_are_true, lower_digs_more, own_walls_agree, section_at, soil_and_fill,
+}
 import ./survey { Hundredths, Station, Survey, max_stations }
 import ./textbook
 
@@ -119,7 +121,12 @@ pub fn Portion.volumes(self, design: Design, height: RoadHeight) -> Volumes {
 }
 
 // The surplus at `height`, if the limit gave the walls that it gives at `walls_height`.
-pub fn Portion.surplus_with(self, design: Design, height: RoadHeight, walls_height: RoadHeight) -> Int {
+pub fn Portion.surplus_with(
+  self,
+  design: Design,
+  height: RoadHeight,
+  walls_height: RoadHeight,
+) -> Int {
   claim result.abs() <= max_volume
 
   (soil, fill) = soil_and_fill(@station, design, @depth(height), @depth(walls_height))
