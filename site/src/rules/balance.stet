@@ -38,11 +38,7 @@ pub fn balanced_height(portions: [Portion], design: Design) -> RoadHeight {
         surplus_at(portions, design, other) <= short
       }
     } by {
-      if other <= low {
-        surplus_falls(portions, design, other, low)
-      } else {
-        surplus_falls(portions, design, high, other)
-      }
+      if other <= low { surplus_falls(portions, design, other, low) }
     }
 
     return best
@@ -86,6 +82,7 @@ fn highest_with_enough(portions: [Portion], design: Design) -> RoadHeight {
 
   var low: RoadHeight = -1100, high: RoadHeight = 5600
   while high - low > 0.01 {
+    // The balance stays between the two.
     invariant low == -1100 or surplus_at(portions, design, low) >= 0
     invariant high == 5600 or surplus_at(portions, design, high) < 0
 

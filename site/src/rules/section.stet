@@ -216,12 +216,6 @@ proof fn half_is_true(slope: SideSlope, design: Design, centre: CentreDepth, cov
 
   matches_textbook(cut, centre - cover)
   matches_textbook(fill, -centre)
-  lands_if_closing(
-    centre,
-    slope,
-    design,
-    if centre + cut.rise > 0 { cut.closing } else { fill.closing },
-  )
 }
 
 // Between two walls, the section is the bed alone, and the banks' angles make no difference to it.
