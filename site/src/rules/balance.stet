@@ -44,13 +44,24 @@ pub fn balanced_height(portions: [Portion], design: Design) -> RoadHeight {
     return best
   }
 
-  // The limit's walls make the surplus jump, so it may come nearer to zero somewhere else.
-  loop {
-    decreases surplus_at(portions, design, best).abs()
+  // The limit's walls make the surplus jump, so it may come nearer to zero somewhere else. This
+  // halves the range of what the least miss could be.
+  var floor = 0, miss = surplus_at(portions, design, best).abs()
+  while floor < miss {
+    invariant floor >= 0 and miss == surplus_at(portions, design, best).abs()
+    invariant is_sunk_no_further(portions, design, best)
+    invariant every other: RoadHeight { surplus_at(portions, design, other).abs() >= floor }
+    decreases miss - floor
 
-    miss = surplus_at(portions, design, best).abs()
-    best = highest_within(portions, design, 1 - miss, miss - 1, 5600) else return best
+    allowed = floor + (miss - floor) / 2
+    if highest_within(portions, design, -allowed, allowed, 5600) is some(nearer) {
+      (best, miss) = (nearer, surplus_at(portions, design, nearer).abs())
+    } else {
+      floor = allowed + 1
+    }
   }
+
+  best
 }
 
 // The road is sunk no further than it has to be, since any higher one would be short of soil. With

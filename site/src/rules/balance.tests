@@ -83,3 +83,18 @@ test "with a limit, no centimetre within 10 m of the ground balances better" (se
     expect miss <= surplus_at(portions, design, Hundredths.units(centimetres)).abs()
   }
 }
+
+test "a distant balance is found, though each of hundreds of steps toward it is barely better" {
+  // Near 195 m, each centimetre changes the surplus by 200 m³. Once the cuts are walled, their skin
+  // of soil falls short of a deep, narrow hollow, which needs only 1 m³ less for each metre down.
+  rocky = List.filled_by(199, at => {
+    distance = Tenths.units(1 + at * 101)
+    if at % 2 == 0 { level(distance, 200, rock: 0.01) } else { level(distance, 195, rock: 0) }
+  })
+
+  design = Design { width: 20, cut_angle: 10, fill_angle: 85, shrink: 0, longest_bank: 40 }
+  portions = portions_of(Survey.of([level(0, -90)] + rocky), design)
+  best = balanced_height(portions, design)
+  expect highest_with_enough(portions, design) == 195
+  expect best < 120 and surplus_at(portions, design, best) == 0
+}
