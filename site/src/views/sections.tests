@@ -1,9 +1,10 @@
 import test_tabs { BrowserTab, css }
 import ../helpers {
-  area_within, corners, enter, headline, held_at_100, open_road, road_b, road_g, totals,
+  Reading, area_within, corners, enter, headline, held_at_100, open_road, road_b, road_g, totals,
   worked_road,
 }
 import ../rules/design { Design }
+import ../rules/survey { Distance, Ground }
 
 with test_tabs
 
@@ -162,4 +163,19 @@ test "a cut's wall leaves out the soil and the rock beyond it, and is drawn upri
   [foot, top] =
     corners(tab, ".section:first-child g:first-child .wall") else panic("it has two ends")
   expect foot.x == top.x and top.y < foot.y
+}
+
+test "the longest road can have a limit's wall at every edge, and still balances" {
+  set_time_limit(120s)
+  design = Design { width: 4, cut_angle: 45, fill_angle: 45, shrink: 0 }
+  readings: List<Reading> =
+    List.filled_by(200, at => (Distance(at * 10), Ground(97 + at % 2 * 8), 0, 0))
+  tab = open_road(held_at_100(readings, design))
+  tab.click("Balance")
+  enter(tab, "Longest bank", "1")
+
+  // Each kind of station stands for 995 m, and its bed is 4 m from the ground.
+  expect headline(tab)[..2] == ["Best balance", "101.00 m"]
+  expect totals(tab)[..2] == ["15,920.0 m³", "15,920.0 m³"] and totals(tab)[4] == "400"
+  expect tab.count(css(".section .wall")) == 400
 }
