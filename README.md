@@ -7,6 +7,10 @@ server, written in Stet, whose pages are experimental. It has only been tried in
     stet run --watch    # serves it at http://127.0.0.1:8080, and needs Node 22.15 or later
     stet release        # writes the site to site/dist
 
+**An open question.** With a Longest bank, a road may nearly balance at several heights. The page
+takes the best, as the brief asks, even if a higher road would have enough soil and balance almost as
+well. Would she rather have the highest, which digs less?
+
 ## Using it
 
 1. Enter the stations, or paste them from a spreadsheet. Each has a distance along the road, the
@@ -71,9 +75,9 @@ decimal commas need tabs or semicolons between the cells.
 - **The limit applies only at stations.** Warnings of walls between stations are only for banks that
   would never land. At a given height, the limit adds none and removes none.
 - **With a limit, a road may nearly balance at several heights,** since a bank's earth goes all at
-  once when it becomes a wall. The page takes the one that leaves the least soil over or short. Of
-  equals it takes the higher, except that a tie around the highest balance is settled as it is without
-  a limit. So a small change to an entry can move the balance a long way.
+  once when it becomes a wall. The page takes the one that leaves the least soil over or short, so a
+  small change to an entry can move the balance a long way. A tie goes to the highest road that has
+  enough soil, then to the centimetre above that, and otherwise to the highest of those that tie.
 - **A wall between stations gets a warning.** The ground's height and each side's slope are taken to
   change evenly from one station to the next. A stretch that needs a wall and takes in a station is
   that station's wall. Each other one is listed under the totals, with its side and its ends to the
@@ -124,16 +128,20 @@ steepness.stet, fitting.stet and stretches.stet.
   in, so a plan never does both.
 - **Truckloads are whole and sufficient.** Each haul's loads hold its volume at its own material's
   swell, and one fewer wouldn't.
-- **A station's bank is flagged as a wall just when it would never meet the ground,** going by that
-  side's own slope and the road's height. No area or volume is counted beyond a wall. Any other
-  bank's reach is right to a millimetre, for the rounded slope and heights.
+- **A station's bank is flagged as a wall just when it would never meet the ground, or would run
+  further than the limit,** going by that side's own slope and the road's height. So no bank at a
+  station runs further than the limit, in whole millimetres, and none that lands within it gets a
+  wall. No area or volume is counted beyond a wall, of soil, rock or fill. A wall has a run just when
+  its bank would land. Every run is right to a millimetre, for the rounded slope and heights.
 - **A wall between stations is never missed.** Any place between two stations where a bank would
   never land is in a wall that runs to a station and is counted there, or else has a warning for its
-  side. Each warning is of a real wall that takes in no station, and its ends are right to 5 cm.
-  That goes by the rounded slopes, and the stations' rounded heights.
+  side. Each warning is of a stretch that takes in no station, where a bank would never land, and its
+  ends are right to 5 cm. That goes by the rounded slopes, and the stations' rounded heights, and not
+  by the limit.
 - **No height balances better than the one that's found,** of all the centimetres from −1,100 to
-  5,600 m. The road isn't sunk further than it has to be: every height between it and 5,600 m would
-  leave the embankments short.
+  5,600 m, with a limit or without. The road isn't sunk further than it has to be: with no limit,
+  every height between it and 5,600 m would leave the embankments short. With a limit a higher road
+  may have enough soil, but only if it and all above it balance worse.
 - **No steep leg or sharp break is missed.** The legs cover the road, from break to break. A leg has a
   warning just when it's over its limit, and every change of over 10 points has its crest or sag.
 - **Fit grades never leaves a leg steeper than its limit, and fitting again changes nothing.** It
@@ -162,6 +170,10 @@ These are only tested.
   nearer to the ground.
 - That the grade warnings are in order, and that no gentler break gets one.
 - What becomes of the breaks and a held height as stations are moved, added, removed or pasted.
+- That a limit changes nothing but the banks that are too long. Generated roads are compared with and
+  without one, side by side and warning by warning.
+- That a blank limit gives the answers that the page gave before it had one. The claims then say what
+  they said before, and the earlier tests expect the same figures.
 - The count of long banks, and that rock's swell changes nothing but the loads of rock.
 - That a stored road that can't be read is offered unchanged until it's dismissed. That's tried with
   several kinds of damage, reloads, two tabs and a full storage.
