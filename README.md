@@ -111,14 +111,19 @@ These are proved of the plan that the page works out, for every road that it acc
 height. The claims are on `plan_at` and `best_height`, on what they call, and in grades.stet,
 steepness.stet, fitting.stet and stretches.stet.
 
+The rules on areas, banks and walls go by rounded figures: heights to the millimetre, and a bank's
+slope to 0.1%. That matters where a bank is nearly parallel to the ground. On ground that falls at
+67%, a 34° bank that's given as 97 m would really run 108 m, yet gets no wall from a Longest bank of
+100. On ground that falls at 70%, a 35° bank gets a wall, though it would land some kilometres out.
+
 - **There's always an answer.** Any 2 to 200 stations at different distances make a survey. Finding
   its balance and its plan always ends, and never overflows or panics.
 - **The road has no step.** At every station, its section is worked out within a millimetre of the
   starting height plus the rise of each grade before it, however many breaks there are. The height
   that's listed is the nearest centimetre to that sum.
 - **Areas and volumes are the textbook's.** They're the trapeziums and triangles that follow from the
-  station's own entries and the road's height, times the length halfway to each neighbour. Heights
-  are taken to the millimetre, and the soil's area may be off by 0.004 m² of rounding.
+  station's own entries and the road's height, times the length halfway to each neighbour. The
+  soil's area may be off by 0.004 m² of rounding.
 - **Rock marked unusable never counts as fill.** A station's soil is its cut less all of its rock,
   however deep that lies, to within that rounding. It's no more than the layer of soil between its
   stakes, and bare rock yields none at all. The hauls take all of the rock to the tip, and take from
@@ -128,34 +133,35 @@ steepness.stet, fitting.stet and stretches.stet.
   in, so a plan never does both.
 - **Truckloads are whole and sufficient.** Each haul's loads hold its volume at its own material's
   swell, and one fewer wouldn't.
-- **A station's bank is flagged as a wall just when it would never meet the ground, or would run
-  further than the limit,** going by that side's own slope and the road's height. So no bank at a
-  station runs further than the limit, in whole millimetres, and none that lands within it gets a
-  wall. No area or volume is counted beyond a wall, of soil, rock or fill. A wall has a run just when
-  its bank would land. Every run is right to a millimetre, for the rounded slope and heights.
-- **A wall between stations is never missed.** Any place between two stations where a bank would
-  never land is in a wall that runs to a station and is counted there, or else has a warning for its
-  side. Each warning is of a stretch that takes in no station, where a bank would never land, and its
-  ends are right to 5 cm. That goes by the rounded slopes, and the stations' rounded heights, and not
-  by the limit.
+- **A bank at a station gets a wall just when it would never meet the ground, or would run further
+  than the Longest bank.** So no bank there runs past that limit, and none that lands within it gets
+  a wall. Each run is right to a millimetre, including how far a walled bank would have run. One that
+  would never land is given no run.
+- **Nothing is counted beyond a wall,** of soil, rock or fill.
+- **A wall between stations is never missed.** Wherever a bank would never land, there's a warning
+  for that side, unless the stretch reaches a station and is counted as that station's wall. No other
+  stretch gets a warning, so a bank that's only too long gets none. A warning's ends are right to 5 cm.
 - **No height balances better than the one that's found,** of all the centimetres from −1,100 to
-  5,600 m, with a limit or without. The road isn't sunk further than it has to be: with no limit,
-  every height between it and 5,600 m would leave the embankments short. With a limit a higher road
-  may have enough soil, but only if it and all above it balance worse.
+  5,600 m, with a Longest bank or without. Better means only less soil over or short. Rock, loads and
+  walls aren't weighed.
+- **With no Longest bank, the road isn't sunk further than it has to be.** Every height between it and
+  5,600 m would leave the embankments short. With one, a higher road may have enough soil and far less
+  to dig, and is passed over because it balances worse, however slightly.
 - **No steep leg or sharp break is missed.** The legs cover the road, from break to break. A leg has a
-  warning just when it's over its limit, and every change of over 10 points has its crest or sag.
+  warning just when it's over its limit, and every change of over 10 points from one leg to the next
+  has its crest or sag.
 - **Fit grades never leaves a leg steeper than its limit, and fitting again changes nothing.** It
   changes only grades, so it moves no break and keeps a held height.
 
 The proofs stop at three places.
 
 - They take a bank's slope as given. Turning an angle into a slope is tested, at every angle that
-  can be entered. Its rounding matters where a bank is nearly parallel to the ground: 35° is taken as
-  70%, so it's a wall on ground that falls at 70%, though it would land some kilometres out.
+  can be entered.
 - They take the formulas in textbook.stet as right. The areas are also tested against a sum of thin
   strips on generated sections, and the volumes against examples worked by hand.
-- They end at the plan, and at the rows of the haul list, which keep each haul's volume and loads and
-  send rock only to the tip. Nothing is proved of what the page writes or draws from those.
+- They end at the plan. Each row of the haul list is proved to keep its haul's volume and loads, and
+  to send rock only to the tip. The rest of what's shown is only tested, including a row's stations
+  and distance, the totals of volumes, loads and walls, the stakes and the walls' heights.
 
 These are only tested.
 
