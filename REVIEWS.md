@@ -1,5 +1,62 @@
 # Reviews
 
+## 2027-01-09, of 70005a8
+
+A second look at the same code, in Chromium, where the review below didn't go. These were sound:
+
+- On 200 generated roads, the CSV's hauls added up to each station's quantities, and moved the soil
+  the least distance that a separate search found. The stakes, the walls' heights and the areas that
+  the sections draw agreed with the entries and the figures.
+- Over 572 random edits, Undo and Redo retraced every step, and a reload showed the same page.
+- A PDF of 200 stations had all its hauls and sections, upright and sideways. The example also
+  printed well from dark mode and from a phone.
+- A tab that was frozen, or brought back by Back, took up another tab's work. A full storage gave a
+  warning. Ctrl+Z in the Paste dialog left the road alone. Dragging the profile by touch worked.
+
+I found no fault in a proved rule, and two more bugs in editing. Both take an uncommon step. The two
+in the review below are still open.
+
+### Bugs
+
+**1. An interrupted touch on the slider shows a held height that Save leaves out.**
+
+- Input: open "A spur and a gully" on a touch screen 390 pixels wide, and slide the height's thumb
+  40 pixels to the right. Have the touch cancelled, as when the phone takes it over. I used Chromium's
+  touch emulation, and sent `touchCancel` by `Input.dispatchTouchEvent`. Then tap Save.
+- Right answer: the file has the road that the page shows. Either the slide is dropped, as a cancelled
+  drag on the profile is, or its height is kept.
+- What it did: the page went on saying "Held 1.13 m above the balance", at 413.17 m and 267 loads,
+  even after Save. But the file had no held height, so it's the road at 412.04 m and 122 loads. Undo
+  was greyed out. A reload, or a change to Truck, also dropped the road to 412.04 m.
+
+**2. A held arrow key can make a change that Undo doesn't count.**
+
+- Input: in "A spur and a gully", enter a Truck of 12. Select the 15 in Shrinkage and type 14. Without
+  entering it, hold the Up arrow until it reads 24. Press Undo once.
+- Right answer: Shrinkage 15, Truck 12 and 83 loads, since README.md counts a held key as one change.
+  Typing 13 in place of 14 gives that answer.
+- What it did: Shrinkage went back to 15, and Truck to 8 as well, for 122 loads. Neither Undo nor Redo
+  reaches the road in between. With no earlier change, Undo stays greyed out, and the 24 can't be
+  undone at all. It happens when the key's first step lands on the old value, as also with 4.4 typed
+  over a Width of 4.5.
+
+### For the owner to decide
+
+README.md names each of these gaps, so they aren't counted as bugs. A station is (distance, ground,
+left, right), and the design is that of "A blank road".
+
+1. **A kerb at a station can stand for a high wall beside it.** Take (0, 101.9, 30, -90) and
+   (40, 96, 30, -55), held at 99.90 m. The only wall that the page gives is 0.03 m high, and the totals
+   say "none between stations". Yet the same ground, entered as a station (24, 98.36, 30, -69), needs
+   a wall 3.09 m high. At 99.87 m the page does warn of a wall from 0.0 to 25.7 m. Should a station's
+   wall say how far it runs?
+2. **A second tab replaces the first tab's road, and empties its Undo.** Edit a road, open the page in
+   another tab, start from an example there, and close that tab. The first tab now shows the example,
+   with no message, and the road is gone unless she saved a file. Should it be offered back?
+3. **A paste ignores headings that contradict it.** With the headings Distance, Ground, Left, Right
+   and Grade, a fifth column of 2s is taken as rock at 2 m, and no grade changes. Showing what was
+   read, as the review below asks, would cover this too.
+
 ## 2027-01-09, of e4dc087
 
 I drove the built page in Chromium, with real key and mouse events. On 300 generated roads, with and
