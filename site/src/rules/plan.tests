@@ -1,4 +1,5 @@
 import random
+import ../examples { Example }
 import ../helpers { held_at_100, road_b, steep_road, with_breaks }
 import ./design { BankLimit, Swell }
 import ./hauls { Route }
@@ -244,6 +245,10 @@ test "the warnings are the walls that a walk along the road finds, in order" (se
 
 fn balanced(road: Road) -> Plan {
   plan_at(road.survey, road.design, best_height(road.survey, road.design))
+}
+
+test "no example has a warning of a wall" {
+  for example in Example.all { expect balanced(example.road()).warnings.is_empty() }
 }
 
 test "breaks let a road follow its ridge, and one at the last station changes nothing" {

@@ -7,6 +7,7 @@ import ../helpers {
 import ../rules/design { Design }
 import ../rules/road { Road }
 import ../rules/survey { Distance, Station, Survey }
+import ../rules/volumes { RoadHeight }
 
 with test_tabs
 
@@ -54,6 +55,50 @@ test "a stretch that takes in a station is that station's wall, and isn't warned
   readings: List<Reading> = each(road_a + [(20, 101, 45, -80)], [road_a[0], (40, 99, 30, -100)])
   tab = open_road(held_at_100(readings))
   expect totals(tab)[4] == "1" and warnings(tab).is_empty()
+}
+
+// At 99.90 m its right edge is 0.03 m above ground that's too steep to fill. The ground falls away
+// from the road for 25.7 m before it eases.
+const kerb_road: List<Reading> = [(0, 101.9, 30, -90), (40, 96, 30, -55)]
+
+fn open_held(readings: [Reading], height: RoadHeight, design: Design = Design {}) -> BrowserTab {
+  open_road(Road { ..held_at_100(readings, design), held_height: height })
+}
+
+test "a station's low wall that grows high beside it is warned of, and changes no figure" {
+  tab = open_held(kerb_road, 99.9)
+  warning =
+    "A wall is needed on the right, from 0.0 to 25.7 m, up to 3.3 m high. Survey a station there."
+  expect warnings(tab) == [warning]
+  expect tab.texts(css(".needs-wall")) == ["Right: needs a wall, 0.03 m high"]
+  expect totals(tab)[1] == "3,037.0 m³" and totals(tab)[3..] == ["476", "1"]
+  expect tab.texts(css(".totals .note"))[4] == "see the sections; 1 more between stations"
+  enter(tab, "Longest bank", "5")
+  expect warnings(tab) == [warning]
+}
+
+test "so is one that grows back toward the station before it" {
+  expect warnings(open_held([(0, 96, -55, 30), (40, 101.9, -90, 30)], 99.9)) == [
+    "A wall is needed on the left, from 14.3 to 40.0 m, up to 3.3 m high. Survey a station there.",
+  ]
+}
+
+test "a station near the wall's high end takes the place of its warning" {
+  tab = open_held(kerb_road + [(24, 98.36, 30, -69)], 99.9)
+  expect tab.texts(css(".needs-wall"))
+    == ["Right: needs a wall, 0.03 m high", "Right: needs a wall, 3.09 m high"]
+  expect warnings(tab).is_empty()
+}
+
+test "a station's wall may grow by just half a metre without a warning" {
+  design = Design { width: 4, cut_angle: 45, fill_angle: 45 }
+  tab = open_held([(0, 100, 120, 0), (20, 101.8, 80, 0)], 101, design)
+  expect tab.texts(css(".needs-wall")) == ["Left: needs a wall, 1.40 m high"]
+  expect warnings(tab).is_empty()
+  enter(tab, "Ground at 20 m", "101.82")
+  expect warnings(tab) == [
+    "A wall is needed on the left, from 0.0 to 10.0 m, up to 1.9 m high. Survey a station there.",
+  ]
 }
 
 test "a cut's wall between two stations is warned of too" {
