@@ -9,7 +9,7 @@ import ./hauls {
 }
 import ./mass_curve { balance_line, moves_between, running_totals }
 import ./section { Section }
-import ./stretches { Edge, Stretch, is_true_stretch, stretch_between }
+import ./stretches { Edge, Stretch, hides_no_wall, is_true_stretch, stretch_between }
 import ./survey { Distance, Gap, Hundredths, Survey, max_stations }
 import ./textbook
 import ./volumes { Portion, RoadHeight, Total, Volumes, portions_of }
@@ -124,6 +124,9 @@ pub fn plan_at(survey: Survey, design: Design, height: RoadHeight) -> Plan {
   claim are_true_warnings(result.warnings, result.sites, design)
   claim every site in result.sites { site.edges_agree(design) }
 
+  // No wall that she isn't warned of is much higher than one that she's shown at a station.
+  claim hide_no_walls(result.warnings, result.sites, design)
+
   // The list of hauls builds every embankment from soil alone, and leaves nothing lying.
   claim every at, site in result.sites {
     pushed_across(site.volumes) + soil_out(listed, at) == site.volumes.soil
@@ -201,12 +204,26 @@ spec fn are_true_warnings(warnings: [Warning], sites: [Site], design: Design) ->
   }
 }
 
+spec fn hide_no_walls(warnings: [Warning], sites: [Site], design: Design) -> Bool {
+  opaque
+
+  every later in 1..sites.size {
+    every hand: Hand {
+      (before, after) = (sites[later - 1].edge(hand), sites[later].edge(hand))
+      hides_no_wall(none, before, after, design) or any it in warnings {
+        it.hand == hand and hides_no_wall(it.stretch, before, after, design)
+      }
+    }
+  }
+}
+
 fn warnings_for(sites: [Site], design: Design) -> List<Warning> {
   proved require every later in 1..sites.size {
     sites[later - 1].portion.station.distance < sites[later].portion.station.distance
   }
 
   claim are_true_warnings(result, sites, design)
+  claim hide_no_walls(result, sites, design)
 
   var warnings = List<Warning>()
   for later in 1..sites.size {

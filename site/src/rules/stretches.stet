@@ -30,6 +30,20 @@ pub spec fn is_true_stretch(found: Stretch?, before: Edge, after: Edge, design: 
   }
 }
 
+// Wherever a bank would never land, the wall is either in the stretch that was found, or is at most
+// half a metre higher than a wall at one of the two stations.
+pub spec fn hides_no_wall(found: Stretch?, before: Edge, after: Edge, design: Design) -> Bool {
+  opaque
+
+  every share: Share {
+    height = share.between(before.depth, after.depth).abs()
+    not needs_wall_between(before, after, share, design)
+      or (found is some(stretch) and stretch.agrees(before.distance, after.distance, share, true))
+      or (before.needs_wall(design) and height <= (before.depth.abs() + 500) * share.whole)
+      or (after.needs_wall(design) and height <= (after.depth.abs() + 500) * share.whole)
+  }
+}
+
 pub spec fn Edge.needs_wall(self, design: Design) -> Bool {
   needs_wall_between(self, self, Share { part: 0, whole: 1 }, design)
 }
@@ -65,6 +79,7 @@ spec fn Stretch.agrees(
 pub fn stretch_between(before: Edge, after: Edge, design: Design) -> Stretch? {
   require before.distance < after.distance
   claim is_true_stretch(result, before, after, design)
+  claim hides_no_wall(result, before, after, design)
 
   cut = (before.cut_bank(design), after.cut_bank(design))
   fill = (before.fill_bank(design), after.fill_bank(design))
