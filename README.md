@@ -83,6 +83,10 @@ decimal commas need tabs or semicolons between the cells.
   that station's wall. Each other one is listed under the totals, with its side and its ends to the
   nearest 0.1 m. They're in order of the starts that are shown, and left before right at a tie. A
   warning changes no volume, haul or balance.
+- **So does a station's wall that grows beside it.** The part of it between two stations is warned of
+  if it stops short of the other station, and ends more than 0.5 m higher than it is at its own. That
+  warning also gives its greatest height, to the nearest 0.1 m, and is counted and ordered with the
+  rest. A wall that grows on both sides of its station gets two.
 - **A wall is flagged however low or short it is.** Heights are taken to the millimetre, so where the
   road's edge is within about 1.5 mm of the ground, rounding decides whether there's one.
 - **A long bank isn't a wall.** It does land, so it's counted in full. The totals say how many banks
@@ -139,8 +143,10 @@ slope to 0.1%. That matters where a bank is nearly parallel to the ground. On gr
   would never land is given no run.
 - **Nothing is counted beyond a wall,** of soil, rock or fill.
 - **A wall between stations is never missed.** Wherever a bank would never land, there's a warning
-  for that side, unless the stretch reaches a station and is counted as that station's wall. No other
-  stretch gets a warning, so a bank that's only too long gets none. A warning's ends are right to 5 cm.
+  for that side, or else the wall is at most 0.5 m higher than one that's counted at one of the two
+  stations around it. A warning is given only for a stretch that takes in no station, or for a
+  station's wall that grows by more than that, so a bank that's only too long gets none. A warning's
+  ends are right to 5 cm, and so is the greatest height that it gives for a station's wall.
 - **No height balances better than the one that's found,** of all the centimetres from −1,100 to
   5,600 m, with a Longest bank or without. Better means only less soil over or short. Rock, loads and
   walls aren't weighed.
@@ -171,7 +177,8 @@ These are only tested.
 - That the wall warnings are in order, and that none is repeated. They're compared with a walk along
   generated roads, which also tests that each side is given its own station's entries.
 - That the sketch shows no wall that's neither counted nor warned of, on generated roads. It runs a
-  station's wall halfway to the next, as the volumes do, and may leave out a short warned one.
+  station's wall halfway to the next, as the volumes do, or further if it's warned of, and may leave
+  out a short warned one.
 - That Fit grades aims well. On generated roads, no other grade within the limits would end a leg
   nearer to the ground.
 - That the grade warnings are in order, and that no gentler break gets one.

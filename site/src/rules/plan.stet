@@ -51,7 +51,8 @@ spec fn Site.edges_agree(self, design: Design) -> Bool {
     and @edge(:right).needs_wall(design) == (@section.right.bank == :wall(none))
 }
 
-// A wall that takes in no station.
+// A wall that takes in no station, or the part of a station's wall that grows much higher beside
+// it.
 pub data Warning { hand: Hand, stretch: Stretch }
 
 // A haul as it's listed, with the number that the drawings know it by.
@@ -120,7 +121,8 @@ pub fn plan_at(survey: Survey, design: Design, height: RoadHeight) -> Plan {
       and site.section.right.keeps_to_limit(site.portion.station.right, design)
   }
 
-  // Every wall between stations is warned of, unless it's a station's own, and nothing else is.
+  // Every wall between stations is warned of, unless it's a station's own and grows by half a metre
+  // at most. Nothing else is.
   claim are_true_warnings(result.warnings, result.sites, design)
   claim every site in result.sites { site.edges_agree(design) }
 

@@ -206,41 +206,74 @@ test "the bands and the line's step fill each station's part of the curve" (
   }
 }
 
-// Walks one side of a `steep_road`, and returns the runs of wall that meet no station, in tenths of
-// a metre. It looks just short of the middle of each tenth, which is what rounds the ends.
-fn walls_walked_past(survey: Survey, slope_of: fn(Station) -> Int) -> List<(Int, Int)> {
-  var found = List<(Int, Int)>()
+// Walks one side of a `steep_road`, and returns the runs of wall that meet no station, or that meet
+// one and end over half a metre higher than they are there. All is in tenths of a metre. It looks
+// just short of the middle of each tenth, which is what rounds the ends.
+fn walls_walked_past(survey: Survey, slope_of: fn(Station) -> Int) -> List<(Int, Int, Int?)> {
+  var found = List<(Int, Int, Int?)>()
   for later in 1..survey.stations.size {
     (from, to) = (survey.stations[later - 1], survey.stations[later])
     (start, end) = (from.distance.units, to.distance.units)
+    side = Walk { grounds: (from.ground, to.ground), slopes: (slope_of(from), slope_of(to)) }
     whole = (end - start) * 1_000_000
     parts = [0] + List.filled_by(end - start, tenth => tenth * 1_000_000 + 499_999) + [whole]
-    is_walled = parts.map(part => {
-      slope = slope_of(from) * (whole - part) + slope_of(to) * part
-      ground = from.ground.units * (whole - part) + to.ground.units * part
-      over_edge = ground - 10_000 * whole + 2 * slope
-      (over_edge > 0 and slope >= 100 * whole) or (over_edge < 0 and slope * 10 <= -675 * whole)
-    })
-
-    for first in 1..parts.size {
-      if is_walled[first - 1] or not is_walled[first] { continue }
-      length = is_walled[first..].find(false) else continue
-      found.push((start + first - 1, start + first - 1 + length))
+    is_walled = parts.map(part => side.wall_at(part, whole) > 0)
+    for first in 0..parts.size {
+      if not is_walled[first] or (first > 0 and is_walled[first - 1]) { continue }
+      length = is_walled[first..].find(false)
+      match (first, length) {
+        (0, none) => {}
+        (0, some(run)) => if side.grown_from(0) is some(height) {
+          found.push((start, start + run - 1, height))
+        }
+        (_, none) => if side.grown_from(1) is some(height) {
+          found.push((start + first - 1, end, height))
+        }
+        (_, some(run)) => found.push((start + first - 1, start + first - 1 + run, none))
+      }
     }
   }
 
   found
 }
 
+// One side of a `steep_road`, from a station to the next.
+data Walk { grounds: (Ground, Ground), slopes: (Int, Int) }
+
+// Returns the centimetres of wall, times `whole`. It's 0 where the bank lands.
+fn Walk.wall_at(self, part: Int, whole: Int) -> Int {
+  slope = @slopes.0 * (whole - part) + @slopes.1 * part
+  ground = @grounds.0.units * (whole - part) + @grounds.1.units * part
+  over_edge = ground - 10_000 * whole + 2 * slope
+  is_walled =
+    (over_edge > 0 and slope >= 100 * whole) or (over_edge < 0 and slope * 10 <= -675 * whole)
+  if is_walled { over_edge.abs() } else { 0 }
+}
+
+// Follows the wall from the first station or the second, and returns its greatest height if that's
+// over half a metre more. The slope changes by 0.5% at each step, so one is just where it eases.
+fn Walk.grown_from(self, station: Int) -> Int? {
+  whole = max(2 * (@slopes.1 - @slopes.0).abs(), 1)
+  heights = List.filled_by(
+    whole + 1,
+    step => @wall_at(if station == 0 { step } else { whole - step }, whole),
+  )
+  greatest = try heights[..heights.find(0) else heights.size].max()
+  if greatest > heights[0] + 50 * whole { (greatest + 5 * whole) / (10 * whole) } else { none }
+}
+
 test "the warnings are the walls that a walk along the road finds, in order" (seed: u32) {
   road = steep_road(seed, 12)
-  left = walls_walked_past(road.survey, it => it.left).map(it => (it.0, "left", it.1))
-  right = walls_walked_past(road.survey, it => it.right).map(it => (it.0, "right", it.1))
-  warned = plan_at(road.survey, road.design, 100).warnings
-    .map(it => (it.stretch.from.units, it.hand.name, it.stretch.to.units))
+  left = walls_walked_past(road.survey, it => it.left).map(it => (it.0, "left", it.1, it.2))
+  right = walls_walked_past(road.survey, it => it.right).map(it => (it.0, "right", it.1, it.2))
+  warned = plan_at(road.survey, road.design, 100).warnings.map(it => {
+    Stretch { from, to, greatest_height } = it.stretch
+    (from.units, it.hand.name, to.units, greatest_height.map(height => height.units))
+  })
 
-  // A walk steps over a wall whose ends round alike.
-  expect warned.filter(it => it.0 != it.2) == (left + right).sorted()
+  // A walk steps over a wall that meets no station, if its ends round alike.
+  expect warned.filter(it => it.0 != it.2 or it.3 is not none)
+    == (left + right).sorted_by(it => (it.0, it.1))
 }
 
 fn balanced(road: Road) -> Plan {

@@ -1,5 +1,6 @@
-// Finds where a wall is needed between two stations that have none. The ground's height and its
-// side slope change evenly from one to the next, and so does its height over the road's edge.
+// Finds where a wall is needed between two stations that have none, or only a much lower one. The
+// ground's height and its side slope change evenly from one to the next, and so does its height
+// over the road's edge.
 must only panic explicitly
 
 import ./design { Design, bank_slope }
@@ -10,23 +11,53 @@ import ./textbook { Share, needs_wall_between }
 // One edge of the road at a station. `depth` is the millimetres that the ground is above it.
 pub data Edge { distance: Distance, depth: Depth, slope: SideSlope }
 
-pub data Stretch { from: Distance, to: Distance }
+// The millimetres by which a station's wall may grow beside it without a warning.
+const max_growth = 500
 
-// A stretch is found just when a wall is needed somewhere, and at neither station. Its ends are
-// those of the wall.
+// It has a `greatest_height`, in metres, if it's a part of a station's wall.
+pub data Stretch { from: Distance, to: Distance, greatest_height: Tenths? = none }
+
+// A stretch is found just when a wall is needed somewhere and at neither station, or when one
+// station's wall stops short of the other, and grows by over half a metre. Its ends are those of
+// the wall.
 pub spec fn is_true_stretch(found: Stretch?, before: Edge, after: Edge, design: Design) -> Bool {
   opaque
 
-  is_needed = any share: Share { needs_wall_between(before, after, share, design) }
-  is_at_station = before.needs_wall(design) or after.needs_wall(design)
-  stretch = found else return is_at_station or not is_needed
-  is_needed and not is_at_station and every share: Share {
+  is_due = any share: Share {
+    height = share.between(before.depth, after.depth).abs()
+    needs_wall_between(before, after, share, design)
+      and match (before.needs_wall(design), after.needs_wall(design)) {
+        (false, false) => true
+        (true, false) => height > (before.depth.abs() + 500) * share.whole
+        (false, true) => height > (after.depth.abs() + 500) * share.whole
+        (true, true) => false
+      }
+  }
+
+  stretch = found else return not is_due
+  is_due and stretch.has_true_height(before, after, design) and every share: Share {
     stretch.agrees(
       before.distance,
       after.distance,
       share,
       needs_wall_between(before, after, share, design),
     )
+  }
+}
+
+// Only a station's wall is given a height, which is its greatest, give or take 5 cm.
+spec fn Stretch.has_true_height(self, before: Edge, after: Edge, design: Design) -> Bool {
+  is_at_station = before.needs_wall(design) or after.needs_wall(design)
+  greatest = @greatest_height else return not is_at_station
+  is_reached = any share: Share {
+    needs_wall_between(before, after, share, design)
+      and share.between(before.depth, after.depth).abs()
+        >= (greatest.units * 100 - 50) * share.whole
+  }
+
+  is_at_station and is_reached and every share: Share {
+    not needs_wall_between(before, after, share, design)
+      or share.between(before.depth, after.depth).abs() <= (greatest.units * 100 + 50) * share.whole
   }
 }
 
@@ -95,7 +126,7 @@ pub fn stretch_between(before: Edge, after: Edge, design: Design) -> Stretch? {
     in_fill is none and not fill.0.never_lands() and not fill.1.never_lands()
   }
 
-  in_cut else in_fill
+  in_cut else in_fill else grown_stretch(cut.0, cut.1) else grown_stretch(fill.0, fill.1)
 }
 
 // A cut's bank, or a fill's. It has a `height` to make up, which is negative where the edge needs
@@ -114,7 +145,7 @@ fn Edge.fill_bank(self, design: Design) -> Bank {
   }
 }
 
-spec fn Bank.never_lands(self) -> Bool { @height > 0 and @closing <= 0 }
+fn Bank.never_lands(self) -> Bool { @height > 0 and @closing <= 0 }
 
 spec fn misses(before: Bank, after: Bank, share: Share) -> Bool {
   share.between(before.height, after.height) > 0
@@ -180,6 +211,100 @@ proof fn must_begin_too_soon(steep: Bank, gentle: Bank, near: Int, far: Int) {
   require steep.closing * near + gentle.closing * far <= 0
   require steep.closing <= 0
   claim begins_too_soon(steep, gentle)
+}
+
+// A station's wall runs toward the next until the ground eases, and may be much higher by then.
+fn grows_too_high(steep: Bank, gentle: Bank) -> Bool {
+  steep.never_lands()
+    and gentle.closing > 0
+    and (gentle.height - steep.height) * -steep.closing
+      > max_growth * (gentle.closing - steep.closing)
+}
+
+// Returns the part of a station's wall that lies between the two, if it grows too high there.
+fn grown_stretch(before: Bank, after: Bank) -> Stretch? {
+  require before.distance < after.distance
+  claim if result is none and (before.never_lands() or after.never_lands()) {
+    every share: Share {
+      height = share.between(before.height, after.height)
+      not misses(before, after, share)
+        or (before.never_lands() and height <= (before.height + max_growth) * share.whole)
+        or (after.never_lands() and height <= (after.height + max_growth) * share.whole)
+    }
+  }
+
+  claim if result is some(stretch) {
+    wall = if before.never_lands() { before } else { after }
+    peak = Share { part: before.closing.abs(), whole: before.closing.abs() + after.closing.abs() }
+    height = peak.between(before.height, after.height)
+    before.never_lands() != after.never_lands()
+      and min(before.height, after.height) > 0
+      and misses(before, after, peak)
+      and height > (wall.height + max_growth) * peak.whole
+      and stretch.greatest_height is some(greatest)
+      and height >= (greatest.units * 100 - 50) * peak.whole
+  }
+
+  claim if result is some(stretch) and stretch.greatest_height is some(greatest) {
+    every share: Share {
+      is_walled = misses(before, after, share)
+      height = share.between(before.height, after.height)
+      stretch.agrees(before.distance, after.distance, share, is_walled)
+        and (not is_walled or height <= (greatest.units * 100 + 50) * share.whole)
+    }
+  }
+
+  if not (grows_too_high(before, after) or grows_too_high(after, before)) {
+    proof peaks_where_it_eases(before, after, before.height + max_growth)
+    proof peaks_where_it_eases(before, after, after.height + max_growth)
+    return none
+  }
+
+  (first, last) = (before.closing.abs(), after.closing.abs())
+  eases = zero_between(before.distance, after.distance, first, last)
+  (weighted, change) = (before.height * last + after.height * first, first + last)
+  greatest_height = Tenths.units((weighted + 50 * change) / (100 * change))
+  proof peaks_where_it_eases(before, after, greatest_height.units * 100 + 50)
+  if before.closing <= 0 {
+    Stretch { from: before.distance, to: eases, greatest_height }
+  } else {
+    Stretch { from: eases, to: after.distance, greatest_height }
+  }
+}
+
+// A wall that's within a bound at its station, and where the ground eases, is within it all along.
+proof fn peaks_where_it_eases(before: Bank, after: Bank, bound: Int) {
+  spec wall = if before.closing <= 0 { before } else { after }
+  spec gentle = if before.closing <= 0 { after } else { before }
+  spec is_within = wall.closing <= 0 < gentle.closing
+    and wall.height <= bound
+    and (gentle.height - bound) * -wall.closing <= (bound - wall.height) * gentle.closing
+  claim every share: Share {
+    if is_within and misses(before, after, share) {
+      share.between(before.height, after.height) <= bound * share.whole
+    }
+  }
+
+  prove every share: Share {
+    if is_within and misses(before, after, share) {
+      share.between(before.height, after.height) <= bound * share.whole
+    }
+  } by {
+    far = if before.closing <= 0 { share.part } else { share.whole - share.part }
+    stays_under(wall, gentle, bound, share.whole - far, far)
+  }
+}
+
+// `near` and `far` are the weights of the wall's station and the other, at some place between them.
+proof fn stays_under(wall: Bank, gentle: Bank, bound: Int, near: Size, far: Size) {
+  spec room = bound - wall.height
+  spec excess = gentle.height - bound
+  claim if gentle.closing > 0
+      and room >= 0
+      and excess * -wall.closing <= room * gentle.closing
+      and far * gentle.closing <= near * -wall.closing {
+    excess * far <= room * near
+  }
 }
 
 // Returns where a value passes zero, if it's `first` short of that at the start, and `last` past it

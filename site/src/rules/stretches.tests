@@ -17,3 +17,14 @@ test "a wall is found however short, unless the ground eases just as the fill be
   expect found((1000, -1001), (-120, -80)) == Stretch { from: 30, to: 30 }
   expect found((1000, -1000), (-120, -80)) is none
 }
+
+test "a station's wall is warned of once it grows by over half a metre, on either side of it" {
+  expect found((-100, -1100), (-120, -80)) is none and found((-1100, -100), (-80, -120)) is none
+  expect found((-100, -1101), (-120, -80)) == Stretch { from: 10, to: 30, greatest_height: 0.6 }
+  expect found((-1101, -100), (-80, -120)) == Stretch { from: 30, to: 50, greatest_height: 0.6 }
+}
+
+test "a station's wall isn't warned of if it reaches the next station, or has no length" {
+  expect found((-100, -9000), (-120, -100)) is none
+  expect found((-100, -9000), (-100, -80)) is none
+}

@@ -2,7 +2,7 @@
 import icons { Icon }
 import ../figures
 import ../project
-import ../rules/plan { Plan, long_reach }
+import ../rules/plan { Plan, Warning, long_reach }
 import ../rules/steepness { GradeWarning, grade_warnings }
 import ../rules/stretches { Stretch }
 import ../rules/survey { Distance, Hundredths, Tenths }
@@ -116,11 +116,7 @@ pub view Totals(plan: Plan) {
     <Total kind="wall" label="Walls" amount="{plan.walls()}" note={walls_note(plan)}/>
   </dl>
   for index, warning in plan.warnings key index {
-    Stretch { from, to } = warning.stretch
-    <p class="caution wall-warning">
-      <Icon name={icons.brick_wall}/>
-      "A wall is needed on the {warning.hand.name}, from {figures.to_a_tenth(from)} to {figures.to_a_tenth(to)} m. Survey a station there."
-    </p>
+    <p class="caution wall-warning"><Icon name={icons.brick_wall}/>{wall_note(warning)}</p>
   }
   if long_banks_note(plan) is some(note) {
     <p class="caution long-banks"><Icon name={icons.triangle_alert}/>{note}</p>
@@ -130,6 +126,12 @@ pub view Totals(plan: Plan) {
       <Icon name={icons.triangle_alert}/>{grade_note(plan, warning)}
     </p>
   }
+}
+
+fn wall_note(warning: Warning) -> Text {
+  Stretch { from, to, greatest_height } = warning.stretch
+  height = greatest_height.map(it => ", up to {figures.to_a_tenth(it)} m high") else ""
+  "A wall is needed on the {warning.hand.name}, from {figures.to_a_tenth(from)} to {figures.to_a_tenth(to)} m{height}. Survey a station there."
 }
 
 fn grade_note(plan: Plan, warning: GradeWarning) -> Text {

@@ -51,10 +51,22 @@ test "a wall between two stations is warned of, and changes no figure" {
   expect totals(tab)[4] == "0" and warnings(tab).is_empty()
 }
 
-test "a stretch that takes in a station is that station's wall, and isn't warned of" {
-  readings: List<Reading> = each(road_a + [(20, 101, 45, -80)], [road_a[0], (40, 99, 30, -100)])
-  tab = open_road(held_at_100(readings))
+test "a wall that runs from one station to the next is theirs, and isn't warned of" {
+  tab = open_road(held_at_100([(0, 101, 45, -80), (40, 99, 30, -100)]))
+  expect totals(tab)[4] == "2" and warnings(tab).is_empty()
+}
+
+test "a stretch that takes in a station is that station's wall, and is warned of only where it grows" {
+  tab = open_road(held_at_100([road_a[0], (40, 99, 30, -100)]))
   expect totals(tab)[4] == "1" and warnings(tab).is_empty()
+
+  // This wall is 0.80 m high at 20 m. It dwindles to nothing at 9.7 m, and is 1.77 m high at 32.5
+  // m.
+  other = open_road(held_at_100(road_a + [(20, 101, 45, -80)]))
+  expect totals(other)[4] == "1"
+    and warnings(other) == [
+      "A wall is needed on the right, from 20.0 to 32.5 m, up to 1.8 m high. Survey a station there.",
+    ]
 }
 
 // At 99.90 m its right edge is 0.03 m above ground that's too steep to fill. The ground falls away
