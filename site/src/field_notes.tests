@@ -193,3 +193,34 @@ test "so is a paste of round numbers" (notation: Notation) {
 }
 
 fn readings(survey: Survey) -> List<Station> { survey.stations.map(it => Station { ..it, id: 0 }) }
+
+const two_stations = "0,100,20,-30\n20,101,20,-30"
+const two_with_rock = "0,100,20,-30,2\n20,101,20,-30,2"
+
+fn misplaced(heading: Str) -> Text {
+  "Line 1: “{heading}” is over the wrong column. The order has to be distance, ground, left slope, right slope, depth to rock and new grade."
+}
+
+test "a paste is refused if a heading contradicts its column" {
+  expect problem_with("Distance,Ground,RIGHT,Left\n{two_stations}") == misplaced("RIGHT")
+  expect problem_with("Distance,Ground,Left,Right,Grade\n{two_with_rock}") == misplaced("Grade")
+  expect problem_with("No,Distance,Ground,Left,Right\n1,0,100,20,20\n2,20,101,20,20")
+    == misplaced("Left")
+}
+
+test "a heading with several column words goes by the earliest of left, right, rock and grade" {
+  text = "Distance,Ground,Left grade,Right grade,Depth to rock\n{two_with_rock}"
+  expect read_stations(text).stations.map(it => (it.left, it.right, it.rock))
+    == [(20, -30, 2), (20, -30, 2)]
+}
+
+test "other headings aren't checked, and nor are those that only spaces part" {
+  headings = each(
+    "Chainage,Level,L,R",
+    "Bedrock datum,Subgrade,Upright,Dégrade",
+    "Distance Ground Left slope Right slope",
+    "Distance Ground Right Left\t",
+  )
+  expect read_stations("{headings}\n{two_stations}").stations
+    == read_stations("\n{two_stations}").stations
+}

@@ -15,6 +15,16 @@ test "pasted stations replace the survey, once their mistakes are mended" {
     and tab.value("Ground at 20 m") == "303.00"
 }
 
+test "a paste whose headings contradict its columns is refused, and changes nothing" {
+  tab = open_road(worked_road())
+  tab.click("Paste")
+  tab.type("A line for each station", "Distance,Ground,RIGHT,Left\n0,100,20,-30\n20,101,20,-30")
+  tab.click("Replace the stations")
+  expect tab.has_text(css("dialog"), "“RIGHT” is over the wrong column.")
+  tab.click("Cancel")
+  expect totals(tab)[0] == "110.0 m³" and tab.is_disabled("Undo")
+}
+
 test "Cancel leaves the survey alone" {
   tab = open_road(worked_road())
   tab.click("Paste")
