@@ -1,3 +1,5 @@
+import random
+
 test "tabs, semicolons, commas and spaces all separate the cells" {
   text = each(
     "Station\tGround\tLeft\tRight\tRock\r\n0\t412.1\t24%\t-20%\t\r\n20.5\t414\t30\t-26\t1.5\r\n",
@@ -223,4 +225,39 @@ test "other headings aren't checked, and nor are those that only spaces part" {
   )
   expect read_stations("{headings}\n{two_stations}").stations
     == read_stations("\n{two_stations}").stations
+}
+
+// Every column would take each of these readings, so only the headings can show a swap.
+const headed_columns: List<(Int, List<Text>)> = [
+  (11, ["Left", "left_slope", "Slope, LEFT (%)", "Grade to the left", "Left (right is next)"]),
+  (12, ["Right", "RIGHT%", "Slope; right", "Rock on the right"]),
+  (13, ["Rock", "Depth to “rock”", "Grade of ROCK"]),
+  (14, ["Grade", "New grade (%)", "grade/%"]),
+]
+
+test "a paste is taken only if each reading lands in the entry that its heading names" (seed: u32) {
+  separator = each(",", ", ", ";", "\t")
+  var chance = random.new(seed), columns = List<(Int, Text)>()
+  for (reading, spellings) in headed_columns[..2 + chance.below(3)] {
+    columns.push((reading, spellings[chance.below(spellings.size)]))
+  }
+
+  // The first two headings aren't checked, so they stay in order. They may be pushed along.
+  if chance.below(2) == 0 { chance.shuffle(edit columns) }
+  first = if chance.below(4) == 0 { chance.below(columns.size + 1) } else { 0 }
+  columns.insert(first, (9, "Distance"))
+  columns.insert(first + 1, (10, "Ground"))
+
+  // A spreadsheet puts quotes round a heading that has a separator in it.
+  headings = columns.map(it => if it.1.has(',') or it.1.has(';') { "\"{it.1}\"" } else { it.1 })
+  row = columns.map(it => "{it.0}").join(separator)
+  text = "{headings.join(separator)}\n{row}\n20,100,0,0"
+  if columns.find_where(it => it.0 > 10 and columns[it.0 - 9].0 != it.0) is some(at) {
+    expect problem_with(text) == misplaced(columns[at].1)
+  } else {
+    station = read_stations(text).first()
+    expect (station.distance, station.ground, station.left, station.right) == (9, 10, 11, 12)
+    expect station.rock == if columns.size > 4 { 13 } else { none }
+    expect station.new_grade == if columns.size > 5 { 14 } else { none }
+  }
 }
