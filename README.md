@@ -32,9 +32,14 @@ If the stored road can't be read, the page starts from the example, says so, and
 text as a download. That message outlasts changes and reloads, until it's dismissed, which ends the
 offer. If it happens again before then, both texts are offered.
 
-A paste's columns go by their order, and not by their headings. A number that could be read in two
-ways, such as 1.180, is refused. In a line with bare commas, each one separates two cells, so
-decimal commas need tabs or semicolons between the cells.
+A paste's columns go by their order. A heading with the word left, right, rock or grade, in any case,
+has to stand over the third, fourth, fifth or sixth column respectively, and if it has several, the
+earliest in that list counts. Otherwise the paste is refused, and the first such heading is named.
+Other headings aren't checked, so swapped columns under L and R go unnoticed. Nor are headings that
+are parted only by spaces.
+
+A number that could be read in two ways, such as 1.180, is refused. In a line with bare commas, each
+one separates two cells, so decimal commas need tabs or semicolons between the cells.
 
 ## Grades
 

@@ -1,4 +1,5 @@
 // Reads stations that were pasted from a spreadsheet or typed as lines of text.
+import unicode
 import ./rules/survey {
   Distance, Grade, Ground, Hundredths, RockDepth, SideSlope, Station, Survey, Tenths,
 }
@@ -7,13 +8,19 @@ import ./rules/survey {
 pub data Problem { message: Text }
 
 // Each line has a distance, a ground height, two side slopes, and perhaps a depth to rock and a new
-// grade. Blank lines are skipped, and so is a first row of headings.
+// grade. Blank lines are skipped, and so is a first row of headings, unless it contradicts that.
 pub fn read_stations(text: Str) -> Survey {
   var stations = List<Station>(), is_first = true
   for index, line in text.replace("−", "-").lines() {
     cells = cells_of(line)
     if cells.is_empty() { continue }
-    if replace(edit is_first, false) and are_headings(cells) { continue }
+    if replace(edit is_first, false) and are_headings(cells) {
+      heading = first_misplaced(headings_of(line)) else continue
+      fail Problem {
+        message: "Line {index + 1}: “{heading}” is over the wrong column. The order has to be distance, ground, left slope, right slope, depth to rock and new grade.",
+      }
+    }
+
     station = station_from(cells, index) catch problem {
       fail Problem { message: "Line {index + 1}: {problem.message}" }
     }
@@ -38,6 +45,46 @@ fn runs_of_digits(cell: Str) -> Int {
   }
 
   runs
+}
+
+// A heading that has one of these words belongs over that column, counting from 0. The earliest
+// here counts, so that "Left grade" is a side slope.
+const column_words: List<(Text, Int)> = [("left", 2), ("right", 3), ("rock", 4), ("grade", 5)]
+
+fn first_misplaced(headings: [Text]) -> Text? {
+  // Where only spaces part the headings, there's no telling where each one ends.
+  if headings.size == 1 { return none }
+  for column, heading in headings {
+    words = words_of(heading)
+    (_, proper) = column_words.first_where(it => words.has(it.0)) else continue
+    if column != proper { return heading }
+  }
+
+  none
+}
+
+// A heading may have a separator in it, between quotes.
+fn headings_of(line: Str) -> List<Text> {
+  var headings: List<Text> = [""]
+  pieces = line.trim_end().split('"').list()
+  unquoted = pieces.chunks(2).map(pair => pair[0]).join("")
+  separator = "\t;".bytes.first_where(it => unquoted.has(it)) else ','
+  for index, piece in pieces {
+    parts = if index % 2 == 0 { piece.split(separator).list() } else { [piece] }
+    headings[headings.size - 1].add(parts[0])
+    for part in parts[1..] { headings.push(part) }
+  }
+
+  headings.map(heading => Text(heading.trim()))
+}
+
+fn words_of(heading: Str) -> List<Text> {
+  var words: List<Text> = [""]
+  for char in heading.lower_ascii().chars {
+    if unicode.is_letter(char) { words[words.size - 1].push_char(char) } else { words.push("") }
+  }
+
+  words
 }
 
 // Between tabs or semicolons a comma is a decimal mark, and elsewhere it separates the cells.
