@@ -1,4 +1,4 @@
-import test_tabs { BrowserTab, css }
+import test_tabs { BrowserTab, css, open_tab }
 import ./helpers { enter, headline, open_road, totals, worked_road }
 
 with test_tabs
@@ -96,4 +96,35 @@ test "a key that's held on the slider or in any field is one step, and so is the
   }
 
   expect_one_step(tab, () => tab.click("Balance"))
+}
+
+test "Ctrl+Z undoes no entry while corrected typing is waiting" {
+  tab = open_tab("/")
+  enter(tab, "Truck", "12.0")
+  tab.type("Width", "7")
+  for key in ["backspace", "6", "control+z"] { tab.press(key) }
+  expect tab.value("Truck") == "12.0"
+  for _ in 0..3 {
+    tab.press("control+z")
+    expect tab.value("Truck") == "12.0" or tab.value("Width") == "4.5"
+  }
+
+  expect tab.value("Truck") == "8.0"
+  tab.press("tab")
+  tab.click("Redo")
+  expect tab.value("Truck") == "12.0" and totals(tab)[3] == "83"
+}
+
+test "a held key is a change of its own, even if its first step lands on the old value" {
+  has_earlier = each(true, false)
+  tab = open_tab("/")
+  if has_earlier { enter(tab, "Truck", "12") }
+  tab.type("Shrinkage", "14")
+  hold_key(tab, "up", 9)
+  expect tab.value("Shrinkage") == "24"
+  tab.click("Undo")
+  expect tab.value("Shrinkage") == "15" and totals(tab)[3] == if has_earlier { "83" } else { "122" }
+  expect tab.is_enabled("Undo") == has_earlier
+  tab.click("Redo")
+  expect tab.value("Shrinkage") == "24"
 }
