@@ -1,3 +1,5 @@
+import json
+import random
 import test_tabs { BrowserTab, css, open_tab }
 import ./helpers { enter, headline, open_road, totals, worked_road }
 
@@ -127,4 +129,92 @@ test "a held key is a change of its own, even if its first step lands on the old
   expect tab.is_enabled("Undo") == has_earlier
   tab.click("Redo")
   expect tab.value("Shrinkage") == "24"
+}
+
+fn stored_road(tab: BrowserTab) -> Road {
+  json.decode<Road>(tab.stored(:local, "road") else panic("the road is stored"))
+}
+
+// These take whole numbers, which a field spells in only one way.
+table WholeField | label: Str {
+  shrink         | "Shrinkage"
+  rock_swell     | "Rock swell"
+  slope          | "Left slope at 60 m"
+}
+
+fn WholeField.entry(self, road: Road) -> Int? {
+  match self {
+    :shrink => road.design.shrink
+    :rock_swell => road.design.rock_swell
+    :slope => road.survey.last().left
+  }
+}
+
+// The roads that Undo and Redo ought to give, with the next one last.
+data Trail { now: Road, past: List<Road> = [], future: List<Road> = [] }
+
+// Whatever one action does to the road is one change.
+fn Trail.follow(edit self, tab: BrowserTab, act: fn()) {
+  act()
+  if stored_road(tab) == @now { return }
+  @past.push(replace(edit @now, stored_road(tab)))
+  @future.clear()
+}
+
+fn Trail.undo(edit self) {
+  if @past.pop() is some(road) { @future.push(replace(edit @now, road)) }
+}
+
+fn Trail.redo(edit self) {
+  if @future.pop() is some(road) { @past.push(replace(edit @now, road)) }
+}
+
+test "however typing and held keys are mixed, Undo and Redo go by one change at a time" {
+  set_time_limit(120s)
+  var chance = random.new(each(0..6)), trail = Trail { now: worked_road() }
+  var field = WholeField.shrink
+  tab = open_road(trail.now)
+  tab.focus(field.label)
+  for _ in 0..50 {
+    entry = field.entry(trail.now)
+    is_waiting = tab.value(field.label) != (entry.map(it => "{it}") else "")
+    match chance.below(12) {
+      0 => {
+        field = WholeField.all[chance.below(3)]
+        trail.follow(tab, () => tab.focus(field.label))
+      }
+      1 => trail.follow(tab, () => tab.press("enter"))
+
+      // It's near the entry, so that a held key often steps onto that, or stops there.
+      2 | 3 => tab.type(field.label, "{(entry else 5) + chance.below(5) - 2}")
+      4 => for key in ["left", "1", "backspace", "2"] { tab.press(key) }
+      5..=7 =>
+        trail.follow(tab, () => hold_key(tab, ["up", "down"][chance.below(2)], chance.below(3)))
+      8..=10 => {
+        tab.press("control+z")
+        if not is_waiting { trail.undo() }
+      }
+      else => {
+        tab.press("control+shift+z")
+        if not is_waiting { trail.redo() }
+      }
+    }
+
+    expect stored_road(tab) == trail.now
+    expect tab.is_disabled("Undo") == trail.past.is_empty()
+    expect tab.is_disabled("Redo") == trail.future.is_empty()
+  }
+
+  trail.follow(tab, () => tab.press("tab"))
+  while not trail.past.is_empty() {
+    tab.click("Undo")
+    trail.undo()
+    expect stored_road(tab) == trail.now
+  }
+
+  while not trail.future.is_empty() {
+    tab.click("Redo")
+    trail.redo()
+    expect stored_road(tab) == trail.now
+  }
 }
