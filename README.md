@@ -24,9 +24,10 @@ well. Would she rather have the highest, which digs less?
 5. To follow rolling ground, give a New grade wherever the road should turn, and press **Fit grades**.
 
 The browser keeps one road, which Start from, Open and Paste replace. The last 200 changes can be
-undone until the page is reloaded, and a drag or a held arrow key counts as one. Ctrl+Z first takes
-back any typing that isn't entered yet. **Save** is the way to keep another road, as a file that
-**Open** reads. The hauls download as CSV, and the page prints as a report.
+undone until the page is reloaded, and a drag or a held arrow key counts as one of its own. Ctrl+Z
+first takes back all the typing that isn't entered yet, and while any is waiting the keys undo and
+redo no entry. **Save** is the way to keep another road, as a file that **Open** reads. The hauls
+download as CSV, and the page prints as a report.
 
 If the stored road can't be read, the page starts from the example, says so, and offers the stored
 text as a download. That message outlasts changes and reloads, until it's dismissed, which ends the
@@ -219,6 +220,7 @@ need Chromium.
 | rules/ | The arithmetic and its claims. Start at plan.stet |
 | rules/textbook.stet | The formulas that the claims go by, which are never run |
 | project.stet | The road that's being edited, with saving and Undo |
+| typing.stet | Typing that isn't entered yet |
 | drawing/ | The shapes for the drawings |
 | views/ | The parts of the page |
 

@@ -6,6 +6,7 @@ import widgets/shortcuts
 import widgets/toasts
 import widgets/tooltips
 import ./project
+import ./typing
 import ./views/along { AlongTheRoad }
 import ./views/design_form { DesignForm }
 import ./views/haul_list { HaulList }
@@ -26,11 +27,11 @@ const commands = [
 // The keys that step a number field or the slider.
 const stepping_keys = ["ArrowUp", "ArrowDown", "ArrowLeft", "ArrowRight", "PageUp", "PageDown"]
 
+// A held key goes on repeating through a press of one of these.
+const modifier_keys = ["Shift", "Control", "Alt", "Meta"]
+
 view Page() {
   var listener = shortcuts.Listener()
-
-  // Whether the field that has the focus holds typing that hasn't been entered yet.
-  var is_typing = false
 
   // The wide drawings have a unit to a pixel, so that their labels are one size on any screen.
   var drawing_width = 800.0
@@ -42,12 +43,18 @@ view Page() {
   }
 
   fn press(event: KeyEvent) {
-    project.set_key_repeating(event.repeat and stepping_keys.has(event.key))
+    if not event.repeat and not modifier_keys.has(event.key) { project.end_hold() }
+    if stepping_keys.has(event.key) { project.press_key(event.key) }
 
-    // The browser is left to undo only such typing. Otherwise it would go back to an earlier field,
-    // and change its text without changing the road.
-    is_for_field = event.in_text_field and @is_typing
-    step = @listener.press(KeyEvent { ..event, in_text_field: is_for_field }, commands) else return
+    // The browser isn't left to undo anything in a field. It would go back to an earlier one, and
+    // change its text without changing the road.
+    step = @listener.press(KeyEvent { ..event, in_text_field: false }, commands) else return
+    if typing.is_waiting() {
+      if step == :back { typing.take_back() }
+      return
+    }
+
+    typing.end()
     match step {
       :back => project.step_back()
       :forward => project.step_forward()
@@ -56,16 +63,18 @@ view Page() {
 
   // A key that was let go in another window sends no keyup.
   fn start_afresh() {
-    @is_typing = false
-    project.set_key_repeating(false)
+    typing.end()
+    project.end_hold()
   }
 
   <div
     class="app"
     on.keydown={press(event)}
-    on.keyup={project.set_key_repeating(false)}
-    on.input={@is_typing = event.input_type != "historyUndo"}
-    on.change={@is_typing = is_entry_refused()}
+    on.keyup={project.release_key(event.key)}
+    on.pointerdown={project.end_hold()}
+    on.beforeinput={typing.note_text()}
+    on.input={typing.begin()}
+    on.change={typing.end()}
     on.focusin={start_afresh()}
   >
     <header class="masthead">
@@ -92,6 +101,3 @@ view Page() {
     <tooltips.Tooltips/>
   </div>
 }
-
-// Text that a field can't take stays there after Enter.
-fn is_entry_refused() -> Bool { not Window.find("input:focus:invalid", "type").is_empty() }

@@ -10,6 +10,7 @@ import ./rules/plan { best_height, plan_at }
 import ./rules/road { Road, road_over }
 import ./rules/survey { Station, Survey }
 import ./rules/volumes { RoadHeight }
+import ./typing
 
 const road_key = "road"
 
@@ -20,7 +21,7 @@ var history = undo.History<Road>.new(max_steps: 200)
 
 // Undo would erase another tab's work, so a change from there clears the history.
 live saved =
-  storage.slot(road_key, Example.spur_and_gully.road(), on.outside_change: @history.clear())
+  storage.slot(road_key, Example.spur_and_gully.road(), on.outside_change: forget_changes())
 
 // Stored text that wasn't a road is kept apart, where no change to the road can overwrite it.
 live set_aside = storage.slot("unread-roads", Unread {})
@@ -31,8 +32,11 @@ task check_stored_road { set_aside_if_unread() }
 // The height under the pointer during a drag, which isn't saved until the drag ends.
 var trial_height: RoadHeight? = none
 
-// A key that's held down changes a number many times, and all of that is one step for Undo.
-var is_key_repeating = false
+// A key that's held down changes a number many times, and all of that is one step for Undo. It's
+// recorded when the key is let go, since only then is it known whether the road has changed.
+data HeldKey { key_name: Text, before: Road }
+var held_key: HeldKey? = none
+live has_key_changed_road = @held_key is some(held) and held.before != @current
 
 pub live current = @saved.value
 pub live best = best_height(@current.survey, @current.design)
@@ -40,8 +44,8 @@ pub live settled_height = @current.held_height else @best
 pub live shown = plan_at(@current.survey, @current.design, @trial_height else @settled_height)
 pub live is_following_balance = @current.held_height is none and @trial_height is none
 pub live unread_roads = @set_aside.value.texts
-pub live can_undo = @history.can_undo()
-pub live can_redo = @history.can_redo()
+pub live can_undo = @history.can_undo() or @has_key_changed_road
+pub live can_redo = @history.can_redo() and not @has_key_changed_road
 
 // This asks the storage itself, since the slot may not yet have heard of another tab's write.
 fn unread_text() -> Text? {
@@ -65,8 +69,9 @@ pub fn dismiss_unread_roads() {
 }
 
 fn change<E>(make_change: fn(edit Road) fails E) {
+  if typing.is_taking_back { return }
   var changed = copy @current
-  if @is_key_repeating {
+  if @held_key is not none {
     make_change(edit changed)
   } else {
     @history.change(edit changed, make_change)
@@ -75,7 +80,25 @@ fn change<E>(make_change: fn(edit Road) fails E) {
   show(changed)
 }
 
-pub fn set_key_repeating(is_repeating: Bool) { @is_key_repeating = is_repeating }
+pub fn press_key(key_name: Str) {
+  if @held_key?.key_name == key_name { return }
+  end_hold()
+  @held_key = HeldKey { key_name, before: @current }
+}
+
+pub fn release_key(key_name: Str) {
+  if @held_key?.key_name == key_name { end_hold() }
+}
+
+pub fn end_hold() {
+  if @held_key is some(held) and held.before != @current { @history.record(held.before) }
+  @held_key = none
+}
+
+fn forget_changes() {
+  @held_key = none
+  @history.clear()
+}
 
 fn show(road: Road) {
   @trial_height = none
@@ -83,11 +106,13 @@ fn show(road: Road) {
 }
 
 pub fn step_back() {
+  end_hold()
   var earlier = copy @current
   if @history.undo(edit earlier) { show(earlier) }
 }
 
 pub fn step_forward() {
+  end_hold()
   var later = copy @current
   if @history.redo(edit later) { show(later) }
 }

@@ -131,6 +131,17 @@ test "a held key is a change of its own, even if its first step lands on the old
   expect tab.value("Shrinkage") == "24"
 }
 
+test "a held key is still one change if Shift is pressed meanwhile" {
+  tab = open_road(worked_road())
+  tab.focus("Shrinkage")
+  expect_one_step(tab, () => {
+    tab.key_down("up")
+    tab.press("shift")
+    tab.key_repeat("up")
+    tab.key_up("up")
+  })
+}
+
 fn stored_road(tab: BrowserTab) -> Road {
   json.decode<Road>(tab.stored(:local, "road") else panic("the road is stored"))
 }
@@ -148,6 +159,10 @@ fn WholeField.entry(self, road: Road) -> Int? {
     :rock_swell => road.design.rock_swell
     :slope => road.survey.last().left
   }
+}
+
+fn WholeField.is_waiting(self, tab: BrowserTab, road: Road) -> Bool {
+  tab.value(@label) != (@entry(road).map(it => "{it}") else "")
 }
 
 // The roads that Undo and Redo ought to give, with the next one last.
@@ -176,17 +191,19 @@ test "however typing and held keys are mixed, Undo and Redo go by one change at 
   tab = open_road(trail.now)
   tab.focus(field.label)
   for _ in 0..50 {
-    entry = field.entry(trail.now)
-    is_waiting = tab.value(field.label) != (entry.map(it => "{it}") else "")
+    is_waiting = field.is_waiting(tab, trail.now)
     match chance.below(12) {
       0 => {
         field = WholeField.all[chance.below(3)]
         trail.follow(tab, () => tab.focus(field.label))
       }
-      1 => trail.follow(tab, () => tab.press("enter"))
+      1 => {
+        trail.follow(tab, () => tab.press("enter"))
+        expect not field.is_waiting(tab, trail.now) or tab.count(css(":invalid")) == 1
+      }
 
       // It's near the entry, so that a held key often steps onto that, or stops there.
-      2 | 3 => tab.type(field.label, "{(entry else 5) + chance.below(5) - 2}")
+      2 | 3 => tab.type(field.label, "{(field.entry(trail.now) else 5) + chance.below(5) - 2}")
       4 => for key in ["left", "1", "backspace", "2"] { tab.press(key) }
       5..=7 =>
         trail.follow(tab, () => hold_key(tab, ["up", "down"][chance.below(2)], chance.below(3)))

@@ -58,6 +58,52 @@ test "they also take back typing that Enter turned down" {
   enter(tab, "Ground at 0 m", each("", "9000"))
   tab.press("control+z")
   expect tab.value("Ground at 0 m") == "102.00" and tab.count(css(".section")) == 2
+  expect tab.count(css(":invalid")) == 0
+  tab.press("control+z")
+  expect tab.count(css(".section")) == 3
+}
+
+test "typing that's taken back isn't entered, and leaves its field to Undo and Redo" {
+  tab = open_road(worked_road())
+  tab.click("Balance")
+  enter(tab, "Width", "6.0")
+  (field, shown) =
+    each(("Width", "6.0"), ("Road height (m)", tab.value("Road height (m)")), ("Rock swell", ""))
+  tab.type(field, each("7", "-"))
+  tab.press("control+z")
+  expect tab.value(field) == shown and tab.count(css(":invalid")) == 0
+  tab.press("control+z")
+  expect tab.value("Width") == "4.0" and tab.value("Road height (m)") == "99.65"
+  tab.press("tab")
+  tab.click("Redo")
+  expect tab.value("Width") == "6.0" and headline(tab)[0] == "Best balance"
+}
+
+test "after typing is taken back, an entry that was undone can be typed again" {
+  tab = open_road(worked_road())
+  enter(tab, "Width", "6.0")
+  tab.type("Width", "7")
+  for _ in 0..2 { tab.press("control+z") }
+  enter(tab, "Width", "6.0")
+  expect totals(tab)[0] == "180.0 m³"
+}
+
+test "taking back what was typed after a refused height doesn't hold the road" {
+  tab = open_tab("/")
+  enter(tab, "Road height (m)", "9000")
+  for key in ["1", "control+z", "tab"] { tab.press(key) }
+  expect headline(tab)[..2] == ["Best balance", "412.04 m"] and tab.is_disabled("Undo")
+}
+
+test "Ctrl+Z in the Paste dialog takes back its text, and leaves the road alone" {
+  tab = open_road(worked_road())
+  enter(tab, "Width", "6.0")
+  tab.click("Paste")
+  tab.type("A line for each station", "0")
+  for _ in 0..2 { tab.press("control+z") }
+  expect tab.value("A line for each station") == ""
+  tab.click("Cancel")
+  expect tab.value("Width") == "6.0"
 }
 
 test "an entry that's refused, or that changes nothing, leaves nothing to undo" {
