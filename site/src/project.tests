@@ -1,7 +1,7 @@
 import json
 import random
 import test_tabs { BrowserTab, css, open_tab }
-import ./helpers { enter, headline, open_road, totals, worked_road }
+import ./helpers { enter, headline, open_road, table_rows, totals, worked_road }
 
 with test_tabs
 
@@ -140,6 +140,41 @@ test "a held key is still one change if Shift is pressed meanwhile" {
     tab.key_repeat("up")
     tab.key_up("up")
   })
+}
+
+const first_distance = css(".stations tr:nth-child(1 of :has(input)) [id^=distance-]")
+
+fn spur_held_at_412(grade: Str) -> BrowserTab {
+  tab = open_tab("/")
+  enter(tab, "Grade", grade)
+  enter(tab, "Road height (m)", "412")
+  tab.focus(first_distance)
+  tab
+}
+
+test "holding a key on the first station's distance leaves a held road where it was" {
+  set_time_limit(120s)
+  tab = spur_held_at_412("6")
+  hold_key(tab, "up", 99)
+  expect headline(tab)[1..] == ["412.60 m", "The embankments are 16.2 m³ of soil short."]
+  expect totals(tab)[3] == "122" and table_rows(tab, ".quantities")[1].contains("413.20")
+  tab.click("Undo")
+  expect tab.value(first_distance) == "0.0" and headline(tab)[1] == "412.00 m"
+}
+
+test "so it does at a grade whose every step rounds to nothing" {
+  set_time_limit(120s)
+  tab = spur_held_at_412("4")
+  hold_key(tab, "up", 99)
+  expect headline(tab)[1] == "412.40 m" and totals(tab)[3] == "345"
+}
+
+test "so does pressing the key again and again, though each press is a change of its own" {
+  tab = spur_held_at_412("6")
+  for _ in 0..10 { tab.press("up") }
+  expect headline(tab)[1] == "412.06 m" and totals(tab)[3] == "126"
+  tab.click("Undo")
+  expect tab.value(first_distance) == "0.9" and headline(tab)[1] == "412.05 m"
 }
 
 fn stored_road(tab: BrowserTab) -> Road {
