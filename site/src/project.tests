@@ -1,7 +1,10 @@
 import json
 import random
 import test_tabs { BrowserTab, css, open_tab }
-import ./helpers { enter, headline, open_road, table_rows, totals, worked_road }
+import ./helpers {
+  enter, headline, held_at_100, open_road, table_rows, totals, with_breaks, worked_road,
+}
+import ./rules/survey { Tenths }
 
 with test_tabs
 
@@ -268,5 +271,35 @@ test "however typing and held keys are mixed, Undo and Redo go by one change at 
     tab.click("Redo")
     trail.redo()
     expect stored_road(tab) == trail.now
+  }
+}
+
+test "any run of steps on the first distance gives the road that typing its last one does" {
+  set_time_limit(120s)
+  var chance = random.new(each(0..4))
+  grade = Tenths.units(chance.below(501) - 250)
+  road = held_at_100([(10, 100, 0, 0), (20, 101, 0, 0), (40, 99, 0, 0)], Design { grade })
+  tab = open_road(with_breaks(road, [(20, -7.7)]))
+  typist = open_tab("/", browser: "typist")
+
+  // Each of these changes ends a run, and the next starts from the road that it leaves.
+  for between in 0..6 {
+    match between {
+      0 => {}
+      1 => enter(tab, "Truck", "12")
+      2 => enter(tab, "Road height (m)", "101.23")
+      3 => tab.click("Undo")
+      4 => enter(tab, first_distance, "5.3")
+      else => tab.press_in("Distance of the station at 40 m", "up")
+    }
+
+    typist.store(:local, "road", tab.stored(:local, "road"))
+    tab.focus(first_distance)
+    for _ in 0..3 {
+      hold_key(tab, ["up", "up", "down"][chance.below(3)], chance.below(3))
+    }
+
+    enter(typist, first_distance, tab.value(first_distance))
+    expect stored_road(tab) == stored_road(typist)
   }
 }
