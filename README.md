@@ -55,7 +55,9 @@ one separates two cells, so decimal commas need tabs or semicolons between the c
   station becomes the first, its grade becomes Grade, and it stops being a break. So a file with a
   break at its first station isn't one that the page saved, and is refused.
 - **When the road's start changes,** a held height becomes the old road's height at the new start.
-  Beyond its ends, the old road's end legs run on.
+  Beyond its ends, the old road's end legs run on. A run of arrow-key steps on one distance, with no
+  other change between them, gives the same road as typing the last distance, whether the key is held
+  or pressed again and again.
 - **Paste replaces all breaks.** New grade is an optional sixth column, after a rock depth that may be
   empty. An empty cell needs tabs, semicolons or commas, since a run of spaces is one separator. On
   the first station, the one with the least distance, it sets Grade, which otherwise stays.

@@ -8,7 +8,7 @@ import ./rules/design { Design }
 import ./rules/fitting { fitted }
 import ./rules/plan { best_height, plan_at }
 import ./rules/road { Road, road_over }
-import ./rules/survey { Station, Survey }
+import ./rules/survey { Distance, Station, Survey }
 import ./rules/volumes { RoadHeight }
 import ./typing
 
@@ -37,6 +37,10 @@ var trial_height: RoadHeight? = none
 data HeldKey { key_name: Text, before: Road }
 var held_key: HeldKey? = none
 live has_key_changed_road = @held_key is some(held) and held.before != @current
+
+// A run of steps on one station's distance, with no other change between them.
+data Run { station_id: Int, before: Road }
+var run_of_steps: Run? = none
 
 pub live current = @saved.value
 pub live best = best_height(@current.survey, @current.design)
@@ -97,10 +101,12 @@ pub fn end_hold() {
 
 fn forget_changes() {
   @held_key = none
+  @run_of_steps = none
   @history.clear()
 }
 
 fn show(road: Road) {
+  if road != @current { @run_of_steps = none }
   @trial_height = none
   @saved.set(road)
 }
@@ -137,11 +143,28 @@ pub fn fit_grades() { change(it => it = fitted(it)) }
 // A height that was held on the old ground would mean nothing on the new.
 pub fn replace_survey(survey: Survey) { open(road_over(survey, @current.design)) }
 
-// This and the next two fail with a survey.Refusal, and then change nothing.
+// This and the next three fail with a survey.Refusal, and then change nothing.
 pub fn change_station(id: Int, make_change: fn(edit Station)) {
   var station = copy @current.survey.stations.first_where(it => it.id == id) else return
   make_change(edit station)
   change(it => it.set_survey(it.survey.changing(station)))
+}
+
+// Moving the first station rounds a held height. So each step of a key is taken from the road
+// before its run, or the rounding would add up and move the road.
+pub fn move_station(id: Int, distance: Distance) {
+  is_step = @held_key is not none
+  before = copy if is_step and @run_of_steps is some(run) and run.station_id == id {
+    run.before
+  } else {
+    @current
+  }
+
+  station = before.survey.stations.first_where(it => it.id == id) else return
+  var moved = copy before
+  moved.set_survey(before.survey.changing(Station { ..station, distance }))
+  open(moved)
+  if is_step { @run_of_steps = Run { station_id: id, before } }
 }
 
 pub fn add_station() { change(it => it.set_survey(it.survey.extended())) }

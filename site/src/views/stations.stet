@@ -4,7 +4,7 @@ import extra/data_table
 import widgets/toasts
 import ../figures
 import ../project
-import ../rules/survey { Station, max_stations }
+import ../rules/survey { Distance, Station, max_stations }
 import ./paste_dialog { PasteDialog }
 
 const columns = [
@@ -64,7 +64,7 @@ view StationCell(station: Station, field: Text) {
       max="2000"
       aria-label="Distance of the station {place}"
       value={station.distance}
-      on.change={change(station.id, it => it.distance = value)}
+      on.change={move(station.id, value)}
     />
     "ground" => <input
       type="number"
@@ -127,6 +127,10 @@ fn change(id: Int, make_change: fn(edit Station)) {
   project.change_station(id, make_change) catch refusal {
     toasts.show(refusal.message(), kind: :error)
   }
+}
+
+fn move(id: Int, distance: Distance) {
+  project.move_station(id, distance) catch refusal { toasts.show(refusal.message(), kind: :error) }
 }
 
 fn add() {
