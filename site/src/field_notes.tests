@@ -261,3 +261,17 @@ test "a paste is taken only if each reading lands in the entry that its heading 
     expect station.new_grade == if columns.size > 5 { 14 } else { none }
   }
 }
+
+test "zeros at the end of a pasted number's decimals make no difference" {
+  text = each(
+    "0,100.00,10.00,-10.00\n20.00,101.00,10.0,-10.0",
+    "0,000;100,000;10,000%;-10,00\n20,000\t101,0000\t10,0\t-10,000",
+  )
+  expect read_stations(text).stations == read_stations("0,100,10,-10\n20,101,10,-10").stations
+}
+
+test "a slope that's really too fine is still refused" {
+  slope = each("10.5", "10.50", "10.001")
+  expect problem_with("0,100,{slope},0\n20,100,0,0")
+    == "Line 1: “{slope}” isn't a whole percentage from -200 to 200."
+}
