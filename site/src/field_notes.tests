@@ -275,3 +275,39 @@ test "a slope that's really too fine is still refused" {
   expect problem_with("0,100,{slope},0\n20,100,0,0")
     == "Line 1: “{slope}” isn't a whole percentage from -200 to 200."
 }
+
+type Places = Int where 1 <= it <= 6
+
+// Returns the number with at least this many places.
+fn padded(number: Str, places: Places, mark: Str) -> Text {
+  (whole, fraction) = number.cut('.')
+  "{whole}{mark}{(fraction else "").pad_end(places, fill: '0')}"
+}
+
+test "with any number of places, a paste is read alike, unless a cell could be a thousand times more" (
+  station: Station,
+  places: [Places; 6],
+  is_small: Bool,
+) {
+  (separator, mark) = each((" ", "."), (",", "."), ("\t", "."), ("\t", ","), (";", ","))
+
+  // Only small numbers could be thousands, and they're seldom generated.
+  distance = if is_small { Tenths.units(station.distance.units % 30) } else { station.distance }
+  ground = if is_small { Hundredths.units(station.ground.units % 600) } else { station.ground }
+  numbers = [
+    "{distance}",
+    "{ground}",
+    "{station.left}",
+    "{station.right}",
+    "{station.rock else 1.5}",
+    "{station.new_grade else -2}",
+  ]
+  other = if distance == 50 { "60 100 0 0" } else { "50 100 0 0" }
+  cells = List.filled_by(6, column => padded(numbers[column], places[column], mark))
+  text = "{cells.join(separator)}\n{other}"
+  if (places[0] == 3 and 1 <= distance <= 2) or (places[1] == 3 and 1 <= ground <= 5) {
+    expect problem_with(text).starts_with("Line 1: ")
+  } else {
+    expect read_stations(text).stations == read_stations("{numbers.join(" ")}\n{other}").stations
+  }
+}

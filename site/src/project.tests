@@ -1,6 +1,6 @@
 import json
 import random
-import test_tabs { BrowserTab, css, open_tab }
+import test_tabs { BrowserTab, css, open_blank_tab, open_tab }
 import ./helpers {
   enter, headline, held_at_100, open_road, table_rows, totals, with_breaks, worked_road,
 }
@@ -301,5 +301,29 @@ test "any run of steps on the first distance gives the road that typing its last
 
     enter(typist, first_distance, tab.value(first_distance))
     expect stored_road(tab) == stored_road(typist)
+  }
+}
+
+test "zeros at the end of the decimals make no difference in any entry, however it's entered" {
+  set_time_limit(120s)
+
+  // German writes a thousand as 1.000.
+  (zeros, language) = each(("0", "en-US"), ("00", "de"), ("000000000000000000000", "en-US"))
+  tab = open_blank_tab()
+  tab.set_language(language)
+  tab.store(:local, "road", json.encode(worked_road()))
+  tab.visit("/")
+  for index, (field, text) in entries {
+    enter(tab, field, text)
+    meant = stored_road(tab)
+    tab.click("Undo")
+    tab.type(field, if text.has('.') { "{text}{zeros}" } else { "{text}.{zeros}" })
+    match (index + zeros.size) % 3 {
+      0 => tab.press("enter")
+      1 => tab.press("tab")
+      else => tab.click(css("h1"))
+    }
+
+    expect stored_road(tab) == meant and tab.count(css(":invalid")) == 0
   }
 }
