@@ -39,8 +39,12 @@ earliest in that list counts. Otherwise the paste is refused, and the first such
 Other headings aren't checked, so swapped columns under L and R go unnoticed. Nor are headings that
 are parted only by spaces.
 
-A number that could be read in two ways, such as 1.180, is refused. In a line with bare commas, each
-one separates two cells, so decimal commas need tabs or semicolons between the cells.
+Zeros at the end of a number's decimals make no difference, in an entry or a paste, but a number
+that's really too fine is refused. So is a pasted one that could be read in two ways. That's a
+distance or a ground height such as 1.180 or 1,180, which would be in range as a decimal and as
+thousands. In a line with bare commas, each one separates two cells, so decimal commas need tabs or
+semicolons between the cells. The exception is a line such as `0,1,180.00,35,20`, where a slope has
+decimals and could be the end of a number in thousands, or be pushed along by one. That's refused.
 
 ## Grades
 

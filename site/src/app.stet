@@ -1,5 +1,6 @@
 // An earthwork calculator for a short forest road. The arithmetic is in rules/, the state is in
 // project.stet, and each part of the page is in views/.
+import browser
 import icons { Icon }
 import page
 import widgets/shortcuts
@@ -69,6 +70,7 @@ view Page() {
 
   <div
     class="app"
+    on.mount={typing.drop_spare_zeros_in(element)}
     on.keydown={press(event)}
     on.keyup={project.release_key(event.key)}
     on.pointerdown={project.end_hold()}

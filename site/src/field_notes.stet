@@ -25,6 +25,12 @@ pub fn read_stations(text: Str) -> Survey {
       fail Problem { message: "Line {index + 1}: {problem.message}" }
     }
 
+    if split_thousands(line, cells) is some(number) {
+      fail Problem {
+        message: "Line {index + 1}: “{number}” could be one number or two, so put tabs or semicolons between the cells.",
+      }
+    }
+
     stations.push(station)
   }
 
@@ -90,7 +96,9 @@ fn words_of(heading: Str) -> List<Text> {
 // Between tabs or semicolons a comma is a decimal mark, and elsewhere it separates the cells.
 fn cells_of(line: Str) -> List<Text> {
   var cells = if line.has('\t') or line.has(';') {
-    line.replace(";", "\t").split('\t').list().map(cell => with_decimal_point(cell.trim()))
+    tabbed = line.replace(";", "\t")
+    pieces = tabbed.split('\t').list()
+    List.filled_by(pieces.size, column => with_decimal_point(pieces[column].trim(), column))
   } else if line.has(',') {
     between_commas(line)
   } else {
@@ -118,10 +126,11 @@ fn between_commas(line: Str) -> List<Text> {
   cells
 }
 
-// A comma with three digits after it may mark thousands, so it's left to be refused.
-fn with_decimal_point(cell: Str) -> Text {
-  (whole, some(fraction)) = cell.cut(',') else return cell
-  if (fraction.strip_suffix("%") else fraction).size <= 2 { "{whole}.{fraction}" } else { cell }
+// A comma that may mark thousands is left to be refused.
+fn with_decimal_point(cell: Str, column: Size) -> Text {
+  pointed = cell.replace(",", ".")
+  is_number = Hundredths.read(without_percent(pointed)) is not none
+  if is_number and as_thousands(pointed, column) is none { pointed } else { cell }
 }
 
 fn station_from(cells: [Text], id: Int) -> Station {
@@ -131,8 +140,7 @@ fn station_from(cells: [Text], id: Int) -> Station {
     }
   }
 
-  refuse_if_ambiguous(cells[0], cell => distance_from(cell) is not none)
-  refuse_if_ambiguous(cells[1], cell => ground_from(cell) is not none)
+  for column, cell in cells { refuse_if_ambiguous(cell, column) }
   distance =
     distance_from(cells[0]) else fail unlike(cells[0], "a distance from 0 to 2000 m, to a tenth")
   ground =
@@ -152,30 +160,73 @@ fn station_from(cells: [Text], id: Int) -> Station {
   station
 }
 
-// Many countries write a thousand as 1.000, so such a cell is refused if it would fit either way.
-fn refuse_if_ambiguous(cell: Str, fits: fn(Str) -> Bool) {
-  (whole, some(fraction)) = cell.cut('.') else return
-  as_thousands = "{whole}{fraction}"
-  is_grouped =
-    (whole.to_int() else 0) != 0 and fraction.size == 3 and fraction.bytes.all(it => it.is_digit())
-  if is_grouped and fits(cell) and fits(as_thousands) {
+fn refuse_if_ambiguous(cell: Str, column: Size) {
+  if fits_large_column(cell, column) and as_thousands(cell, column) is some(other) {
     as_decimal = cell.to_float() else panic("a cell that fits is a number")
     fail Problem {
-      message: "“{cell}” could be {as_decimal} or {as_thousands}, so write it as one of those.",
+      message: "“{cell}” could be {as_decimal} or {other}, so write it as one of those.",
     }
   }
+}
+
+// Many countries write a thousand as 1.000. Returns the cell read like that, if its column would
+// take it.
+fn as_thousands(cell: Str, column: Size) -> Text? {
+  (whole, some(fraction)) = cell.cut('.') else return none
+  joined = "{whole}{fraction}"
+  is_grouped =
+    (whole.to_int() else 0) != 0 and fraction.size == 3 and fraction.bytes.all(it => it.is_digit())
+  if is_grouped and fits_large_column(joined, column) { joined } else { none }
+}
+
+// A slope with decimals may really be a ground height that a thousands mark has pushed along, as in
+// 0,1,180.00,35,20. Returns the number with that mark, if the line is a station that way too.
+fn split_thousands(line: Str, cells: [Text]) -> Text? {
+  if not cells[2..4].any(cell => cell.has('.')) { return none }
+  for column in 0..2 {
+    joined = rejoined(cells, column) else continue
+    if not is_station(joined) and not is_station(rejoined(joined, 1) else []) { continue }
+    for mark in [",", " "] {
+      number = cells[column..column + 2].join(mark)
+      if line.contains(number) { return number }
+    }
+  }
+
+  none
+}
+
+// Returns the cells with this one joined to the next, if they could be one number in thousands.
+fn rejoined(cells: [Text], column: Size) -> List<Text>? {
+  (head, tail) = (cells[column], cells[column + 1])
+  _ = try as_thousands("{head}.{tail.cut('.').0}", column)
+  cells[..column] + ["{head}{tail}"] + cells[column + 2..]
+}
+
+fn is_station(cells: [Text]) -> Bool {
+  _ = station_from(cells, 0) catch _ { return false }
+  true
+}
+
+// Only a distance or a ground height can be as much as a thousand.
+fn fits_large_column(cell: Str, column: Size) -> Bool {
+  (column == 0 and distance_from(cell) is not none)
+    or (column == 1 and ground_from(cell) is not none)
 }
 
 fn distance_from(cell: Str) -> Distance? { Distance.of(try Tenths.read(cell)) }
 
 fn ground_from(cell: Str) -> Ground? { Ground.of(try Hundredths.read(cell)) }
 
+type Whole = Decimal(0)
+
 fn slope_from(cell: Str) -> SideSlope? {
-  SideSlope.of(try (cell.strip_suffix("%") else cell).to_int())
+  SideSlope.of((try Whole.read(without_percent(cell))).units)
 }
 
 fn rock_from(cell: Str) -> RockDepth? { RockDepth.of(try Hundredths.read(cell)) }
 
-fn grade_from(cell: Str) -> Grade? { Grade.of(try Tenths.read(cell.strip_suffix("%") else cell)) }
+fn grade_from(cell: Str) -> Grade? { Grade.of(try Tenths.read(without_percent(cell))) }
+
+fn without_percent(cell: Str) -> Str { cell.strip_suffix("%") else cell }
 
 fn unlike(cell: Str, wanted: Str) -> Problem { Problem { message: "“{cell}” isn't {wanted}." } }

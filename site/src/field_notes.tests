@@ -311,3 +311,20 @@ test "with any number of places, a paste is read alike, unless a cell could be a
     expect read_stations(text).stations == read_stations("{numbers.join(" ")}\n{other}").stations
   }
 }
+
+test "a ground that a thousands mark has pushed along isn't taken for a slope with decimals" {
+  (line, number) = each(
+    ("900.0,1,180.00,35,20", "1,180.00"),
+    ("900.0 1 180.00 35 20", "1 180.00"),
+    ("1,020.0,100.00,35,20", "1,020.0"),
+    ("1,020.0,1,180.00,25,-20", "1,020.0"),
+  )
+  expect problem_with("{line}\n0 100 0 0")
+    == "Line 1: “{number}” could be one number or two, so put tabs or semicolons between the cells."
+}
+
+test "such a line is taken if it can be read in only one way" {
+  line =
+    each("900;1;180.00;35;20", "900, 1, 180.00, 35, 20", "900,1,180.00,35", "900,1,180.00,35,,5")
+  expect read_stations("{line}\n0 100 0 0").last().left == 180
+}
