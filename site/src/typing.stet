@@ -6,7 +6,7 @@ var is_typing = false
 // What the field showed before it was typed in.
 var entered_text = ""
 
-// Meanwhile the field reports its old text, as if she had entered it.
+// Meanwhile the field may report its old text, as if she had entered it.
 pub live is_taking_back = take_back.running
 
 fn focused_field() -> HTMLInputElement? { document.active_element?.as<HTMLInputElement>() }
@@ -37,12 +37,13 @@ pub action take_back() {
 
   field = focused_field() else return
   field.value = @entered_text
+  field.set_custom_validity("")
 
-  // The browser only forgets that a field was typed in when it loses the focus, and a refusal stays
-  // on the field until it reports a text that it can take.
+  // The browser only forgets that a field was typed in when it loses the focus. The field's
+  // handlers hear of that later.
   field.blur()
   field.focus()
-  _ = await field.dispatch_event(Event("change", bubbles: true))
+  await next_draw()
 }
 
 // A field refuses more decimals than its step has, even if they're zeros. So each number field in
