@@ -145,7 +145,7 @@ fn Edge.fill_bank(self, design: Design) -> Bank {
   }
 }
 
-fn Bank.never_lands(self) -> Bool { @height > 0 and @closing <= 0 }
+spec fn Bank.never_lands(self) -> Bool { @height > 0 and @closing <= 0 }
 
 spec fn misses(before: Bank, after: Bank, share: Share) -> Bool {
   share.between(before.height, after.height) > 0
@@ -215,8 +215,8 @@ proof fn must_begin_too_soon(steep: Bank, gentle: Bank, near: Int, far: Int) {
 
 // A station's wall runs toward the next until the ground eases, and may be much higher by then.
 fn grows_too_high(steep: Bank, gentle: Bank) -> Bool {
-  steep.never_lands()
-    and gentle.closing > 0
+  steep.height > 0
+    and steep.closing <= 0 < gentle.closing
     and (gentle.height - steep.height) * -steep.closing
       > max_growth * (gentle.closing - steep.closing)
 }
