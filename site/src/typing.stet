@@ -64,9 +64,11 @@ fn without_spare_zeros(text: Str, step: Str) -> Text? {
   (whole, some(decimals)) = text.cut('.') else return none
   if decimals.size <= places or not decimals.bytes.all(it => it.is_digit()) { return none }
   if decimals.bytes[places..].any(it => it != '0') { return none }
-  if places == 0 { "{whole}" } else { "{whole}.{decimals.first_bytes(places)}" }
+  if places > 0 { return "{whole}.{decimals.first_bytes(places)}" }
+  if whole is "" | "-" { "0" } else { whole }
 }
 
 expect without_spare_zeros("4.500", "0.1") == "4.5" and without_spare_zeros("-20.0", "") == "-20"
+expect without_spare_zeros(".0", "") == "0" and without_spare_zeros("-.0", "") == "0"
 expect without_spare_zeros("100", "") is none and without_spare_zeros("4.550", "0.1") is none
 expect without_spare_zeros("1.e00", "0.1") is none and without_spare_zeros("99.00", "0.01") is none
