@@ -1,5 +1,6 @@
 import test_tabs { css }
-import ../helpers { grade_fields, headline, open_road, road_b, totals, worked_road }
+import ../examples { Example }
+import ../helpers { enter, grade_fields, headline, open_road, road_b, totals, worked_road }
 
 with test_tabs
 
@@ -51,4 +52,24 @@ test "a paste with no grades leaves Grade, and no break" {
   tab.type("A line for each station", "0 100 0 0\n60 103 0 0\n100 101 0 0")
   tab.click("Replace the stations")
   expect grade_fields(tab) == ["8.0", "", ""]
+}
+
+test "the longest paste, with headings and zeros, can have two growing walls in every gap" {
+  set_time_limit(120s)
+
+  // At 99.90 m, each edge at every other station has a wall 0.03 m high, which grows both ways.
+  lines = List.filled_by(200, at => {
+    (ground, slope) = if at % 2 == 0 { ("101.900", "-90.00") } else { ("96.000", "-55.00") }
+    "{at * 10}.00,{ground},{slope},{slope}"
+  })
+
+  tab = open_road(Example.blank.road())
+  tab.click("Paste")
+  tab.paste("A line for each station", "Distance,Ground,Left,Right\n{lines.join("\n")}")
+  tab.click("Replace the stations")
+  enter(tab, "Road height (m)", "99.900")
+  listed = tab.texts(css(".wall-warning"))
+  expect listed.size == 398 and totals(tab)[4] == "200"
+  expect listed[397]
+    == "A wall is needed on the right, from 1,980.0 to 1,986.4 m, up to 3.3 m high. Survey a station there."
 }
