@@ -7,10 +7,6 @@ server, written in Stet, whose pages are experimental. It has only been tried in
     stet run --watch    # serves it at http://127.0.0.1:8080, and needs Node 22.15 or later
     stet release        # writes the site to site/dist
 
-**An open question.** With a Longest bank, a road may nearly balance at several heights. The page
-takes the best, as the brief asks, even if a higher road would have enough soil and balance almost as
-well. Would she rather have the highest, which digs less?
-
 ## Using it
 
 1. Enter the stations, or paste them from a spreadsheet. Each has a distance along the road, the
@@ -34,17 +30,17 @@ text as a download. That message outlasts changes and reloads, until it's dismis
 offer. If it happens again before then, both texts are offered.
 
 A paste's columns go by their order. A heading with the word left, right, rock or grade, in any case,
-has to stand over the third, fourth, fifth or sixth column respectively, and if it has several, the
-earliest in that list counts. Otherwise the paste is refused, and the first such heading is named.
-Other headings aren't checked, so swapped columns under L and R go unnoticed. Nor are headings that
-are parted only by spaces.
+has to stand over the third, fourth, fifth or sixth column respectively. If it has several, the
+earliest in that list counts. If one is misplaced, the paste is refused, and the first such heading
+is named. Only whole words count, so Bedrock isn't rock. Other headings aren't checked, and nor are
+headings that are parted only by spaces, so swapped columns under those go unnoticed.
 
 Zeros at the end of a number's decimals make no difference, in an entry or a paste, but a number
 that's really too fine is refused. So is a pasted one that could be read in two ways. That's a
 distance or a ground height such as 1.180 or 1,180, which would be in range as a decimal and as
 thousands. In a line with bare commas, each one separates two cells, so decimal commas need tabs or
-semicolons between the cells. The exception is a line such as `0,1,180.00,35,20`, where a slope has
-decimals and could be the end of a number in thousands, or be pushed along by one. That's refused.
+semicolons between the cells. A line such as `0,1,180.00,35,20` is refused, though. Its slope has
+decimals, and it would also be a station if that comma, or a space there, marked thousands.
 
 ## Grades
 
@@ -195,6 +191,9 @@ These are only tested.
   nearer to the ground.
 - That the grade warnings are in order, and that no gentler break gets one.
 - What becomes of the breaks and a held height as stations are moved, added, removed or pasted.
+  Generated runs of steps on the first distance are compared with typing their last.
+- That Undo takes back one change at a time, and that Redo brings it back. Generated mixes of typing,
+  held keys and Ctrl+Z are compared with a list of the roads that they made.
 - That a limit changes nothing but the banks that are too long. Generated roads are compared with and
   without one, side by side and warning by warning.
 - That a blank limit gives the answers that the page gave before it had one. The claims then say what
@@ -208,7 +207,8 @@ These are only tested.
   Page tests read back its totals, tables, stakes and drawings, and try dragging, pasting, Undo, files
   and a second tab. The sketch of the hillside is an illustration, and no figure comes from it.
 - That a paste is read as it was meant, or else refused. That's tried on generated stations, with
-  several separators, decimal and thousands marks, units and quotes.
+  several separators, decimal and thousands marks, units and quotes, and on headings in any order.
+- That zeros at the end of the decimals make no difference, in each kind of entry and pasted column.
 - That every row of the Hauls and Quantities tables can be scrolled to, and is printed, on a road of
   200 stations. The test uses the print styles at the width of A4, but doesn't split it into sheets.
 
@@ -226,7 +226,7 @@ need Chromium.
 | rules/ | The arithmetic and its claims. Start at plan.stet |
 | rules/textbook.stet | The formulas that the claims go by, which are never run |
 | project.stet | The road that's being edited, with saving and Undo |
-| typing.stet | Typing that isn't entered yet |
+| typing.stet | Typing that isn't entered yet, and its spare zeros |
 | drawing/ | The shapes for the drawings |
 | views/ | The parts of the page |
 
