@@ -1,8 +1,6 @@
 import json
 import test_tabs { BrowserTab, css, open_blank_tab, open_tab, wait }
-import ./helpers {
-  enter, expect_clear_labels, headline, held_at_100, long_road, open_road, totals, worked_road,
-}
+import ./helpers { enter, expect_clear_labels, headline, held_at_100, long_road, open_road, totals, worked_road }
 import ./rules/design { Design }
 import ./rules/road { Road }
 import ./rules/survey { SideSlope, Station, Survey, Tenths }

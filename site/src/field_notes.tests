@@ -1,4 +1,5 @@
 import random
+import ./helpers { without_ids }
 
 test "tabs, semicolons, commas and spaces all separate the cells" {
   text = each(
@@ -8,7 +9,7 @@ test "tabs, semicolons, commas and spaces all separate the cells" {
     "0,412.1,24,-20, \n20.5, 414, 30,-26, 1.5",
     "  0  412.1  24  -20\n20.5 414 30 -26 1.5\n\n",
   )
-  expect read_stations(text).stations.map(it => Station { ..it, id: 0 }) == [
+  expect without_ids(read_stations(text)) == [
     Station { id: 0, distance: 0, ground: 412.1, left: 24, right: -20 },
     Station { id: 0, distance: 20.5, ground: 414, left: 30, right: -26, rock: 1.5 },
   ]
@@ -176,7 +177,7 @@ fn expect_read_or_refused(stations: [Station], notation: Notation) {
       continue
     }
 
-    expect readings(survey) == readings(meant)
+    expect without_ids(survey) == without_ids(meant)
   }
 }
 
@@ -193,8 +194,6 @@ test "so is a paste of round numbers" (notation: Notation) {
     }
   }
 }
-
-fn readings(survey: Survey) -> List<Station> { survey.stations.map(it => Station { ..it, id: 0 }) }
 
 const two_stations = "0,100,20,-30\n20,101,20,-30"
 const two_with_rock = "0,100,20,-30,2\n20,101,20,-30,2"

@@ -4,8 +4,32 @@ import test_tabs { BrowserTab, css, open_blank_tab, wait }
 import ./drawing/geometry { Point, point }
 import ./examples { Example }
 import ./rules/design { Design }
+import ./rules/plan { Plan, best_height, plan_at }
 import ./rules/road { Road }
-import ./rules/survey { Distance, Grade, Ground, Hundredths, SideSlope, Station, Survey, Tenths }
+import ./rules/survey {
+  Distance, Grade, Ground, Hundredths, RockDepth, SideSlope, Station, Survey, Tenths,
+}
+
+// On level ground, a bank at 45° runs as far as it's high.
+pub const square_banks = Design { width: 4, cut_angle: 45, fill_angle: 45 }
+
+// With these the volumes and the loads are round numbers too.
+pub const worked_design = Design { ..square_banks, shrink: 20, swell: 25, truck: 10 }
+
+// A station whose ground is level from side to side.
+pub fn level(distance: Distance, ground: Ground, rock: RockDepth? = none) -> Station {
+  Station { id: distance.units, distance, ground, left: 0, right: 0, rock }
+}
+
+// Reading a paste or a file gives the stations new ids, so this is what can be compared.
+pub fn without_ids(survey: Survey) -> List<Station> {
+  survey.stations.map(it => Station { ..it, id: 0 })
+}
+
+// Plans the road as the page would, at its held height or else at its balance.
+pub fn plan_of(road: Road) -> Plan {
+  plan_at(road.survey, road.design, road.held_height else best_height(road.survey, road.design))
+}
 
 // A road whose figures are easy to work out by hand. It's level and 4 m wide, and its banks are at
 // 45°. With the road at 100 m:
@@ -20,8 +44,7 @@ pub fn worked_road() -> Road {
     Station { id: 2, distance: 20, ground: 99, left: 0, right: 0 },
     Station { id: 3, distance: 60, ground: 100, left: 50, right: -100 },
   ])
-  design = Design { width: 4, cut_angle: 45, fill_angle: 45, shrink: 20, swell: 25, truck: 10 }
-  Road { survey, design, held_height: 100 }
+  Road { survey, design: worked_design, held_height: 100 }
 }
 
 // A station's distance, ground, and left and right slopes.
@@ -29,7 +52,7 @@ pub type Reading = (Distance, Ground, SideSlope, SideSlope)
 
 // The right edge is in cut at 0 m, on ground that's too steep to fill. Further on it's above that
 // ground, which doesn't ease until 32.5 m.
-pub const road_a: List<Reading> = [(0, 103, 60, -100), (40, 99, 30, -60)]
+pub const wall_in_the_gap: List<Reading> = [(0, 103, 60, -100), (40, 99, 30, -60)]
 
 pub fn held_at_100(readings: [Reading], design: Design = Design {}) -> Road {
   stations = List.filled_by(readings.size, id => {
@@ -69,10 +92,10 @@ pub fn long_road(count: Size) -> Road {
 }
 
 // Its stations are 20 m apart. Its Grade is 8, with breaks to -2 at 60 m and to 6 at 100 m.
-pub fn road_b() -> Road { Example.ridge.road() }
+pub fn ridge_road() -> Road { Example.ridge.road() }
 
 // The right bank at 100 m only just lands, a long way down the hill.
-pub fn road_g() -> Road {
+pub fn long_bank_road() -> Road {
   road = Example.spur_and_gully.road()
   Road { ..road, survey: road.survey.changing(Station { ..road.survey.stations[5], right: -67 }) }
 }
@@ -112,6 +135,20 @@ pub fn open_road(road: Road) -> BrowserTab {
 pub fn enter(tab: BrowserTab, field: Str, text: Str) {
   tab.type(field, text)
   tab.press_in(field, "enter")
+}
+
+pub const paste_box = "A line for each station"
+
+// The dialog stays open if the text is refused.
+pub fn paste_stations(tab: BrowserTab, text: Str) {
+  tab.click("Paste")
+  tab.type(paste_box, text)
+  tab.click("Replace the stations")
+}
+
+pub fn choose_example(tab: BrowserTab, example: Str) {
+  tab.click("Start from")
+  tab.click(example)
 }
 
 // Reads Grade, and then the New grade of each station after the first.

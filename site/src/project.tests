@@ -1,9 +1,7 @@
 import json
 import random
 import test_tabs { BrowserTab, css, open_blank_tab, open_tab }
-import ./helpers {
-  enter, headline, held_at_100, open_road, table_rows, totals, with_breaks, worked_road,
-}
+import ./helpers { choose_example, enter, headline, held_at_100, open_road, table_rows, totals, with_breaks, worked_road }
 import ./rules/survey { Tenths }
 
 with test_tabs
@@ -76,8 +74,7 @@ fn hold_key(tab: BrowserTab, key: Str, repeats: Int) {
 test "Undo still brings back a replaced road after the slider is moved 2 m by its key" {
   set_time_limit(120s)
   tab = open_road(worked_road())
-  tab.click("Start from")
-  tab.click("A blank road")
+  choose_example(tab, "A blank road")
   tab.focus("Raise or lower the road")
   hold_key(tab, "right", 199)
   expect headline(tab)[1] == "102.00 m"

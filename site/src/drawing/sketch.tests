@@ -1,4 +1,4 @@
-import ../helpers { held_at_100, road_b, steep_road }
+import ../helpers { held_at_100, ridge_road, steep_road }
 import ../rules/design { Design }
 import ../rules/plan { Hand, plan_at }
 import ../rules/survey { Ground, Station, Survey }
@@ -55,7 +55,7 @@ test "a limit's wall is sketched halfway to each neighbour, in a cut or a fill" 
 }
 
 test "the sketched road rises and falls with its legs, and runs straight between stations" {
-  picture = sketch_of(plan_at(road_b().survey, road_b().design, 100), 800.0, 336.0)
+  picture = sketch_of(plan_at(ridge_road().survey, ridge_road().design, 100), 800.0, 336.0)
   centres = picture.markers.map(marker => marker.centre)
   metres = Scale { low: centres[0].y, high: centres[7].y, start: 0.0, end: 6.4 }
   expect centres[7].y < centres[0].y

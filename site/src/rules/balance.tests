@@ -1,20 +1,17 @@
 import random
+import ../helpers { level, square_banks }
 import ./design { BankLimit }
-import ./survey { Distance, Ground, RockDepth, Station, Survey, Tenths }
+import ./survey { Distance, Station, Survey, Tenths }
 import ./volumes { portions_of }
 
-const square_banks = Design { width: 4, cut_angle: 45, fill_angle: 45, shrink: 0 }
-
-fn level(distance: Distance, ground: Ground, rock: RockDepth? = none) -> Station {
-  Station { id: distance.units, distance, ground, left: 0, right: 0, rock }
-}
+const no_shrinkage = Design { ..square_banks, shrink: 0 }
 
 fn balance(stations: List<Station>, design: Design) -> RoadHeight {
   balanced_height(portions_of(Survey.of(stations), design), design)
 }
 
 test "a hump and a hollow of one size balance halfway between them" {
-  expect balance([level(0, 101), level(20, 99)], square_banks) == 100
+  expect balance([level(0, 101), level(20, 99)], no_shrinkage) == 100
 }
 
 test "shrinkage lowers the road" {
@@ -23,7 +20,7 @@ test "shrinkage lowers the road" {
 }
 
 test "a road through bare rock is lowered until it needs no fill, and no further" {
-  expect balance([level(0, 101, rock: 0), level(20, 99, rock: 0)], square_banks) == 99
+  expect balance([level(0, 101, rock: 0), level(20, 99, rock: 0)], no_shrinkage) == 99
 }
 
 test "the steepest road over the wildest ground still has a balance" {
@@ -44,7 +41,7 @@ test "with a limit, the best of several near balances is found, above or below t
 
 test "of two balances that are as good, the higher is taken" {
   // 102.50 m is exact too.
-  expect balance([level(0, 105), level(20, 100)], Design { ..square_banks, longest_bank: 2 }) == 103
+  expect balance([level(0, 105), level(20, 100)], Design { ..no_shrinkage, longest_bank: 2 }) == 103
 
   // This has 0.2 m³ over, and so has 102.07 m.
   shrinking = Design { ..square_banks, longest_bank: 3, shrink: 20 }
@@ -53,17 +50,17 @@ test "of two balances that are as good, the higher is taken" {
 
 test "a balance is found that holds at just one centimetre, between two jumps" {
   // A centimetre lower the cut is walled, and a centimetre higher the fill is.
-  expect balance([level(0, 108), level(20, 100)], Design { ..square_banks, longest_bank: 4 }) == 104
+  expect balance([level(0, 108), level(20, 100)], Design { ..no_shrinkage, longest_bank: 4 }) == 104
 }
 
 test "a limit doesn't bury a road in bare rock" {
   stations = [level(0, 101, rock: 0), level(20, 99, rock: 0)]
-  expect balance(stations, Design { ..square_banks, longest_bank: 1 }) == 99
+  expect balance(stations, Design { ..no_shrinkage, longest_bank: 1 }) == 99
 }
 
 test "a limit that no bank comes near leaves the balance alone, even at a tie" {
   // At 100.00 m there's as much over as there is short at 100.01 m.
-  design = Design { ..square_banks, longest_bank: each(none, 100) }
+  design = Design { ..no_shrinkage, longest_bank: each(none, 100) }
   expect balance([level(0, 100.01), level(20, 100)], design) == 100
 }
 
@@ -76,7 +73,7 @@ test "with a limit, no centimetre within 10 m of the ground balances better" (se
     rock: if chance.below(3) == 0 { Hundredths.units(chance.below(200)) } else { none },
   })
 
-  design = Design { ..square_banks, longest_bank: Tenths.units(10 + chance.below(60)) }
+  design = Design { ..no_shrinkage, longest_bank: Tenths.units(10 + chance.below(60)) }
   portions = portions_of(Survey.of(stations), design)
   miss = surplus_at(portions, design, balanced_height(portions, design)).abs()
   for centimetres in 8700..=11_300 {

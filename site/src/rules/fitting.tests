@@ -1,31 +1,27 @@
 import random
-import ../helpers { breaks_of, held_at_100, road_b, steep_road, with_breaks }
+import ../helpers { breaks_of, held_at_100, plan_of, ridge_road, steep_road, with_breaks }
 import ./grades { legs_of, levels_of }
-import ./plan { Plan, best_height, plan_at }
+import ./plan { Plan }
 import ./steepness { grade_warnings }
-
-fn fitted_plan(unfitted: Road) -> Plan {
-  Road { survey, design, held_height } = fitted(unfitted)
-  plan_at(survey, design, held_height else best_height(survey, design))
-}
 
 fn grades_of(plan: Plan) -> List<Grade> { plan.legs.map(leg => leg.grade) }
 
 test "a road that isn't held is fitted from its first station's ground" {
-  plan = fitted_plan(road_b())
+  plan = plan_of(fitted(ridge_road()))
   expect grades_of(plan) == [8.2, -2.1, 5.8] and (plan.height, plan.loads()) == (99.93, 22)
-  straight = fitted_plan(with_breaks(road_b(), []))
+  straight = plan_of(fitted(with_breaks(ridge_road(), [])))
   expect grades_of(straight) == [4.6] and (straight.height, straight.loads()) == (100.47, 61)
 }
 
 test "after a leg that's held back by a limit, the next is aimed from where that really ends" {
-  plan = fitted_plan(Road { ..road_b(), design: Design { steepest_climb: 7 } })
+  plan = plan_of(fitted(Road { ..ridge_road(), design: Design { steepest_climb: 7 } }))
   expect grades_of(plan) == [7, -0.3, 5.8] and (plan.height, plan.loads()) == (100.18, 23)
   expect grade_warnings(plan.legs, plan.design).is_empty()
 }
 
 test "a held road is fitted from its held height, and stays held" {
-  plan = fitted_plan(Road { ..road_b(), design: Design { steepest_descent: 1 }, held_height: 101 })
+  road = Road { ..ridge_road(), design: Design { steepest_descent: 1 }, held_height: 101 }
+  plan = plan_of(fitted(road))
   expect grades_of(plan) == [6.5, -1, 4.8]
   expect (plan.height, plan.height_at(7), plan.surplus()) == (101, 106.42, -4601)
 }

@@ -1,4 +1,4 @@
-import ../helpers { road_b, with_breaks, zigzag_road }
+import ../helpers { ridge_road, with_breaks, zigzag_road }
 import ./road { Road }
 
 fn heights(road: Road, start: RoadHeight) -> List<Hundredths> {
@@ -6,7 +6,7 @@ fn heights(road: Road, start: RoadHeight) -> List<Hundredths> {
 }
 
 test "a grade holds until the next break, and a break at the last station does nothing" {
-  road = each(road_b(), with_breaks(road_b(), [(60, -2), (100, 6), (140, -25)]))
+  road = each(ridge_road(), with_breaks(ridge_road(), [(60, -2), (100, 6), (140, -25)]))
   expect heights(road, 99.99) == [99.99, 101.59, 103.19, 104.79, 104.39, 103.99, 105.19, 106.39]
 }
 
@@ -17,7 +17,7 @@ test "a height is rounded once, and half a centimetre of rise or fall counts as 
 }
 
 test "each break starts a leg, even with the same grade, unless it's at the last station" {
-  road = with_breaks(road_b(), [(20, 8), (120, 0), (140, -25)])
+  road = with_breaks(ridge_road(), [(20, 8), (120, 0), (140, -25)])
   expect legs_of(road.survey, road.design) == [
     Leg { first: 0, last: 1, grade: 8 },
     Leg { first: 1, last: 6, grade: 8 },

@@ -1,21 +1,17 @@
 import random
 import ../examples { Example }
-import ../helpers { held_at_100, road_b, steep_road, with_breaks }
+import ../helpers {
+  held_at_100, level, plan_of, ridge_road, steep_road, with_breaks, worked_design,
+}
 import ./design { BankLimit, Swell }
 import ./hauls { Route }
 import ./road { Road }
 import ./section { Areas, Side }
 import ./survey { Ground, Hundredths, RockDepth, SideSlope, Station, Tenths, max_stations }
 
-const square_banks = Design { width: 4, cut_angle: 45, fill_angle: 45, shrink: 20, truck: 10 }
-
-fn level(distance: Distance, ground: Ground, rock: RockDepth? = none) -> Station {
-  Station { id: distance.units, distance, ground, left: 0, right: 0, rock }
-}
-
 test "a cut with rock in it supplies a fill, and the rest goes to the tip" {
   // 70 m³ of soil lie on 50 m³ of rock, and 50 m³ of fill take 62.5 m³ of soil.
-  plan = plan_at(Survey.of([level(0, 102, rock: 1), level(20, 99)]), square_banks, 100)
+  plan = plan_at(Survey.of([level(0, 102, rock: 1), level(20, 99)]), worked_design, 100)
   expect (plan.soil(), plan.rock(), plan.fill(), plan.needed()) == (700, 500, 500, 625)
   expect plan.totals == [0, 700, 75]
   expect plan.jobs.map(job => (job.haul.route, job.haul.volume, job.loads)) == [
@@ -25,21 +21,22 @@ test "a cut with rock in it supplies a fill, and the rest goes to the tip" {
   ]
 }
 
-data Reading { ground: Ground, left: SideSlope, right: SideSlope, rock: RockDepth? }
+// All that's surveyed at a station, apart from its distance.
+data Hillside { ground: Ground, left: SideSlope, right: SideSlope, rock: RockDepth? }
 
 test "soil is never both tipped and brought in" (
-  readings: [Reading; 6],
+  hillsides: [Hillside; 6],
   design: Design,
   height: RoadHeight,
   is_balanced: Bool,
 ) {
   stations = List.filled_by(6, index => {
-    Reading { ground, left, right, rock } = readings[index]
+    Hillside { ground, left, right, rock } = hillsides[index]
     Station { id: index, distance: Distance(index * index * 80), ground, left, right, rock }
   })
 
-  survey = Survey.of(stations)
-  plan = plan_at(survey, design, if is_balanced { best_height(survey, design) } else { height })
+  held_height = if is_balanced { none } else { some(height) }
+  plan = plan_of(Road { survey: Survey.of(stations), design, held_height })
   tipped = plan.jobs.filter(job => job.haul.route is :soil_to_tip(_)).sum(job => job.haul.volume)
   brought = plan.jobs.filter(job => job.haul.route is :from_pit(_)).sum(job => job.haul.volume)
   expect (tipped, brought) == (max(plan.surplus(), 0), max(-plan.surplus(), 0))
@@ -61,7 +58,7 @@ test "rock's swell changes nothing but the loads of rock" (seed: u32, rock_swell
 test "of two cuts, the nearer one supplies the fill" {
   (middle, nearer) = each((Distance(20), 0), (Distance(80), 2))
   survey = Survey.of([level(0, 103), level(middle, 99.5), level(100, 103)])
-  expect plan_at(survey, square_banks, 100).jobs[0].haul.route == :along(nearer, 1)
+  expect plan_at(survey, worked_design, 100).jobs[0].haul.route == :along(nearer, 1)
 }
 
 test "each side's wall comes and goes with the road's height" {
@@ -75,7 +72,7 @@ test "each side's wall comes and goes with the road's height" {
     (RoadHeight(102.39), true, true),
     (RoadHeight(102.4), false, true),
   )
-  plan = plan_at(survey, Design { ..square_banks, grade: 10 }, height)
+  plan = plan_at(survey, Design { ..worked_design, grade: 10 }, height)
   section = plan.sites[1].section
   expect (section.left.has_wall(), section.right.has_wall()) == (left, right)
   expect plan.walls() == if left and right { 2 } else { 1 }
@@ -266,7 +263,7 @@ test "the warnings are the walls that a walk along the road finds, in order" (se
   road = steep_road(seed, 12)
   left = walls_walked_past(road.survey, it => it.left).map(it => (it.0, "left", it.1, it.2))
   right = walls_walked_past(road.survey, it => it.right).map(it => (it.0, "right", it.1, it.2))
-  warned = plan_at(road.survey, road.design, 100).warnings.map(it => {
+  warned = plan_of(road).warnings.map(it => {
     Stretch { from, to, greatest_height } = it.stretch
     (from.units, it.hand.name, to.units, greatest_height.map(height => height.units))
   })
@@ -276,18 +273,14 @@ test "the warnings are the walls that a walk along the road finds, in order" (se
     == (left + right).sorted_by(it => (it.0, it.1))
 }
 
-fn balanced(road: Road) -> Plan {
-  plan_at(road.survey, road.design, best_height(road.survey, road.design))
-}
-
 test "no example has a warning of a wall" {
-  for example in Example.all { expect balanced(example.road()).warnings.is_empty() }
+  for example in Example.all { expect plan_of(example.road()).warnings.is_empty() }
 }
 
 test "breaks let a road follow its ridge, and one at the last station changes nothing" {
-  plan = balanced(each(road_b(), with_breaks(road_b(), [(60, -2), (100, 6), (140, -25)])))
+  plan = plan_of(each(ridge_road(), with_breaks(ridge_road(), [(60, -2), (100, 6), (140, -25)])))
   expect (plan.height, plan.soil(), plan.needed(), plan.loads()) == (99.99, 1948, 1924, 19)
-  straight = balanced(with_breaks(road_b(), []))
+  straight = plan_of(with_breaks(ridge_road(), []))
   expect (straight.height, straight.soil(), straight.loads()) == (97.78, 11_100, 175)
 }
 
@@ -327,8 +320,8 @@ test "bending a level road and its ground alike changes no section, haul or wall
     rise += run * grade
   }
 
-  before = balanced(Road { ..road, survey: Survey.of(flat) })
-  after = balanced(Road { ..road, survey: Survey.of(bent) })
+  before = plan_of(Road { survey: Survey.of(flat), design: road.design })
+  after = plan_of(Road { survey: Survey.of(bent), design: road.design })
   expect (after.height, after.jobs, after.warnings) == (before.height, before.jobs, before.warnings)
   expect after.sites.map(it => it.section) == before.sites.map(it => it.section)
 }
@@ -338,7 +331,7 @@ test "a longest bank only turns longer banks into walls, and changes no warning"
   longest_bank: BankLimit,
 ) {
   road = steep_road(seed, 12)
-  before = plan_at(road.survey, road.design, 100)
+  before = plan_of(road)
   after = plan_at(road.survey, Design { ..road.design, longest_bank }, 100)
   expect after.warnings == before.warnings
   for at, site in after.sites {

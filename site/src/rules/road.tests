@@ -1,8 +1,6 @@
-import ../helpers { breaks_of, road_b, with_breaks }
+import ../helpers { breaks_of, ridge_road, with_breaks, without_ids }
 import ./grades { levels_of }
 import ./survey { Distance, Hundredths }
-
-fn readings(road: Road) -> List<Station> { road.survey.stations.map(it => Station { ..it, id: 0 }) }
 
 test "a saved road reads back with the same entries" (
   stations: [Station; 4],
@@ -12,8 +10,8 @@ test "a saved road reads back with the same entries" (
   survey = Survey.of(stations) catch :same_distance(_) { return }
   road = Road { ..road_over(survey, design), held_height }
   back = read_road(json.encode(road)) else panic("a saved road can be read")
-  expect (readings(back), back.design, back.held_height)
-    == (readings(road), road.design, held_height)
+  expect (without_ids(back.survey), back.design, back.held_height)
+    == (without_ids(road.survey), road.design, held_height)
 }
 
 fn file_with(distances: [Int]) -> Text {
@@ -40,7 +38,7 @@ test "a file is refused if its first station is a break, or if a break is too st
 }
 
 // Its stations' ids count from 0.
-fn held_b() -> Road { Road { ..road_b(), held_height: 100 } }
+fn held_ridge_road() -> Road { Road { ..ridge_road(), held_height: 100 } }
 
 fn heights(road: Road) -> List<Hundredths> {
   start = road.held_height else panic("the road is held")
@@ -52,14 +50,14 @@ fn move(edit road: Road, index: Size, distance: Distance) {
 }
 
 test "a break that becomes the first station starts the road, which stays where it was" {
-  var road = held_b()
+  var road = held_ridge_road()
   for id in each([0, 1, 2], [2, 1, 0]) { road.set_survey(road.survey.removing(id)) }
   expect road.held_height == 104.8 and road.design.grade == -2 and breaks_of(road) == [(100, 6)]
   expect heights(road).last() == 106.4
 }
 
 test "a break is removed with its station, and moves with it" {
-  var road = held_b()
+  var road = held_ridge_road()
   road.set_survey(road.survey.removing(3))
   expect breaks_of(road) == [(100, 6)] and heights(road)[4..] == [108, 109.2, 110.4]
   move(edit road, 4, 10)
@@ -67,7 +65,7 @@ test "a break is removed with its station, and moves with it" {
 }
 
 test "a break that's moved before the start is held where the old first leg would run" {
-  var road = held_b()
+  var road = held_ridge_road()
   road.set_survey(road.survey.removing(0))
   move(edit road, 2, 5)
   expect road.held_height == 100.4 and road.design.grade == -2 and breaks_of(road) == [(100, 6)]
@@ -75,7 +73,7 @@ test "a break that's moved before the start is held where the old first leg woul
 
 test "a new start is held on the old road, whose last leg runs on past a break at its end" {
   (start, height) = each((Distance(70), RoadHeight(104.6)), (Distance(150), RoadHeight(107)))
-  var road = with_breaks(held_b(), [(60, -2), (100, 6), (140, -25)])
+  var road = with_breaks(held_ridge_road(), [(60, -2), (100, 6), (140, -25)])
   first = Station { ..road.survey.first(), distance: start }
   road.set_survey(Survey.of([first, Station { ..first, id: 1, distance: 200 }]))
   expect road.held_height == height

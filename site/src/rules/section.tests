@@ -1,13 +1,12 @@
+import ../helpers { square_banks }
 import ./survey { RockDepth }
-
-const plain = Design { width: 4, cut_angle: 45, fill_angle: 45 }
 
 fn hillside(left: SideSlope, right: SideSlope, rock: RockDepth? = none) -> Station {
   Station { id: 1, distance: 0, ground: 100, left, right, rock }
 }
 
 test "a road at ground level on a 50% slope is cut on one side and filled on the other" {
-  section = section_at(hillside(50, -50), plain, 0)
+  section = section_at(hillside(50, -50), square_banks, 0)
   expect section.left.edge_depth == 1000 and section.left.bank == :slope(2000)
   expect section.right.edge_depth == -1000 and section.right.bank == :slope(2000)
   expect (section.soil(), section.rock(), section.fill()) == (2000, 0, 2000)
@@ -15,28 +14,28 @@ test "a road at ground level on a 50% slope is cut on one side and filled on the
 
 test "rock is split from the soil above it" {
   // The whole cut is 12 m², and the rock is a cut of 1 m, which is 5 m².
-  section = section_at(hillside(0, 0, rock: 1), plain, 2000)
+  section = section_at(hillside(0, 0, rock: 1), square_banks, 2000)
   expect (section.soil(), section.rock(), section.fill()) == (7000, 5000, 0)
 }
 
 test "a bank that's parallel to the ground needs a wall, and only the bed is counted" {
-  section = section_at(hillside(100, -100), plain, 0)
+  section = section_at(hillside(100, -100), square_banks, 0)
   expect section.left.bank == :wall(none) and section.right.bank == :wall(none)
   expect (section.soil(), section.fill()) == (2000, 2000)
 }
 
 test "a bank that's barely steeper than the ground meets it far away" {
-  expect section_at(hillside(0, -99), plain, 0).right.bank == :slope(198_000)
+  expect section_at(hillside(0, -99), square_banks, 0).right.bank == :slope(198_000)
 }
 
 test "steep ground needs no wall if the road is benched into it" {
-  expect section_at(hillside(0, -120), plain, 2400).right.bank == :flush
-  expect section_at(hillside(0, -120), plain, 2620).right.bank == :slope(100)
-  expect section_at(hillside(0, -120), plain, 2399).right.bank == :wall(none)
+  expect section_at(hillside(0, -120), square_banks, 2400).right.bank == :flush
+  expect section_at(hillside(0, -120), square_banks, 2620).right.bank == :slope(100)
+  expect section_at(hillside(0, -120), square_banks, 2399).right.bank == :wall(none)
 }
 
 test "a cut or a fill that runs exactly the limit is a bank, and a millimetre more is a wall" {
-  (limited, sign) = (Design { ..plain, longest_bank: 2 }, each(1, -1))
+  (limited, sign) = (Design { ..square_banks, longest_bank: 2 }, each(1, -1))
   expect section_at(hillside(0, 0), limited, sign * 2000).left.bank == :slope(2000)
   walled = section_at(hillside(0, 0), limited, sign * 2001)
   expect walled.left.bank == :wall(2001) and walled.soil() + walled.fill() == 4 * 2001
@@ -44,13 +43,13 @@ test "a cut or a fill that runs exactly the limit is a bank, and a millimetre mo
 
 test "a part of a millimetre doesn't take a bank over the limit" {
   // The bank gains 1.5 m on the ground in a metre, so these run 2,000.7 and 2,001.3 mm.
-  limited = Design { ..plain, longest_bank: 2 }
+  limited = Design { ..square_banks, longest_bank: 2 }
   expect section_at(hillside(0, -50), limited, 4001).right.bank == :slope(2000)
   expect section_at(hillside(0, -50), limited, 4002).right.bank == :wall(2001)
 }
 
 test "no rock is counted beyond a wall, though the rock's own bank would be short enough" {
-  section = section_at(hillside(0, 0, rock: 1), Design { ..plain, longest_bank: 2.9 }, 3000)
+  section = section_at(hillside(0, 0, rock: 1), Design { ..square_banks, longest_bank: 2.9 }, 3000)
   expect (section.soil(), section.rock()) == (4000, 8000)
 }
 

@@ -1,12 +1,8 @@
 import csv
 import test_tabs { css }
 import ../examples { Example }
-import ../helpers {
-  enter, headline, long_road, open_road, rows_printed, rows_scrolled_past, table_rows, totals,
-  worked_road,
-}
+import ../helpers { enter, headline, long_road, open_road, plan_of, rows_printed, rows_scrolled_past, table_rows, totals, worked_road }
 import ../rules/design { Design }
-import ../rules/plan { best_height, plan_at }
 import ../rules/road { Road }
 import ../rules/survey { Station, Survey }
 
@@ -54,7 +50,7 @@ test "the download has the same hauls" {
 
 // Returns the rows that a road's list should have. A phone has no room for the distance.
 fn listed(road: Road, has_distance: Bool = true) -> List<Text> {
-  plan = plan_at(road.survey, road.design, best_height(road.survey, road.design))
+  plan = plan_of(road)
   plan.jobs.map(job => {
     row = haul_row(plan, job)
     distance = row.distance.map(metres => figures.tick(F64(metres))) else "off site"

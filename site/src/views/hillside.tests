@@ -1,8 +1,6 @@
 import test_tabs { BrowserTab, css, wait }
 import ../examples { Example }
-import ../helpers {
-  corners, enter, expect_clear_labels, held_at_100, open_road, road_g, totals, worked_road,
-}
+import ../helpers { corners, enter, expect_clear_labels, held_at_100, long_bank_road, open_road, totals, worked_road }
 import ../rules/survey { Tenths }
 
 with test_tabs
@@ -38,7 +36,7 @@ test "a wall and rock are sketched only where there are some" {
 }
 
 test "a wall that the limit gives is sketched, and goes when the limit does" {
-  tab = open_road(road_g())
+  tab = open_road(long_bank_road())
   enter(tab, "Longest bank", "15")
   expect shows(tab, "wall")
   enter(tab, "Longest bank", "")

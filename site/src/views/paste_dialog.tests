@@ -1,16 +1,14 @@
 import test_tabs { css }
 import ../examples { Example }
-import ../helpers { enter, grade_fields, headline, open_road, road_b, totals, worked_road }
+import ../helpers { enter, grade_fields, headline, open_road, paste_box, paste_stations, ridge_road, totals, worked_road }
 
 with test_tabs
 
 test "pasted stations replace the survey, once their mistakes are mended" {
   tab = open_road(worked_road())
-  tab.click("Paste")
-  tab.type("A line for each station", "0 301 0 0\n20 3O3 0 0")
-  tab.click("Replace the stations")
+  paste_stations(tab, "0 301 0 0\n20 3O3 0 0")
   expect tab.has_text(css("dialog"), "Line 2: “3O3” isn't a height")
-  tab.type("A line for each station", "0 301 0 0\n20 303 0 0")
+  tab.type(paste_box, "0 301 0 0\n20 303 0 0")
   tab.click("Replace the stations")
   expect headline(tab)[..2] == ["Best balance", "301.91 m"]
     and tab.value("Ground at 20 m") == "303.00"
@@ -18,9 +16,7 @@ test "pasted stations replace the survey, once their mistakes are mended" {
 
 test "a paste whose headings contradict its columns is refused, and changes nothing" {
   tab = open_road(worked_road())
-  tab.click("Paste")
-  tab.type("A line for each station", "Distance,Ground,RIGHT,Left\n0,100,20,-30\n20,101,20,-30")
-  tab.click("Replace the stations")
+  paste_stations(tab, "Distance,Ground,RIGHT,Left\n0,100,20,-30\n20,101,20,-30")
   expect tab.has_text(css("dialog"), "“RIGHT” is over the wrong column.")
   tab.click("Cancel")
   expect totals(tab)[0] == "110.0 m³" and tab.is_disabled("Undo")
@@ -29,17 +25,15 @@ test "a paste whose headings contradict its columns is refused, and changes noth
 test "Cancel leaves the survey alone" {
   tab = open_road(worked_road())
   tab.click("Paste")
-  tab.type("A line for each station", "0 301 0 0\n20 303 0 0")
+  tab.type(paste_box, "0 301 0 0\n20 303 0 0")
   tab.click("Cancel")
   expect totals(tab)[0] == "110.0 m³" and tab.is_disabled("Undo")
 }
 
 test "a paste replaces all breaks, and a new grade at its first station sets Grade" {
-  tab = open_road(road_b())
+  tab = open_road(ridge_road())
   lines = ["0,100,30,-30,,5", "60,103,30,-30,1.5,-4", "100,101,30,-30"]
-  tab.click("Paste")
-  tab.type("A line for each station", each(lines.join("\n"), lines.reversed().join("\n")))
-  tab.click("Replace the stations")
+  paste_stations(tab, each(lines.join("\n"), lines.reversed().join("\n")))
   expect grade_fields(tab) == ["5.0", "-4.0", ""]
   expect [0, 60, 100].map(it => tab.value("Depth to unusable rock at {it} m")) == ["", "1.50", ""]
   tab.click("Undo")
@@ -47,10 +41,8 @@ test "a paste replaces all breaks, and a new grade at its first station sets Gra
 }
 
 test "a paste with no grades leaves Grade, and no break" {
-  tab = open_road(road_b())
-  tab.click("Paste")
-  tab.type("A line for each station", "0 100 0 0\n60 103 0 0\n100 101 0 0")
-  tab.click("Replace the stations")
+  tab = open_road(ridge_road())
+  paste_stations(tab, "0 100 0 0\n60 103 0 0\n100 101 0 0")
   expect grade_fields(tab) == ["8.0", "", ""]
 }
 
@@ -65,7 +57,7 @@ test "the longest paste, with headings and zeros, can have two growing walls in 
 
   tab = open_road(Example.blank.road())
   tab.click("Paste")
-  tab.paste("A line for each station", "Distance,Ground,Left,Right\n{lines.join("\n")}")
+  tab.paste(paste_box, "Distance,Ground,Left,Right\n{lines.join("\n")}")
   tab.click("Replace the stations")
   enter(tab, "Road height (m)", "99.900")
   listed = tab.texts(css(".wall-warning"))

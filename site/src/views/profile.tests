@@ -1,8 +1,5 @@
 import test_tabs { BrowserTab, css, wait }
-import ../helpers {
-  area_within, corners, enter, headline, held_at_100, open_road, road_a, road_b, with_breaks,
-  worked_road,
-}
+import ../helpers { area_within, corners, enter, headline, held_at_100, open_road, ridge_road, wall_in_the_gap, with_breaks, worked_road }
 
 with test_tabs
 
@@ -88,7 +85,7 @@ test "the grade is drawn from the first station, wherever that is" {
 }
 
 test "the profile stays under the pointer when a drag brings up a warning above it" {
-  tab = open_road(held_at_100(road_a))
+  tab = open_road(held_at_100(wall_in_the_gap))
   tab.resize(1366, 768)
   enter(tab, "Road height (m)", "98")
   tab.scroll_by(css("#sketch"), 0.0, 300.0)
@@ -142,7 +139,7 @@ test "each leg's cut, rock and fill lie between the ground and that leg" {
 }
 
 test "every break is marked, and a leg's grade is written only where it fits between its ends" {
-  tab = open_road(with_breaks(road_b(), [(60, -22.5), (80, 6), (140, 1)]))
+  tab = open_road(with_breaks(ridge_road(), [(60, -22.5), (80, 6), (140, 1)]))
   tab.set_printing(each(false, true))
   expect tab.texts(css(".leg-grade")) == ["8.0%", "−22.5%", "6.0%"]
   for width in [700, 520, 480, 320] {

@@ -1,9 +1,5 @@
 import test_tabs { css }
-import ../helpers {
-  enter, long_road, open_road, road_b, rows_printed, rows_scrolled_past, table_rows, worked_road,
-  zigzag_road,
-}
-import ../rules/plan { best_height, plan_at }
+import ../helpers { enter, long_road, open_road, plan_of, ridge_road, rows_printed, rows_scrolled_past, table_rows, worked_road, zigzag_road }
 import ../rules/road { Road }
 
 with test_tabs
@@ -17,7 +13,7 @@ test "the quantities are those worked out by hand" {
 }
 
 fn listed(road: Road) -> List<Text> {
-  plan = plan_at(road.survey, road.design, best_height(road.survey, road.design))
+  plan = plan_of(road)
   List.filled_by(road.survey.stations.size, index => {
     row = row_at(plan, index)
     [
@@ -47,7 +43,7 @@ test "every station of the longest road is printed" {
 }
 
 test "each station has its road height and its grade to the next, on the screen and on paper" {
-  tab = open_road(road_b())
+  tab = open_road(ridge_road())
   enter(tab, "New grade at 140 m", "-25")
   rows = if each(false, true) {
     rows_printed(tab, ".quantities")

@@ -1,8 +1,5 @@
 import test_tabs { BrowserTab, css }
-import ../helpers {
-  Reading, area_within, corners, enter, headline, held_at_100, open_road, road_b, road_g, totals,
-  worked_road,
-}
+import ../helpers { Reading, area_within, corners, enter, headline, held_at_100, long_bank_road, open_road, ridge_road, square_banks, totals, worked_road }
 import ../rules/design { Design }
 import ../rules/survey { Distance, Ground }
 
@@ -95,7 +92,7 @@ test "a thin skin of rock is still listed" {
 }
 
 test "each section gives its road height, which follows the breaks and the starting height" {
-  tab = open_road(road_b())
+  tab = open_road(ridge_road())
   enter(tab, "Road height (m)", "101")
   heights = ["101.00", "102.60", "104.20", "105.80", "105.40", "105.00", "106.20", "107.40"]
   expect tab.texts(css(".road-height")) == heights.map(it => "Road height {it} m")
@@ -103,7 +100,7 @@ test "each section gives its road height, which follows the breaks and the start
 }
 
 test "a longest bank gives a wall that tells of its bank, in print too, and one Undo clears it" {
-  tab = open_road(road_g())
+  tab = open_road(long_bank_road())
   enter(tab, "Longest bank", "15")
   tab.set_printing(each(false, true))
   expect headline(tab)[..2] == ["Best balance", "412.04 m"]
@@ -119,7 +116,7 @@ test "a longest bank gives a wall that tells of its bank, in print too, and one 
 }
 
 test "each bank that's too long gets its own wall" {
-  tab = open_road(road_g())
+  tab = open_road(long_bank_road())
   enter(tab, "Road height (m)", "412.31")
   enter(tab, "Longest bank", "5")
   expect totals(tab)[..3] == ["511.1 m³", "513.1 m³", "79.4 m³"] and totals(tab)[4] == "3"
@@ -129,8 +126,7 @@ test "each bank that's too long gets its own wall" {
 }
 
 fn open_flat_road() -> BrowserTab {
-  design = Design { width: 4, cut_angle: 45, fill_angle: 45 }
-  open_road(held_at_100([(0, 100, 0, 0), (20, 100, 0, 0)], design))
+  open_road(held_at_100([(0, 100, 0, 0), (20, 100, 0, 0)], square_banks))
 }
 
 fn expect_four_walls(tab: BrowserTab, metres: Str) {
@@ -167,7 +163,7 @@ test "a cut's wall leaves out the soil and the rock beyond it, and is drawn upri
 
 test "the longest road can have a limit's wall at every edge, and still balances" {
   set_time_limit(120s)
-  design = Design { width: 4, cut_angle: 45, fill_angle: 45, shrink: 0 }
+  design = Design { ..square_banks, shrink: 0 }
   readings: List<Reading> =
     List.filled_by(200, at => (Distance(at * 10), Ground(97 + at % 2 * 8), 0, 0))
   tab = open_road(held_at_100(readings, design))

@@ -1,5 +1,5 @@
 import test_tabs { BrowserTab, css, role }
-import ../helpers { enter, grade_fields, headline, open_road, road_b, totals, worked_road }
+import ../helpers { enter, grade_fields, headline, open_road, ridge_road, totals, worked_road }
 
 with test_tabs
 
@@ -76,7 +76,7 @@ test "a held road stays where it was when its first station goes" {
 }
 
 test "every station but the first takes a new grade, which can be cleared" {
-  tab = open_road(road_b())
+  tab = open_road(ridge_road())
   expect grade_fields(tab) == ["8.0", "", "", "-2.0", "", "6.0", "", ""]
   expect tab.count("New grade at 0 m") == 0
   enter(tab, "New grade at 140 m", "-25")
@@ -93,7 +93,7 @@ test "every station but the first takes a new grade, which can be cleared" {
 }
 
 test "a break that becomes the first station moves into Grade, and Undo moves it back" {
-  tab = open_road(road_b())
+  tab = open_road(ridge_road())
   enter(tab, "Road height (m)", "100")
   for distance in [0, 20, 40] { tab.click("Remove the station at {distance} m") }
   expect headline(tab)[1] == "104.80 m" and grade_fields(tab) == ["-2.0", "", "6.0", "", ""]
@@ -110,7 +110,7 @@ test "Add station copies no break" {
 }
 
 test "Fit grades balances afresh, and is one step for Undo however often it's pressed" {
-  tab = open_road(road_b())
+  tab = open_road(ridge_road())
   for _ in 0..2 {
     tab.click("Fit grades")
     expect grade_fields(tab) == ["8.2", "", "", "-2.1", "", "5.8", "", ""]
@@ -123,7 +123,7 @@ test "Fit grades balances afresh, and is one step for Undo however often it's pr
 }
 
 test "Fit grades goes by a limit that was typed just before it" {
-  tab = open_road(road_b())
+  tab = open_road(ridge_road())
   enter(tab, "Road height (m)", "101")
   tab.type("Steepest descent", "1")
   tab.click("Fit grades")

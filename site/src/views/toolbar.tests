@@ -1,15 +1,14 @@
 import json
 import test_tabs { BrowserTab, css, open_tab }
 import ../examples { Example }
-import ../helpers { enter, grade_fields, headline, open_road, road_b, totals, worked_road }
+import ../helpers { choose_example, enter, grade_fields, headline, open_road, paste_box, paste_stations, ridge_road, totals, worked_road }
 
 with test_tabs
 
 test "starting from another road can be undone and redone" {
   tab = open_road(worked_road())
   expect tab.is_disabled("Undo") and tab.is_disabled("Redo")
-  tab.click("Start from")
-  tab.click("A blank road")
+  choose_example(tab, "A blank road")
   expect totals(tab)[0] == "0.0 m³"
   tab.click("Undo")
   expect totals(tab)[0] == "110.0 m³" and tab.is_disabled("Undo")
@@ -99,9 +98,9 @@ test "Ctrl+Z in the Paste dialog takes back its text, and leaves the road alone"
   tab = open_road(worked_road())
   enter(tab, "Width", "6.0")
   tab.click("Paste")
-  tab.type("A line for each station", "0")
+  tab.type(paste_box, "0")
   for _ in 0..2 { tab.press("control+z") }
-  expect tab.value("A line for each station") == ""
+  expect tab.value(paste_box) == ""
   tab.click("Cancel")
   expect tab.value("Width") == "6.0"
 }
@@ -201,13 +200,12 @@ test "a road that was saved or stored before there were breaks has none, and kee
 
 test "Start from offers a road with breaks" {
   tab = open_tab("/")
-  tab.click("Start from")
-  tab.click("Over a ridge")
+  choose_example(tab, "Over a ridge")
   expect headline(tab)[..2] == ["Best balance", "99.99 m"] and totals(tab)[3] == "19"
 }
 
 test "breaks and limits outlast a reload, and Save and Open" {
-  tab = open_road(road_b())
+  tab = open_road(ridge_road())
   enter(tab, "New grade at 60 m", "-2.1")
   enter(tab, "New grade at 100 m", "8")
   enter(tab, "Steepest climb", "8")
@@ -225,7 +223,7 @@ test "breaks and limits outlast a reload, and Save and Open" {
 }
 
 test "a longest bank outlasts a reload, Save and Open, a paste and Fit grades" {
-  tab = open_road(road_b())
+  tab = open_road(ridge_road())
   enter(tab, "Longest bank", "12.5")
   tab.reload()
   expect tab.value("Longest bank") == "12.5"
@@ -233,9 +231,7 @@ test "a longest bank outlasts a reload, Save and Open, a paste and Fit grades" {
   other = open_tab("/", browser: "office")
   choose_file(other, tab.downloads()[0].text())
   expect other.value("Longest bank") == "12.5"
-  other.click("Paste")
-  other.type("A line for each station", "0 301 0 0\n20 303 0 0")
-  other.click("Replace the stations")
+  paste_stations(other, "0 301 0 0\n20 303 0 0")
   expect other.value("Ground at 20 m") == "303.00" and other.value("Longest bank") == "12.5"
   other.click("Fit grades")
   expect other.value("Grade") == "10.0" and other.value("Longest bank") == "12.5"

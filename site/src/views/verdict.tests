@@ -1,9 +1,6 @@
 import test_tabs { BrowserTab, css }
 import ../examples { Example }
-import ../helpers {
-  Break, Reading, enter, headline, held_at_100, open_road, road_a, road_b, totals, with_breaks,
-  worked_road, zigzag_road,
-}
+import ../helpers { Break, Reading, enter, headline, held_at_100, open_road, ridge_road, square_banks, totals, wall_in_the_gap, with_breaks, worked_road, zigzag_road }
 import ../rules/design { Design }
 import ../rules/road { Road }
 import ../rules/survey { Distance, Station, Survey }
@@ -42,7 +39,7 @@ test "the totals tell of a wall that's sketched between stations" {
 fn warnings(tab: BrowserTab) -> List<Text> { tab.texts(css(".wall-warning")) }
 
 test "a wall between two stations is warned of, and changes no figure" {
-  tab = open_road(held_at_100(road_a))
+  tab = open_road(held_at_100(wall_in_the_gap))
   expect totals(tab) == ["512.5 m³", "991.3 m³", "0.0 m³", "156", "0"]
   expect warnings(tab)
     == ["A wall is needed on the right, from 9.7 to 32.5 m. Survey a station there."]
@@ -57,12 +54,12 @@ test "a wall that runs from one station to the next is theirs, and isn't warned 
 }
 
 test "a stretch that takes in a station is that station's wall, and is warned of only where it grows" {
-  tab = open_road(held_at_100([road_a[0], (40, 99, 30, -100)]))
+  tab = open_road(held_at_100([wall_in_the_gap[0], (40, 99, 30, -100)]))
   expect totals(tab)[4] == "1" and warnings(tab).is_empty()
 
   // This wall is 0.80 m high at 20 m. It dwindles to nothing at 9.7 m, and is 1.77 m high at 32.5
   // m.
-  other = open_road(held_at_100(road_a + [(20, 101, 45, -80)]))
+  other = open_road(held_at_100(wall_in_the_gap + [(20, 101, 45, -80)]))
   expect totals(other)[4] == "1"
     and warnings(other) == [
       "A wall is needed on the right, from 20.0 to 32.5 m, up to 1.8 m high. Survey a station there.",
@@ -103,8 +100,7 @@ test "a station near the wall's high end takes the place of its warning" {
 }
 
 test "a station's wall may grow by just half a metre without a warning" {
-  design = Design { width: 4, cut_angle: 45, fill_angle: 45 }
-  tab = open_held([(0, 100, 120, 0), (20, 101.8, 80, 0)], 101, design)
+  tab = open_held([(0, 100, 120, 0), (20, 101.8, 80, 0)], 101, square_banks)
   expect tab.texts(css(".needs-wall")) == ["Left: needs a wall, 1.40 m high"]
   expect warnings(tab).is_empty()
   enter(tab, "Ground at 20 m", "101.82")
@@ -121,7 +117,8 @@ test "a cut's wall between two stations is warned of too" {
 }
 
 test "warnings go along the road with left before right, on the screen and on paper" {
-  // After 1,040 m both sides are road A's right side, backward. The last station has its own wall.
+  // After 1,040 m both sides are the right side of `wall_in_the_gap`, backward. The last station
+  // has its own wall.
   tab = open_road(held_at_100([
     (1000, 103, -80, -100),
     (1040, 99, -60, -60),
@@ -166,7 +163,7 @@ test "the totals count the long cuts and fills that the sections do, and name th
 test "the longest road can have two warnings between every two stations, and prints them all" {
   set_time_limit(120s)
   readings = List.filled_by(200, at => {
-    (_, ground, _, slope) = road_a[at % 2]
+    (_, ground, _, slope) = wall_in_the_gap[at % 2]
     (Distance(at * 10), ground, slope, slope)
   })
 
@@ -179,7 +176,7 @@ test "the longest road can have two warnings between every two stations, and pri
 }
 
 test "sharp breaks and steep legs are warned of in order, in print too, and change no figure" {
-  tab = open_road(with_breaks(road_b(), [(60, -2), (100, 6), (140, -25)]))
+  tab = open_road(with_breaks(ridge_road(), [(60, -2), (100, 6), (140, -25)]))
   expect tab.count(css(".caution")) == 0
   enter(tab, "New grade at 60 m", "-2.1")
   enter(tab, "New grade at 100 m", "8")
@@ -196,7 +193,7 @@ test "sharp breaks and steep legs are warned of in order, in print too, and chan
 }
 
 test "a road with no break is one leg, which can be too steep" {
-  tab = open_road(with_breaks(road_b(), []))
+  tab = open_road(with_breaks(ridge_road(), []))
   enter(tab, "Steepest climb", "7.9")
   expect tab.texts(css(".grade-warning"))
     == ["The leg from 0 to 140 m is too steep, at 8.0%. The limit for a climb is 7.9%."]
