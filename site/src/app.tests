@@ -1,6 +1,9 @@
 import json
 import test_tabs { BrowserTab, css, open_blank_tab, open_tab, wait }
-import ./helpers { enter, expect_clear_labels, headline, held_at_100, long_road, open_road, totals, worked_road }
+import ./helpers {
+  Headline, Totals, enter, expect_clear_labels, headline, held_at_100, long_road, open_road, totals,
+  worked_road,
+}
 import ./rules/design { Design }
 import ./rules/road { Road }
 import ./rules/survey { SideSlope, Station, Survey, Tenths }
@@ -9,40 +12,53 @@ with test_tabs
 
 test "the first visit shows an example at its balance" {
   tab = open_tab("/")
-  expect headline(tab)[0] == "Best balance" and tab.is_disabled("Balance")
+  expect headline(tab).standing == "Best balance" and tab.is_disabled("Balance")
 }
 
 test "the totals are those worked out by hand" {
   tab = open_road(worked_road())
-  expect totals(tab) == ["110.0 m³", "237.5 m³", "50.0 m³", "33", "1"]
+  expect totals(tab)
+    == Totals { soil: "110.0 m³", needed: "237.5 m³", rock: "50.0 m³", loads: "33", walls: "1" }
   expect tab.is_visible("compacts to 190.0 m³") and tab.is_visible("in 4 hauls")
-  expect headline(tab)[2] == "The embankments are 127.5 m³ of soil short."
+  expect headline(tab).outcome == "The embankments are 127.5 m³ of soil short."
 }
 
 test "Balance finds the height, and a centimetre either way is worse" {
   tab = open_road(worked_road())
   tab.click("Balance")
-  expect headline(tab) == ["Best balance", "99.65 m", "The digging leaves 1.3 m³ of soil to spare."]
+  expect headline(tab) == Headline {
+    standing: "Best balance",
+    height: "99.65 m",
+    outcome: "The digging leaves 1.3 m³ of soil to spare.",
+  }
+
   enter(tab, "Road height (m)", "99.66")
-  expect headline(tab)
-    == ["Held 0.01 m above the balance", "99.66 m", "The embankments are 2.4 m³ of soil short."]
+  expect headline(tab) == Headline {
+    standing: "Held 0.01 m above the balance",
+    height: "99.66 m",
+    outcome: "The embankments are 2.4 m³ of soil short.",
+  }
+
   enter(tab, "Road height (m)", "99.64")
-  expect headline(tab)
-    == ["Held 0.01 m below the balance", "99.64 m", "The digging leaves 4.8 m³ of soil to spare."]
+  expect headline(tab) == Headline {
+    standing: "Held 0.01 m below the balance",
+    height: "99.64 m",
+    outcome: "The digging leaves 4.8 m³ of soil to spare.",
+  }
 }
 
 test "a held height outlasts a reload" {
   tab = open_road(worked_road())
   tab.type("Raise or lower the road", "98.5")
   tab.reload()
-  expect headline(tab)[1] == "98.50 m" and tab.value("Road height (m)") == "98.50"
+  expect headline(tab).height == "98.50 m" and tab.value("Road height (m)") == "98.50"
 }
 
 test "a height that can't be used is turned down" {
   tab = open_road(worked_road())
   for text in ["9000", "", "99.999"] {
     enter(tab, "Road height (m)", text)
-    expect headline(tab)[1] == "100.00 m"
+    expect headline(tab).height == "100.00 m"
   }
 }
 
@@ -107,10 +123,10 @@ test "a slider that's brought back to where it began leaves the road following t
   tab.point_at(slider, middle, 8.0)
   tab.pointer_down()
   tab.point_at(slider, middle + 40.0, 8.0)
-  expect headline(tab)[0].ends_with("above the balance")
+  expect headline(tab).standing.ends_with("above the balance")
   tab.point_at(slider, middle, 8.0)
   tab.pointer_up()
-  expect headline(tab)[0] == "Best balance"
+  expect headline(tab).standing == "Best balance"
 }
 
 test "the wildest entries are still drawn" {
@@ -149,7 +165,7 @@ test "a stored road that isn't sound gives way to the example" {
   expect headline(tab) == example
   tab.store(:local, "road", sound, is_heard: false)
   tab.reload()
-  expect headline(tab)[1] == "100.00 m"
+  expect headline(tab).height == "100.00 m"
 }
 
 const unread_notice = ".unread-road"

@@ -158,11 +158,26 @@ pub fn grade_fields(tab: BrowserTab) -> List<Text> {
   })
 }
 
-// These are the soil dug, the soil needed, the rock, the truckloads and the walls.
-pub fn totals(tab: BrowserTab) -> List<Text> { tab.texts(css(".totals .amount")) }
+pub data Totals { soil: Text, needed: Text, rock: Text, loads: Text, walls: Text }
 
-pub fn headline(tab: BrowserTab) -> List<Text> {
-  tab.texts(css(".eyebrow, .verdict strong, .outcome"))
+pub fn totals(tab: BrowserTab) -> Totals {
+  [soil, needed, rock, loads, walls] =
+    tab.texts(css(".totals .amount")) else panic("the page shows five totals")
+  Totals { soil, needed, rock, loads, walls }
+}
+
+pub fn note_under_walls(tab: BrowserTab) -> Text {
+  [note] = tab.texts(css(".totals :has(.swatch.wall) > .note")) else panic("Walls has one note")
+  note
+}
+
+// `standing` says whether the road is at its balance, and `outcome` how much soil is over or short.
+pub data Headline { standing: Text, height: Text, outcome: Text }
+
+pub fn headline(tab: BrowserTab) -> Headline {
+  [standing, height, outcome] =
+    tab.texts(css(".eyebrow, .verdict strong, .outcome")) else panic("the headline has three parts")
+  Headline { standing, height, outcome }
 }
 
 // Reads back the corners of the one polygon or polyline that matches.

@@ -1,7 +1,10 @@
 import json
 import random
 import test_tabs { BrowserTab, css, open_blank_tab, open_tab }
-import ./helpers { choose_example, enter, headline, held_at_100, open_road, table_rows, totals, with_breaks, worked_road }
+import ./helpers {
+  choose_example, enter, headline, held_at_100, open_road, table_rows, totals, with_breaks,
+  worked_road,
+}
 import ./rules/survey { Tenths }
 
 with test_tabs
@@ -77,10 +80,10 @@ test "Undo still brings back a replaced road after the slider is moved 2 m by it
   choose_example(tab, "A blank road")
   tab.focus("Raise or lower the road")
   hold_key(tab, "right", 199)
-  expect headline(tab)[1] == "102.00 m"
+  expect headline(tab).height == "102.00 m"
   tab.click("Undo")
   tab.click("Undo")
-  expect totals(tab)[0] == "110.0 m³"
+  expect totals(tab).soil == "110.0 m³"
 }
 
 test "a key that's held on the slider or in any field is one step, and so is the next" {
@@ -114,7 +117,7 @@ test "Ctrl+Z undoes no entry while corrected typing is waiting" {
   expect tab.value("Truck") == "8.0"
   tab.press("tab")
   tab.click("Redo")
-  expect tab.value("Truck") == "12.0" and totals(tab)[3] == "83"
+  expect tab.value("Truck") == "12.0" and totals(tab).loads == "83"
 }
 
 test "a held key is a change of its own, even if its first step lands on the old value" {
@@ -125,7 +128,8 @@ test "a held key is a change of its own, even if its first step lands on the old
   hold_key(tab, "up", 9)
   expect tab.value("Shrinkage") == "24"
   tab.click("Undo")
-  expect tab.value("Shrinkage") == "15" and totals(tab)[3] == if has_earlier { "83" } else { "122" }
+  expect tab.value("Shrinkage") == "15"
+    and totals(tab).loads == if has_earlier { "83" } else { "122" }
   expect tab.is_enabled("Undo") == has_earlier
   tab.click("Redo")
   expect tab.value("Shrinkage") == "24"
@@ -156,25 +160,26 @@ test "holding a key on the first station's distance leaves a held road where it 
   set_time_limit(120s)
   tab = spur_held_at_412("6")
   hold_key(tab, "up", 99)
-  expect headline(tab)[1..] == ["412.60 m", "The embankments are 16.2 m³ of soil short."]
-  expect totals(tab)[3] == "122" and table_rows(tab, ".quantities")[1].contains("413.20")
+  expect headline(tab).height == "412.60 m"
+  expect headline(tab).outcome == "The embankments are 16.2 m³ of soil short."
+  expect totals(tab).loads == "122" and table_rows(tab, ".quantities")[1].contains("413.20")
   tab.click("Undo")
-  expect tab.value(first_distance) == "0.0" and headline(tab)[1] == "412.00 m"
+  expect tab.value(first_distance) == "0.0" and headline(tab).height == "412.00 m"
 }
 
 test "so it does at a grade whose every step rounds to nothing" {
   set_time_limit(120s)
   tab = spur_held_at_412("4")
   hold_key(tab, "up", 99)
-  expect headline(tab)[1] == "412.40 m" and totals(tab)[3] == "345"
+  expect headline(tab).height == "412.40 m" and totals(tab).loads == "345"
 }
 
 test "so does pressing the key again and again, though each press is a change of its own" {
   tab = spur_held_at_412("6")
   for _ in 0..10 { tab.press("up") }
-  expect headline(tab)[1] == "412.06 m" and totals(tab)[3] == "126"
+  expect headline(tab).height == "412.06 m" and totals(tab).loads == "126"
   tab.click("Undo")
-  expect tab.value(first_distance) == "0.9" and headline(tab)[1] == "412.05 m"
+  expect tab.value(first_distance) == "0.9" and headline(tab).height == "412.05 m"
 }
 
 fn stored_road(tab: BrowserTab) -> Road {

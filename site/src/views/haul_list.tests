@@ -1,7 +1,10 @@
 import csv
 import test_tabs { css }
 import ../examples { Example }
-import ../helpers { enter, headline, long_road, open_road, plan_of, rows_printed, rows_scrolled_past, table_rows, totals, worked_road }
+import ../helpers {
+  enter, headline, long_road, open_road, plan_of, rows_printed, rows_scrolled_past, table_rows,
+  totals, worked_road,
+}
 import ../rules/design { Design }
 import ../rules/road { Road }
 import ../rules/survey { Station, Survey }
@@ -85,7 +88,7 @@ test "thousands of loads are listed, downloaded and added up in full" {
   survey = Survey.of(road.survey.stations.map(it => Station { ..it, distance: it.distance * 30 }))
   tab = open_road(Road { ..road, survey, design: Design { ..road.design, truck: 0.5 } })
   expect tab.texts(css(".hauls td:last-child")) == ["5,250", "3,750", "8,813", "750"]
-  expect totals(tab)[3] == "18,563"
+  expect totals(tab).loads == "18,563"
   tab.click("Download CSV")
   expect csv.rows(tab.downloads()[0].text(), ',')[1..].map(row => row[5..].join(" | "))
     == ["2100.0 | 5250", "1500.0 | 3750", "3525.0 | 8813", "300.0 | 750"]
@@ -101,7 +104,7 @@ test "rock's own swell gives its loads in the list, the total, the sketch and th
     expected: List<Text> = ["76.0 | {first}", "50.8 | {second}"]
     rock_rows = table_rows(tab, ".hauls").filter(row => row.contains("Rock"))
     expect rock_rows.map(row => Text(row.cut_text("off site | ").1 else "")) == expected
-    expect totals(tab)[3] == "{total}" and headline(tab)[1] == "412.04 m"
+    expect totals(tab).loads == "{total}" and headline(tab).height == "412.04 m"
     tab.hover(css(".hauls tbody tr", showing: "76.0"))
     expect tab.texts(css("figcaption"))[0].ends_with("76.0 m³ in {first} loads")
     tab.click("Download CSV")

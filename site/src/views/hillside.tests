@@ -1,6 +1,8 @@
 import test_tabs { BrowserTab, css, wait }
 import ../examples { Example }
-import ../helpers { corners, enter, expect_clear_labels, held_at_100, long_bank_road, open_road, totals, worked_road }
+import ../helpers {
+  corners, enter, expect_clear_labels, held_at_100, long_bank_road, open_road, totals, worked_road,
+}
 import ../rules/survey { Tenths }
 
 with test_tabs
@@ -52,7 +54,7 @@ test "a road is seen from its downhill side" {
 test "no wall is sketched where the ground has eased before the fill begins" {
   // The right side is too steep to fill for the first 3 m, and its edge is in cut for the first 8.
   tab = open_road(held_at_100([(0, 102.1, 30, -70), (40, 98.6, 30, -35)]))
-  expect totals(tab)[4] == "0" and not shows(tab, "wall")
+  expect totals(tab).walls == "0" and not shows(tab, "wall")
 }
 
 test "the labels of a road from 1,207.3 m are whole and apart, on a laptop and a phone" {

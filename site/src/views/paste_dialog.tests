@@ -1,6 +1,9 @@
 import test_tabs { css }
 import ../examples { Example }
-import ../helpers { enter, grade_fields, headline, open_road, paste_box, paste_stations, ridge_road, totals, worked_road }
+import ../helpers {
+  enter, grade_fields, headline, open_road, paste_box, paste_stations, ridge_road, totals,
+  worked_road,
+}
 
 with test_tabs
 
@@ -10,7 +13,8 @@ test "pasted stations replace the survey, once their mistakes are mended" {
   expect tab.has_text(css("dialog"), "Line 2: “3O3” isn't a height")
   tab.type(paste_box, "0 301 0 0\n20 303 0 0")
   tab.click("Replace the stations")
-  expect headline(tab)[..2] == ["Best balance", "301.91 m"]
+  expect headline(tab).standing == "Best balance"
+    and headline(tab).height == "301.91 m"
     and tab.value("Ground at 20 m") == "303.00"
 }
 
@@ -19,7 +23,7 @@ test "a paste whose headings contradict its columns is refused, and changes noth
   paste_stations(tab, "Distance,Ground,RIGHT,Left\n0,100,20,-30\n20,101,20,-30")
   expect tab.has_text(css("dialog"), "“RIGHT” is over the wrong column.")
   tab.click("Cancel")
-  expect totals(tab)[0] == "110.0 m³" and tab.is_disabled("Undo")
+  expect totals(tab).soil == "110.0 m³" and tab.is_disabled("Undo")
 }
 
 test "Cancel leaves the survey alone" {
@@ -27,7 +31,7 @@ test "Cancel leaves the survey alone" {
   tab.click("Paste")
   tab.type(paste_box, "0 301 0 0\n20 303 0 0")
   tab.click("Cancel")
-  expect totals(tab)[0] == "110.0 m³" and tab.is_disabled("Undo")
+  expect totals(tab).soil == "110.0 m³" and tab.is_disabled("Undo")
 }
 
 test "a paste replaces all breaks, and a new grade at its first station sets Grade" {
@@ -61,7 +65,7 @@ test "the longest paste, with headings and zeros, can have two growing walls in 
   tab.click("Replace the stations")
   enter(tab, "Road height (m)", "99.900")
   listed = tab.texts(css(".wall-warning"))
-  expect listed.size == 398 and totals(tab)[4] == "200"
+  expect listed.size == 398 and totals(tab).walls == "200"
   expect listed[397]
     == "A wall is needed on the right, from 1,980.0 to 1,986.4 m, up to 3.3 m high. Survey a station there."
 }

@@ -1,5 +1,8 @@
 import test_tabs { BrowserTab, css, wait }
-import ../helpers { area_within, corners, enter, headline, held_at_100, open_road, ridge_road, wall_in_the_gap, with_breaks, worked_road }
+import ../helpers {
+  area_within, corners, enter, headline, held_at_100, open_road, ridge_road, wall_in_the_gap,
+  with_breaks, worked_road,
+}
 
 with test_tabs
 
@@ -56,14 +59,14 @@ test "Escape abandons a drag" {
   tab.press("escape")
   tab.point_at(css(".profile"), 200.0, 20.0)
   tab.pointer_up()
-  expect headline(tab)[1] == "100.00 m"
+  expect headline(tab).height == "100.00 m"
 }
 
 test "a click on the road leaves it following the balance" {
   tab = open_road(worked_road())
   tab.click("Balance")
   tab.click(css(".grip circle"))
-  expect headline(tab)[0] == "Best balance"
+  expect headline(tab).standing == "Best balance"
 }
 
 test "a touch that the browser takes over leaves the road where it was" {
@@ -71,9 +74,9 @@ test "a touch that the browser takes over leaves the road where it was" {
   tab.hover(css(".grip circle"))
   tab.finger_down(css(".grip circle"), 12.0, 12.0)
   tab.finger_move(css(".profile"), 200.0, 30.0)
-  expect headline(tab)[1] != "100.00 m"
+  expect headline(tab).height != "100.00 m"
   tab.cancel_touch()
-  expect headline(tab)[1] == "100.00 m"
+  expect headline(tab).height == "100.00 m"
 }
 
 test "the grade is drawn from the first station, wherever that is" {

@@ -1,5 +1,8 @@
 import test_tabs { css }
-import ../helpers { enter, long_road, open_road, plan_of, ridge_road, rows_printed, rows_scrolled_past, table_rows, worked_road, zigzag_road }
+import ../helpers {
+  enter, long_road, open_road, plan_of, ridge_road, rows_printed, rows_scrolled_past, table_rows,
+  worked_road, zigzag_road,
+}
 import ../rules/road { Road }
 
 with test_tabs

@@ -1,5 +1,8 @@
 import test_tabs { BrowserTab, css }
-import ../helpers { Reading, area_within, corners, enter, headline, held_at_100, long_bank_road, open_road, ridge_road, square_banks, totals, worked_road }
+import ../helpers {
+  Reading, Totals, area_within, corners, enter, headline, held_at_100, long_bank_road, open_road,
+  ridge_road, square_banks, totals, worked_road,
+}
 import ../rules/design { Design }
 import ../rules/survey { Distance, Ground }
 
@@ -67,7 +70,7 @@ test "the walls are those of the height that's shown, even during a slide" {
   enter(tab, "Left slope at 60 m", "120")
   expect tab.texts(css(".needs-wall"))
     == ["Left: needs a wall, 2.40 m high", "Right: needs a wall, 2.00 m high"]
-  expect totals(tab)[4] == "2" and tab.count(css(".section .wall")) == 2
+  expect totals(tab).walls == "2" and tab.count(css(".section .wall")) == 2
 
   // The slider ends 3 m above the balance, which is at 99.63 m.
   slider = "Raise or lower the road"
@@ -75,13 +78,13 @@ test "the walls are those of the height that's shown, even during a slide" {
   tab.point_at(slider, width / 2.0, 8.0)
   tab.pointer_down()
   tab.point_at(slider, width, 8.0)
-  expect headline(tab)[1] == "102.63 m"
+  expect headline(tab).height == "102.63 m"
   expect tab.texts(css(".needs-wall")) == ["Right: needs a wall, 4.63 m high"]
   tab.pointer_up()
 
   enter(tab, "Road height (m)", "97.5")
   expect tab.texts(css(".needs-wall")) == ["Left: needs a wall, 4.90 m high"]
-  expect totals(tab)[4] == "1" and tab.count(css(".section.walled")) == 1
+  expect totals(tab).walls == "1" and tab.count(css(".section.walled")) == 1
 }
 
 test "a thin skin of rock is still listed" {
@@ -96,15 +99,17 @@ test "each section gives its road height, which follows the breaks and the start
   enter(tab, "Road height (m)", "101")
   heights = ["101.00", "102.60", "104.20", "105.80", "105.40", "105.00", "106.20", "107.40"]
   expect tab.texts(css(".road-height")) == heights.map(it => "Road height {it} m")
-  expect tab.texts(css(".section h3 small"))[4] == "1.20 m fill at the centre"
+  expect tab.texts(css(".section:has([aria-label^='Station 80 m']) h3 small"))
+    == ["1.20 m fill at the centre"]
 }
 
 test "a longest bank gives a wall that tells of its bank, in print too, and one Undo clears it" {
   tab = open_road(long_bank_road())
   enter(tab, "Longest bank", "15")
   tab.set_printing(each(false, true))
-  expect headline(tab)[..2] == ["Best balance", "412.04 m"]
-  expect totals(tab)[..3] == ["631.5 m³", "631.5 m³", "126.8 m³"] and totals(tab)[4] == "1"
+  expect headline(tab).standing == "Best balance" and headline(tab).height == "412.04 m"
+  expect totals(tab).soil == "631.5 m³" and totals(tab).needed == "631.5 m³"
+  expect totals(tab).rock == "126.8 m³" and totals(tab).walls == "1"
   expect tab.count(css(".long, .long-banks")) == 0
   expect tab.texts(css(".section.walled h3"))[0].starts_with("Station 100 m")
   expect tab.texts(css(".needs-wall"))
@@ -112,14 +117,16 @@ test "a longest bank gives a wall that tells of its bank, in print too, and one 
   tab.set_printing(false)
   tab.click("Undo")
   expect tab.value("Longest bank") == "" and tab.is_disabled("Undo")
-  expect headline(tab)[1] == "409.78 m" and totals(tab)[3..] == ["480", "0"]
+  expect headline(tab).height == "409.78 m" and totals(tab).loads == "480"
+  expect totals(tab).walls == "0"
 }
 
 test "each bank that's too long gets its own wall" {
   tab = open_road(long_bank_road())
   enter(tab, "Road height (m)", "412.31")
   enter(tab, "Longest bank", "5")
-  expect totals(tab)[..3] == ["511.1 m³", "513.1 m³", "79.4 m³"] and totals(tab)[4] == "3"
+  expect totals(tab).soil == "511.1 m³" and totals(tab).needed == "513.1 m³"
+  expect totals(tab).rock == "79.4 m³" and totals(tab).walls == "3"
   expect tab.texts(css(".section.walled h3")).map(it => Text(it.cut('m').0))
     == ["Station 80 ", "Station 100 ", "Station 120 "]
   expect tab.texts(css(".needs-wall")).map(it => it.starts_with("Right")) == [true, true, true]
@@ -139,9 +146,11 @@ test "a fill that runs exactly the limit stays a bank, and a centimetre higher i
   tab = open_flat_road()
   enter(tab, "Longest bank", "2")
   enter(tab, "Road height (m)", "102")
-  expect totals(tab) == ["0.0 m³", "282.4 m³", "0.0 m³", "46", "0"]
+  expect totals(tab)
+    == Totals { soil: "0.0 m³", needed: "282.4 m³", rock: "0.0 m³", loads: "46", walls: "0" }
   enter(tab, "Road height (m)", "102.01")
-  expect totals(tab) == ["0.0 m³", "189.2 m³", "0.0 m³", "30", "4"]
+  expect totals(tab)
+    == Totals { soil: "0.0 m³", needed: "189.2 m³", rock: "0.0 m³", loads: "30", walls: "4" }
   expect_four_walls(tab, "2.01")
   expect drawn(tab, 1, "fill") == ["4.0", "4.0"]
 }
@@ -151,9 +160,11 @@ test "a cut's wall leaves out the soil and the rock beyond it, and is drawn upri
   for station in [0, 20] { enter(tab, "Depth to unusable rock at {station} m", "1") }
   enter(tab, "Road height (m)", "97")
   enter(tab, "Longest bank", "3")
-  expect totals(tab) == ["180.0 m³", "0.0 m³", "240.0 m³", "68", "0"]
+  expect totals(tab)
+    == Totals { soil: "180.0 m³", needed: "0.0 m³", rock: "240.0 m³", loads: "68", walls: "0" }
   enter(tab, "Longest bank", "2.9")
-  expect totals(tab) == ["80.0 m³", "0.0 m³", "160.0 m³", "40", "4"]
+  expect totals(tab)
+    == Totals { soil: "80.0 m³", needed: "0.0 m³", rock: "160.0 m³", loads: "40", walls: "4" }
   expect_four_walls(tab, "3.00")
   expect drawn(tab, 1, "soil") == ["2.0", "2.0"] and drawn(tab, 1, "rock") == ["4.0", "4.0"]
   [foot, top] =
@@ -171,7 +182,8 @@ test "the longest road can have a limit's wall at every edge, and still balances
   enter(tab, "Longest bank", "1")
 
   // Each kind of station stands for 995 m, and its bed is 4 m from the ground.
-  expect headline(tab)[..2] == ["Best balance", "101.00 m"]
-  expect totals(tab)[..2] == ["15,920.0 m³", "15,920.0 m³"] and totals(tab)[4] == "400"
+  expect headline(tab).standing == "Best balance" and headline(tab).height == "101.00 m"
+  expect totals(tab).soil == "15,920.0 m³" and totals(tab).needed == "15,920.0 m³"
+  expect totals(tab).walls == "400"
   expect tab.count(css(".section .wall")) == 400
 }

@@ -12,19 +12,21 @@ fn distances(tab: BrowserTab) -> List<Text> {
 test "each of a station's entries changes the totals" {
   tab = open_road(worked_road())
   enter(tab, "Ground at 20 m", "101")
-  expect totals(tab)[..2] == ["260.0 m³", "50.0 m³"]
+  expect totals(tab).soil == "260.0 m³" and totals(tab).needed == "50.0 m³"
   enter(tab, "Left slope at 60 m", "0")
-  expect totals(tab)[..2] == ["220.0 m³", "50.0 m³"]
+  expect totals(tab).soil == "220.0 m³" and totals(tab).needed == "50.0 m³"
   enter(tab, "Right slope at 60 m", "-50")
-  expect totals(tab)[1] == "50.0 m³" and totals(tab)[4] == "0"
+  expect totals(tab).needed == "50.0 m³" and totals(tab).walls == "0"
 }
 
 test "marking rock takes it out of the soil, and clearing the mark puts it back" {
   tab = open_road(worked_road())
   enter(tab, "Depth to unusable rock at 0 m", "0")
-  expect totals(tab)[..3] == ["40.0 m³", "237.5 m³", "120.0 m³"]
+  expect totals(tab).soil == "40.0 m³" and totals(tab).needed == "237.5 m³"
+  expect totals(tab).rock == "120.0 m³"
   enter(tab, "Depth to unusable rock at 0 m", "")
-  expect totals(tab)[..3] == ["160.0 m³", "237.5 m³", "0.0 m³"]
+  expect totals(tab).soil == "160.0 m³" and totals(tab).needed == "237.5 m³"
+  expect totals(tab).rock == "0.0 m³"
 }
 
 test "a station that's moved past another takes its place in the order" {
@@ -71,7 +73,7 @@ test "a held road stays where it was when its first station goes" {
   tab = open_road(worked_road())
   enter(tab, "Grade", "-5")
   tab.click("Remove the station at 0 m")
-  expect headline(tab)[1] == "99.00 m"
+  expect headline(tab).height == "99.00 m"
   expect tab.texts(css(".section h3 small")) == ["at ground level", "3.00 m cut at the centre"]
 }
 
@@ -85,21 +87,23 @@ test "every station but the first takes a new grade, which can be cleared" {
     tab.focus("Road height (m)")
   }
 
-  expect headline(tab)[1] == "99.99 m"
-    and totals(tab)[..4] == ["194.8 m³", "192.4 m³", "0.0 m³", "19"]
+  expect headline(tab).height == "99.99 m" and totals(tab).soil == "194.8 m³"
+  expect totals(tab).needed == "192.4 m³" and totals(tab).rock == "0.0 m³"
+  expect totals(tab).loads == "19"
   enter(tab, "New grade at 60 m", "")
   enter(tab, "New grade at 100 m", "")
-  expect headline(tab)[1] == "97.78 m" and totals(tab)[3] == "175"
+  expect headline(tab).height == "97.78 m" and totals(tab).loads == "175"
 }
 
 test "a break that becomes the first station moves into Grade, and Undo moves it back" {
   tab = open_road(ridge_road())
   enter(tab, "Road height (m)", "100")
   for distance in [0, 20, 40] { tab.click("Remove the station at {distance} m") }
-  expect headline(tab)[1] == "104.80 m" and grade_fields(tab) == ["-2.0", "", "6.0", "", ""]
+  expect headline(tab).height == "104.80 m" and grade_fields(tab) == ["-2.0", "", "6.0", "", ""]
   expect tab.count("New grade at 60 m") == 0
   tab.click("Undo")
-  expect headline(tab)[1] == "103.20 m" and grade_fields(tab) == ["8.0", "-2.0", "", "6.0", "", ""]
+  expect headline(tab).height == "103.20 m"
+  expect grade_fields(tab) == ["8.0", "-2.0", "", "6.0", "", ""]
 }
 
 test "Add station copies no break" {
@@ -114,7 +118,8 @@ test "Fit grades balances afresh, and is one step for Undo however often it's pr
   for _ in 0..2 {
     tab.click("Fit grades")
     expect grade_fields(tab) == ["8.2", "", "", "-2.1", "", "5.8", "", ""]
-    expect headline(tab)[..2] == ["Best balance", "99.93 m"] and totals(tab)[3] == "22"
+    expect headline(tab).standing == "Best balance" and headline(tab).height == "99.93 m"
+    expect totals(tab).loads == "22"
     expect tab.texts(css(".caution")) == ["A crest of 10.3 points at 60 m needs a vertical curve."]
   }
 
@@ -128,5 +133,6 @@ test "Fit grades goes by a limit that was typed just before it" {
   tab.type("Steepest descent", "1")
   tab.click("Fit grades")
   expect grade_fields(tab) == ["6.5", "", "", "-1.0", "", "4.8", "", ""]
-  expect headline(tab)[1..] == ["101.00 m", "The embankments are 460.1 m³ of soil short."]
+  expect headline(tab).height == "101.00 m"
+  expect headline(tab).outcome == "The embankments are 460.1 m³ of soil short."
 }

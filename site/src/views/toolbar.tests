@@ -1,7 +1,10 @@
 import json
 import test_tabs { BrowserTab, css, open_tab }
 import ../examples { Example }
-import ../helpers { choose_example, enter, grade_fields, headline, open_road, paste_box, paste_stations, ridge_road, totals, worked_road }
+import ../helpers {
+  Totals, choose_example, enter, grade_fields, headline, open_road, paste_box, paste_stations,
+  ridge_road, totals, worked_road,
+}
 
 with test_tabs
 
@@ -9,11 +12,11 @@ test "starting from another road can be undone and redone" {
   tab = open_road(worked_road())
   expect tab.is_disabled("Undo") and tab.is_disabled("Redo")
   choose_example(tab, "A blank road")
-  expect totals(tab)[0] == "0.0 m³"
+  expect totals(tab).soil == "0.0 m³"
   tab.click("Undo")
-  expect totals(tab)[0] == "110.0 m³" and tab.is_disabled("Undo")
+  expect totals(tab).soil == "110.0 m³" and tab.is_disabled("Undo")
   tab.click("Redo")
-  expect totals(tab)[0] == "0.0 m³"
+  expect totals(tab).soil == "0.0 m³"
 }
 
 test "the keys bring back a station that was removed, and remove it again" {
@@ -37,7 +40,7 @@ test "the figures follow an entry that's undone from within its field" {
   tab = open_road(worked_road())
   enter(tab, "Width", "6")
   tab.press("control+z")
-  expect tab.value("Width") == "4.0" and totals(tab)[0] == "110.0 m³"
+  expect tab.value("Width") == "4.0" and totals(tab).soil == "110.0 m³"
 }
 
 test "the keys take back typing that hasn't been entered, and only then the last change" {
@@ -75,7 +78,7 @@ test "typing that's taken back isn't entered, and leaves its field to Undo and R
   expect tab.value("Width") == "4.0" and tab.value("Road height (m)") == "99.65"
   tab.press("tab")
   tab.click("Redo")
-  expect tab.value("Width") == "6.0" and headline(tab)[0] == "Best balance"
+  expect tab.value("Width") == "6.0" and headline(tab).standing == "Best balance"
 }
 
 test "after typing is taken back, an entry that was undone can be typed again" {
@@ -84,14 +87,15 @@ test "after typing is taken back, an entry that was undone can be typed again" {
   tab.type("Width", "7")
   for _ in 0..2 { tab.press("control+z") }
   enter(tab, "Width", "6.0")
-  expect totals(tab)[0] == "180.0 m³"
+  expect totals(tab).soil == "180.0 m³"
 }
 
 test "taking back what was typed after a refused height doesn't hold the road" {
   tab = open_tab("/")
   enter(tab, "Road height (m)", "9000")
   for key in ["1", "control+z", "tab"] { tab.press(key) }
-  expect headline(tab)[..2] == ["Best balance", "412.04 m"] and tab.is_disabled("Undo")
+  expect headline(tab).standing == "Best balance" and headline(tab).height == "412.04 m"
+  expect tab.is_disabled("Undo")
 }
 
 test "Ctrl+Z in the Paste dialog takes back its text, and leaves the road alone" {
@@ -117,7 +121,7 @@ test "two tabs share the road, and neither can undo the other's work" {
   second = open_tab("/")
   enter(first, "Road height (m)", "99")
   enter(second, "Width", "6")
-  expect first.value("Width") == "6.0" and headline(second)[1] == "99.00 m"
+  expect first.value("Width") == "6.0" and headline(second).height == "99.00 m"
   expect first.is_disabled("Undo") and second.is_enabled("Undo")
 }
 
@@ -126,7 +130,8 @@ test "the page still works when the browser can't save" {
   tab.set_storage_full(true)
   enter(tab, "Shrinkage", "0")
   enter(tab, "Swell", "0")
-  expect totals(tab) == ["110.0 m³", "190.0 m³", "50.0 m³", "20", "1"]
+  expect totals(tab)
+    == Totals { soil: "110.0 m³", needed: "190.0 m³", rock: "50.0 m³", loads: "20", walls: "1" }
 }
 
 fn choose_file(tab: BrowserTab, text: Str) {
@@ -192,7 +197,7 @@ test "a road that was saved or stored before there were breaks has none, and kee
     tab.store(:local, "road", file_without_breaks)
   }
 
-  expect headline(tab)[1] == "412.04 m" and totals(tab)[3] == "122"
+  expect headline(tab).height == "412.04 m" and totals(tab).loads == "122"
   expect grade_fields(tab) == ["6.0", "", "", "", "", "", "", "", ""]
   expect tab.value("Steepest climb") == "" and tab.value("Steepest descent") == ""
   expect tab.count(css(".unread-road")) == 0
@@ -201,7 +206,8 @@ test "a road that was saved or stored before there were breaks has none, and kee
 test "Start from offers a road with breaks" {
   tab = open_tab("/")
   choose_example(tab, "Over a ridge")
-  expect headline(tab)[..2] == ["Best balance", "99.99 m"] and totals(tab)[3] == "19"
+  expect headline(tab).standing == "Best balance" and headline(tab).height == "99.99 m"
+  expect totals(tab).loads == "19"
 }
 
 test "breaks and limits outlast a reload, and Save and Open" {
@@ -242,10 +248,10 @@ test "an older file has no longest bank, and its wall that never lands gives no 
   enter(tab, "Longest bank", "1")
   choose_file(tab, file_without_breaks)
   expect tab.value("Longest bank") == ""
-  expect headline(tab)[1] == "412.04 m" and totals(tab)[3] == "122"
-  before = headline(tab) + totals(tab)
+  expect headline(tab).height == "412.04 m" and totals(tab).loads == "122"
+  before = (headline(tab), totals(tab))
   enter(tab, "Longest bank", "100")
-  expect headline(tab) + totals(tab) == before
+  expect (headline(tab), totals(tab)) == before
   expect tab.texts(css(".needs-wall")) == ["Right: needs a wall, 3.36 m high"]
 }
 

@@ -1,6 +1,9 @@
 import test_tabs { BrowserTab, css }
 import ../examples { Example }
-import ../helpers { Break, Reading, enter, headline, held_at_100, open_road, ridge_road, square_banks, totals, wall_in_the_gap, with_breaks, worked_road, zigzag_road }
+import ../helpers {
+  Break, Reading, Totals, enter, headline, held_at_100, note_under_walls, open_road, ridge_road,
+  square_banks, totals, wall_in_the_gap, with_breaks, worked_road, zigzag_road,
+}
 import ../rules/design { Design }
 import ../rules/road { Road }
 import ../rules/survey { Distance, Station, Survey }
@@ -10,9 +13,9 @@ with test_tabs
 
 test "the totals point to the sections only when there's a wall" {
   tab = open_road(worked_road())
-  expect tab.texts(css(".totals .note"))[4] == "see the sections; none between stations"
+  expect note_under_walls(tab) == "see the sections; none between stations"
   enter(tab, "Right slope at 60 m", "-99")
-  expect tab.texts(css(".totals .note"))[4] == "none between stations"
+  expect note_under_walls(tab) == "none between stations"
 }
 
 test "a cut through bare rock isn't called soil to spare, or no work" {
@@ -20,8 +23,8 @@ test "a cut through bare rock isn't called soil to spare, or no work" {
   enter(tab, "Depth to unusable rock at 0 m", "0")
   enter(tab, "Ground at 0 m", "101")
   enter(tab, "Road height (m)", "100")
-  expect headline(tab)[2] == "Only rock is dug, and there's nothing to fill."
-  expect totals(tab)[0] == "0.0 m³"
+  expect headline(tab).outcome == "Only rock is dug, and there's nothing to fill."
+  expect totals(tab).soil == "0.0 m³"
 }
 
 test "the totals tell of a wall that's sketched between stations" {
@@ -32,35 +35,36 @@ test "the totals tell of a wall that's sketched between stations" {
     Station { id: 2, distance: 40, ground: 99, left: 30, right: -60 },
   ])
   tab = open_road(Road { survey, design: Design {}, held_height: 100 })
-  expect tab.count(css("[data-surface=wall]")) > 0 and totals(tab)[4] == "0"
-  expect tab.texts(css(".totals .note"))[4] == "1 more between stations"
+  expect tab.count(css("[data-surface=wall]")) > 0 and totals(tab).walls == "0"
+  expect note_under_walls(tab) == "1 more between stations"
 }
 
 fn warnings(tab: BrowserTab) -> List<Text> { tab.texts(css(".wall-warning")) }
 
 test "a wall between two stations is warned of, and changes no figure" {
   tab = open_road(held_at_100(wall_in_the_gap))
-  expect totals(tab) == ["512.5 m³", "991.3 m³", "0.0 m³", "156", "0"]
+  expect totals(tab)
+    == Totals { soil: "512.5 m³", needed: "991.3 m³", rock: "0.0 m³", loads: "156", walls: "0" }
   expect warnings(tab)
     == ["A wall is needed on the right, from 9.7 to 32.5 m. Survey a station there."]
-  expect tab.texts(css(".totals .note"))[4] == "1 more between stations"
+  expect note_under_walls(tab) == "1 more between stations"
   enter(tab, "Road height (m)", "98")
-  expect totals(tab)[4] == "0" and warnings(tab).is_empty()
+  expect totals(tab).walls == "0" and warnings(tab).is_empty()
 }
 
 test "a wall that runs from one station to the next is theirs, and isn't warned of" {
   tab = open_road(held_at_100([(0, 101, 45, -80), (40, 99, 30, -100)]))
-  expect totals(tab)[4] == "2" and warnings(tab).is_empty()
+  expect totals(tab).walls == "2" and warnings(tab).is_empty()
 }
 
 test "a stretch that takes in a station is that station's wall, and is warned of only where it grows" {
   tab = open_road(held_at_100([wall_in_the_gap[0], (40, 99, 30, -100)]))
-  expect totals(tab)[4] == "1" and warnings(tab).is_empty()
+  expect totals(tab).walls == "1" and warnings(tab).is_empty()
 
   // This wall is 0.80 m high at 20 m. It dwindles to nothing at 9.7 m, and is 1.77 m high at 32.5
   // m.
   other = open_road(held_at_100(wall_in_the_gap + [(20, 101, 45, -80)]))
-  expect totals(other)[4] == "1"
+  expect totals(other).walls == "1"
     and warnings(other) == [
       "A wall is needed on the right, from 20.0 to 32.5 m, up to 1.8 m high. Survey a station there.",
     ]
@@ -80,8 +84,9 @@ test "a station's low wall that grows high beside it is warned of, and changes n
     "A wall is needed on the right, from 0.0 to 25.7 m, up to 3.3 m high. Survey a station there."
   expect warnings(tab) == [warning]
   expect tab.texts(css(".needs-wall")) == ["Right: needs a wall, 0.03 m high"]
-  expect totals(tab)[1] == "3,037.0 m³" and totals(tab)[3..] == ["476", "1"]
-  expect tab.texts(css(".totals .note"))[4] == "see the sections; 1 more between stations"
+  expect totals(tab).needed == "3,037.0 m³" and totals(tab).loads == "476"
+  expect totals(tab).walls == "1"
+  expect note_under_walls(tab) == "see the sections; 1 more between stations"
   enter(tab, "Longest bank", "5")
   expect warnings(tab) == [warning]
 }
@@ -111,7 +116,7 @@ test "a station's wall may grow by just half a metre without a warning" {
 
 test "a cut's wall between two stations is warned of too" {
   tab = open_road(held_at_100([(0, 97, 120, 0), (40, 102, 80, 0)], Design { cut_angle: 45 }))
-  expect totals(tab)[4] == "0"
+  expect totals(tab).walls == "0"
   expect warnings(tab)
     == ["A wall is needed on the left, from 2.9 to 20.0 m. Survey a station there."]
 }
@@ -132,15 +137,16 @@ test "warnings go along the road with left before right, on the screen and on pa
     "A wall is needed on the left, from 1,047.5 to 1,070.3 m. Survey a station there.",
     "A wall is needed on the right, from 1,047.5 to 1,070.3 m. Survey a station there.",
   ]
-  expect totals(tab)[4] == "1"
-  expect tab.texts(css(".totals .note"))[4] == "see the sections; 4 more between stations"
+  expect totals(tab).walls == "1"
+  expect note_under_walls(tab) == "see the sections; 4 more between stations"
 }
 
 test "a long bank is pointed out, and is still counted in full and not as a wall" {
   tab = open_road(Example.spur_and_gully.road())
   expect tab.count(css(".long-banks")) == 0 and warnings(tab).is_empty()
   enter(tab, "Right slope at 100 m", "-67")
-  expect headline(tab)[1] == "409.78 m" and totals(tab)[3..] == ["480", "0"]
+  expect headline(tab).height == "409.78 m" and totals(tab).loads == "480"
+  expect totals(tab).walls == "0"
 
   // The edge is 0.987 m above the ground, and the bank gains 5 mm on it in a metre.
   expect tab.texts(css(".long-banks")) == [
@@ -170,7 +176,7 @@ test "the longest road can have two warnings between every two stations, and pri
   tab = open_road(held_at_100(readings))
   tab.set_printing(true)
   listed = warnings(tab)
-  expect listed.size == 398 and tab.texts(css(".totals .note"))[4] == "398 more between stations"
+  expect listed.size == 398 and note_under_walls(tab) == "398 more between stations"
   expect listed[397]
     == "A wall is needed on the right, from 1,982.4 to 1,988.1 m. Survey a station there."
 }
@@ -180,10 +186,10 @@ test "sharp breaks and steep legs are warned of in order, in print too, and chan
   expect tab.count(css(".caution")) == 0
   enter(tab, "New grade at 60 m", "-2.1")
   enter(tab, "New grade at 100 m", "8")
-  before = headline(tab) + totals(tab)
+  before = (headline(tab), totals(tab))
   enter(tab, "Steepest climb", "8")
   enter(tab, "Steepest descent", "2")
-  expect headline(tab) + totals(tab) == before
+  expect (headline(tab), totals(tab)) == before
   if each(false, true) { tab.set_printing(true) }
   expect tab.texts(css(".caution")) == [
     "A crest of 10.1 points at 60 m needs a vertical curve.",
@@ -205,7 +211,7 @@ test "a break moves a wall's warning, and gets its own" {
   expect tab.texts(css(".wall-warning, .grade-warning"))
     == ["A wall is needed on the right, from 23.3 to 52.5 m. Survey a station there."]
   enter(tab, "New grade at 20 m", "-5")
-  expect totals(tab)[3..] == ["156", "0"]
+  expect totals(tab).loads == "156" and totals(tab).walls == "0"
   expect tab.texts(css(".wall-warning, .grade-warning")) == [
     "A wall is needed on the right, from 29.7 to 52.5 m. Survey a station there.",
     "A crest of 15 points at 20 m needs a vertical curve.",
@@ -234,10 +240,12 @@ test "a limit turns a long bank into a wall, and leaves the warning beside it as
   tab = open_road(Road { ..with_breaks(road, [(20, -5)]), held_height: 98 })
   warning = "A wall is needed on the right, from 29.7 to 52.5 m. Survey a station there."
   enter(tab, "Longest bank", "31.4")
-  expect totals(tab)[1] == "991.3 m³" and totals(tab)[4] == "0" and warnings(tab) == [warning]
+  expect totals(tab).needed == "991.3 m³" and totals(tab).walls == "0"
+  expect warnings(tab) == [warning]
   expect tab.has_text(css(".long-banks"), "runs 31.33 m out")
   enter(tab, "Longest bank", "31.3")
-  expect totals(tab)[1] == "125.1 m³" and totals(tab)[4] == "1" and warnings(tab) == [warning]
+  expect totals(tab).needed == "125.1 m³" and totals(tab).walls == "1"
+  expect warnings(tab) == [warning]
   expect tab.count(css(".long, .long-banks")) == 0
   expect tab.texts(css(".section:nth-child(3) .needs-wall"))
     == ["Right: needs a wall, 2.35 m high. The bank would have run 31.33 m from the road's edge."]
