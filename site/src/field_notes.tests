@@ -40,7 +40,7 @@ test "thousands aren't taken for decimals, and an empty cell doesn't shift the r
   expect problem_with("0\t100\t\t5\t1\n20\t100\t0\t0").starts_with("Line 1: “” isn't a whole")
 }
 
-test "nor does a first row that's written in a way that can't be read" {
+test "a first row that's written in a way that can't be read doesn't pass for headings" {
   first = each("0 412,5 24 -20", "0m 412.5m 24% -20%", `"0","412.5","24","-20"`)
   expect problem_with("{first}\n20 414 30 -26\n40 415 30 -26").starts_with("Line 1: ")
 }
@@ -186,7 +186,7 @@ test "a paste is read as it was meant, or refused" (stations: [Station; 3], nota
 }
 
 // Round numbers are the likeliest to pass for something else, and are seldom generated.
-test "so is a paste of round numbers" (notation: Notation) {
+test "a paste of round numbers is read as it was meant, or refused" (notation: Notation) {
   for distance in [900, 1000, 1020, 1100] {
     for ground in [Ground(41.5), 412, 1180, 2000] {
       first = Station { id: 0, distance: Distance(distance), ground, left: 35, right: 20 }
@@ -215,7 +215,7 @@ test "a heading with several column words goes by the earliest of left, right, r
     == [(20, -30, 2), (20, -30, 2)]
 }
 
-test "other headings aren't checked, and nor are those that only spaces part" {
+test "headings aren't checked if they have no column's word, or if only spaces part them" {
   headings = each(
     "Chainage,Level,L,R",
     "Bedrock datum,Subgrade,Upright,Dégrade",
@@ -269,7 +269,7 @@ test "zeros at the end of a pasted number's decimals make no difference" {
   expect read_stations(text).stations == read_stations("0,100,10,-10\n20,101,10,-10").stations
 }
 
-test "a slope that's really too fine is still refused" {
+test "a slope that's really too fine is refused" {
   slope = each("10.5", "10.50", "10.001")
   expect problem_with("0,100,{slope},0\n20,100,0,0")
     == "Line 1: “{slope}” isn't a whole percentage from -200 to 200."
@@ -322,7 +322,7 @@ test "a ground that a thousands mark has pushed along isn't taken for a slope wi
     == "Line 1: “{number}” could be one number or two, so put tabs or semicolons between the cells."
 }
 
-test "such a line is taken if it can be read in only one way" {
+test "a line with decimals in a slope is taken if it can be read in only one way" {
   line =
     each("900;1;180.00;35;20", "900, 1, 180.00, 35, 20", "900,1,180.00,35", "900,1,180.00,35,,5")
   expect read_stations("{line}\n0 100 0 0").last().left == 180

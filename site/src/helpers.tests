@@ -132,6 +132,33 @@ pub fn open_road(road: Road) -> BrowserTab {
   tab
 }
 
+pub fn stored_road(tab: BrowserTab) -> Road {
+  json.decode<Road>(tab.stored(:local, "road") else panic("the road is stored"))
+}
+
+// Each of the worked road's kinds of field, with something new to put in it. A field keeps the
+// spelling that was typed, so these are spelled as Redo will write them.
+pub const new_entries = [
+  ("Road height (m)", "99.00"),
+  ("Distance of the station at 20 m", "30.0"),
+  ("Ground at 0 m", "103.00"),
+  ("Left slope at 0 m", "10"),
+  ("Right slope at 0 m", "-10"),
+  ("Depth to unusable rock at 0 m", "0.50"),
+  ("New grade at 60 m", "3.0"),
+  ("Width", "6.0"),
+  ("Grade", "2.0"),
+  ("Steepest climb", "1.0"),
+  ("Steepest descent", "9.0"),
+  ("Cut bank", "50.0"),
+  ("Fill bank", "40.0"),
+  ("Longest bank", "1.5"),
+  ("Shrinkage", "10"),
+  ("Swell", "30"),
+  ("Rock swell", "60"),
+  ("Truck", "12.0"),
+]
+
 pub fn enter(tab: BrowserTab, field: Str, text: Str) {
   tab.type(field, text)
   tab.press_in(field, "enter")

@@ -171,7 +171,7 @@ test "a likely road uses all the soil it can, and hauls it least" (seed: u32, co
   expect_best_hauls(likely_plan(seed, count))
 }
 
-test "so does the longest road" {
+test "a road of 200 stations uses all the soil it can, and hauls it least" {
   plan = likely_plan(u32(each(0..4)), max_stations)
   expect plan.jobs.count(job => job.haul.route is :along(_, _)) > 100
   expect_best_hauls(plan)

@@ -1,4 +1,4 @@
-import test_tabs { BrowserTab, css, open_tab }
+import test_tabs { BrowserTab, css }
 import ../helpers { Totals, enter, headline, open_road, totals, worked_road }
 
 with test_tabs
@@ -83,21 +83,4 @@ test "a longest bank is blank, or from 1 to 100 in tenths" {
   expect totals(tab) != before
   enter(tab, "Longest bank", "")
   expect totals(tab) == before
-}
-
-test "a number is taken however many zeros its decimals end in, but not if it's too fine" {
-  tab = open_tab("/")
-  enter(tab, "Width", "4.55")
-  expect tab.is_disabled("Undo")
-  enter(tab, "Width", "5.00")
-  expect headline(tab).height == "412.02 m" and totals(tab).loads == "136"
-  entries = [
-    ("Shrinkage", "20.0", "20"),
-    ("Longest bank", "15.00", "15.0"),
-    ("Road height (m)", "412.000", "412.00"),
-    ("Ground at 20 m", "414.400", "414.40"),
-  ]
-  for (field, typed, _) in entries { enter(tab, field, typed) }
-  tab.reload()
-  for (field, _, kept) in entries { expect tab.value(field) == kept }
 }

@@ -40,7 +40,7 @@ test "a road on level ground has no hauls, and says so" {
   expect tab.is_visible("There's nothing to dig or to fill.")
 }
 
-test "the download has the same hauls" {
+test "the download has the hauls that were worked out by hand" {
   tab = open_road(worked_road())
   tab.click("Download CSV")
   expect csv.rows(tab.downloads()[0].text(), ',')[1..].map(row => row.join(" | ")) == [

@@ -34,7 +34,7 @@ fn drawn(tab: BrowserTab, card: Int, kind: Str) -> List<Text> {
   })
 }
 
-test "the shapes that are drawn have those areas, all at one scale" {
+test "each section's shapes are drawn with their true areas, all at one scale" {
   tab = open_road(worked_road())
   expect drawn(tab, 1, "soil") == ["3.5", "3.5"] and drawn(tab, 1, "rock") == ["2.5", "2.5"]
   expect drawn(tab, 2, "fill") == ["2.5", "2.5"] and drawn(tab, 2, "soil") == ["0.0", "0.0"]

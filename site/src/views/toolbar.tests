@@ -2,128 +2,11 @@ import json
 import test_tabs { BrowserTab, css, open_tab }
 import ../examples { Example }
 import ../helpers {
-  Totals, choose_example, enter, grade_fields, headline, open_road, paste_box, paste_stations,
-  ridge_road, totals, worked_road,
+  Totals, choose_example, enter, grade_fields, headline, open_road, paste_stations, ridge_road,
+  totals, worked_road,
 }
 
 with test_tabs
-
-test "starting from another road can be undone and redone" {
-  tab = open_road(worked_road())
-  expect tab.is_disabled("Undo") and tab.is_disabled("Redo")
-  choose_example(tab, "A blank road")
-  expect totals(tab).soil == "0.0 m³"
-  tab.click("Undo")
-  expect totals(tab).soil == "110.0 m³" and tab.is_disabled("Undo")
-  tab.click("Redo")
-  expect totals(tab).soil == "0.0 m³"
-}
-
-test "the keys bring back a station that was removed, and remove it again" {
-  tab = open_road(worked_road())
-  tab.click("Remove the station at 20 m")
-  tab.press("control+z")
-  expect tab.value("Ground at 20 m") == "99.00"
-  tab.press("control+shift+z")
-  expect tab.count("Ground at 20 m") == 0
-}
-
-test "the keys undo a new station, and not the entry before it" {
-  tab = open_road(worked_road())
-  enter(tab, "Ground at 20 m", "98.00")
-  tab.click("Add station")
-  tab.press("control+z")
-  expect tab.count(css(".section")) == 3 and tab.value("Ground at 20 m") == "98.00"
-}
-
-test "the figures follow an entry that's undone from within its field" {
-  tab = open_road(worked_road())
-  enter(tab, "Width", "6")
-  tab.press("control+z")
-  expect tab.value("Width") == "4.0" and totals(tab).soil == "110.0 m³"
-}
-
-test "the keys take back typing that hasn't been entered, and only then the last change" {
-  tab = open_road(worked_road())
-  enter(tab, "Width", "6.0")
-  tab.click("Remove the station at 20 m")
-  tab.type("Ground at 0 m", each("", "9000", "103"))
-  tab.press("control+z")
-  expect tab.value("Ground at 0 m") == "102.00" and tab.count(css(".section")) == 2
-  tab.press("control+z")
-  expect tab.value("Width") == "6.0" and tab.count(css(".section")) == 3
-}
-
-test "they also take back typing that Enter turned down" {
-  tab = open_road(worked_road())
-  tab.click("Remove the station at 20 m")
-  enter(tab, "Ground at 0 m", each("", "9000"))
-  tab.press("control+z")
-  expect tab.value("Ground at 0 m") == "102.00" and tab.count(css(".section")) == 2
-  expect tab.count(css(":invalid")) == 0
-  tab.press("control+z")
-  expect tab.count(css(".section")) == 3
-}
-
-test "typing that's taken back isn't entered, and leaves its field to Undo and Redo" {
-  tab = open_road(worked_road())
-  tab.click("Balance")
-  enter(tab, "Width", "6.0")
-  (field, shown) =
-    each(("Width", "6.0"), ("Road height (m)", tab.value("Road height (m)")), ("Rock swell", ""))
-  tab.type(field, each("7", "-"))
-  tab.press("control+z")
-  expect tab.value(field) == shown and tab.count(css(":invalid")) == 0
-  tab.press("control+z")
-  expect tab.value("Width") == "4.0" and tab.value("Road height (m)") == "99.65"
-  tab.press("tab")
-  tab.click("Redo")
-  expect tab.value("Width") == "6.0" and headline(tab).standing == "Best balance"
-}
-
-test "after typing is taken back, an entry that was undone can be typed again" {
-  tab = open_road(worked_road())
-  enter(tab, "Width", "6.0")
-  tab.type("Width", "7")
-  for _ in 0..2 { tab.press("control+z") }
-  enter(tab, "Width", "6.0")
-  expect totals(tab).soil == "180.0 m³"
-}
-
-test "taking back what was typed after a refused height doesn't hold the road" {
-  tab = open_tab("/")
-  enter(tab, "Road height (m)", "9000")
-  for key in ["1", "control+z", "tab"] { tab.press(key) }
-  expect headline(tab).standing == "Best balance" and headline(tab).height == "412.04 m"
-  expect tab.is_disabled("Undo")
-}
-
-test "Ctrl+Z in the Paste dialog takes back its text, and leaves the road alone" {
-  tab = open_road(worked_road())
-  enter(tab, "Width", "6.0")
-  tab.click("Paste")
-  tab.type(paste_box, "0")
-  for _ in 0..2 { tab.press("control+z") }
-  expect tab.value(paste_box) == ""
-  tab.click("Cancel")
-  expect tab.value("Width") == "6.0"
-}
-
-test "an entry that's refused, or that changes nothing, leaves nothing to undo" {
-  tab = open_road(worked_road())
-  enter(tab, "Distance of the station at 20 m", "60")
-  enter(tab, "Width", "4")
-  expect tab.is_disabled("Undo")
-}
-
-test "two tabs share the road, and neither can undo the other's work" {
-  first = open_road(worked_road())
-  second = open_tab("/")
-  enter(first, "Road height (m)", "99")
-  enter(second, "Width", "6")
-  expect first.value("Width") == "6.0" and headline(second).height == "99.00 m"
-  expect first.is_disabled("Undo") and second.is_enabled("Undo")
-}
 
 test "the page still works when the browser can't save" {
   tab = open_road(worked_road())

@@ -91,7 +91,7 @@ test "a station's low wall that grows high beside it is warned of, and changes n
   expect warnings(tab) == [warning]
 }
 
-test "so is one that grows back toward the station before it" {
+test "a station's wall that grows back toward the station before it is warned of" {
   expect warnings(open_held([(0, 96, -55, 30), (40, 101.9, -90, 30)], 99.9)) == [
     "A wall is needed on the left, from 14.3 to 40.0 m, up to 3.3 m high. Survey a station there.",
   ]
@@ -114,7 +114,7 @@ test "a station's wall may grow by just half a metre without a warning" {
   ]
 }
 
-test "a cut's wall between two stations is warned of too" {
+test "a cut's wall between two stations is warned of" {
   tab = open_road(held_at_100([(0, 97, 120, 0), (40, 102, 80, 0)], Design { cut_angle: 45 }))
   expect totals(tab).walls == "0"
   expect warnings(tab)
