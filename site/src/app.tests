@@ -47,6 +47,16 @@ test "Balance finds the height, and a centimetre either way is worse" {
   }
 }
 
+test "a road that's held at its balance stays there when the balance moves" {
+  tab = open_tab("/")
+  for height in ["412.10", "412.04"] { enter(tab, "Road height (m)", height) }
+  expect headline(tab).standing == "Held at the balance" and totals(tab).loads == "122"
+  expect tab.is_enabled("Balance")
+  enter(tab, "Shrinkage", "20")
+  expect headline(tab).standing == "Held 0.04 m above the balance" and totals(tab).loads == "129"
+  expect headline(tab).outcome == "The embankments are 42.6 m³ of soil short."
+}
+
 test "a held height outlasts a reload" {
   tab = open_road(worked_road())
   tab.type("Raise or lower the road", "98.5")

@@ -1,13 +1,14 @@
 // Undo and Redo, and what they count as one change.
 import random
 import test_tabs { BrowserTab, css, open_tab }
+import ./examples { Example }
 import ./helpers {
-  choose_example, enter, headline, held_at_100, new_entries, open_road, paste_box, stored_road,
-  table_rows, totals, with_breaks, worked_road,
+  Reading, choose_example, enter, headline, held_at_100, level, new_entries, open_road, paste_box,
+  stored_road, table_rows, totals, with_breaks, worked_road,
 }
 import ./rules/design { Design }
 import ./rules/road { Road }
-import ./rules/survey { Tenths }
+import ./rules/survey { Survey, Tenths }
 
 with test_tabs
 
@@ -87,6 +88,28 @@ test "an entry that's refused, or that changes nothing, leaves nothing to undo" 
   enter(tab, "Distance of the station at 20 m", "60")
   enter(tab, "Width", "4")
   expect tab.is_disabled("Undo")
+}
+
+test "an Add station that's refused leaves nothing more to undo" {
+  tab = open_road(Road { survey: Survey.of([level(0, 100), level(1500, 100)]), design: Design {} })
+  tab.click("Add station")
+  expect tab.is_focused("Distance of the station at 2,000 m")
+  tab.click("Add station")
+  expect tab.is_visible("The last station is at 2,000 m, which is as far as a road can go.")
+  tab.click("Undo")
+  expect tab.count(css(".section")) == 2 and tab.is_disabled("Undo")
+}
+
+test "only the last 200 changes can be undone" {
+  set_time_limit(120s)
+  tab = open_road(Example.blank.road())
+  expect tab.texts(css(".stake")) == ["Left", "Right", "Left", "Right"].map(it => "{it}: no bank")
+  tab.focus("Truck")
+  for _ in 0..201 { tab.press("up") }
+  expect tab.value("Truck") == "28.1"
+  for _ in 0..199 { tab.press("control+z") }
+  tab.click("Undo")
+  expect tab.value("Truck") == "8.1" and tab.is_disabled("Undo")
 }
 
 test "two tabs share the road, and neither can undo the other's work" {
@@ -367,6 +390,17 @@ test "separate presses on the first distance leave a held road in place, and eac
   expect headline(tab).height == "412.06 m" and totals(tab).loads == "126"
   tab.click("Undo")
   expect tab.value(first_distance) == "0.9" and headline(tab).height == "412.05 m"
+}
+
+test "a keystroke on a distance stops short of the next station, and is still one change" {
+  readings: List<Reading> = [(0, 100, 0, 0), (0.3, 100, 0, 0), (20, 101, 0, 0)]
+  tab = open_road(held_at_100(readings, Design { grade: 6 }))
+  tab.focus(first_distance)
+  keystroke(tab, "up", 5)
+  expect tab.value(first_distance) == "0.2" and headline(tab).height == "100.01 m"
+  expect tab.is_visible("There can't be two stations at 0.3 m.")
+  tab.click("Undo")
+  expect tab.value(first_distance) == "0.0" and headline(tab).height == "100.00 m"
 }
 
 test "any run of steps on the first distance gives the road that typing its last one does" {

@@ -327,3 +327,17 @@ test "a line with decimals in a slope is taken if it can be read in only one way
     each("900;1;180.00;35;20", "900, 1, 180.00, 35, 20", "900,1,180.00,35", "900,1,180.00,35,,5")
   expect read_stations("{line}\n0 100 0 0").last().left == 180
 }
+
+test "between semicolons, a comma is a decimal mark unless it could mark thousands" {
+  expect read_stations("0;100;0;0\n2,500;101;0;0").last().distance == 2.5
+  expect problem_with("0;100;0;0\n1,200;101;0;0")
+    == "Line 2: “1,200” isn't a distance from 0 to 2000 m, to a tenth."
+}
+
+test "semicolons settle a line that bare commas leave in doubt" {
+  line = "1;100.00;10.00;-10.00;2"
+  station = read_stations("0;100;0;0\n{line}").last()
+  expect station.distance == 1 and station.rock == 2
+  expect problem_with("0;100;0;0\n{line.replace(";", ",")}")
+    == "Line 2: “1,100.00” could be one number or two, so put tabs or semicolons between the cells."
+}

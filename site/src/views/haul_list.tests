@@ -2,8 +2,8 @@ import csv
 import test_tabs { css }
 import ../examples { Example }
 import ../helpers {
-  enter, headline, long_road, open_road, plan_of, rows_printed, rows_scrolled_past, table_rows,
-  totals, worked_road,
+  enter, headline, level, long_road, open_road, plan_of, rows_printed, rows_scrolled_past,
+  square_banks, table_rows, totals, worked_road,
 }
 import ../rules/design { Design }
 import ../rules/road { Road }
@@ -49,6 +49,27 @@ test "the download has the hauls that were worked out by hand" {
     "3 | Soil | Borrow pit | Station 20 m |  | 117.5 | 15",
     "4 | Soil | Borrow pit | Station 60 m |  | 10.0 | 2",
   ]
+}
+
+test "a road that balances exactly says so, and downloads its one haul under the headings" {
+  survey = Survey.of([level(0, 101), level(20, 99)])
+  tab = open_road(Road { survey, design: Design { ..square_banks, shrink: 0 } })
+  expect headline(tab).height == "100.00 m"
+  expect headline(tab).outcome == "The digging supplies the embankments exactly."
+  tab.click("Download CSV")
+  expect tab.downloads()[0].text().lines() == [
+    "Haul,Material,From,To,Distance (m),Volume in the ground (m3),Truckloads",
+    "1,Soil,Station 0 m,Station 20 m,20.0,50.0,8",
+  ]
+}
+
+test "sorting the hauls by their loads leaves the download in order" {
+  tab = open_road(Example.spur_and_gully.road())
+  tab.click(css(".hauls th button", showing: "Loads"))
+  expect tab.texts(css(".haul-number")).join(" ") == "1 11 2 4 10 7 8 9 3 6 5"
+  tab.click("Download CSV")
+  expect csv.rows(tab.downloads()[0].text(), ',')[1..].map(row => row[0]).join(" ")
+    == "1 2 3 4 5 6 7 8 9 10 11"
 }
 
 // Returns the rows that a road's list should have. A phone has no room for the distance.

@@ -86,6 +86,19 @@ test "a road that was saved or stored before there were breaks has none, and kee
   expect tab.count(css(".unread-road")) == 0
 }
 
+test "Start from says that it replaced the road, unless that's the road already" {
+  message = "The road was replaced. Undo brings it back."
+  tab = open_tab("/")
+  choose_example(tab, "A spur and a gully")
+  expect not tab.is_visible(message) and tab.is_disabled("Undo")
+  choose_example(tab, "A granite bluff")
+  expect tab.is_visible(message) and headline(tab).height == "1,179.83 m"
+  expect totals(tab)
+    == Totals { soil: "253.6 m³", needed: "255.1 m³", rock: "421.9 m³", loads: "119", walls: "4" }
+  expect tab.texts(css(".needs-wall")).map(it => Text(it.cut_text("needs a wall, ").1 else ""))
+    == ["0.03 m high", "3.97 m high", "0.93 m high", "1.73 m high"]
+}
+
 test "Start from offers a road with breaks" {
   tab = open_tab("/")
   choose_example(tab, "Over a ridge")
