@@ -7,6 +7,7 @@ import widgets/shortcuts
 import widgets/toasts
 import widgets/tooltips
 import ./project
+import ./spare_zeros
 import ./typing
 import ./views/along { AlongTheRoad }
 import ./views/design_form { DesignForm }
@@ -70,7 +71,7 @@ view Page() {
 
   <div
     class="app"
-    on.mount={typing.drop_spare_zeros_in(element)}
+    on.mount={spare_zeros.drop_within(element)}
     on.keydown={press(event)}
     on.keyup={project.release_key(event.key)}
     on.pointerdown={project.end_hold()}

@@ -1,6 +1,5 @@
 // The road that's being worked on, which is saved in the browser, and the plan that follows from
 // it.
-import json { Json }
 import storage
 import extra/undo
 import ./examples { Example }
@@ -12,22 +11,13 @@ import ./rules/survey { Distance, Station, Survey }
 import ./rules/volumes { RoadHeight }
 import ./typing
 
-const road_key = "road"
-
-data Unread { texts: List<Text> = [] }
-Unread is Json
+pub const road_key = "road"
 
 var history = undo.History<Road>.new(max_steps: 200)
 
 // Undo would erase another tab's work, so a change from there clears the history.
 live saved =
   storage.slot(road_key, Example.spur_and_gully.road(), on.outside_change: forget_changes())
-
-// Stored text that wasn't a road is kept apart, where no change to the road can overwrite it.
-live set_aside = storage.slot("unread-roads", Unread {})
-live other_tabs = storage.watch(road_key, on.outside_change: set_aside_if_unread())
-
-task check_stored_road { set_aside_if_unread() }
 
 // The height under the pointer during a drag, which isn't saved until the drag ends.
 var trial_height: RoadHeight? = none
@@ -47,30 +37,8 @@ pub live best = best_height(@current.survey, @current.design)
 pub live settled_height = @current.held_height else @best
 pub live shown = plan_at(@current.survey, @current.design, @trial_height else @settled_height)
 pub live is_following_balance = @current.held_height is none and @trial_height is none
-pub live unread_roads = @set_aside.value.texts
 pub live can_undo = @history.can_undo() or @has_key_changed_road
 pub live can_redo = @history.can_redo() and not @has_key_changed_road
-
-// This asks the storage itself, since the slot may not yet have heard of another tab's write.
-fn unread_text() -> Text? {
-  text = try Storage.get(:local, road_key)
-  if json.try_decode<Road>(text) is none { text } else { none }
-}
-
-fn set_aside_if_unread() {
-  text = unread_text() else return
-  if not @unread_roads.has(text) { @set_aside.set(Unread { texts: @unread_roads + [text] }) }
-}
-
-pub fn dismiss_unread_roads() {
-  // The text would be met again at the next visit, so it's moved to where a save would put it.
-  if unread_text() is some(text) {
-    _ = Storage.set(:local, road_key, none)
-    _ = Storage.set(:local, "{road_key}.unread", text)
-  }
-
-  @set_aside.set(Unread {})
-}
 
 fn change<E>(make_change: fn(edit Road) fails E) {
   if typing.is_taking_back { return }
