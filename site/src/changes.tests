@@ -1,4 +1,3 @@
-// Undo and Redo, and what they count as one change.
 import random
 import test_tabs { BrowserTab, css, open_tab }
 import ./examples { Example }
@@ -204,8 +203,8 @@ test "Ctrl+Z undoes no entry while corrected typing is waiting" {
   expect tab.value("Truck") == "12.0" and totals(tab).loads == "83"
 }
 
-// Keeps a key down while it repeats.
-fn keystroke(tab: BrowserTab, key: Str, repeats: Int) {
+// Makes one keystroke, in which the key repeats.
+fn keep_down(tab: BrowserTab, key: Str, repeats: Int) {
   tab.key_down(key)
   for _ in 0..repeats { tab.key_repeat(key) }
   tab.key_up(key)
@@ -216,7 +215,7 @@ test "Undo still brings back a replaced road after the slider is moved 2 m by it
   tab = open_road(worked_road())
   choose_example(tab, "A blank road")
   tab.focus("Raise or lower the road")
-  keystroke(tab, "right", 199)
+  keep_down(tab, "right", 199)
   expect headline(tab).height == "102.00 m"
   tab.click("Undo")
   tab.click("Undo")
@@ -231,10 +230,10 @@ test "each keystroke on the slider or in any field is one change, however long i
   enter(tab, "Longest bank", "1.1")
   for control in ["Raise or lower the road"] + new_entries.map(entry => entry.0) {
     tab.focus(control)
-    keystroke(tab, "up", 0)
+    keep_down(tab, "up", 0)
 
     // No number ends in a zero after these, which the browser would leave off and Redo would write.
-    expect_one_change(tab, () => keystroke(tab, "up", 4))
+    expect_one_change(tab, () => keep_down(tab, "up", 4))
   }
 
   expect_one_change(tab, () => tab.click("Balance"))
@@ -245,7 +244,7 @@ test "a keystroke is a change of its own, even if its first step lands on the ol
   tab = open_tab("/")
   if has_earlier { enter(tab, "Truck", "12") }
   tab.type("Shrinkage", "14")
-  keystroke(tab, "up", 9)
+  keep_down(tab, "up", 9)
   expect tab.value("Shrinkage") == "24"
   tab.click("Undo")
   expect tab.value("Shrinkage") == "15"
@@ -326,7 +325,7 @@ test "however typing and keystrokes are mixed, Undo and Redo go by one change at
       2 | 3 => tab.type(field.label, "{(field.entry(trail.now) else 5) + chance.below(5) - 2}")
       4 => for key in ["left", "1", "backspace", "2"] { tab.press(key) }
       5..=7 =>
-        trail.follow(tab, () => keystroke(tab, ["up", "down"][chance.below(2)], chance.below(3)))
+        trail.follow(tab, () => keep_down(tab, ["up", "down"][chance.below(2)], chance.below(3)))
       8..=10 => {
         tab.press("control+z")
         if not is_waiting { trail.undo() }
@@ -369,7 +368,7 @@ fn spur_held_at_412(grade: Str) -> BrowserTab {
 test "a long keystroke on the first station's distance leaves a held road where it was" {
   set_time_limit(120s)
   tab = spur_held_at_412("6")
-  keystroke(tab, "up", 99)
+  keep_down(tab, "up", 99)
   expect headline(tab).height == "412.60 m"
   expect headline(tab).outcome == "The embankments are 16.2 m³ of soil short."
   expect totals(tab).loads == "122" and table_rows(tab, ".quantities")[1].contains("413.20")
@@ -380,7 +379,7 @@ test "a long keystroke on the first station's distance leaves a held road where 
 test "stepping the first distance leaves a held road in place, though each step rounds to nothing" {
   set_time_limit(120s)
   tab = spur_held_at_412("4")
-  keystroke(tab, "up", 99)
+  keep_down(tab, "up", 99)
   expect headline(tab).height == "412.40 m" and totals(tab).loads == "345"
 }
 
@@ -396,7 +395,7 @@ test "a keystroke on a distance stops short of the next station, and is still on
   readings: List<Reading> = [(0, 100, 0, 0), (0.3, 100, 0, 0), (20, 101, 0, 0)]
   tab = open_road(held_at_100(readings, Design { grade: 6 }))
   tab.focus(first_distance)
-  keystroke(tab, "up", 5)
+  keep_down(tab, "up", 5)
   expect tab.value(first_distance) == "0.2" and headline(tab).height == "100.01 m"
   expect tab.is_visible("There can't be two stations at 0.3 m.")
   tab.click("Undo")
@@ -425,7 +424,7 @@ test "any run of steps on the first distance gives the road that typing its last
     typist.store(:local, "road", tab.stored(:local, "road"))
     tab.focus(first_distance)
     for _ in 0..3 {
-      keystroke(tab, ["up", "up", "down"][chance.below(3)], chance.below(3))
+      keep_down(tab, ["up", "up", "down"][chance.below(3)], chance.below(3))
     }
 
     enter(typist, first_distance, tab.value(first_distance))

@@ -1,7 +1,7 @@
 // Keeps the text of a stored road that can't be read, until it's dismissed.
 import json { Json }
 import storage
-import ./project { road_key }
+import ./changes { road_key }
 import ./rules/road { Road }
 
 data Unread { texts: List<Text> = [] }

@@ -1,4 +1,5 @@
-// The text in the number field that has the focus, until it's entered.
+// The text in the number field that has the focus, until it's entered. It's for changes.stet, which
+// says what that means for Undo.
 import browser
 
 var is_typing = false
@@ -6,7 +7,7 @@ var is_typing = false
 // What the field showed before it was typed in.
 var entered_text = ""
 
-// Meanwhile the field may report its old text, as if she had entered it.
+// This lasts until the field's handlers have heard of it.
 pub live is_taking_back = take_back.running
 
 fn focused_field() -> HTMLInputElement? { document.active_element?.as<HTMLInputElement>() }

@@ -1,4 +1,5 @@
 // The ground and the road along the centre line. The road can be dragged up and down.
+import ../changes
 import ../drawing/geometry { Label, Point, blend, clipped, point, range_of }
 import ../drawing/terrain { metres_risen }
 import ../figures
@@ -18,30 +19,30 @@ pub view Profile(plan: Plan, width: F64) {
   var grip: Grip? = none
   live frame = frame_for(plan, width, project.settled_height)
 
-  fn take_hold(event: PointerEvent) {
+  fn grab(event: PointerEvent) {
     if event.button != 0 or @grip is not none { return }
     @grip = Grip { pointer: event.id, y: event.client_y, height: plan.height }
   }
 
   fn drag(event: PointerEvent) {
-    held = @grip else return
-    if held.pointer != event.id { return }
-    lift = (held.y - event.client_y) / @frame.up.pixels_per_unit()
+    start = @grip else return
+    if start.pointer != event.id { return }
+    lift = (start.y - event.client_y) / @frame.up.pixels_per_unit()
     lifted =
-      held.height + Hundredths.units((lift * 100.0).round().to_int_clamped(-1_000_000, 1_000_000))
+      start.height + Hundredths.units((lift * 100.0).round().to_int_clamped(-1_000_000, 1_000_000))
     project.try_height(lifted.clamp(-1100, 5600))
   }
 
   fn let_go(event: PointerEvent) {
-    held = @grip else return
-    if held.pointer != event.id { return }
-    if project.shown.height != held.height { project.hold_height(project.shown.height) }
+    start = @grip else return
+    if start.pointer != event.id { return }
+    if project.shown.height != start.height { project.hold_height(project.shown.height) }
     cancel()
   }
 
   fn cancel() {
     @grip = none
-    project.end_trial()
+    changes.end_drag()
   }
 
   task cancel_on_escape {
@@ -66,7 +67,7 @@ pub view Profile(plan: Plan, width: F64) {
     <Grades plan={plan} frame={@frame}/>
     <g
       class="grip"
-      on.pointerdown={take_hold(event)}
+      on.pointerdown={grab(event)}
       on.pointermove={drag(event)}
       on.pointerup={let_go(event)}
       on.pointercancel={cancel()}

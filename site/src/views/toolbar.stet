@@ -5,6 +5,7 @@ import json
 import uploads
 import widgets/menus
 import widgets/toasts
+import ../changes
 import ../examples { Example }
 import ../project
 import ../rules/road { Road, read_road }
@@ -18,8 +19,8 @@ pub view Toolbar() {
       class="ghost icon"
       aria-label="Undo"
       data-tip="Undo"
-      disabled={not project.can_undo}
-      on.click={project.step_back()}
+      disabled={not changes.can_undo}
+      on.click={changes.step_back()}
     >
       <Icon name={icons.undo_2}/>
     </button>
@@ -27,8 +28,8 @@ pub view Toolbar() {
       class="ghost icon"
       aria-label="Redo"
       data-tip="Redo"
-      disabled={not project.can_redo}
-      on.click={project.step_forward()}
+      disabled={not changes.can_redo}
+      on.click={changes.step_forward()}
     >
       <Icon name={icons.redo_2}/>
     </button>

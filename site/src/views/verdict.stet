@@ -1,5 +1,6 @@
 // The answer: the road's height, the controls that change it, and what it comes to.
 import icons { Icon }
+import ../changes
 import ../figures
 import ../project
 import ../rules/plan { Plan, Warning, long_reach }
@@ -80,7 +81,7 @@ view HeightControls() {
         value={project.shown.height}
         on.input={project.try_height(value)}
         on.change={project.hold_height(value)}
-        on.blur={project.end_trial()}
+        on.blur={changes.end_drag()}
       />
       <small>"More fill"</small>
     </div>
