@@ -1,6 +1,6 @@
 // Replaces the survey with rows from a spreadsheet or a notebook.
 import widgets/dialog
-import ../field_notes { read_stations }
+import ../paste/field_notes { read_stations }
 import ../project
 
 pub view PasteDialog(on.close) {

@@ -1,5 +1,6 @@
 import random
-import ./helpers { without_ids }
+import ../helpers { without_ids }
+import ../rules/survey { Distance, Ground, Hundredths, Tenths }
 
 test "tabs, semicolons, commas and spaces all separate the cells" {
   text = each(
