@@ -1,7 +1,7 @@
 // Puts the rules together: everything that the page shows about a road at one height.
 must only panic explicitly
 
-import ./balance { balanced_height, is_sunk_no_further, surplus_at }
+import ./balance { balanced_height, is_sunk_no_further }
 import ./design { Design }
 import ./grades { Leg, are_true_legs, height_after, legs_of }
 import ./hauls {
@@ -10,6 +10,7 @@ import ./hauls {
 import ./mass_curve { balance_line, moves_between, running_totals }
 import ./section { Section }
 import ./stretches { Edge, Stretch, hides_no_wall, is_true_stretch, stretch_between }
+import ./surplus { surplus_at }
 import ./survey { Distance, Gap, Hundredths, Survey, max_stations }
 import ./textbook
 import ./volumes { Portion, RoadHeight, Total, Volumes, portions_of }

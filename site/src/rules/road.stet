@@ -3,7 +3,7 @@ import json { Json }
 import ./design { Design }
 import ./grades { height_after, rise_at }
 import ./survey { Station, Survey }
-import ./volumes { RoadHeight }
+import ./volumes { RoadHeight, max_height, min_height }
 
 // Without a `held_height`, the road follows the balance as the entries change. The first station is
 // never a break, since the design has its grade.
@@ -25,7 +25,7 @@ pub fn road_over(survey: Survey, design: Design) -> Road {
 pub fn Road.set_survey(edit self, survey: Survey) {
   rise = rise_at(@survey, @design, survey.first().distance)
   held_height: RoadHeight? =
-    @held_height.map(height => height_after(height, rise).clamp(-1100, 5600))
+    @held_height.map(height => height_after(height, rise).clamp(min_height, max_height))
   self = Road { ..road_over(survey, @design), held_height }
 }
 

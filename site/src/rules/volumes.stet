@@ -12,7 +12,9 @@ import ./textbook
 
 // The road's height at the first station, in metres. The range has room to put any surveyed road
 // wholly under its ground, or wholly above it.
-pub type RoadHeight = Hundredths where -1100 <= it <= 5600
+pub type RoadHeight = Hundredths where min_height <= it <= max_height
+pub const min_height: Hundredths = -1100
+pub const max_height: Hundredths = 5600
 
 // In tenths of a cubic metre. No entries that the survey and the design allow can exceed this.
 pub type Volume = Int where 0 <= it <= max_volume

@@ -7,7 +7,7 @@ import ../project
 import ../rules/grades { Leg }
 import ../rules/plan { Plan, Site }
 import ../rules/survey { Hundredths }
-import ../rules/volumes { RoadHeight }
+import ../rules/volumes { RoadHeight, max_height, min_height }
 import ./chart { Axes, Chart, chart_of }
 
 const height = 230.0
@@ -30,7 +30,7 @@ pub view Profile(plan: Plan, width: F64) {
     lift = (start.y - event.client_y) / @frame.up.pixels_per_unit()
     lifted =
       start.height + Hundredths.units((lift * 100.0).round().to_int_clamped(-1_000_000, 1_000_000))
-    project.try_height(lifted.clamp(-1100, 5600))
+    project.try_height(lifted.clamp(min_height, max_height))
   }
 
   fn let_go(event: PointerEvent) {

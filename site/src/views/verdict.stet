@@ -7,7 +7,7 @@ import ../rules/plan { Plan, Warning, long_reach }
 import ../rules/steepness { GradeWarning, grade_warnings }
 import ../rules/stretches { Stretch }
 import ../rules/survey { Distance, Hundredths, Tenths }
-import ../rules/volumes { RoadHeight }
+import ../rules/volumes { RoadHeight, max_height, min_height }
 
 const slider_reach: Hundredths = 3
 
@@ -48,8 +48,8 @@ fn outcome(plan: Plan) -> Text {
 
 view HeightControls() {
   // The slider's ends ignore a drag that's under way, or they would slide from under the thumb.
-  live lowest = max(min(project.best - slider_reach, project.settled_height), -1100)
-  live highest = min(max(project.best + slider_reach, project.settled_height), 5600)
+  live lowest = max(min(project.best - slider_reach, project.settled_height), min_height)
+  live highest = min(max(project.best + slider_reach, project.settled_height), max_height)
 
   <div class="height-controls">
     <label>
@@ -57,8 +57,8 @@ view HeightControls() {
       <input
         type="number"
         step="0.01"
-        min="-1100"
-        max="5600"
+        min={min_height}
+        max={max_height}
         value={project.shown.height}
         on.change={project.hold_height(value)}
       />
