@@ -2,26 +2,18 @@
 // the centre line, and y upward from the road.
 import ../rules/design { Design }
 import ../rules/plan { Site }
-import ../rules/section { Side }
-import ../rules/survey { SideSlope }
+import ../rules/survey { Hand }
 import ./geometry { Point, clipped, point }
 
 // `reach` is how far the bank runs beyond the edge, which is nothing at a wall.
 pub data Half { edge: F64, depth: F64, slope: F64, rock_depth: F64?, reach: F64, has_wall: Bool }
 
-pub fn left_half(site: Site, design: Design) -> Half {
-  half_of(site, site.section.left, site.portion.station.left, design)
-}
-
-pub fn right_half(site: Site, design: Design) -> Half {
-  half_of(site, site.section.right, site.portion.station.right, design)
-}
-
-fn half_of(site: Site, side: Side, slope: SideSlope, design: Design) -> Half {
+pub fn half_of(site: Site, hand: Hand, design: Design) -> Half {
+  side = site.section.side(hand)
   Half {
     edge: F64(design.width) / 2.0,
     depth: F64(site.section.depth) / 1000.0,
-    slope: F64(slope) / 100.0,
+    slope: F64(site.portion.station.slope(hand)) / 100.0,
     rock_depth: site.portion.station.rock.map(depth => F64(depth)),
     reach: if side.bank is :slope(reach) { F64(reach) / 1000.0 } else { 0.0 },
     has_wall: side.has_wall(),

@@ -4,7 +4,7 @@ import ../rules/design { bank_slope }
 import ../rules/plan { Plan }
 import ./geometry { Point, Scale, blend, point, range_of }
 import ./outline { Half }
-import ./terrain { Banks, Slice, filled_in, is_uphill_on_left, surface_of, surveyed_slices, verge }
+import ./terrain { Banks, Slice, filled_in, surface_of, surveyed_slices, uphill_hand, verge }
 
 // A metre toward the back of the picture is drawn as this much of a metre upward, and sideways.
 const recession = 0.62
@@ -65,7 +65,7 @@ fn camera_for(plan: Plan, surveyed: [Slice], width: F64, height: F64) -> Camera 
   up = Scale { low, high: max(high, low + 20.0), start: height - base_height, end: sky_height }
   inset = 14.0 + rim * shear * up.pixels_per_unit()
   along = Scale { low: 0.0, high: 1.0, start: inset, end: width - inset }
-  Camera { along, up, width, is_mirrored: not is_uphill_on_left(plan) }
+  Camera { along, up, width, is_mirrored: uphill_hand(plan) == :right }
 }
 
 // `spot.x` is the distance behind the centre line, and `spot.y` the height above the road.

@@ -1,7 +1,7 @@
 import ../helpers { held_at_100, ridge_road, steep_road }
 import ../rules/design { Design }
-import ../rules/plan { Hand, plan_at }
-import ../rules/survey { Ground, Station, Survey }
+import ../rules/plan { plan_at }
+import ../rules/survey { Ground, Hand, Station, Survey }
 import ../rules/volumes { RoadHeight }
 
 test "any road can be sketched" (stations: [Station; 3], design: Design, height: RoadHeight) {
@@ -23,7 +23,7 @@ test "a wall is sketched only if it's counted or warned of" (seed: u32, hand: Ha
   picture = sketch_of(plan, 800.0, 336.0)
 
   // A wall is upright, so its corners are as far across the picture as the road's edge is.
-  edge = if is_uphill_on_left(plan) == (hand == :left) { 3 } else { 4 }
+  edge = if uphill_hand(plan) == hand { 3 } else { 4 }
   metres = Scale {
     low: picture.markers[0].line[edge].x,
     high: picture.markers[plan.sites.size - 1].line[edge].x,

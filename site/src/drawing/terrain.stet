@@ -3,9 +3,10 @@
 //
 // The model is in metres, and is seen from the downhill side. Its heights have most of the road's
 // rise taken out, so that a long climb doesn't shrink the picture.
-import ../rules/plan { Hand, Plan, Site }
+import ../rules/plan { Plan, Site }
+import ../rules/survey { Hand }
 import ./geometry { Point, blend, point, range_of }
-import ./outline { Half, left_half, right_half }
+import ./outline { Half, half_of }
 
 // How much ground is shown beyond each edge of the road.
 pub const verge = 12.0
@@ -19,20 +20,22 @@ const greatest_climb = 5.0
 // at the first station.
 pub data Slice { share: F64, road: F64, far: Half, near: Half }
 
-pub fn is_uphill_on_left(plan: Plan) -> Bool {
-  plan.sites.sum(site => site.portion.station.left - site.portion.station.right) >= 0
+// This side is at the back of the picture.
+pub fn uphill_hand(plan: Plan) -> Hand {
+  tilt = plan.sites.sum(site => site.portion.station.left - site.portion.station.right)
+  if tilt >= 0 { :left } else { :right }
 }
 
 // Returns the slice at each station.
 pub fn surveyed_slices(plan: Plan) -> List<Slice> {
   (first, last) = (plan.distance_at(0), plan.distance_at(plan.sites.size - 1))
-  is_left_far = is_uphill_on_left(plan)
+  uphill = uphill_hand(plan)
   start = F64(plan.height - plan.sites[0].portion.station.ground)
   (low, high) = range_of(plan.sites.map(site => metres_risen(site)))
   flattening = greatest_climb / max(high - low, greatest_climb)
   plan.sites.map(site => {
-    (left, right) = (left_half(site, plan.design), right_half(site, plan.design))
-    (far, near) = if is_left_far { (left, right) } else { (right, left) }
+    far = half_of(site, uphill, plan.design)
+    near = half_of(site, uphill.other(), plan.design)
     share = F64(site.portion.station.distance - first) / F64(last - first)
     Slice { share, road: start + metres_risen(site) * flattening, far, near }
   })
@@ -42,12 +45,8 @@ pub fn metres_risen(site: Site) -> F64 { F64(site.portion.level.rise) / 10_000.0
 
 // Adds enough slices between the surveyed ones for the banks to look smooth.
 pub fn filled_in(plan: Plan, surveyed: [Slice], banks: Banks) -> List<Slice> {
-  (far, near) = if is_uphill_on_left(plan) {
-    (Hand.left, Hand.right)
-  } else {
-    (Hand.right, Hand.left)
-  }
-
+  far = uphill_hand(plan)
+  near = far.other()
   var slices: List<Slice> = [surveyed[0]]
   for later in 1..surveyed.size {
     (from, to) = (surveyed[later - 1], surveyed[later])

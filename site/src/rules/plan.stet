@@ -11,7 +11,7 @@ import ./mass_curve { balance_line, moves_between, running_totals }
 import ./section { Section }
 import ./stretches { Edge, Stretch, hides_no_wall, is_true_stretch, stretch_between }
 import ./surplus { surplus_at }
-import ./survey { Distance, Gap, Hundredths, Survey, max_stations }
+import ./survey { Distance, Gap, Hand, Hundredths, Survey, max_stations }
 import ./textbook
 import ./volumes { Portion, RoadHeight, Total, Volumes, portions_of }
 
@@ -28,28 +28,20 @@ spec fn Site.is_true(self, survey: Survey, at: Int, design: Design, height: Road
     and @volumes.are_true(station, design, centre, textbook.length(survey, at))
 }
 
-pub type Hand = left | right
-
 fn Site.edge(self, hand: Hand) -> Edge {
   station = @portion.station
-  match hand {
-    :left => Edge {
-      distance: station.distance,
-      depth: @section.left.edge_depth,
-      slope: station.left,
-    }
-    :right => Edge {
-      distance: station.distance,
-      depth: @section.right.edge_depth,
-      slope: station.right,
-    }
+  Edge {
+    distance: station.distance,
+    depth: @section.side(hand).edge_depth,
+    slope: station.slope(hand),
   }
 }
 
 // A wall that's left to its station is one that the station counts, as a bank that never lands.
 spec fn Site.edges_agree(self, design: Design) -> Bool {
-  @edge(:left).needs_wall(design) == (@section.left.bank == :wall(none))
-    and @edge(:right).needs_wall(design) == (@section.right.bank == :wall(none))
+  every hand: Hand {
+    @edge(hand).needs_wall(design) == (@section.side(hand).bank == :wall(none))
+  }
 }
 
 // A wall that takes in no station, or the part of a station's wall that grows much higher beside
@@ -231,12 +223,10 @@ fn warnings_for(sites: [Site], design: Design) -> List<Warning> {
   var warnings = List<Warning>()
   for later in 1..sites.size {
     (before, after) = (sites[later - 1], sites[later])
-    if stretch_between(before.edge(:left), after.edge(:left), design) is some(stretch) {
-      warnings.push(Warning { hand: :left, stretch })
-    }
-
-    if stretch_between(before.edge(:right), after.edge(:right), design) is some(stretch) {
-      warnings.push(Warning { hand: :right, stretch })
+    for hand in Hand.all {
+      if stretch_between(before.edge(hand), after.edge(hand), design) is some(stretch) {
+        warnings.push(Warning { hand, stretch })
+      }
     }
   }
 
@@ -291,8 +281,8 @@ pub data LongBank { hand: Hand, distance: Distance, reach: Int }
 pub fn Plan.long_banks(self) -> List<LongBank> {
   var found = List<LongBank>()
   for site in @sites {
-    for (hand, side) in [(Hand.left, site.section.left), (Hand.right, site.section.right)] {
-      if side.bank is :slope(reach) and reach > long_reach {
+    for hand in Hand.all {
+      if site.section.side(hand).bank is :slope(reach) and reach > long_reach {
         found.push(LongBank { hand, distance: site.portion.station.distance, reach })
       }
     }

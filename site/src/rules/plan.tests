@@ -335,11 +335,8 @@ test "a longest bank only turns longer banks into walls, and changes no warning"
   after = plan_at(road.survey, Design { ..road.design, longest_bank }, 100)
   expect after.warnings == before.warnings
   for at, site in after.sites {
-    unlimited = before.sites[at].section
-    for (side, was) in [
-      (site.section.left, unlimited.left),
-      (site.section.right, unlimited.right),
-    ] {
+    for hand in Hand.all {
+      (side, was) = (site.section.side(hand), before.sites[at].section.side(hand))
       if was.bank is :slope(reach) and reach > longest_bank.units * 100 {
         expect side == Side { ..was, bank: :wall(reach), bank_areas: Areas {} }
       } else {

@@ -5,7 +5,7 @@ import ./design { Design, bank_slope }
 import ./layer {
   Area, Depth, Shape, Thickness, deeper_is_larger, layers_add_up, matches_textbook, whole_ground,
 }
-import ./survey { SideSlope, Station }
+import ./survey { Hand, SideSlope, Station }
 import ./textbook
 
 // How far the ground at the centre line is above the road.
@@ -24,6 +24,10 @@ pub data Side { edge_depth: Depth, bank: Bank, bed_areas: Areas, bank_areas: Are
 pub fn Side.has_wall(self) -> Bool { @bank is :wall(_) }
 
 pub data Section { depth: CentreDepth, left: Side, right: Side }
+
+pub fn Section.side(self, hand: Hand) -> Side {
+  if hand == :left { @left } else { @right }
+}
 
 pub fn section_at(station: Station, design: Design, depth: CentreDepth) -> Section {
   claim result.has_true_banks(station, design, depth)

@@ -25,8 +25,14 @@ pub type RockDepth = Hundredths where 0 <= it <= 30
 // In percent. It's positive where the road climbs toward the greater distances.
 pub type Grade = Tenths where -25 <= it <= 25
 
-// Left and right are as seen by someone who walks toward the greater distances. A station with a
-// `new_grade` is a break, and that grade holds until the next one.
+// As seen by someone who walks toward the greater distances.
+pub type Hand = left | right
+
+pub fn Hand.other(self) -> Hand {
+  if self == :left { :right } else { :left }
+}
+
+// A station with a `new_grade` is a break, and that grade holds until the next one.
 pub data Station {
   key id: Int,
   distance: Distance,
@@ -38,6 +44,10 @@ pub data Station {
 }
 
 pub Station is fields.Fields
+
+pub fn Station.slope(self, hand: Hand) -> SideSlope {
+  if hand == :left { @left } else { @right }
+}
 
 pub type Refusal = too_few | too_many | same_distance(Distance) | no_room
 

@@ -1,7 +1,7 @@
 // A drawing of each station's cross-section, with its areas and where to stake its banks.
 import icons { Icon }
 import ../drawing/geometry { Point, point, points_text, range_of }
-import ../drawing/outline { Half, left_half, right_half }
+import ../drawing/outline { Half, half_of }
 import ../figures
 import ../rules/design { Design }
 import ../rules/plan { Plan, Site, long_reach }
@@ -42,7 +42,7 @@ pub view Sections(plan: Plan) {
 data Frame { middle: Point, span: F64 }
 
 fn frame_of(site: Site, design: Design) -> Frame {
-  (left, right) = (left_half(site, design), right_half(site, design))
+  (left, right) = (half_of(site, :left, design), half_of(site, :right, design))
   (start, end) = (shown_stake(left), shown_stake(right))
   (low, high) = range_of([0.0, left.depth, start.y, end.y])
   span = max(start.x + end.x + 3.0, (high - low + 2.0) * width / height)
@@ -52,7 +52,7 @@ fn frame_of(site: Site, design: Design) -> Frame {
 fn shown_stake(half: Half) -> Point { half.ground(half.edge + min(half.reach, long_metres)) }
 
 view SectionCard(site: Site, road_height: Hundredths, design: Design, scale: F64) {
-  (left, right) = (left_half(site, design), right_half(site, design))
+  (left, right) = (half_of(site, :left, design), half_of(site, :right, design))
   middle = frame_of(site, design).middle
   origin = point(width / 2.0 - middle.x * scale, height / 2.0 + middle.y * scale)
   name = "Station {figures.distance(site.portion.station.distance)} m"
