@@ -34,11 +34,6 @@ pub fn Design.climb_limit(self) -> GradeLimit { @steepest_climb else 25 }
 
 pub fn Design.descent_limit(self) -> GradeLimit { @steepest_descent else 25 }
 
-// `reach` is in millimetres.
-pub fn Design.is_too_long(self, reach: Int) -> Bool {
-  @longest_bank is some(longest) and reach > longest.units * 100
-}
-
 // A bank's rise in a thousand of run.
 pub type BankSlope = Int where 176 <= it <= 11_430
 

@@ -145,8 +145,22 @@ fn shapes(slope: SideSlope, design: Design) -> (Shape, Shape) {
 fn bank_from(edge_depth: Depth, closing: Int, design: Design) -> Bank {
   if edge_depth == 0 { return :flush }
   if closing <= 0 { return :wall(none) }
-  reach = edge_depth.abs() * 1000 / closing
-  if design.is_too_long(reach) { :wall(reach) } else { :slope(reach) }
+  height = edge_depth.abs()
+  reach = reach_of(height, closing)
+  if is_too_long(height, closing, design) { :wall(reach) } else { :slope(reach) }
+}
+
+// How far a bank runs to make up `height`, if it's `closing` steeper than the ground.
+fn reach_of(height: Depth, closing: Int) -> Int {
+  require closing > 0
+
+  height * 1000 / closing
+}
+
+// Whether such a bank would land, but further out than the Longest bank allows.
+fn is_too_long(height: Depth, closing: Int, design: Design) -> Bool {
+  longest = design.longest_bank else return false
+  closing > 0 and reach_of(height, closing) > longest.units * 100
 }
 
 // Returns the soil and the fill at `depth`, if the limit gave the walls that it gives at
@@ -175,8 +189,7 @@ fn counted_area(
   thickness: Thickness,
 ) -> Int {
   bed = shape.bed_area(centre, thickness)
-  gap = walls_depth + shape.rise
-  if shape.closing > 0 and design.is_too_long(gap * 1000 / shape.closing) { return bed }
+  if is_too_long(walls_depth + shape.rise, shape.closing, design) { return bed }
   bed + shape.bank_area(centre, thickness)
 }
 
@@ -222,23 +235,26 @@ proof fn half_is_true(slope: SideSlope, design: Design, centre: CentreDepth, cov
   matches_textbook(fill, -centre)
 }
 
-// Between two walls, the section is the bed alone, and the banks' angles make no difference to it.
+// A side with a wall counts its bed alone, and the banks' angles and limit make no difference to
+// that. This is exact, whereas `has_true_areas` allows the soil some rounding.
 pub proof fn walls_add_nothing(
   station: Station,
   design: Design,
   other: Design,
   depth: CentreDepth,
+  hand: Hand,
 ) {
   require other.width == design.width
 
-  spec walled = section_at(station, design, depth)
-  spec banked = section_at(station, other, depth)
+  spec section = section_at(station, design, depth)
+  spec bed = section_at(station, other, depth).side(hand).bed_areas
+  spec across = section.side(hand.other())
 
-  require walled.left.has_wall() and walled.right.has_wall()
+  require section.side(hand).has_wall()
 
-  claim walled.soil() == banked.left.bed_areas.soil + banked.right.bed_areas.soil
-  claim walled.rock() == banked.left.bed_areas.rock + banked.right.bed_areas.rock
-  claim walled.fill() == banked.left.bed_areas.fill + banked.right.bed_areas.fill
+  claim section.soil() == bed.soil + across.bed_areas.soil + across.bank_areas.soil
+  claim section.rock() == bed.rock + across.bed_areas.rock + across.bank_areas.rock
+  claim section.fill() == bed.fill + across.bed_areas.fill + across.bank_areas.fill
 }
 
 // With a depth's own walls, or with no limit, the soil and the fill are those of its section.
@@ -252,6 +268,25 @@ pub proof fn own_walls_agree(
 
   spec section = section_at(station, design, depth)
   claim soil_and_fill(station, design, depth, walls_depth) == (section.soil(), section.fill())
+
+  half_agrees(station.left, soil_thickness(station), design, depth, walls_depth)
+  half_agrees(station.right, soil_thickness(station), design, depth, walls_depth)
+}
+
+proof fn half_agrees(
+  slope: SideSlope,
+  soil: SoilThickness?,
+  design: Design,
+  depth: CentreDepth,
+  walls_depth: CentreDepth,
+) {
+  require walls_depth == depth or design.longest_bank is none
+
+  spec side = side_at(slope, soil, design, depth)
+  claim counted_area(shapes(slope, design).0, design, depth, walls_depth, soil else whole_ground)
+    == side.bed_areas.soil + side.bank_areas.soil
+  claim counted_area(shapes(slope, design).1, design, -depth, -walls_depth, whole_ground)
+    == side.bed_areas.fill + side.bank_areas.fill
 }
 
 // Lowering the road never yields less soil, and never needs more fill, except by way of the limit's
