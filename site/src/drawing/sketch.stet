@@ -4,7 +4,7 @@ import ../rules/design { bank_slope }
 import ../rules/plan { Plan }
 import ./geometry { Point, Scale, blend, point, range_of }
 import ./outline { Half }
-import ./terrain { Banks, Slice, filled_in, surface_of, surveyed_slices, uphill_hand, verge }
+import ./terrain { BankSlopes, Slice, filled_in, surface_of, surveyed_slices, uphill_hand, verge }
 
 // A metre toward the back of the picture is drawn as this much of a metre upward, and sideways.
 const recession = 0.62
@@ -29,7 +29,7 @@ pub fn Marker.front(self) -> Point { @line[front_corner] }
 pub data Sketch { faces: List<Face>, trees: List<Tree>, markers: List<Marker> }
 
 pub fn sketch_of(plan: Plan, width: F64, height: F64) -> Sketch {
-  banks = Banks {
+  banks = BankSlopes {
     cut: F64(bank_slope(plan.design.cut_angle)) / 1000.0,
     fill: F64(bank_slope(plan.design.fill_angle)) / 1000.0,
   }

@@ -37,7 +37,8 @@ test "a wall is sketched only if it's counted or warned of" (seed: u32, hand: Ha
     is_counted = plan.sites[next - 1..next + 1].any(
       it => it.section.left.has_wall() or it.section.right.has_wall()
     )
-    expect is_counted or plan.warnings.any(it => F64(it.stretch.from) < middle < F64(it.stretch.to))
+    expect is_counted
+      or plan.wall_warnings.any(it => F64(it.stretch.from) < middle < F64(it.stretch.to))
   }
 }
 
@@ -46,7 +47,7 @@ test "a limit's wall is sketched halfway to each neighbour, in a cut or a fill" 
   design = Design { cut_angle: 45, fill_angle: 45, longest_bank: 2 }
   survey = held_at_100([(0, near, 0, 0), (40, far, 0, 0), (80, near, 0, 0)]).survey
   plan = plan_at(survey, design, 100)
-  slices = filled_in(plan, surveyed_slices(plan), Banks { cut: 1.0, fill: 1.0 })
+  slices = filled_in(plan, surveyed_slices(plan), BankSlopes { cut: 1.0, fill: 1.0 })
   for slice in slices {
     expect (slice.far.has_wall and slice.near.has_wall) == (0.25 <= slice.share < 0.75)
   }

@@ -44,7 +44,7 @@ pub fn surveyed_slices(plan: Plan) -> List<Slice> {
 pub fn metres_risen(site: Site) -> F64 { F64(site.portion.level.rise) / 10_000.0 }
 
 // Adds enough slices between the surveyed ones for the banks to look smooth.
-pub fn filled_in(plan: Plan, surveyed: [Slice], banks: Banks) -> List<Slice> {
+pub fn filled_in(plan: Plan, surveyed: [Slice], banks: BankSlopes) -> List<Slice> {
   far = uphill_hand(plan)
   near = far.other()
   var slices: List<Slice> = [surveyed[0]]
@@ -69,15 +69,17 @@ pub fn filled_in(plan: Plan, surveyed: [Slice], banks: Banks) -> List<Slice> {
 }
 
 fn is_warned_of(plan: Plan, hand: Hand, distance: F64) -> Bool {
-  plan.warnings.any(it => it.hand == hand and F64(it.stretch.from) < distance < F64(it.stretch.to))
+  plan.wall_warnings.any(
+    it => it.hand == hand and F64(it.stretch.from) < distance < F64(it.stretch.to)
+  )
 }
 
-// The banks' slopes, as a rise over a run of 1.
-pub data Banks { cut: F64, fill: F64 }
+// Each is a rise over a run of 1.
+pub data BankSlopes { cut: F64, fill: F64 }
 
 // A station's wall or bed of rock runs halfway to the next station, as it does in the volumes. The
 // only other walls are those that the plan warns of.
-fn half_between(from: Half, to: Half, part: F64, banks: Banks, has_warning: Bool) -> Half {
+fn half_between(from: Half, to: Half, part: F64, banks: BankSlopes, has_warning: Bool) -> Half {
   nearest = if part < 0.5 { from } else { to }
   ground = Half {
     ..nearest,
@@ -97,7 +99,7 @@ fn half_between(from: Half, to: Half, part: F64, banks: Banks, has_warning: Bool
 }
 
 // How far a bank runs for each metre between the road's edge and the ground. It's 0 at a wall.
-fn spread_of(half: Half, is_cut: Bool, banks: Banks) -> F64 {
+fn spread_of(half: Half, is_cut: Bool, banks: BankSlopes) -> F64 {
   if half.has_wall and half.is_cut() == is_cut { return 0.0 }
   closing = if is_cut { banks.cut - half.slope } else { banks.fill + half.slope }
   if closing > 0.0001 { 1.0 / closing } else { 0.0 }

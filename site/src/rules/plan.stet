@@ -40,13 +40,13 @@ fn Site.edge(self, hand: Hand) -> Edge {
 // A wall that's left to its station is one that the station counts, as a bank that never lands.
 spec fn Site.edges_agree(self, design: Design) -> Bool {
   every hand: Hand {
-    @edge(hand).needs_wall(design) == (@section.side(hand).bank == :wall(none))
+    @edge(hand).never_lands(design) == (@section.side(hand).bank == :wall(none))
   }
 }
 
 // A wall that takes in no station, or the part of a station's wall that grows much higher beside
 // it.
-pub data Warning { hand: Hand, stretch: Stretch }
+pub data WallWarning { hand: Hand, stretch: Stretch }
 
 // A haul as it's listed, with the number that the drawings know it by.
 pub data Job { key number: Int, haul: Haul, loads: Loads }
@@ -61,7 +61,7 @@ pub type Plan {
   pub readonly totals: List<Total>,
   pub readonly line: List<Total>,
   pub readonly jobs: List<Job>,
-  pub readonly warnings: List<Warning>,
+  pub readonly wall_warnings: List<WallWarning>,
 }
   // Every position that a view looks up is there, and no total can overflow.
   claim 2 <= @sites.size <= max_stations and @jobs.size <= 4 * max_stations
@@ -116,11 +116,11 @@ pub fn plan_at(survey: Survey, design: Design, height: RoadHeight) -> Plan {
 
   // Every wall between stations is warned of, unless it's a station's own and grows by half a metre
   // at most. Nothing else is.
-  claim are_true_warnings(result.warnings, result.sites, design)
+  claim are_true_wall_warnings(result.wall_warnings, result.sites, design)
   claim every site in result.sites { site.edges_agree(design) }
 
   // No wall that she isn't warned of is much higher than one that she's shown at a station.
-  claim hide_no_walls(result.warnings, result.sites, design)
+  claim hide_no_walls(result.wall_warnings, result.sites, design)
 
   // The list of hauls builds every embankment from soil alone, and leaves nothing lying.
   claim every at, site in result.sites {
@@ -160,7 +160,8 @@ pub fn plan_at(survey: Survey, design: Design, height: RoadHeight) -> Plan {
   prove every at, it in stations { hauls.uses_enough(moves, at, it, surplus) }
   jobs = numbered(hauls_for(stations, moves), design)
   legs = legs_of(survey, design)
-  Plan { design, height, sites, legs, totals, line, jobs, warnings: warnings_for(sites, design) }
+  wall_warnings = wall_warnings_for(sites, design)
+  Plan { design, height, sites, legs, totals, line, jobs, wall_warnings }
 }
 
 fn sites_at(survey: Survey, design: Design, height: RoadHeight) -> List<Site> {
@@ -175,7 +176,7 @@ fn sites_at(survey: Survey, design: Design, height: RoadHeight) -> List<Site> {
   })
 }
 
-spec fn are_true_warnings(warnings: [Warning], sites: [Site], design: Design) -> Bool {
+spec fn are_true_wall_warnings(warnings: [WallWarning], sites: [Site], design: Design) -> Bool {
   opaque
 
   are_all_there = every later in 1..sites.size {
@@ -199,7 +200,7 @@ spec fn are_true_warnings(warnings: [Warning], sites: [Site], design: Design) ->
   }
 }
 
-spec fn hide_no_walls(warnings: [Warning], sites: [Site], design: Design) -> Bool {
+spec fn hide_no_walls(warnings: [WallWarning], sites: [Site], design: Design) -> Bool {
   opaque
 
   every later in 1..sites.size {
@@ -212,20 +213,20 @@ spec fn hide_no_walls(warnings: [Warning], sites: [Site], design: Design) -> Boo
   }
 }
 
-fn warnings_for(sites: [Site], design: Design) -> List<Warning> {
+fn wall_warnings_for(sites: [Site], design: Design) -> List<WallWarning> {
   proved require every later in 1..sites.size {
     sites[later - 1].portion.station.distance < sites[later].portion.station.distance
   }
 
-  claim are_true_warnings(result, sites, design)
+  claim are_true_wall_warnings(result, sites, design)
   claim hide_no_walls(result, sites, design)
 
-  var warnings = List<Warning>()
+  var warnings = List<WallWarning>()
   for later in 1..sites.size {
     (before, after) = (sites[later - 1], sites[later])
     for hand in Hand.all {
       if stretch_between(before.edge(hand), after.edge(hand), design) is some(stretch) {
-        warnings.push(Warning { hand, stretch })
+        warnings.push(WallWarning { hand, stretch })
       }
     }
   }

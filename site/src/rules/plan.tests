@@ -263,7 +263,7 @@ test "the warnings are the walls that a walk along the road finds, in order" (se
   road = steep_road(seed, 12)
   left = walls_walked_past(road.survey, it => it.left).map(it => (it.0, "left", it.1, it.2))
   right = walls_walked_past(road.survey, it => it.right).map(it => (it.0, "right", it.1, it.2))
-  warned = plan_of(road).warnings.map(it => {
+  warned = plan_of(road).wall_warnings.map(it => {
     Stretch { from, to, greatest_height } = it.stretch
     (from.units, it.hand.name, to.units, greatest_height.map(height => height.units))
   })
@@ -274,7 +274,7 @@ test "the warnings are the walls that a walk along the road finds, in order" (se
 }
 
 test "no example has a warning of a wall" {
-  for example in Example.all { expect plan_of(example.road()).warnings.is_empty() }
+  for example in Example.all { expect plan_of(example.road()).wall_warnings.is_empty() }
 }
 
 test "breaks let a road follow its ridge, and one at the last station changes nothing" {
@@ -289,9 +289,10 @@ test "a wall between stations follows the breaks" {
     held_at_100([(0, 98, 0, 0), (20, 103, 60, -100), (60, 97, 30, -60)], Design { grade: 10 })
   plan = plan_at(with_breaks(straight, [(20, -5)]).survey, straight.design, 98)
   expect (plan.loads(), plan.walls()) == (156, 0)
-  expect plan.warnings == [Warning { hand: :right, stretch: Stretch { from: 29.7, to: 52.5 } }]
-  expect plan_at(straight.survey, straight.design, 98).warnings
-    == [Warning { hand: :right, stretch: Stretch { from: 23.3, to: 52.5 } }]
+  expect plan.wall_warnings
+    == [WallWarning { hand: :right, stretch: Stretch { from: 29.7, to: 52.5 } }]
+  expect plan_at(straight.survey, straight.design, 98).wall_warnings
+    == [WallWarning { hand: :right, stretch: Stretch { from: 23.3, to: 52.5 } }]
 }
 
 test "bending a level road and its ground alike changes no section, haul or wall" (seed: u32) {
@@ -322,7 +323,8 @@ test "bending a level road and its ground alike changes no section, haul or wall
 
   before = plan_of(Road { survey: Survey.of(flat), design: road.design })
   after = plan_of(Road { survey: Survey.of(bent), design: road.design })
-  expect (after.height, after.jobs, after.warnings) == (before.height, before.jobs, before.warnings)
+  expect (after.height, after.jobs, after.wall_warnings)
+    == (before.height, before.jobs, before.wall_warnings)
   expect after.sites.map(it => it.section) == before.sites.map(it => it.section)
 }
 
@@ -333,7 +335,7 @@ test "a longest bank only turns longer banks into walls, and changes no warning"
   road = steep_road(seed, 12)
   before = plan_of(road)
   after = plan_at(road.survey, Design { ..road.design, longest_bank }, 100)
-  expect after.warnings == before.warnings
+  expect after.wall_warnings == before.wall_warnings
   for at, site in after.sites {
     for hand in Hand.all {
       (side, was) = (site.section.side(hand), before.sites[at].section.side(hand))

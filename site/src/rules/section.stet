@@ -51,7 +51,7 @@ spec fn Side.has_true_bank(self, centre: Int, slope: Int, design: Design) -> Boo
   edge = textbook.edge_depth(centre, slope, design)
   @edge_depth == edge
     and @has_wall() == textbook.has_wall(centre, slope, design)
-    and (@bank == :wall(none)) == textbook.needs_wall(centre, slope, design)
+    and (@bank == :wall(none)) == textbook.never_lands(centre, slope, design)
     and @keeps_to_limit(slope, design)
     and (not @has_wall() or @bank_areas == Areas {})
     and match @bank {
@@ -201,7 +201,7 @@ proof fn lands_if_closing(centre: Int, slope: SideSlope, design: Design, closing
   require closing
     == if edge > 0 { shapes(slope, design).0.closing } else { shapes(slope, design).1.closing }
 
-  claim textbook.needs_wall(centre, slope, design) == (edge != 0 and closing <= 0)
+  claim textbook.never_lands(centre, slope, design) == (edge != 0 and closing <= 0)
 
   if edge == 0 or closing > 0 {
     prove textbook.has_landed(edge.abs() * 1000, edge, slope, design)

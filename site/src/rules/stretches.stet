@@ -6,7 +6,7 @@ must only panic explicitly
 import ./design { Design, bank_slope }
 import ./layer { Depth }
 import ./survey { Distance, SideSlope, Tenths }
-import ./textbook { Share, needs_wall_between }
+import ./textbook { Share, never_lands_between }
 
 // One edge of the road at a station. `depth` is the millimetres that the ground is above it.
 pub data Edge { distance: Distance, depth: Depth, slope: SideSlope }
@@ -25,8 +25,8 @@ pub spec fn is_true_stretch(found: Stretch?, before: Edge, after: Edge, design: 
 
   is_due = any share: Share {
     height = share.between(before.depth, after.depth).abs()
-    needs_wall_between(before, after, share, design)
-      and match (before.needs_wall(design), after.needs_wall(design)) {
+    never_lands_between(before, after, share, design)
+      and match (before.never_lands(design), after.never_lands(design)) {
         (false, false) => true
         (true, false) => height > (before.depth.abs() + 500) * share.whole
         (false, true) => height > (after.depth.abs() + 500) * share.whole
@@ -40,23 +40,23 @@ pub spec fn is_true_stretch(found: Stretch?, before: Edge, after: Edge, design: 
       before.distance,
       after.distance,
       share,
-      needs_wall_between(before, after, share, design),
+      never_lands_between(before, after, share, design),
     )
   }
 }
 
 // Only a station's wall is given a height, which is its greatest, give or take 5 cm.
 spec fn Stretch.has_true_height(self, before: Edge, after: Edge, design: Design) -> Bool {
-  is_at_station = before.needs_wall(design) or after.needs_wall(design)
+  is_at_station = before.never_lands(design) or after.never_lands(design)
   greatest = @greatest_height else return not is_at_station
   is_reached = any share: Share {
-    needs_wall_between(before, after, share, design)
+    never_lands_between(before, after, share, design)
       and share.between(before.depth, after.depth).abs()
         >= (greatest.units * 100 - 50) * share.whole
   }
 
   is_at_station and is_reached and every share: Share {
-    not needs_wall_between(before, after, share, design)
+    not never_lands_between(before, after, share, design)
       or share.between(before.depth, after.depth).abs() <= (greatest.units * 100 + 50) * share.whole
   }
 }
@@ -68,23 +68,23 @@ pub spec fn hides_no_wall(found: Stretch?, before: Edge, after: Edge, design: De
 
   every share: Share {
     height = share.between(before.depth, after.depth).abs()
-    not needs_wall_between(before, after, share, design)
+    not never_lands_between(before, after, share, design)
       or (found is some(stretch) and stretch.agrees(before.distance, after.distance, share, true))
-      or (before.needs_wall(design) and height <= (before.depth.abs() + 500) * share.whole)
-      or (after.needs_wall(design) and height <= (after.depth.abs() + 500) * share.whole)
+      or (before.never_lands(design) and height <= (before.depth.abs() + 500) * share.whole)
+      or (after.never_lands(design) and height <= (after.depth.abs() + 500) * share.whole)
   }
 }
 
-pub spec fn Edge.needs_wall(self, design: Design) -> Bool {
-  needs_wall_between(self, self, Share { part: 0, whole: 1 }, design)
+pub spec fn Edge.never_lands(self, design: Design) -> Bool {
+  never_lands_between(self, self, Share { part: 0, whole: 1 }, design)
 }
 
 // At a station, the rule for the ground between stations is the stations' own.
 pub proof fn rules_agree(edge: Edge, centre: Int, design: Design) {
   require edge.depth == textbook.edge_depth(centre, edge.slope, design)
-  claim edge.needs_wall(design) == textbook.needs_wall(centre, edge.slope, design)
+  claim edge.never_lands(design) == textbook.never_lands(centre, edge.slope, design)
 
-  if not edge.needs_wall(design) {
+  if not edge.never_lands(design) {
     prove textbook.has_landed(edge.depth.abs() * 1000, edge.depth, edge.slope, design)
   }
 }
@@ -96,11 +96,11 @@ spec fn Stretch.agrees(
   start: Distance,
   end: Distance,
   share: Share,
-  needs_wall: Bool,
+  is_walled: Bool,
 ) -> Bool {
   twentieths = 2 * share.between(start.units, end.units)
   (from, to) = (2 * @from.units, 2 * @to.units)
-  if needs_wall {
+  if is_walled {
     (from - 1) * share.whole <= twentieths <= (to + 1) * share.whole
   } else {
     twentieths <= (from + 1) * share.whole or twentieths >= (to - 1) * share.whole
@@ -115,7 +115,7 @@ pub fn stretch_between(before: Edge, after: Edge, design: Design) -> Stretch? {
   cut = (before.cut_bank(design), after.cut_bank(design))
   fill = (before.fill_bank(design), after.fill_bank(design))
   prove every share: Share {
-    needs_wall_between(before, after, share, design)
+    never_lands_between(before, after, share, design)
       == (misses(cut.0, cut.1, share) or misses(fill.0, fill.1, share))
   }
 
@@ -129,39 +129,43 @@ pub fn stretch_between(before: Edge, after: Edge, design: Design) -> Stretch? {
   in_cut else in_fill else grown_stretch(cut.0, cut.1) else grown_stretch(fill.0, fill.1)
 }
 
-// A cut's bank, or a fill's. It has a `height` to make up, which is negative where the edge needs
-// the other kind. `closing` is how much steeper it is than the ground.
-data Bank { distance: Distance, height: Depth, closing: Int where -20_000 <= it <= 20_000 }
+// A cut's bank or a fill's, tried at an edge whichever kind that needs. It has a `height` to make
+// up, which is negative for the wrong kind. `closing` is how much steeper it is than the ground.
+data TrialBank { distance: Distance, height: Depth, closing: Int where -20_000 <= it <= 20_000 }
 
-fn Edge.cut_bank(self, design: Design) -> Bank {
-  Bank { distance: @distance, height: @depth, closing: bank_slope(design.cut_angle) - @slope * 10 }
+fn Edge.cut_bank(self, design: Design) -> TrialBank {
+  TrialBank {
+    distance: @distance,
+    height: @depth,
+    closing: bank_slope(design.cut_angle) - @slope * 10,
+  }
 }
 
-fn Edge.fill_bank(self, design: Design) -> Bank {
-  Bank {
+fn Edge.fill_bank(self, design: Design) -> TrialBank {
+  TrialBank {
     distance: @distance,
     height: -@depth,
     closing: bank_slope(design.fill_angle) + @slope * 10,
   }
 }
 
-spec fn Bank.never_lands(self) -> Bool { @height > 0 and @closing <= 0 }
+spec fn TrialBank.never_lands(self) -> Bool { @height > 0 and @closing <= 0 }
 
-spec fn misses(before: Bank, after: Bank, share: Share) -> Bool {
+spec fn misses(before: TrialBank, after: TrialBank, share: Share) -> Bool {
   share.between(before.height, after.height) > 0
     and share.between(before.closing, after.closing) <= 0
 }
 
 // One station is too steep for the bank but has none, and the other has one that lands. A wall lies
 // between them if the bank begins before the ground has eased.
-fn begins_too_soon(steep: Bank, gentle: Bank) -> Bool {
+fn begins_too_soon(steep: TrialBank, gentle: TrialBank) -> Bool {
   steep.closing <= 0 < gentle.closing
     and steep.height <= 0 < gentle.height
     and steep.closing * gentle.height < steep.height * gentle.closing
 }
 
 // Returns where a bank of one kind would miss the ground, unless that takes in a station.
-fn missed_stretch(before: Bank, after: Bank) -> Stretch? {
+fn missed_stretch(before: TrialBank, after: TrialBank) -> Stretch? {
   require before.distance < after.distance
   claim if result is none and not before.never_lands() and not after.never_lands() {
     every share: Share { not misses(before, after, share) }
@@ -205,7 +209,7 @@ fn missed_stretch(before: Bank, after: Bank) -> Stretch? {
 }
 
 // There's no other way for a bank to miss the ground between two stations where it doesn't.
-proof fn must_begin_too_soon(steep: Bank, gentle: Bank, near: Int, far: Int) {
+proof fn must_begin_too_soon(steep: TrialBank, gentle: TrialBank, near: Int, far: Int) {
   require near >= 0 and far >= 0 and not steep.never_lands() and not gentle.never_lands()
   require steep.height * near + gentle.height * far > 0
   require steep.closing * near + gentle.closing * far <= 0
@@ -214,7 +218,7 @@ proof fn must_begin_too_soon(steep: Bank, gentle: Bank, near: Int, far: Int) {
 }
 
 // A station's wall runs toward the next until the ground eases, and may be much higher by then.
-fn grows_too_high(steep: Bank, gentle: Bank) -> Bool {
+fn grows_too_high(steep: TrialBank, gentle: TrialBank) -> Bool {
   steep.height > 0
     and steep.closing <= 0 < gentle.closing
     and (gentle.height - steep.height) * -steep.closing
@@ -222,7 +226,7 @@ fn grows_too_high(steep: Bank, gentle: Bank) -> Bool {
 }
 
 // Returns the part of a station's wall that lies between the two, if it grows too high there.
-fn grown_stretch(before: Bank, after: Bank) -> Stretch? {
+fn grown_stretch(before: TrialBank, after: TrialBank) -> Stretch? {
   require before.distance < after.distance
   claim if result is none and (before.never_lands() or after.never_lands()) {
     every share: Share {
@@ -273,7 +277,7 @@ fn grown_stretch(before: Bank, after: Bank) -> Stretch? {
 }
 
 // A wall that's within a bound at its station, and where the ground eases, is within it all along.
-proof fn peaks_where_it_eases(before: Bank, after: Bank, bound: Int) {
+proof fn peaks_where_it_eases(before: TrialBank, after: TrialBank, bound: Int) {
   spec wall = if before.closing <= 0 { before } else { after }
   spec gentle = if before.closing <= 0 { after } else { before }
   spec is_within = wall.closing <= 0 < gentle.closing
@@ -296,7 +300,7 @@ proof fn peaks_where_it_eases(before: Bank, after: Bank, bound: Int) {
 }
 
 // `near` and `far` are the weights of the wall's station and the other, at some place between them.
-proof fn stays_under(wall: Bank, gentle: Bank, bound: Int, near: Size, far: Size) {
+proof fn stays_under(wall: TrialBank, gentle: TrialBank, bound: Int, near: Size, far: Size) {
   spec room = bound - wall.height
   spec excess = gentle.height - bound
   claim if gentle.closing > 0
@@ -343,8 +347,9 @@ proof fn scaled(bound: Int, length: Int, less: Int, out_of: Int, part: Int, whol
   claim if less * whole <= part * out_of { bound * whole <= length * part }
 }
 
-// Beside a station's wall there's no other to warn of: any place that needs one is joined to a
-// station by it, since it can't be broken off both `earlier` and `later`.
+// If either station has a wall whose bank never lands, no wall stands apart between the two. Each
+// place with one is joined to a station, since it can't be broken off both `earlier` and `later`.
+// So one stretch is all that there can be to warn of, which is a station's wall that grows.
 pub proof fn runs_to_a_station(
   before: Edge,
   after: Edge,
@@ -353,11 +358,11 @@ pub proof fn runs_to_a_station(
   earlier: Size,
   later: Size,
 ) {
-  require before.needs_wall(design) or after.needs_wall(design)
-  require needs_wall_between(before, after, place, design)
+  require before.never_lands(design) or after.never_lands(design)
+  require never_lands_between(before, after, place, design)
   require earlier <= place.part <= later <= place.whole
-  claim needs_wall_between(before, after, Share { ..place, part: earlier }, design)
-    or needs_wall_between(before, after, Share { ..place, part: later }, design)
+  claim never_lands_between(before, after, Share { ..place, part: earlier }, design)
+    or never_lands_between(before, after, Share { ..place, part: later }, design)
 
   (cut, fill) = (bank_slope(design.cut_angle), bank_slope(design.fill_angle))
   stays_between(before.depth, after.depth, place, earlier, later)

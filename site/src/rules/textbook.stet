@@ -55,7 +55,7 @@ pub spec fn has_landed(out: Int, edge: Int, slope: Int, design: Design) -> Bool 
 }
 
 // Whether the bank would never reach the ground, however far it ran.
-pub spec fn needs_wall(centre: Int, slope: Int, design: Design) -> Bool {
+pub spec fn never_lands(centre: Int, slope: Int, design: Design) -> Bool {
   not (any out: Size {
     has_landed(out, edge_depth(centre, slope, design), slope, design)
   })
@@ -73,7 +73,7 @@ pub spec fn runs_too_far(centre: Int, slope: Int, design: Design) -> Bool {
 
 // Whether a station has a wall on this side, for either reason.
 pub spec fn has_wall(centre: Int, slope: Int, design: Design) -> Bool {
-  needs_wall(centre, slope, design) or runs_too_far(centre, slope, design)
+  never_lands(centre, slope, design) or runs_too_far(centre, slope, design)
 }
 
 // Any fraction of the way from one station to the next.
@@ -85,7 +85,7 @@ pub spec fn Share.between(self, first: Int, last: Int) -> Int {
 }
 
 // A bank never lands on ground that runs away from it at its own slope, or more.
-pub spec fn needs_wall_between(before: Edge, after: Edge, share: Share, design: Design) -> Bool {
+pub spec fn never_lands_between(before: Edge, after: Edge, share: Share, design: Design) -> Bool {
   depth = share.between(before.depth, after.depth)
   slope = share.between(before.slope, after.slope) * 10
   (depth > 0 and slope >= bank_slope(design.cut_angle) * share.whole)

@@ -3,7 +3,7 @@ import icons { Icon }
 import ../changes
 import ../figures
 import ../project
-import ../rules/plan { Plan, Warning, long_reach }
+import ../rules/plan { Plan, WallWarning, long_reach }
 import ../rules/steepness { GradeWarning, grade_warnings }
 import ../rules/stretches { Stretch }
 import ../rules/survey { Distance, Hundredths, Tenths }
@@ -116,7 +116,7 @@ pub view Totals(plan: Plan) {
     />
     <Total kind="wall" label="Walls" amount="{plan.walls()}" note={walls_note(plan)}/>
   </dl>
-  for index, warning in plan.warnings key index {
+  for index, warning in plan.wall_warnings key index {
     <p class="caution wall-warning"><Icon name={icons.brick_wall}/>{wall_note(warning)}</p>
   }
   if long_banks_note(plan) is some(note) {
@@ -129,7 +129,7 @@ pub view Totals(plan: Plan) {
   }
 }
 
-fn wall_note(warning: Warning) -> Text {
+fn wall_note(warning: WallWarning) -> Text {
   Stretch { from, to, greatest_height } = warning.stretch
   height = greatest_height.map(it => ", up to {figures.to_a_tenth(it)} m high") else ""
   "A wall is needed on the {warning.hand.name}, from {figures.to_a_tenth(from)} to {figures.to_a_tenth(to)} m{height}. Survey a station there."
@@ -166,7 +166,7 @@ fn long_banks_note(plan: Plan) -> Text? {
 }
 
 fn walls_note(plan: Plan) -> Text {
-  more = if plan.warnings.is_empty() { "none" } else { "{plan.warnings.size} more" }
+  more = if plan.wall_warnings.is_empty() { "none" } else { "{plan.wall_warnings.size} more" }
   if plan.walls() == 0 {
     "{more} between stations"
   } else {

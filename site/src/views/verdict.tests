@@ -39,33 +39,33 @@ test "the totals tell of a wall that's sketched between stations" {
   expect note_under_walls(tab) == "1 more between stations"
 }
 
-fn warnings(tab: BrowserTab) -> List<Text> { tab.texts(css(".wall-warning")) }
+fn wall_warnings(tab: BrowserTab) -> List<Text> { tab.texts(css(".wall-warning")) }
 
 test "a wall between two stations is warned of, and changes no figure" {
   tab = open_road(held_at_100(wall_in_the_gap))
   expect totals(tab)
     == Totals { soil: "512.5 m³", needed: "991.3 m³", rock: "0.0 m³", loads: "156", walls: "0" }
-  expect warnings(tab)
+  expect wall_warnings(tab)
     == ["A wall is needed on the right, from 9.7 to 32.5 m. Survey a station there."]
   expect note_under_walls(tab) == "1 more between stations"
   enter(tab, "Road height (m)", "98")
-  expect totals(tab).walls == "0" and warnings(tab).is_empty()
+  expect totals(tab).walls == "0" and wall_warnings(tab).is_empty()
 }
 
 test "a wall that runs from one station to the next is theirs, and isn't warned of" {
   tab = open_road(held_at_100([(0, 101, 45, -80), (40, 99, 30, -100)]))
-  expect totals(tab).walls == "2" and warnings(tab).is_empty()
+  expect totals(tab).walls == "2" and wall_warnings(tab).is_empty()
 }
 
 test "a stretch that takes in a station is that station's wall, and is warned of only where it grows" {
   tab = open_road(held_at_100([wall_in_the_gap[0], (40, 99, 30, -100)]))
-  expect totals(tab).walls == "1" and warnings(tab).is_empty()
+  expect totals(tab).walls == "1" and wall_warnings(tab).is_empty()
 
   // This wall is 0.80 m high at 20 m. It dwindles to nothing at 9.7 m, and is 1.77 m high at 32.5
   // m.
   other = open_road(held_at_100(wall_in_the_gap + [(20, 101, 45, -80)]))
   expect totals(other).walls == "1"
-    and warnings(other) == [
+    and wall_warnings(other) == [
       "A wall is needed on the right, from 20.0 to 32.5 m, up to 1.8 m high. Survey a station there.",
     ]
 }
@@ -82,17 +82,17 @@ test "a station's low wall that grows high beside it is warned of, and changes n
   tab = open_held(kerb_road, 99.9)
   warning =
     "A wall is needed on the right, from 0.0 to 25.7 m, up to 3.3 m high. Survey a station there."
-  expect warnings(tab) == [warning]
+  expect wall_warnings(tab) == [warning]
   expect tab.texts(css(".needs-wall")) == ["Right: needs a wall, 0.03 m high"]
   expect totals(tab).needed == "3,037.0 m³" and totals(tab).loads == "476"
   expect totals(tab).walls == "1"
   expect note_under_walls(tab) == "see the sections; 1 more between stations"
   enter(tab, "Longest bank", "5")
-  expect warnings(tab) == [warning]
+  expect wall_warnings(tab) == [warning]
 }
 
 test "a station's wall that grows back toward the station before it is warned of" {
-  expect warnings(open_held([(0, 96, -55, 30), (40, 101.9, -90, 30)], 99.9)) == [
+  expect wall_warnings(open_held([(0, 96, -55, 30), (40, 101.9, -90, 30)], 99.9)) == [
     "A wall is needed on the left, from 14.3 to 40.0 m, up to 3.3 m high. Survey a station there.",
   ]
 }
@@ -101,15 +101,15 @@ test "a station near the wall's high end takes the place of its warning" {
   tab = open_held(kerb_road + [(24, 98.36, 30, -69)], 99.9)
   expect tab.texts(css(".needs-wall"))
     == ["Right: needs a wall, 0.03 m high", "Right: needs a wall, 3.09 m high"]
-  expect warnings(tab).is_empty()
+  expect wall_warnings(tab).is_empty()
 }
 
 test "a station's wall may grow by just half a metre without a warning" {
   tab = open_held([(0, 100, 120, 0), (20, 101.8, 80, 0)], 101, square_banks)
   expect tab.texts(css(".needs-wall")) == ["Left: needs a wall, 1.40 m high"]
-  expect warnings(tab).is_empty()
+  expect wall_warnings(tab).is_empty()
   enter(tab, "Ground at 20 m", "101.82")
-  expect warnings(tab) == [
+  expect wall_warnings(tab) == [
     "A wall is needed on the left, from 0.0 to 10.0 m, up to 1.9 m high. Survey a station there.",
   ]
 }
@@ -117,7 +117,7 @@ test "a station's wall may grow by just half a metre without a warning" {
 test "a cut's wall between two stations is warned of" {
   tab = open_road(held_at_100([(0, 97, 120, 0), (40, 102, 80, 0)], Design { cut_angle: 45 }))
   expect totals(tab).walls == "0"
-  expect warnings(tab)
+  expect wall_warnings(tab)
     == ["A wall is needed on the left, from 2.9 to 20.0 m. Survey a station there."]
 }
 
@@ -131,7 +131,7 @@ test "warnings go along the road with left before right, on the screen and on pa
     (1100, 103, 150, 0),
   ]))
   if each(false, true) { tab.set_printing(true) }
-  expect warnings(tab) == [
+  expect wall_warnings(tab) == [
     "A wall is needed on the right, from 1,009.7 to 1,032.5 m. Survey a station there.",
     "A wall is needed on the left, from 1,013.5 to 1,025.0 m. Survey a station there.",
     "A wall is needed on the left, from 1,047.5 to 1,070.3 m. Survey a station there.",
@@ -143,7 +143,7 @@ test "warnings go along the road with left before right, on the screen and on pa
 
 test "a long bank is pointed out, and is still counted in full and not as a wall" {
   tab = open_road(Example.spur_and_gully.road())
-  expect tab.count(css(".long-banks")) == 0 and warnings(tab).is_empty()
+  expect tab.count(css(".long-banks")) == 0 and wall_warnings(tab).is_empty()
   enter(tab, "Right slope at 100 m", "-67")
   expect headline(tab).height == "409.78 m" and totals(tab).loads == "480"
   expect totals(tab).walls == "0"
@@ -175,7 +175,7 @@ test "the longest road can have two warnings between every two stations, and pri
 
   tab = open_road(held_at_100(readings))
   tab.set_printing(true)
-  listed = warnings(tab)
+  listed = wall_warnings(tab)
   expect listed.size == 398 and note_under_walls(tab) == "398 more between stations"
   expect listed[397]
     == "A wall is needed on the right, from 1,982.4 to 1,988.1 m. Survey a station there."
@@ -241,11 +241,11 @@ test "a limit turns a long bank into a wall, and leaves the warning beside it as
   warning = "A wall is needed on the right, from 29.7 to 52.5 m. Survey a station there."
   enter(tab, "Longest bank", "31.4")
   expect totals(tab).needed == "991.3 m³" and totals(tab).walls == "0"
-  expect warnings(tab) == [warning]
+  expect wall_warnings(tab) == [warning]
   expect tab.has_text(css(".long-banks"), "runs 31.33 m out")
   enter(tab, "Longest bank", "31.3")
   expect totals(tab).needed == "125.1 m³" and totals(tab).walls == "1"
-  expect warnings(tab) == [warning]
+  expect wall_warnings(tab) == [warning]
   expect tab.count(css(".long, .long-banks")) == 0
   expect tab.texts(css(".section:nth-child(3) .needs-wall"))
     == ["Right: needs a wall, 2.35 m high. The bank would have run 31.33 m from the road's edge."]
