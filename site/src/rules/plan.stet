@@ -9,7 +9,9 @@ import ./hauls {
 }
 import ./mass_curve { balance_line, moves_between, running_totals }
 import ./section { Section }
-import ./stretches { Edge, Stretch, hides_no_wall, is_true_stretch, stretch_between }
+import ./stretch_lemmas { rules_agree }
+import ./stretch_specs { hides_no_wall, is_true_stretch }
+import ./stretches { Edge, Stretch, stretch_between }
 import ./surplus { surplus_at }
 import ./survey { Distance, Gap, Hand, Hundredths, Survey, max_stations }
 import ./textbook
@@ -147,8 +149,8 @@ pub fn plan_at(survey: Survey, design: Design, height: RoadHeight) -> Plan {
 
   sites = sites_at(survey, design, height)
   prove every site in sites { site.edges_agree(design) } by {
-    stretches.rules_agree(site.edge(:left), site.section.depth, design)
-    stretches.rules_agree(site.edge(:right), site.section.depth, design)
+    rules_agree(site.edge(:left), site.section.depth, design)
+    rules_agree(site.edge(:right), site.section.depth, design)
   }
 
   totals = running_totals(sites.map(site => site.volumes.surplus()))
