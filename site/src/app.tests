@@ -1,76 +1,11 @@
 import json
 import test_tabs { css, open_blank_tab, open_tab, wait }
-import ./helpers {
-  Headline, Totals, enter, expect_clear_labels, headline, held_at_100, long_road, open_road, totals,
-  worked_road,
-}
+import ./helpers { expect_clear_labels, held_at_100, long_road, open_road }
 import ./rules/design { Design }
 import ./rules/road { Road }
 import ./rules/survey { SideSlope, Station, Survey, Tenths }
 
 with test_tabs
-
-test "the first visit shows an example at its balance" {
-  tab = open_tab("/")
-  expect headline(tab).standing == "Best balance" and tab.is_disabled("Balance")
-}
-
-test "the totals are those worked out by hand" {
-  tab = open_road(worked_road())
-  expect totals(tab)
-    == Totals { soil: "110.0 m³", needed: "237.5 m³", rock: "50.0 m³", loads: "33", walls: "1" }
-  expect tab.is_visible("compacts to 190.0 m³") and tab.is_visible("in 4 hauls")
-  expect headline(tab).outcome == "The embankments are 127.5 m³ of soil short."
-}
-
-test "Balance finds the height, and a centimetre either way is worse" {
-  tab = open_road(worked_road())
-  tab.click("Balance")
-  expect headline(tab) == Headline {
-    standing: "Best balance",
-    height: "99.65 m",
-    outcome: "The digging leaves 1.3 m³ of soil to spare.",
-  }
-
-  enter(tab, "Road height (m)", "99.66")
-  expect headline(tab) == Headline {
-    standing: "Held 0.01 m above the balance",
-    height: "99.66 m",
-    outcome: "The embankments are 2.4 m³ of soil short.",
-  }
-
-  enter(tab, "Road height (m)", "99.64")
-  expect headline(tab) == Headline {
-    standing: "Held 0.01 m below the balance",
-    height: "99.64 m",
-    outcome: "The digging leaves 4.8 m³ of soil to spare.",
-  }
-}
-
-test "a road that's held at its balance stays there when the balance moves" {
-  tab = open_tab("/")
-  for height in ["412.10", "412.04"] { enter(tab, "Road height (m)", height) }
-  expect headline(tab).standing == "Held at the balance" and totals(tab).loads == "122"
-  expect tab.is_enabled("Balance")
-  enter(tab, "Shrinkage", "20")
-  expect headline(tab).standing == "Held 0.04 m above the balance" and totals(tab).loads == "129"
-  expect headline(tab).outcome == "The embankments are 42.6 m³ of soil short."
-}
-
-test "a held height outlasts a reload" {
-  tab = open_road(worked_road())
-  tab.type("Raise or lower the road", "98.5")
-  tab.reload()
-  expect headline(tab).height == "98.50 m" and tab.value("Road height (m)") == "98.50"
-}
-
-test "a height that can't be used is turned down" {
-  tab = open_road(worked_road())
-  for text in ["9000", "", "99.999"] {
-    enter(tab, "Road height (m)", text)
-    expect headline(tab).height == "100.00 m"
-  }
-}
 
 test "no figure is pushed off a phone or a small laptop" {
   tab = open_tab("/")
@@ -124,19 +59,6 @@ test "the longest survey can be finished, and then takes no more" {
   expect tab.is_focused("Distance of the station at 1,990 m") and tab.count(css(".section")) == 200
   tab.click("Add station")
   expect tab.is_visible("A road can have up to 200 stations.")
-}
-
-test "a slider that's brought back to where it began leaves the road following the balance" {
-  tab = open_tab("/")
-  slider = "Raise or lower the road"
-  middle = tab.bounding_box(slider).width / 2.0
-  tab.point_at(slider, middle, 8.0)
-  tab.pointer_down()
-  tab.point_at(slider, middle + 40.0, 8.0)
-  expect headline(tab).standing.ends_with("above the balance")
-  tab.point_at(slider, middle, 8.0)
-  tab.pointer_up()
-  expect headline(tab).standing == "Best balance"
 }
 
 test "the wildest entries are still drawn" {

@@ -31,16 +31,19 @@ pub fn to_a_tenth(value: Tenths) -> Text { decimal(value.units, 1) }
 
 pub fn grade(value: Grade) -> Text { "{to_a_tenth(value)}%" }
 
-// An axis's round value is written with no more places than it needs.
-pub fn tick(value: F64) -> Text {
-  tenths = (value * 10.0).round().to_int_clamped()
-  if tenths % 10 != 0 { return decimal(tenths, 1) }
-  "{if tenths < 0 { "−" } else { "" }}{(tenths.abs() / 10).with_commas()}"
+// A tenth is written only if there is one.
+pub fn brief(value: Tenths) -> Text {
+  if value.units % 10 != 0 { return to_a_tenth(value) }
+  "{if value < 0 { "−" } else { "" }}{(value.units.abs() / 10).with_commas()}"
 }
 
-// Stations are usually at whole metres, so a tenth is written only if there is one.
-pub fn distance(value: Distance) -> Text { tick(F64(value)) }
+// Stations are usually at whole metres.
+pub fn distance(value: Distance) -> Text { brief(value) }
+
+// A round value on a chart's axis.
+pub fn tick(value: F64) -> Text { brief(Tenths.units((value * 10.0).round().to_int_clamped())) }
 
 expect volume(-12_345) == "−1,234.5" and volume(-5) == "−0.5" and signed_volume(5) == "+0.5"
 expect area(1005) == "1.01" and length(-1005) == "−1.01" and length(-4) == "0.00"
 expect distance(1200) == "1,200" and distance(12.5) == "12.5"
+expect tick(-1500.0) == "−1,500" and tick(-0.5) == "−0.5" and tick(-0.0) == "0"

@@ -74,7 +74,7 @@ view HaulCell(row: HaulRow, field: Text) {
     "from" => "{row.from}"
     "to" => "{row.to}"
     "distance" => if row.distance is some(metres) {
-      "{figures.tick(F64(metres))}"
+      "{figures.brief(metres)}"
     } else {
       <span class="muted">"off site"</span>
     }

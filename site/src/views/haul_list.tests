@@ -77,7 +77,7 @@ fn listed(road: Road, has_distance: Bool = true) -> List<Text> {
   plan = plan_of(road)
   plan.jobs.map(job => {
     row = haul_row(plan, job)
-    distance = row.distance.map(metres => figures.tick(F64(metres))) else "off site"
+    distance = row.distance.map(metres => figures.brief(metres)) else "off site"
     var cells: List<Text> = ["{row.number}", row.material.label, row.from, row.to]
     if has_distance { cells.push(distance) }
     (cells + [figures.volume(job.haul.volume), "{job.loads}"]).join(" | ")

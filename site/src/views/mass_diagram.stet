@@ -5,7 +5,7 @@ import ../figures
 import ../haul_rows { haul_row }
 import ../rules/plan { Job, Plan }
 import ../spotlight
-import ./chart { Axes, Chart, chart_of, ends_of }
+import ./chart { Axes, chart_of, ends_of }
 
 const height = 290.0
 

@@ -1,9 +1,11 @@
-// The first sheet: the answer, a sketch of it, and its totals.
+// The first sheet: the answer, a sketch of it, its totals and any warnings.
 import ../haul_rows { haul_row }
 import ../rules/plan { Plan }
 import ../spotlight
 import ./hillside { Hillside }
-import ./verdict { Totals, Verdict }
+import ./totals { Totals }
+import ./verdict { Verdict }
+import ./warnings { Warnings }
 
 pub view Overview(plan: Plan, width: F64) {
   <section class="sheet answer" aria-label="The balance">
@@ -22,5 +24,6 @@ pub view Overview(plan: Plan, width: F64) {
       </figcaption>
     </figure>
     <Totals plan={plan}/>
+    <Warnings plan={plan}/>
   </section>
 }

@@ -1,4 +1,4 @@
-import test_tabs { BrowserTab, css, role }
+import test_tabs { BrowserTab, css }
 import ../helpers { enter, grade_fields, headline, open_road, ridge_road, totals, worked_road }
 
 with test_tabs
