@@ -1,11 +1,39 @@
 import json
 import test_tabs { css, open_blank_tab, open_tab, wait }
-import ./helpers { expect_clear_labels, held_at_100, long_road, open_road }
+import ./helpers {
+  Headline, choose_example, enter, expect_clear_labels, headline, held_at_100, long_road, open_road,
+  paste_stations, totals,
+}
 import ./rules/design { Design }
 import ./rules/road { Road }
 import ./rules/survey { SideSlope, Station, Survey, Tenths }
 
 with test_tabs
+
+test "the example in README.md runs as it's shown" {
+  tab = open_tab("/")
+  choose_example(tab, "A blank road")
+  lines = """
+    Distance,Ground,Left,Right,Rock
+    0,251.2,30,-30
+    20,251.9,35,-35,1.2
+    40,249.8,25,-25
+    60,249.3,20,-20
+    """
+  paste_stations(tab, lines)
+  balanced = Headline {
+    standing: "Best balance",
+    height: "250.40 m",
+    outcome: "The digging leaves 0.4 m³ of soil to spare.",
+  }
+
+  expect headline(tab) == balanced and totals(tab).loads == "40" and tab.is_visible("in 5 hauls")
+  enter(tab, "Road height (m)", "250.90")
+  expect headline(tab).outcome == "The embankments are 217.2 m³ of soil short."
+  expect totals(tab).loads == "59"
+  tab.click("Balance")
+  expect headline(tab) == balanced
+}
 
 test "no figure is pushed off a phone or a small laptop" {
   tab = open_tab("/")
