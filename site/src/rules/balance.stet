@@ -89,8 +89,10 @@ fn balance_with_limit(portions: [Portion], design: Design) -> RoadHeight {
   var floor = 0, miss = surplus_at(portions, design, best).abs()
   while floor < miss {
     invariant floor >= 0 and miss == surplus_at(portions, design, best).abs()
-    invariant is_sunk_no_further(portions, design, best)
     invariant every other: RoadHeight { surplus_at(portions, design, other).abs() >= floor }
+
+    // Each nearer height is the highest that comes so near.
+    invariant is_sunk_no_further(portions, design, best)
     decreases miss - floor
 
     allowed = floor + (miss - floor) / 2

@@ -144,7 +144,6 @@ pub proof fn fits_its_width(shape: Shape, centre: Depth, thickness: Thickness, r
   }
 
   if edge > 0 and shape.closing > 0 {
-    prove wedge(edge, thickness) <= 2 * thickness * edge
     rounds_within(wedge(edge, thickness), 2 * shape.closing, thickness * run)
   }
 }
