@@ -40,10 +40,10 @@ fn Site.edge(self, hand: Hand) -> Edge {
 }
 
 // A wall that's left to its station is one that the station counts, as a bank that never lands.
+// It names the sides itself, so that they can't be swapped on the way to an Edge.
 spec fn Site.edges_agree(self, design: Design) -> Bool {
-  every hand: Hand {
-    @edge(hand).never_lands(design) == (@section.side(hand).bank == :wall(none))
-  }
+  @edge(:left).never_lands(design) == (@section.left.bank == :wall(none))
+    and @edge(:right).never_lands(design) == (@section.right.bank == :wall(none))
 }
 
 // A wall that takes in no station, or the part of a station's wall that grows much higher beside
