@@ -31,32 +31,38 @@ pub fn surplus_bound(
 
   bound = portions.sum(portion => portion.surplus_with(design, end, other_end))
   prove every height: RoadHeight {
-    if end <= height <= other_end { surplus_at(portions, design, height) <= bound }
+    (if end <= height <= other_end { surplus_at(portions, design, height) <= bound })
+      and (if other_end <= height <= end { surplus_at(portions, design, height) >= bound })
   } by {
-    if end <= height <= other_end {
-      prove every portion in portions {
-        portion.volumes(design, height).surplus() <= portion.surplus_with(design, end, other_end)
-      } by {
-        own_walls_give_surplus(portion, design, height, height)
-        higher_has_less(portion, design, end, height, height, other_end)
-      }
-    }
-  }
-
-  prove every height: RoadHeight {
-    if other_end <= height <= end { surplus_at(portions, design, height) >= bound }
-  } by {
-    if other_end <= height <= end {
-      prove every portion in portions {
-        portion.volumes(design, height).surplus() >= portion.surplus_with(design, end, other_end)
-      } by {
-        own_walls_give_surplus(portion, design, height, height)
-        higher_has_less(portion, design, height, end, other_end, height)
-      }
-    }
+    if end <= height <= other_end { lies_between(portions, design, end, height, other_end) }
+    if other_end <= height <= end { lies_between(portions, design, other_end, height, end) }
   }
 
   bound
+}
+
+proof fn lies_between(
+  portions: [Portion],
+  design: Design,
+  low: RoadHeight,
+  height: RoadHeight,
+  high: RoadHeight,
+) {
+  require portions.size <= max_stations and low <= height <= high
+  claim surplus_at(portions, design, height)
+    <= portions.sum(it => it.surplus_with(design, low, high))
+  claim surplus_at(portions, design, height)
+    >= portions.sum(it => it.surplus_with(design, high, low))
+
+  prove every portion in portions {
+    portion.surplus_with(design, high, low)
+      <= portion.volumes(design, height).surplus()
+      <= portion.surplus_with(design, low, high)
+  } by {
+    own_walls_give_surplus(portion, design, height, height)
+    higher_has_less(portion, design, low, height, height, high)
+    higher_has_less(portion, design, height, high, low, height)
+  }
 }
 
 // Without a limit the surplus only falls as the road rises, which is why halving the range finds
